@@ -1,0 +1,81 @@
+// The candidate keys, and what one of them says about two rows.
+
+// One thing that a list might be sorted by.
+pub type SortKey<Row> {
+  pub readonly name: Text,
+  before: fn(Row, Row) -> Bool,
+  is_missing: fn(Row) -> Bool,
+}
+
+// What happens to a key's value from one row to another. Two missing values tie.
+pub type Relation = tie | rises | falls | missing_first | missing_last
+
+// A comparator put each of two rows before the other.
+pub data ContradictoryKey { name: Text }
+
+ContradictoryKey is Shown {
+  fn text(self) -> Text {
+    "the key \"{@name}\" puts each of two rows before the other: compare with <, and not <="
+  }
+}
+
+// Makes a key from a comparator. As in any sort, `before` has to be a strict weak order, like `<`.
+// It's never given a row whose value is missing.
+pub fn SortKey.new(
+  take name: Text,
+  take before: fn(Row, Row) -> Bool,
+  take is_missing: fn(Row) -> Bool = is_never_missing,
+) -> SortKey<Row> {
+  SortKey { name, before, is_missing }
+}
+
+// Makes a key that compares a value with `<`. A NaN counts as missing.
+pub fn SortKey.by<Row, Value: Ordered>(
+  take name: Text,
+  take value_of: fn(Row) -> Value,
+) -> SortKey<Row> {
+  SortKey { name, before: is_less(_, _, value_of), is_missing: has_nan(_, value_of) }
+}
+
+// Like `by`, for a value that's none where it's missing.
+pub fn SortKey.by_optional<Row, Value: Ordered>(
+  take name: Text,
+  take value_of: fn(Row) -> Value?,
+) -> SortKey<Row> {
+  SortKey { name, before: is_some_and_less(_, _, value_of), is_missing: has_none(_, value_of) }
+}
+
+pub fn relate<Row>(key: SortKey<Row>, a: Row, b: Row) -> Relation fails ContradictoryKey {
+  match (key.is_missing(a), key.is_missing(b)) {
+    (true, true) => :tie
+    (true, false) => :missing_first
+    (false, true) => :missing_last
+    (false, false) => match (key.before(a, b), key.before(b, a)) {
+      (false, false) => :tie
+      (true, false) => :rises
+      (false, true) => :falls
+      (true, true) => fail ContradictoryKey { name: key.name }
+    }
+  }
+}
+
+fn is_never_missing<Row>(_row: Row) -> Bool { false }
+
+fn is_less<Row, Value: Ordered>(a: Row, b: Row, value_of: fn(Row) -> Value) -> Bool {
+  value_of(a) < value_of(b)
+}
+
+fn is_some_and_less<Row, Value: Ordered>(a: Row, b: Row, value_of: fn(Row) -> Value?) -> Bool {
+  value_of(a) is some(left) and value_of(b) is some(right) and left < right
+}
+
+fn has_nan<Row, Value: Ordered>(row: Row, value_of: fn(Row) -> Value) -> Bool {
+  is_nan(value_of(row))
+}
+
+fn has_none<Row, Value: Ordered>(row: Row, value_of: fn(Row) -> Value?) -> Bool {
+  if value_of(row) is some(value) { is_nan(value) } else { true }
+}
+
+// Under `<`, a NaN would tie with everything, and 2, NaN, 1 would seem to be in order.
+fn is_nan<Value: Equal>(value: Value) -> Bool { value != value }
