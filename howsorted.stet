@@ -2,7 +2,46 @@
 
 pub module
 
-import ./sort_key
+import ./chain
+import ./search { Column }
+import ./sort_key { relate }
 
 pub type SortKey<Row> = sort_key.SortKey<Row>
 pub type ContradictoryKey = sort_key.ContradictoryKey
+pub type Chain = chain.Chain
+pub type Step = chain.Step
+pub type Direction = chain.Direction
+pub type End = chain.End
+
+// Two keys have the same name, so a reader couldn't tell which one a chain means.
+pub data DuplicateKey { name: Text }
+
+DuplicateKey is Shown {
+  fn text(self) -> Text { "two keys are named \"{@name}\"" }
+}
+
+// The chains that fit a list. It borrows the list and the keys that it's about.
+pub type Explanation<Row> {
+  rows: [Row],
+  keys: [SortKey<Row>],
+  // The best is first. There are none if no key explains the order.
+  pub readonly chains: List<Chain>,
+}
+
+// Finds every chain of `keys` that fits the order of `rows`, and follows each as far as it goes.
+pub fn explain<Row>(rows: [Row], keys: [SortKey<Row>]) -> Explanation<Row>
+    fails DuplicateKey | ContradictoryKey {
+  var names = Set<Text>()
+  for key in keys {
+    if names.has(key.name) { fail DuplicateKey { name: key.name } }
+    names.add(key.name)
+  }
+
+  pair_count = max(rows.size - 1, 0)
+  columns = keys.map(key => Column {
+    name: key.name,
+    relations: List.filled_by(pair_count, pair => relate(key, rows[pair], rows[pair + 1])),
+  })
+
+  Explanation { rows, keys, chains: search.find_chains(columns, pair_count) }
+}

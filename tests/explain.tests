@@ -1,0 +1,71 @@
+import howsorted { ContradictoryKey, DuplicateKey, SortKey, Step, explain }
+import ./tables { described, keys_of, rows_of }
+
+fn chains_of(text: Str) -> List<Text> {
+  rows = rows_of(text)
+  described(explain(rows, keys_of(rows[0].size)))
+}
+
+test "both directions are tried" {
+  expect chains_of("1 2 2 3") == ["x ascending"]
+  expect chains_of("3 2 2 1") == ["x descending"]
+}
+
+test "both ends are tried for missing values, in either direction" {
+  expect chains_of("_ _ 1 2") == ["x ascending (missing first)"]
+  expect chains_of("1 2 _") == ["x ascending (missing last)"]
+  expect chains_of("_ 2 1") == ["x descending (missing first)"]
+  expect chains_of("2 1 _ _") == ["x descending (missing last)"]
+}
+
+test "a direction that the rows don't show isn't guessed" {
+  expect chains_of("5 5 _") == ["x (missing last)"]
+}
+
+test "the next key is found inside the ties" {
+  expect chains_of("1b7 1a5 1a6 2c1 2_3 2_4")
+    == ["x ascending, then y descending (missing last), then z ascending"]
+}
+
+test "a key has to run the same way in every run of ties" {
+  expect chains_of("1a 1b 2b 2a") == ["x ascending"]
+  expect chains_of("1a 1_ 2_ 2a") == ["x ascending"]
+}
+
+test "each step has its evidence" {
+  chains = explain(rows_of("b1 a1 a1 c2 b2"), keys_of(2)).chains
+  expect chains.size == 1
+  expect chains[0].steps == [
+    Step { key: 1, name: "y", direction: :ascending, missing: none, decided: 1, ties: 3 },
+    Step { key: 0, name: "x", direction: :descending, missing: none, decided: 2, ties: 1 },
+  ]
+}
+
+test "a key that decides no pair is left out" {
+  expect chains_of("71 72 73") == ["y ascending"]
+  expect chains_of("_1 _2") == ["y ascending"]
+  expect chains_of("1b 1b 2a 3c") == ["x ascending"]
+}
+
+test "every chain that fits is returned, with the shortest first" {
+  expect chains_of("a1 a2 b3") == ["y ascending", "x ascending, then y ascending"]
+  expect chains_of("1b 2a") == ["x ascending", "y descending"]
+}
+
+test "there's no chain if every key goes backward or ties" {
+  expect chains_of(each("1 3 2", "1 _ 2", "_ 1 _", "4 4 4", "1")).is_empty()
+  expect explain(rows_of(""), keys_of(2)).chains.is_empty()
+  expect explain(rows_of("1 2"), keys_of(0)).chains.is_empty()
+}
+
+test "two keys can't share a name" {
+  expect explain(rows_of("1 2"), keys_of(1) + keys_of(1)) fails DuplicateKey { name: "x" }
+}
+
+fn is_at_most(a: Int, b: Int) -> Bool { a <= b }
+
+test "a comparator that contradicts itself is reported" {
+  expect explain([1, 2, 2], [SortKey.new("size", is_at_most)]) fails ContradictoryKey {
+    name: "size",
+  }
+}
