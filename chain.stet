@@ -1,5 +1,7 @@
 // A chain of keys that explains a list's order, with the evidence for each key.
 
+import ./sort_key { ContradictoryKey, Relation, SortKey, relate }
+
 pub type Direction = ascending | descending
 
 // The end of the list where missing values go, whichever way the other values run.
@@ -35,4 +37,49 @@ pub data Chain { steps: List<Step> }
 
 Chain is Shown {
   fn text(self) -> Text { @steps.map(step => "{step}").join(", then ") }
+}
+
+// Where one row belongs beside another. It's unsettled if that depends on a direction or an end
+// that the list didn't show.
+pub type Verdict = before | tied | after | unsettled
+
+pub table judge(relation: Relation, direction: Direction?, missing: End?) -> Verdict {
+  :tie           | _                 | _            => :tied
+  :rises         | some(:ascending)  | _            => :before
+  :rises         | some(:descending) | _            => :after
+  :falls         | some(:ascending)  | _            => :after
+  :falls         | some(:descending) | _            => :before
+  :missing_first | _                 | some(:first) => :before
+  :missing_first | _                 | some(:last)  => :after
+  :missing_last  | _                 | some(:first) => :after
+  :missing_last  | _                 | some(:last)  => :before
+  _              | _                 | _            => :unsettled
+}
+
+// Two rows can't be put in order without a direction or an end that a chain leaves open.
+pub data Unsettled {
+  // The position in the chain of the step that leaves it open.
+  step: Size,
+  name: Text,
+}
+
+Unsettled is Shown {
+  fn text(self) -> Text {
+    "the list doesn't show how the key \"{@name}\" orders these rows"
+  }
+}
+
+// Whether the chain puts `a` strictly before `b`.
+pub fn is_before<Row>(chain: Chain, keys: [SortKey<Row>], a: Row, b: Row) -> Bool
+    fails ContradictoryKey | Unsettled {
+  for at, step in chain.steps {
+    match judge(relate(keys[step.key], a, b), step.direction, step.missing) {
+      :tied => {}
+      :before => return true
+      :after => return false
+      :unsettled => fail Unsettled { step: at, name: step.name }
+    }
+  }
+
+  false
 }

@@ -2,16 +2,17 @@
 
 pub module
 
-import ./chain
+import ./chain as chains { is_before }
 import ./search { Column }
 import ./sort_key { relate }
 
 pub type SortKey<Row> = sort_key.SortKey<Row>
 pub type ContradictoryKey = sort_key.ContradictoryKey
-pub type Chain = chain.Chain
-pub type Step = chain.Step
-pub type Direction = chain.Direction
-pub type End = chain.End
+pub type Chain = chains.Chain
+pub type Step = chains.Step
+pub type Direction = chains.Direction
+pub type End = chains.End
+pub type Unsettled = chains.Unsettled
 
 // Two keys have the same name, so a reader couldn't tell which one a chain means.
 pub data DuplicateKey { name: Text }
@@ -44,4 +45,15 @@ pub fn explain<Row>(rows: [Row], keys: [SortKey<Row>]) -> Explanation<Row>
   })
 
   Explanation { rows, keys, chains: search.find_chains(columns, pair_count) }
+}
+
+// Returns any rows, stably sorted by one of the chains. It doesn't guess at a direction or an end
+// that the chain leaves open. To choose one, set it in a copy of the chain.
+pub fn Explanation.sorted<Row: Copy>(self, chain: Chain, rows: [Row]) -> List<Row>
+    fails ContradictoryKey | Unsettled {
+  require chain.steps.all(step => step.key < @keys.size and @keys[step.key].name == step.name)
+
+  var in_order = copy rows
+  in_order.sort_with((a, b) => is_before(chain, @keys, a, b))
+  in_order
 }

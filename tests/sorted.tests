@@ -1,0 +1,26 @@
+import howsorted { Unsettled, explain }
+import ./tables { keys_of, rows_of }
+
+test "an exact chain reproduces the list, even the rows that it leaves tied" {
+  rows = rows_of("2_z 2_a 2ab 2bz 2ba 2bm 1ac")
+  found = explain(rows, keys_of(3))
+  expect found.chains.size == 1
+  expect found.sorted(found.chains[0], rows) == rows
+}
+
+test "new rows are sorted in the same spirit" {
+  rows = rows_of("3a 3b 1a _a")
+  found = explain(rows, keys_of(2))
+  expect found.sorted(found.chains[0], rows + rows_of("_b 2z 3c 4a"))
+    == rows_of("4a 3a 3b 3c 2z 1a _a _b")
+}
+
+test "a sort doesn't guess at what the list didn't show, but the caller can choose" {
+  rows = rows_of("1 2")
+  found = explain(rows, keys_of(1))
+  var chain = copy found.chains[0]
+  expect found.sorted(chain, rows_of("2 _ 1")) fails Unsettled { step: 0, name: "x" }
+
+  chain.steps[0].missing = :first
+  expect found.sorted(chain, rows_of("2 _ 1")) == rows_of("_ 1 2")
+}
