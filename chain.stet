@@ -19,7 +19,9 @@ pub data Step {
   missing: End?,
   // How many of the pairs this key puts in the order that they're in.
   decided: Size,
-  // How many of them it leaves tied.
+  // The pairs where it goes backward. Pair n is rows n and n + 1.
+  strays: List<Size>,
+  // How many pairs it leaves tied.
   ties: Size,
 }
 
@@ -34,6 +36,14 @@ Step is Shown {
 
 // Sorts by the first step's key, breaks its ties by the second's, and so on.
 pub data Chain { steps: List<Step> }
+
+// How many pairs of neighbors the chain puts in the order that they're in.
+pub fn Chain.decided(self) -> Int { @steps.sum(step => step.decided) }
+
+pub fn Chain.stray_count(self) -> Int { @steps.sum(step => step.strays.size) }
+
+// Whether the chain never goes backward, so that a stable sort by it leaves the list unchanged.
+pub fn Chain.is_exact(self) -> Bool { @stray_count() == 0 }
 
 Chain is Shown {
   fn text(self) -> Text { @steps.map(step => "{step}").join(", then ") }

@@ -30,7 +30,8 @@ pub type Explanation<Row> {
 }
 
 // Finds every chain of `keys` that fits the order of `rows`, and follows each as far as it goes.
-pub fn explain<Row>(rows: [Row], keys: [SortKey<Row>]) -> Explanation<Row>
+// A chain may go backward at up to `max_strays` pairs of neighbors, over all of its keys.
+pub fn explain<Row>(rows: [Row], keys: [SortKey<Row>], max_strays: Size = 0) -> Explanation<Row>
     fails DuplicateKey | ContradictoryKey {
   var names = Set<Text>()
   for key in keys {
@@ -44,7 +45,7 @@ pub fn explain<Row>(rows: [Row], keys: [SortKey<Row>]) -> Explanation<Row>
     relations: List.filled_by(pair_count, pair => relate(key, rows[pair], rows[pair + 1])),
   })
 
-  Explanation { rows, keys, chains: search.find_chains(columns, pair_count) }
+  Explanation { rows, keys, chains: search.find_chains(columns, pair_count, max_strays) }
 }
 
 // Returns any rows, stably sorted by one of the chains. It doesn't guess at a direction or an end

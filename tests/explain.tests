@@ -36,8 +36,24 @@ test "each step has its evidence" {
   chains = explain(rows_of("b1 a1 a1 c2 b2"), keys_of(2)).chains
   expect chains.size == 1
   expect chains[0].steps == [
-    Step { key: 1, name: "y", direction: :ascending, missing: none, decided: 1, ties: 3 },
-    Step { key: 0, name: "x", direction: :descending, missing: none, decided: 2, ties: 1 },
+    Step {
+      key: 1,
+      name: "y",
+      direction: :ascending,
+      missing: none,
+      decided: 1,
+      strays: [],
+      ties: 3,
+    },
+    Step {
+      key: 0,
+      name: "x",
+      direction: :descending,
+      missing: none,
+      decided: 2,
+      strays: [],
+      ties: 1,
+    },
   ]
 }
 

@@ -1,0 +1,42 @@
+import howsorted { explain }
+import ./tables { described, keys_of, rows_of }
+
+fn chains_of(text: Str, max_strays: Size) -> List<Text> {
+  rows = rows_of(text)
+  described(explain(rows, keys_of(rows[0].size), max_strays))
+}
+
+test "a stray is tolerated only if asked, and is reported" {
+  rows = rows_of("1 2 8 3 4 4")
+  expect explain(rows, keys_of(1)).chains.is_empty()
+
+  found = explain(rows, keys_of(1), max_strays: 1)
+  expect described(found) == ["x ascending"]
+  expect not found.chains[0].is_exact()
+  step = found.chains[0].steps[0]
+  expect step.decided == 3 and step.strays == [2] and step.ties == 1
+}
+
+test "the allowance is for the whole chain" {
+  table_text = "1a 1b 1d 1c 3a 2a 4a"
+  expect chains_of(table_text, 1) == ["x ascending"]
+  expect chains_of(table_text, 2).has("x ascending, then y ascending")
+}
+
+test "a key has to be right more often than it's wrong" {
+  expect chains_of("1 2", 9) == ["x ascending"]
+  expect chains_of("1 3 2", 9).is_empty()
+  expect chains_of("1 3 2 4", 9) == ["x ascending"]
+}
+
+test "a missing value in the middle could belong at either end" {
+  expect chains_of("1 2 _ 3 4", 1) == ["x ascending (missing first)", "x ascending (missing last)"]
+}
+
+test "the end with less support isn't offered" {
+  expect chains_of("_ 1 2 _ 3 4 5", 9) == ["x ascending (missing first)"]
+}
+
+test "a chain that explains more of the list comes first, even with a stray" {
+  expect chains_of("a2 a1 b3 b4", 1) == ["y ascending", "x ascending"]
+}
