@@ -1,4 +1,5 @@
 import howsorted { ContradictoryKey, DuplicateKey, SortKey, Step, explain }
+import ./model { Allowance, Sample }
 import ./tables { described, keys_of, rows_of }
 
 fn chains_of(text: Str) -> List<Text> {
@@ -83,5 +84,38 @@ fn is_at_most(a: Int, b: Int) -> Bool { a <= b }
 test "a comparator that contradicts itself is reported" {
   expect explain([1, 2, 2], [SortKey.new("size", is_at_most)]) fails ContradictoryKey {
     name: "size",
+  }
+}
+
+fn expect_the_models_chains(rows: [Text], max_strays: Size) {
+  chains = explain(rows, keys_of(model.width), max_strays).chains
+  actual = chains.flat_map(model.readings)
+  expected = model.fitting(rows, max_strays)
+  expect actual.size == expected.size and Set.of(actual) == Set.of(expected)
+  expect chains.map(chain => (-chain.decided(), chain.stray_count(), chain.steps.size)).is_sorted()
+
+  for chain in chains {
+    for terms in model.readings(chain) {
+      for at, step in chain.steps {
+        expect model.evidence(rows, terms[..at + 1])
+          == model.Evidence { decided: step.decided, strays: step.strays, ties: step.ties }
+      }
+    }
+  }
+}
+
+test "the chains and their evidence are the model's" (sample: Sample, max_strays: Allowance) {
+  expect_the_models_chains(sample.rows(), max_strays)
+}
+
+test "they're the model's for every small table" {
+  choices = rows_of("__0 _10 _20 1_0 110 120 2_0 210 220")
+  for a in choices {
+    for b in choices {
+      for c in choices {
+        for d in choices { expect_the_models_chains([a, b, c, d], 1) }
+        expect_the_models_chains([a, b, c], 0)
+      }
+    }
   }
 }

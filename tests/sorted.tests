@@ -1,4 +1,5 @@
 import howsorted { Unsettled, explain }
+import ./model { Sample }
 import ./tables { keys_of, rows_of }
 
 test "an exact chain reproduces the list, even the rows that it leaves tied" {
@@ -23,4 +24,15 @@ test "a sort doesn't guess at what the list didn't show, but the caller can choo
 
   chain.steps[0].missing = :first
   expect found.sorted(chain, rows_of("2 _ 1")) == rows_of("_ 1 2")
+}
+
+test "a stable sort by any exact chain changes nothing" (sample: Sample) {
+  rows = sample.rows()
+  found = explain(rows, keys_of(model.width))
+  for chain in found.chains {
+    expect chain.is_exact() and found.sorted(chain, rows) == rows
+    for terms in model.readings(chain) {
+      expect rows.sorted_by(row => model.rank(row, terms)) == rows
+    }
+  }
 }

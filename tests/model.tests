@@ -1,0 +1,110 @@
+// A slow, plain version of the rules, which shares no code with the package, and generated tables
+// to compare the two on. Rows are as in tables.tests.
+
+import howsorted { Chain }
+
+pub const width = 3
+
+// A key with both of its choices made.
+pub data Term { key: Int, is_descending: Bool, is_missing_last: Bool } where 0 <= key < width
+
+fn terms_for(key: Int) -> List<Term> {
+  [false, true].flat_map(is_descending => [false, true].map(is_missing_last => Term {
+    key,
+    is_descending,
+    is_missing_last,
+  }))
+}
+
+// Returns numbers that put rows in the terms' order.
+pub fn rank(row: Str, terms: [Term]) -> List<Int> {
+  terms.map(term => match row[term.key] {
+    '_' => if term.is_missing_last { 1000 } else { -1000 }
+    else => if term.is_descending { -Int(row[term.key]) } else { Int(row[term.key]) }
+  })
+}
+
+pub data Evidence { decided: Int = 0, strays: List<Size> = [], ties: Int = 0 }
+
+// Returns what the last term says about the neighbors that the others tie.
+pub fn evidence(rows: [Text], terms: [Term]) -> Evidence {
+  earlier = terms[..terms.size - 1]
+  var seen = Evidence {}
+  for at in 1..rows.size {
+    if rank(rows[at - 1], earlier) != rank(rows[at], earlier) { continue }
+    a = rank(rows[at - 1], terms)
+    b = rank(rows[at], terms)
+    if a < b {
+      seen.decided += 1
+    } else if a > b {
+      seen.strays.push(at - 1)
+    } else {
+      seen.ties += 1
+    }
+  }
+
+  seen
+}
+
+fn can_follow(rows: [Text], terms: [Term], next: Term, max_strays: Int) -> Bool {
+  longer = terms + [next]
+  seen = evidence(rows, longer)
+  var backward = 0
+  for at in 1..rows.size {
+    if rank(rows[at - 1], longer) > rank(rows[at], longer) { backward += 1 }
+  }
+
+  backward <= max_strays
+    and seen.decided > seen.strays.size
+    and terms_for(next.key).all(rival => evidence(rows, terms + [rival]).decided <= seen.decided)
+}
+
+// Returns every list of terms that begins with `terms`, fits, and can't be continued.
+pub fn fitting(rows: [Text], max_strays: Int, terms: [Term] = []) -> List<List<Term>> {
+  var longer = List<List<Term>>()
+  for key in 0..width {
+    for next in terms_for(key) {
+      if can_follow(rows, terms, next, max_strays) {
+        longer.append(fitting(rows, max_strays, terms + [next]))
+      }
+    }
+  }
+
+  if longer.is_empty() and not terms.is_empty() { [terms] } else { longer }
+}
+
+// Returns each way to make the choices that a chain leaves open.
+pub fn readings(chain: Chain) -> List<List<Term>> {
+  var all: List<List<Term>> = [[]]
+  for step in chain.steps {
+    allowed = terms_for(step.key).filter(term => {
+      step.direction != (if term.is_descending { :ascending } else { :descending })
+        and step.missing != (if term.is_missing_last { :first } else { :last })
+    })
+
+    all = all.flat_map(terms => allowed.map(term => terms + [term]))
+  }
+
+  all
+}
+
+// With so few values, ties are common.
+pub type Cell = Int where 0 <= it <= 3
+pub type Allowance = Int where 0 <= it <= 3
+
+pub fn row_of(cells: [Cell; width]) -> Text { cells.map(cell => "_123"[cell..cell + 1]).join("") }
+
+// A table that someone sorted, and then moved a row or two in.
+pub data Sample { cells: List<[Cell; width]>, sorted_by: List<Term>, moves: List<(u8, u8)> }
+  where cells.size <= 12 and sorted_by.size <= width and moves.size <= 2
+
+pub fn Sample.rows(self) -> List<Text> {
+  var rows = @cells.map(row_of).sorted_by(row => rank(row, @sorted_by))
+  if rows.is_empty() { return rows }
+  for (source, target) in @moves {
+    row = rows.remove(Int(source) % rows.size)
+    rows.insert(Int(target) % (rows.size + 1), row)
+  }
+
+  rows
+}
