@@ -3,6 +3,7 @@
 pub module
 
 import ./chain as chains { is_before }
+import ./placement { agree, allowed_indexes }
 import ./search { Column }
 import ./sort_key { relate }
 
@@ -13,6 +14,8 @@ pub type Step = chains.Step
 pub type Direction = chains.Direction
 pub type End = chains.End
 pub type Unsettled = chains.Unsettled
+pub type Placement = placement.Placement
+pub type Candidate = placement.Candidate
 
 // Two keys have the same name, so a reader couldn't tell which one a chain means.
 pub data DuplicateKey { name: Text }
@@ -46,6 +49,12 @@ pub fn explain<Row>(rows: [Row], keys: [SortKey<Row>], max_strays: Size = 0) -> 
   })
 
   Explanation { rows, keys, chains: search.find_chains(columns, pair_count, max_strays) }
+}
+
+// Says where a new item belongs in the list.
+pub fn Explanation.place(self, item: Row) -> Placement fails ContradictoryKey {
+  if @rows.is_empty() { return :at(0) }
+  agree(@chains.map(chain => allowed_indexes(chain, @keys, @rows, item)))
 }
 
 // Returns any rows, stably sorted by one of the chains. It doesn't guess at a direction or an end

@@ -88,6 +88,16 @@ pub fn readings(chain: Chain) -> List<List<Term>> {
   all
 }
 
+// Returns the indexes where the fewest rows would be on the wrong side of the item.
+pub fn best_indexes(rows: [Text], terms: [Term], item: Str) -> List<Int> {
+  wrong = List.filled_by(rows.size + 1, index => {
+    rows[..index].count(row => rank(row, terms) > rank(item, terms))
+      + rows[index..].count(row => rank(row, terms) <= rank(item, terms))
+  })
+
+  List.filled_by(wrong.size, index => index).filter(index => wrong[index] == wrong.min())
+}
+
 // With so few values, ties are common.
 pub type Cell = Int where 0 <= it <= 3
 pub type Allowance = Int where 0 <= it <= 3
