@@ -16,6 +16,7 @@ pub type End = chains.End
 pub type Unsettled = chains.Unsettled
 pub type Placement = placement.Placement
 pub type Candidate = placement.Candidate
+pub type TooManyChains = search.TooManyChains
 
 // Two keys have the same name, so a reader couldn't tell which one a chain means.
 pub data DuplicateKey { name: Text }
@@ -34,8 +35,15 @@ pub type Explanation<Row> {
 
 // Finds every chain of `keys` that fits the order of `rows`, and follows each as far as it goes.
 // A chain may go backward at up to `max_strays` pairs of neighbors, over all of its keys.
-pub fn explain<Row>(rows: [Row], keys: [SortKey<Row>], max_strays: Size = 0) -> Explanation<Row>
-    fails DuplicateKey | ContradictoryKey {
+//
+// Keys that rise together, such as running totals, can fit in any order, so n of them may make n!
+// chains. Set `max_chains` to fail early on such a table.
+pub fn explain<Row>(
+  rows: [Row],
+  keys: [SortKey<Row>],
+  max_strays: Size = 0,
+  max_chains: Size? = none,
+) -> Explanation<Row> fails DuplicateKey | ContradictoryKey | TooManyChains {
   var names = Set<Text>()
   for key in keys {
     if names.has(key.name) { fail DuplicateKey { name: key.name } }
@@ -48,7 +56,11 @@ pub fn explain<Row>(rows: [Row], keys: [SortKey<Row>], max_strays: Size = 0) -> 
     relations: List.filled_by(pair_count, pair => relate(key, rows[pair], rows[pair + 1])),
   })
 
-  Explanation { rows, keys, chains: search.find_chains(columns, pair_count, max_strays) }
+  Explanation {
+    rows,
+    keys,
+    chains: search.find_chains(columns, pair_count, max_strays, max_chains),
+  }
 }
 
 // Says where a new item belongs in the list.

@@ -6,10 +6,30 @@ import ./sort_key { Relation }
 // What one key says about each pair of neighbors. Pair n is rows n and n + 1.
 pub data Column { name: Text, relations: List<Relation> }
 
+// More chains fit than the caller allowed. None are returned, since those that were left out might
+// disagree with the rest.
+pub data TooManyChains { max_chains: Size }
+
+TooManyChains is Shown {
+  fn text(self) -> Text { "more chains fit than max_chains, which is {@max_chains}" }
+}
+
 // Returns every chain that fits and can't be continued, with the best first.
-pub fn find_chains(columns: [Column], pair_count: Size, max_strays: Size) -> List<Chain> {
+pub fn find_chains(
+  columns: [Column],
+  pair_count: Size,
+  max_strays: Size,
+  max_chains: Size?,
+) -> List<Chain> fails TooManyChains {
   var chains = List<Chain>()
-  explore(columns, [], List.filled_by(pair_count, pair => Size(pair)), max_strays, edit chains)
+  explore(
+    columns,
+    [],
+    List.filled_by(pair_count, pair => Size(pair)),
+    max_strays,
+    max_chains,
+    edit chains,
+  )
   chains.sort_by(chain => (-chain.decided(), chain.stray_count(), chain.steps.size))
   chains
 }
@@ -21,18 +41,28 @@ fn explore(
   steps: [Step],
   tied: [Size],
   spare_strays: Size,
+  max_chains: Size?,
   edit chains: List<Chain>,
-) {
+) fails TooManyChains {
   var is_complete = true
   for key, column in columns {
     for step in fitting_steps(key, column, tied, spare_strays) {
       is_complete = false
       still_tied = tied.filter(pair => column.relations[pair] == :tie)
-      explore(columns, steps + [step], still_tied, spare_strays - step.strays.size, edit chains)
+      explore(
+        columns,
+        steps + [step],
+        still_tied,
+        spare_strays - step.strays.size,
+        max_chains,
+        edit chains,
+      )
     }
   }
 
-  if is_complete and not steps.is_empty() { chains.push(Chain { steps }) }
+  if not is_complete or steps.is_empty() { return }
+  if max_chains is some(limit) and chains.size >= limit { fail TooManyChains { max_chains: limit } }
+  chains.push(Chain { steps })
 }
 
 // Returns the ways that a key can come next. There's more than one only if strays leave two

@@ -1,4 +1,4 @@
-import howsorted { ContradictoryKey, DuplicateKey, SortKey, Step, explain }
+import howsorted { ContradictoryKey, DuplicateKey, SortKey, Step, TooManyChains, explain }
 import ./model { Allowance, Sample }
 import ./tables { described, keys_of, rows_of }
 
@@ -85,6 +85,25 @@ test "a comparator that contradicts itself is reported" {
   expect explain([1, 2, 2], [SortKey.new("size", is_at_most)]) fails ContradictoryKey {
     name: "size",
   }
+}
+
+fn has_reached(row: Int, milestone: Int) -> Bool { row > milestone }
+
+// Over the rows 0 to count, each of these decides one pair, so they fit in any order.
+fn milestones(count: Size) -> List<SortKey<Int>> {
+  List.filled_by(count, at => SortKey.by("past {at}", has_reached(_, at)))
+}
+
+test "max_chains allows exactly that many" {
+  rows = [0, 1, 2, 3, 4]
+  expect explain(rows, milestones(4)).chains.size == 24
+  expect explain(rows, milestones(4), max_chains: 24).chains.size == 24
+  expect explain(rows, milestones(4), max_chains: 23) fails TooManyChains { max_chains: 23 }
+}
+
+test "max_chains stops a search that would never finish" {
+  rows = List.filled_by(31, row => row)
+  expect explain(rows, milestones(30), max_chains: 100) fails TooManyChains { max_chains: 100 }
 }
 
 fn expect_the_models_chains(rows: [Text], max_strays: Size) {
