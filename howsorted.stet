@@ -4,7 +4,7 @@ pub module
 
 import ./chain as chains { is_before }
 import ./placement { agree, allowed_indexes }
-import ./search { Column }
+import ./search { Column, Search }
 import ./sort_key { relate }
 
 pub type SortKey<Row> = sort_key.SortKey<Row>
@@ -59,7 +59,7 @@ pub fn explain<Row>(
   Explanation {
     rows,
     keys,
-    chains: search.find_chains(columns, pair_count, max_strays, max_chains),
+    chains: Search { columns, pair_count, max_strays, max_chains }.find_chains(),
   }
 }
 

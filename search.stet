@@ -1,10 +1,25 @@
 // Finds the chains that fit. It never sees the rows, only how each key relates their neighbors.
 
 import ./chain { Chain, Direction, End, Step, judge }
+import ./fit { backward_pairs, fits, has_true_evidence, pairs_with, tied_pairs, votes_add_up }
 import ./sort_key { Relation }
 
 // What one key says about each pair of neighbors. Pair n is rows n and n + 1.
 pub data Column { name: Text, relations: List<Relation> }
+
+fn Column.ties_among(self, pairs: [Size]) -> List<Size> {
+  proved require every pair in pairs { pair < @relations.size }
+  claim result == pairs_with(self, pairs, :tie)
+
+  pairs.filter(pair => @relations[pair] == :tie)
+}
+
+fn Column.strays_among(self, pairs: [Size], direction: Direction?, missing: End?) -> List<Size> {
+  proved require every pair in pairs { pair < @relations.size }
+  claim result == backward_pairs(self, pairs, direction, missing)
+
+  pairs.filter(pair => judge(@relations[pair], direction, missing) == :after)
+}
 
 // More chains fit than the caller allowed. None are returned, since those that were left out might
 // disagree with the rest.
@@ -14,60 +29,67 @@ TooManyChains is Shown {
   fn text(self) -> Text { "more chains fit than max_chains, which is {@max_chains}" }
 }
 
+pub data Search { columns: List<Column>, pair_count: Size, max_strays: Size, max_chains: Size? }
+  where columns.all(column => column.relations.size == pair_count)
+
 // Returns every chain that fits and can't be continued, with the best first.
-pub fn find_chains(
-  columns: [Column],
-  pair_count: Size,
-  max_strays: Size,
-  max_chains: Size?,
-) -> List<Chain> fails TooManyChains {
+pub fn Search.find_chains(self) -> List<Chain> fails TooManyChains {
+  claim if succeeds {
+    every chain in result { @allows(chain.steps) }
+  }
+
   var chains = List<Chain>()
-  explore(
-    columns,
-    [],
-    List.filled_by(pair_count, pair => Size(pair)),
-    max_strays,
-    max_chains,
-    edit chains,
-  )
+  @explore([], List.filled_by(@pair_count, pair => Size(pair)), edit chains)
   chains.sort_by(chain => (-chain.decided(), chain.stray_count(), chain.steps.size))
   chains
 }
 
+spec fn Search.allows(self, steps: [Step]) -> Bool {
+  fits(steps, @columns, @pair_count) and steps.sum(step => step.strays.size) <= @max_strays
+}
+
 // Adds each chain that begins with `steps`, which leave the pairs in `tied` undecided. A key that's
 // already in `steps` ties all of those, so it can't be chosen twice.
-fn explore(
-  columns: [Column],
-  steps: [Step],
-  tied: [Size],
-  spare_strays: Size,
-  max_chains: Size?,
-  edit chains: List<Chain>,
-) fails TooManyChains {
+fn Search.explore(self, steps: [Step], tied: [Size], edit chains: List<Chain>) fails TooManyChains {
+  proved require @allows(steps) and tied == tied_pairs(steps, @columns, @pair_count)
+  proved require every pair in tied { pair < @pair_count }
+  proved require every chain in chains { @allows(chain.steps) }
+  claim every chain in chains { @allows(chain.steps) }
+  claim terminates
+  decreases tied.size
+
+  spare_strays = @max_strays - steps.sum(step => step.strays.size)
   var is_complete = true
-  for key, column in columns {
+  for key, column in @columns {
+    invariant every chain in chains { @allows(chain.steps) }
+
     for step in fitting_steps(key, column, tied, spare_strays) {
+      invariant every chain in chains { @allows(chain.steps) }
+
       is_complete = false
-      still_tied = tied.filter(pair => column.relations[pair] == :tie)
-      explore(
-        columns,
-        steps + [step],
-        still_tied,
-        spare_strays - step.strays.size,
-        max_chains,
-        edit chains,
-      )
+      still_tied = column.ties_among(tied)
+      prove (steps + [step])[..steps.size] == steps
+      prove still_tied == tied_pairs(steps + [step], @columns, @pair_count)
+
+      // allow(deep-input): Each level uses up one of the caller's keys.
+      @explore(steps + [step], still_tied, edit chains)
     }
   }
 
   if not is_complete or steps.is_empty() { return }
-  if max_chains is some(limit) and chains.size >= limit { fail TooManyChains { max_chains: limit } }
+  if @max_chains is some(max_chains) and chains.size >= max_chains {
+    fail TooManyChains { max_chains }
+  }
+
   chains.push(Chain { steps })
 }
 
 // Returns the ways that a key can come next. There's more than one only if strays leave two
 // directions or two ends with equal support.
 fn fitting_steps(key: Size, column: Column, tied: [Size], spare_strays: Size) -> List<Step> {
+  proved require every pair in tied { pair < column.relations.size }
+  claim every step in result { is_sound(step, key, column, tied, spare_strays) }
+
   by_value = count_votes(column, tied, :rises, :falls)
   by_missing = count_votes(column, tied, :missing_first, :missing_last)
   decided = by_value.majority() + by_missing.majority()
@@ -78,20 +100,35 @@ fn fitting_steps(key: Size, column: Column, tied: [Size], spare_strays: Size) ->
 
   var steps = List<Step>()
   for direction in by_value.winners(Direction.ascending, Direction.descending) {
+    invariant every step in steps { is_sound(step, key, column, tied, spare_strays) }
+
     for missing in by_missing.winners(End.first, End.last) {
-      strays = tied.filter(pair => judge(column.relations[pair], direction, missing) == :after)
+      invariant every step in steps { is_sound(step, key, column, tied, spare_strays) }
+
+      strays = column.strays_among(tied, direction, missing)
       ties = tied.size - decided - stray_count
-      steps.push(Step { key, name: column.name, direction, missing, decided, strays, ties })
+      step = Step { key, name: column.name, direction, missing, decided, strays, ties }
+      proof votes_add_up(column, tied, direction, missing)
+      prove has_true_evidence(step, column, tied)
+      steps.push(step)
     }
   }
 
   steps
 }
 
+spec fn is_sound(step: Step, key: Int, column: Column, tied: [Int], spare_strays: Int) -> Bool {
+  step.key == key and step.strays.size <= spare_strays and has_true_evidence(step, column, tied)
+}
+
 // How many pairs support each of two opposite choices.
 type Votes { one: Size, other: Size }
 
 fn count_votes(column: Column, pairs: [Size], one: Relation, other: Relation) -> Votes {
+  proved require every pair in pairs { pair < column.relations.size }
+  claim result.one == pairs_with(column, pairs, one).size
+  claim result.other == pairs_with(column, pairs, other).size
+
   Votes {
     one: pairs.count(pair => column.relations[pair] == one),
     other: pairs.count(pair => column.relations[pair] == other),
@@ -103,6 +140,12 @@ fn Votes.minority(self) -> Size { min(@one, @other) }
 
 // Returns the choice with more support, or both in a draw, or just none if neither has any.
 fn Votes.winners<Choice: Plain>(self, one: Choice, other: Choice) -> List<Choice?> {
+  claim every choice in result {
+    (choice is none and @one == 0 and @other == 0)
+      or (identical(choice, some(one)) and @one >= @other)
+      or (identical(choice, some(other)) and @other >= @one)
+  }
+
   if @majority() == 0 { return [none] }
   if @one == @other { return [one, other] }
   if @one > @other { [one] } else { [other] }
