@@ -17,6 +17,19 @@ pub data Candidate { index: Size, chains: List<Size> }
 
 // Combines the indexes that each chain allows into one answer.
 pub fn agree(indexes_by_chain: [List<Size>]) -> Placement {
+  spec all = indexes_by_chain.flat_map(allowed => allowed)
+  claim match result {
+    :unexplained => all.size == 0
+    :at(agreed) => all.size > 0 and every index in all { index == agreed }
+    :ambiguous(candidates) => (any a in all {
+      any b in all { a != b }
+    })
+      and (every index in all {
+        any candidate in candidates { candidate.index == index }
+      })
+      and every candidate in candidates { all.has(candidate.index) }
+  }
+
   var indexes = indexes_by_chain.flat_map(allowed => allowed).sorted()
   indexes.dedup()
   if indexes.is_empty() { return :unexplained }
@@ -41,6 +54,8 @@ pub fn allowed_indexes<Row>(
     settled_versions(chain.steps[open.step]).flat_map(step => {
       var settled = copy chain
       settled.steps[open.step] = step
+
+      // allow(may-not-terminate): Each level settles one more of the chain's steps.
       allowed_indexes(settled, keys, rows, item)
     })
   }
@@ -73,9 +88,28 @@ fn best_indexes<Row>(chain: Chain, keys: [SortKey<Row>], rows: [Row], item: Row)
 // Given which rows belong after the item, returns the indexes that leave the fewest rows on the
 // wrong side of it.
 fn cleanest_cuts(belongs_after: [Bool]) -> List<Size> {
+  claim result.size > 0
+  claim every cut in result {
+    cut <= belongs_after.size and every other in 0..=belongs_after.size {
+      misplaced_by(belongs_after, cut) <= misplaced_by(belongs_after, other)
+    }
+  }
+
+  // Whatever the other rows do, the item is in order with the two beside it.
+  claim every cut in result {
+    (cut == 0 or not belongs_after[cut - 1]) and (cut == belongs_after.size or belongs_after[cut])
+  }
+
   var misplaced = belongs_after.count(is_after => not is_after)
   var fewest = misplaced, cuts: List<Size> = [0]
   for at, is_after in belongs_after {
+    invariant misplaced == misplaced_by(belongs_after, at) and cuts.size > 0
+    invariant every other in 0..=at { fewest <= misplaced_by(belongs_after, other) }
+    invariant every cut in cuts { cut <= at and misplaced_by(belongs_after, cut) == fewest }
+    invariant every cut in cuts {
+      (cut == 0 or not belongs_after[cut - 1]) and (cut == at or belongs_after[cut])
+    }
+
     misplaced += if is_after { 1 } else { -1 }
     if misplaced < fewest {
       fewest = misplaced
@@ -86,4 +120,11 @@ fn cleanest_cuts(belongs_after: [Bool]) -> List<Size> {
   }
 
   cuts
+}
+
+spec fn misplaced_by(belongs_after: [Bool], cut: Int) -> Int {
+  require 0 <= cut <= belongs_after.size
+
+  belongs_after[..cut].count(is_after => is_after)
+    + belongs_after[cut..].count(is_after => not is_after)
 }
