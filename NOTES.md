@@ -1,5 +1,10 @@
 # Notes
 
+## Open questions about the spec
+- **Should a key that decides no pair make a place ambiguous?** If every row is in one club, then club is in no chain, and a player from another club is placed by the other keys alone. We take "never included" to cover placing too.
+- **Should an exact chain also be returned by itself when a key with strays continues it?** Today it's only there as the start of the longer chain. Returning both would make most places ambiguous whenever a stray is in a later key.
+- **Is a tie a disagreement?** Each chain puts an item after the rows that it ties with. If another chain puts it among those rows, we call that ambiguous, though one place would suit both.
+
 ## Rules that must always hold
 1. Stable sorting my list by an exact chain gives the list back unchanged.
 2. A key that decides no neighboring pair is never in a chain.
@@ -7,3 +12,14 @@
 4. I get every chain that fits, each followed as far as it goes.
 5. If the fitting chains disagree about where my new item belongs, I'm told that it's ambiguous.
 6. Adding an item where I'm told to never puts it out of order with its neighbors.
+
+## Other rules
+- A key has one direction and one end for missing values, across all the runs of ties that it looks inside.
+- Two missing values tie.
+- However many strays are allowed, a key has to decide more pairs than it has strays.
+- A key takes the direction, and the end, that more pairs support. In a draw, each makes its own chain.
+- A stray pair isn't a tie, so later keys don't look at it.
+- Chains that rank equally are in the order of the caller's keys.
+- Every fitting chain has a say in where an item belongs, whatever its rank.
+- If strays leave several places equally good for one chain, the answer is ambiguous.
+- A list with fewer than two rows, or whose rows all tie, has no chains. An item's place in it is `:unexplained`, except that in an empty list it's 0.
