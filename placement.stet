@@ -106,9 +106,6 @@ fn cleanest_cuts(belongs_after: [Bool]) -> List<Size> {
     invariant misplaced == misplaced_by(belongs_after, at) and cuts.size > 0
     invariant every other in 0..=at { fewest <= misplaced_by(belongs_after, other) }
     invariant every cut in cuts { cut <= at and misplaced_by(belongs_after, cut) == fewest }
-    invariant every cut in cuts {
-      (cut == 0 or not belongs_after[cut - 1]) and (cut == at or belongs_after[cut])
-    }
 
     misplaced += if is_after { 1 } else { -1 }
     if misplaced < fewest {

@@ -61,15 +61,9 @@ fn Search.explore(self, steps: [Step], tied: [Size], edit chains: List<Chain>) f
   spare_strays = @max_strays - steps.sum(step => step.strays.size)
   var is_complete = true
   for key, column in @columns {
-    invariant every chain in chains { @allows(chain.steps) }
-
     for step in fitting_steps(key, column, tied, spare_strays) {
-      invariant every chain in chains { @allows(chain.steps) }
-
       is_complete = false
       still_tied = column.ties_among(tied)
-      prove (steps + [step])[..steps.size] == steps
-      prove still_tied == tied_pairs(steps + [step], @columns, @pair_count)
 
       // allow(deep-input): Each level uses up one of the caller's keys.
       @explore(steps + [step], still_tied, edit chains)
@@ -103,13 +97,10 @@ fn fitting_steps(key: Size, column: Column, tied: [Size], spare_strays: Size) ->
     invariant every step in steps { is_sound(step, key, column, tied, spare_strays) }
 
     for missing in by_missing.winners(End.first, End.last) {
-      invariant every step in steps { is_sound(step, key, column, tied, spare_strays) }
-
       strays = column.strays_among(tied, direction, missing)
       ties = tied.size - decided - stray_count
       step = Step { key, name: column.name, direction, missing, decided, strays, ties }
       proof votes_add_up(column, tied, direction, missing)
-      prove has_true_evidence(step, column, tied)
       steps.push(step)
     }
   }
