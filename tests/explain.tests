@@ -1,4 +1,6 @@
 import howsorted { ContradictoryKey, DuplicateKey, SortKey, Step, TooManyChains, explain }
+import random
+import ./large { draw_table }
 import ./model { Allowance, Sample }
 import ./tables { described, keys_of, rows_of }
 
@@ -106,10 +108,10 @@ test "max_chains stops a search that would never finish" {
   expect explain(rows, milestones(30), max_chains: 100) fails TooManyChains { max_chains: 100 }
 }
 
-fn expect_the_models_chains(rows: [Text], max_strays: Size) {
-  chains = explain(rows, keys_of(model.width), max_strays).chains
+fn expect_the_models_chains(rows: [Text], keys: [SortKey<Text>], max_strays: Size) {
+  chains = explain(rows, keys, max_strays).chains
   actual = chains.flat_map(model.readings)
-  expected = model.fitting(rows, max_strays)
+  expected = model.fitting(rows, keys.size, max_strays)
   expect actual.size == expected.size and Set.of(actual) == Set.of(expected)
   expect chains.map(chain => (-chain.decided(), chain.stray_count(), chain.steps.size)).is_sorted()
 
@@ -124,16 +126,23 @@ fn expect_the_models_chains(rows: [Text], max_strays: Size) {
 }
 
 test "the chains and their evidence are the model's" (sample: Sample, max_strays: Allowance) {
-  expect_the_models_chains(sample.rows(), max_strays)
+  expect_the_models_chains(sample.rows(), keys_of(model.width), max_strays)
+}
+
+test "they're the model's for long, wide tables" (seed: u64) {
+  var rng = random.new(seed)
+  drawn = draw_table(edit rng)
+  expect_the_models_chains(drawn.rows, drawn.keys, drawn.max_strays)
 }
 
 test "they're the model's for every small table" {
   choices = rows_of("__0 _10 _20 1_0 110 120 2_0 210 220")
+  keys = keys_of(3)
   for a in choices {
     for b in choices {
       for c in choices {
-        for d in choices { expect_the_models_chains([a, b, c, d], 1) }
-        expect_the_models_chains([a, b, c], 0)
+        for d in choices { expect_the_models_chains([a, b, c, d], keys, 1) }
+        expect_the_models_chains([a, b, c], keys, 0)
       }
     }
   }

@@ -3,12 +3,10 @@
 
 import howsorted { Chain }
 
-pub const width = 3
-
 // A key with both of its choices made.
-pub data Term { key: Int, is_descending: Bool, is_missing_last: Bool } where 0 <= key < width
+pub data Term { key: Size, is_descending: Bool, is_missing_last: Bool }
 
-fn terms_for(key: Int) -> List<Term> {
+fn terms_for(key: Size) -> List<Term> {
   [false, true].flat_map(is_descending => [false, true].map(is_missing_last => Term {
     key,
     is_descending,
@@ -60,12 +58,17 @@ fn can_follow(rows: [Text], terms: [Term], next: Term, max_strays: Int) -> Bool 
 }
 
 // Returns every list of terms that begins with `terms`, fits, and can't be continued.
-pub fn fitting(rows: [Text], max_strays: Int, terms: [Term] = []) -> List<List<Term>> {
+pub fn fitting(
+  rows: [Text],
+  key_count: Size,
+  max_strays: Int,
+  terms: [Term] = [],
+) -> List<List<Term>> {
   var longer = List<List<Term>>()
-  for key in 0..width {
+  for key in 0..key_count {
     for next in terms_for(key) {
       if can_follow(rows, terms, next, max_strays) {
-        longer.append(fitting(rows, max_strays, terms + [next]))
+        longer.append(fitting(rows, key_count, max_strays, terms + [next]))
       }
     }
   }
@@ -90,13 +93,19 @@ pub fn readings(chain: Chain) -> List<List<Term>> {
 
 // Returns the indexes where the fewest rows would be on the wrong side of the item.
 pub fn best_indexes(rows: [Text], terms: [Term], item: Str) -> List<Int> {
+  is_later = rows.map(row => rank(row, terms) > rank(item, terms))
   wrong = List.filled_by(rows.size + 1, index => {
-    rows[..index].count(row => rank(row, terms) > rank(item, terms))
-      + rows[index..].count(row => rank(row, terms) <= rank(item, terms))
+    is_later[..index].count(later => later) + is_later[index..].count(later => not later)
   })
 
-  List.filled_by(wrong.size, index => index).filter(index => wrong[index] == wrong.min())
+  fewest = wrong.min()
+  List.filled_by(wrong.size, index => index).filter(index => wrong[index] == fewest)
 }
+
+// How many keys a Sample has.
+pub const width = 3
+
+pub type SampleTerm = Term where it.key < width
 
 // With so few values, ties are common.
 pub type Cell = Int where 0 <= it <= 3
@@ -105,7 +114,7 @@ pub type Allowance = Int where 0 <= it <= 3
 pub fn row_of(cells: [Cell; width]) -> Text { cells.map(cell => "_123"[cell..cell + 1]).join("") }
 
 // A table that someone sorted, and then moved a row or two in.
-pub data Sample { cells: List<[Cell; width]>, sorted_by: List<Term>, moves: List<(u8, u8)> }
+pub data Sample { cells: List<[Cell; width]>, sorted_by: List<SampleTerm>, moves: List<(u8, u8)> }
   where cells.size <= 12 and sorted_by.size <= width and moves.size <= 2
 
 pub fn Sample.rows(self) -> List<Text> {

@@ -1,4 +1,6 @@
-import howsorted { Candidate, Placement, explain }
+import howsorted { Candidate, Placement, SortKey, explain }
+import random
+import ./large { draw_row, draw_table }
 import ./model { Allowance, Cell, Sample }
 import ./tables { keys_of, rows_of }
 
@@ -58,6 +60,30 @@ test "a list with no chain gives no place, unless it's empty" {
   expect place("2", "") == :at(0)
 }
 
+test "a fourth, fifth or sixth key can decide the place" {
+  rows = "111113 111111 111133 111311 113111 131111 311111"
+  expect place("111112", rows) == :at(1)
+  expect place("111121", rows) == :at(2)
+  expect place("111211", rows) == :at(3)
+}
+
+fn expect_the_models_places(rows: [Text], keys: [SortKey<Text>], max_strays: Size, item: Text) {
+  found = explain(rows, keys, max_strays)
+  placement = found.place(item)
+  expected = model.fitting(rows, keys.size, max_strays)
+    .flat_map(terms => model.best_indexes(rows, terms, item))
+  expect indexes(placement) == Set.of(expected).keys().sorted()
+
+  :ambiguous(candidates) = placement else return
+  expect candidates.size >= 2
+  for at, chain in found.chains {
+    allowed = model.readings(chain).flat_map(terms => model.best_indexes(rows, terms, item))
+    for candidate in candidates {
+      expect candidate.chains.has(at) == allowed.has(candidate.index)
+    }
+  }
+}
+
 test "the places are the model's" (
   sample: Sample,
   cells: [Cell; model.width],
@@ -65,20 +91,15 @@ test "the places are the model's" (
 ) {
   rows = sample.rows()
   if rows.is_empty() { return }
-  item = model.row_of(cells)
-  found = explain(rows, keys_of(model.width), max_strays)
-  placement = found.place(item)
-  expected =
-    model.fitting(rows, max_strays).flat_map(terms => model.best_indexes(rows, terms, item))
-  expect indexes(placement) == Set.of(expected).keys().sorted()
+  expect_the_models_places(rows, keys_of(model.width), max_strays, model.row_of(cells))
+}
 
-  :ambiguous(candidates) = placement else return
-  expect candidates.size >= 2
-  for candidate in candidates {
-    for at, chain in found.chains {
-      expect candidate.chains.has(at) == model.readings(chain)
-        .any(terms => model.best_indexes(rows, terms, item).has(candidate.index))
-    }
+fn expect_order_with_neighbors(rows: [Text], keys: [SortKey<Text>], max_strays: Size, item: Text) {
+  found = explain(rows, keys, max_strays)
+  :at(index) = found.place(item) else return
+  trio = rows[..index].last_items(1) + [item] + rows[index..].first_items(1)
+  for terms in found.chains.flat_map(model.readings) {
+    expect trio.map(row => model.rank(row, terms)).is_sorted()
   }
 }
 
@@ -87,12 +108,13 @@ test "an item that's added where it belongs is in order with its neighbors" (
   cells: [Cell; model.width],
   max_strays: Allowance,
 ) {
-  rows = sample.rows()
-  item = model.row_of(cells)
-  found = explain(rows, keys_of(model.width), max_strays)
-  :at(index) = found.place(item) else return
-  trio = rows[..index].last_items(1) + [item] + rows[index..].first_items(1)
-  for terms in found.chains.flat_map(model.readings) {
-    expect trio.map(row => model.rank(row, terms)).is_sorted()
-  }
+  expect_order_with_neighbors(sample.rows(), keys_of(model.width), max_strays, model.row_of(cells))
+}
+
+test "in a long, wide table, the places are the model's, and in order" (seed: u64) {
+  var rng = random.new(seed)
+  drawn = draw_table(edit rng)
+  item = draw_row(edit rng, drawn.rows, drawn.keys.size)
+  expect_the_models_places(drawn.rows, drawn.keys, drawn.max_strays, item)
+  expect_order_with_neighbors(drawn.rows, drawn.keys, drawn.max_strays, item)
 }

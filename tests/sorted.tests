@@ -1,4 +1,6 @@
 import howsorted { Unsettled, explain }
+import random
+import ./large { draw_table }
 import ./model { Sample }
 import ./tables { keys_of, rows_of }
 
@@ -35,4 +37,21 @@ test "a stable sort by any exact chain changes nothing" (sample: Sample) {
       expect rows.sorted_by(row => model.rank(row, terms)) == rows
     }
   }
+}
+
+test "nor does it change a long, wide table" (seed: u64) {
+  var rng = random.new(seed)
+  drawn = draw_table(edit rng)
+  found = explain(drawn.rows, drawn.keys, drawn.max_strays)
+  for chain in found.chains {
+    if chain.is_exact() { expect found.sorted(chain, drawn.rows) == drawn.rows }
+  }
+}
+
+test "the sort is stable on thousands of rows" {
+  mixed = List.filled_by(6000, at => "{at * at % 7}#{at * 31 % 6007}")
+  in_order = ["4", "2", "1", "0"].flat_map(digit => mixed.filter(row => row.starts_with(digit)))
+  found = explain(in_order, keys_of(1))
+  expect found.sorted(found.chains[0], in_order) == in_order
+  expect found.sorted(found.chains[0], mixed) == in_order
 }

@@ -1,12 +1,31 @@
 // Small tables for the tests. In a table such as "1a 2_", each word is a row and each character is
-// a cell, where _ is missing. The keys x, y and z read the first, second and third cells.
+// a cell, where _ is missing. The keys x, y, z, u, v and w read the cells in that order.
 
 import howsorted { Explanation, SortKey }
 
 pub fn rows_of(text: Str) -> List<Text> { text.words().map(word => copy word) }
 
 pub fn keys_of(width: Size) -> List<SortKey<Text>> {
-  List.filled_by(width, at => SortKey.by_optional("xyz"[at..at + 1], cell(_, at)))
+  List.filled_by(width, at => key_of(at, :by_optional))
+}
+
+pub type KeyMaker = by | by_optional | comparator
+
+// However it's made, the key orders the cells in the same way.
+pub fn key_of(at: Int, maker: KeyMaker) -> SortKey<Text> {
+  name = "xyzuvw"[at..at + 1]
+  match maker {
+    :by => SortKey.by(name, cell_or_nan(_, at))
+    :by_optional => SortKey.by_optional(name, cell(_, at))
+    :comparator => SortKey.new(name, has_lower_cell(_, _, at), is_blank(_, at))
+  }
+}
+
+fn is_blank(row: Text, at: Int) -> Bool { row[at] == '_' }
+fn has_lower_cell(a: Text, b: Text, at: Int) -> Bool { a[at] < b[at] }
+
+fn cell_or_nan(row: Text, at: Int) -> F64 {
+  if row[at] == '_' { 0.0 / 0.0 } else { F64(row[at]) }
 }
 
 fn cell(row: Text, at: Int) -> u8? {
