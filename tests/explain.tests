@@ -2,7 +2,7 @@ import howsorted { ContradictoryKey, DuplicateKey, SortKey, Step, TooManyChains,
 import random
 import ./large { draw_table }
 import ./model { Allowance, Sample }
-import ./tables { described, keys_of, rows_of }
+import ./tables { described, is_at_most, keys_of, rows_of }
 
 fn chains_of(text: Str) -> List<Text> {
   rows = rows_of(text)
@@ -80,8 +80,6 @@ test "there's no chain if every key goes backward or ties" {
 test "two keys can't share a name" {
   expect explain(rows_of("1 2"), keys_of(1) + keys_of(1)) fails DuplicateKey { name: "x" }
 }
-
-fn is_at_most(a: Int, b: Int) -> Bool { a <= b }
 
 test "a comparator that contradicts itself is reported" {
   expect explain([1, 2, 2], [SortKey.new("size", is_at_most)]) fails ContradictoryKey {

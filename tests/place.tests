@@ -1,8 +1,8 @@
-import howsorted { Candidate, Placement, SortKey, explain }
+import howsorted { Candidate, ContradictoryKey, Placement, SortKey, explain }
 import random
 import ./large { draw_row, draw_table }
 import ./model { Allowance, Cell, Sample }
-import ./tables { keys_of, rows_of }
+import ./tables { is_at_most, keys_of, rows_of }
 
 fn place(item: Str, text: Str, max_strays: Size = 0) -> Placement {
   explain(rows_of(text), keys_of(item.size), max_strays).place(item)
@@ -58,6 +58,12 @@ test "an item between two swapped rows has two places" {
 test "a list with no chain gives no place, unless it's empty" {
   expect place("2", each("1 3 2", "1", "2 2")) == :unexplained
   expect place("2", "") == :at(0)
+}
+
+test "a comparator that contradicts itself on the item is reported" {
+  rows = [1, 2, 3, each(4, 0)]
+  keys = [SortKey.new("size", is_at_most)]
+  expect explain(rows, keys, max_strays: 1).place(2) fails ContradictoryKey { name: "size" }
 }
 
 test "a fourth, fifth or sixth key can decide the place" {

@@ -1,8 +1,8 @@
-import howsorted { Unsettled, explain }
+import howsorted { Chain, ContradictoryKey, Explanation, SortKey, Unsettled, explain }
 import random
-import ./large { draw_table }
-import ./model { Sample }
-import ./tables { keys_of, rows_of }
+import ./large { draw_row, draw_table }
+import ./model { Allowance, Sample }
+import ./tables { is_at_most, keys_of, rows_of }
 
 test "an exact chain reproduces the list, even the rows that it leaves tied" {
   rows = rows_of("2_z 2_a 2ab 2bz 2ba 2bm 1ac")
@@ -54,4 +54,58 @@ test "the sort is stable on thousands of rows" {
   found = explain(in_order, keys_of(1))
   expect found.sorted(found.chains[0], in_order) == in_order
   expect found.sorted(found.chains[0], mixed) == in_order
+}
+
+test "a chain with strays moves them to where they belong" {
+  rows = rows_of("1a 1b 1d 1c 3a 2a 4a")
+  found = explain(rows, keys_of(2), max_strays: 2)
+  expect "{found.chains[0]}" == "x ascending, then y ascending"
+  expect found.sorted(found.chains[0], rows) == rows_of("1a 1b 1c 1d 2a 3a 4a")
+}
+
+test "a comparator that contradicts itself on the new rows is reported" {
+  rows = [1, 2]
+  keys = [SortKey.new("size", is_at_most)]
+  found = explain(rows, keys)
+  expect found.sorted(found.chains[0], [3, 1, 3]) fails ContradictoryKey { name: "size" }
+}
+
+// A sort has to fail if two ways to make the chain's open choices give different orders.
+fn expect_the_models_order(found: Explanation<Text>, chain: Chain, rows: [Text]) {
+  readings = model.readings(chain)
+  orders = readings.map(terms => rows.sorted_by(row => model.rank(row, terms)))
+  in_order = found.sorted(chain, rows) catch Unsettled(open) {
+    // The step that's blamed has to change the order by itself.
+    expect open.name == chain.steps[open.step].name
+    expect readings.any(other => {
+      var terms = copy readings[0]
+      terms[open.step] = other[open.step]
+      rows.sorted_by(row => model.rank(row, terms)) != orders[0]
+    })
+
+    return
+  }
+
+  for order in orders { expect in_order == order }
+}
+
+test "other rows get the model's order, or Unsettled if it has several" (
+  sample: Sample,
+  other: Sample,
+  max_strays: Allowance,
+) {
+  rows = sample.rows()
+  found = explain(rows, keys_of(model.width), max_strays)
+  for chain in found.chains { expect_the_models_order(found, chain, other.rows()) }
+}
+
+test "so do rows that are added to a long, wide table" (seed: u64) {
+  var rng = random.new(seed)
+  drawn = draw_table(edit rng)
+  var rows = copy drawn.rows
+  for _ in 0..rng.below(8) { rows.push(draw_row(edit rng, rows, drawn.keys.size)) }
+  if rng.below(2) == 0 { rng.shuffle(edit rows) }
+
+  found = explain(drawn.rows, drawn.keys, drawn.max_strays)
+  for chain in found.chains { expect_the_models_order(found, chain, rows) }
 }

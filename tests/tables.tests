@@ -33,3 +33,6 @@ fn cell(row: Text, at: Int) -> u8? {
 }
 
 pub fn described(found: Explanation<Text>) -> List<Text> { found.chains.map(chain => "{chain}") }
+
+// A faulty comparator, which puts each of two equal numbers before the other.
+pub fn is_at_most(a: Int, b: Int) -> Bool { a <= b }
