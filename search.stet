@@ -40,7 +40,12 @@ pub fn Search.find_chains(self) -> List<Chain> fails TooManyChains {
 
   var chains = List<Chain>()
   @explore([], List.filled_by(@pair_count, pair => Size(pair)), edit chains)
-  chains.sort_by(chain => (-chain.decided(), chain.stray_count(), chain.steps.size))
+
+  // They aren't found in the order of their keys, since each side of a draw is followed in turn.
+  chains.sort_by(chain => {
+    (-chain.decided(), chain.stray_count(), chain.steps.size, chain.steps.map(step => step.key))
+  })
+
   chains
 }
 

@@ -94,6 +94,13 @@ fn milestones(count: Size) -> List<SortKey<Int>> {
   List.filled_by(count, at => SortKey.by("past {at}", has_reached(_, at)))
 }
 
+test "many chains of equal rank stay in the order of the caller's keys" {
+  rows = [0, 1, 2, 3, 4, 5]
+  orders =
+    explain(rows, milestones(5).reversed()).chains.map(chain => chain.steps.map(step => step.key))
+  expect orders.size == 120 and orders.is_sorted()
+}
+
 test "max_chains allows exactly that many" {
   rows = [0, 1, 2, 3, 4]
   expect explain(rows, milestones(4)).chains.size == 24
@@ -112,6 +119,7 @@ fn expect_the_models_chains(rows: [Text], keys: [SortKey<Text>], max_strays: Siz
   expected = model.fitting(rows, keys.size, max_strays)
   expect actual.size == expected.size and Set.of(actual) == Set.of(expected)
   expect chains.map(chain => (-chain.decided(), chain.stray_count(), chain.steps.size)).is_sorted()
+  expect actual.map(terms => model.standing(rows, terms)).is_sorted()
 
   for chain in chains {
     for terms in model.readings(chain) {

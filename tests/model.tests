@@ -76,6 +76,20 @@ pub fn fitting(
   if longer.is_empty() and not terms.is_empty() { [terms] } else { longer }
 }
 
+// The lower this is, the earlier a chain comes: by the pairs that it decides, its strays, its
+// length, and then the order of the caller's keys.
+pub fn standing(rows: [Text], terms: [Term]) -> (Int, Int, Int, List<Size>) {
+  var forward = 0, backward = 0
+  for at in 1..rows.size {
+    a = rank(rows[at - 1], terms)
+    b = rank(rows[at], terms)
+    if a < b { forward += 1 }
+    if a > b { backward += 1 }
+  }
+
+  (-forward, backward, terms.size, terms.map(term => term.key))
+}
+
 // Returns each way to make the choices that a chain leaves open.
 pub fn readings(chain: Chain) -> List<List<Term>> {
   var all: List<List<Term>> = [[]]

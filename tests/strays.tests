@@ -40,3 +40,12 @@ test "the end with less support isn't offered" {
 test "a chain that explains more of the list comes first, even with a stray" {
   expect chains_of("a2 a1 b3 b4", 1) == ["y ascending", "x ascending"]
 }
+
+test "chains that begin with a draw are still in the order of the caller's keys" {
+  expect chains_of("__1 ___ __1 111 __2", 1) == [
+    "z ascending (missing first), then x (missing first)",
+    "z ascending (missing last), then x (missing first)",
+    "z ascending (missing first), then y (missing first)",
+    "z ascending (missing last), then y (missing first)",
+  ]
+}
