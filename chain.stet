@@ -1,5 +1,6 @@
 // A chain of keys that explains a list's order, with the evidence for each key.
 
+import ./order { are_consistent, later_steps_only_break_ties, verdict }
 import ./sort_key { ContradictoryKey, Relation, SortKey, relate }
 
 pub type Direction = ascending | descending
@@ -24,6 +25,8 @@ pub data Step {
   // How many pairs it leaves tied.
   ties: Size,
 }
+
+pub spec fn is_open(step: Step) -> Bool { step.direction is none or step.missing is none }
 
 Step is Shown {
   fn text(self) -> Text {
@@ -82,7 +85,18 @@ Unsettled is Shown {
 // Whether the chain puts `a` strictly before `b`.
 pub fn is_before<Row>(chain: Chain, keys: [SortKey<Row>], a: Row, b: Row) -> Bool
     fails ContradictoryKey | Unsettled {
+  spec said = verdict(chain.steps, keys, a, b)
+  claim if succeeds { said != :unsettled and result == (said == :before) }
+  claim if fails Unsettled(open) {
+    said == :unsettled and open.step < chain.steps.size and is_open(chain.steps[open.step])
+  }
+
+  claim if are_consistent(keys) { never fails ContradictoryKey }
+
   for at, step in chain.steps {
+    invariant verdict(chain.steps[..at], keys, a, b) == :tied
+
+    proof later_steps_only_break_ties(chain.steps, at + 1, keys, a, b)
     match judge(relate(keys[step.key], a, b), step.direction, step.missing) {
       :tied => {}
       :before => return true

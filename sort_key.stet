@@ -34,6 +34,8 @@ pub fn SortKey.by<Row, Value: Ordered>(
   take name: Text,
   take value_of: fn(Row) -> Value,
 ) -> SortKey<Row> {
+  claim is_consistent(result)
+
   SortKey { name, before: is_less(_, _, value_of), is_missing: has_nan(_, value_of) }
 }
 
@@ -42,10 +44,36 @@ pub fn SortKey.by_optional<Row, Value: Ordered>(
   take name: Text,
   take value_of: fn(Row) -> Value?,
 ) -> SortKey<Row> {
+  claim is_consistent(result)
+
   SortKey { name, before: is_some_and_less(_, _, value_of), is_missing: has_none(_, value_of) }
 }
 
+// The key's comparator is a strict weak order on the rows that have a value.
+pub spec fn is_consistent<Row>(key: SortKey<Row>) -> Bool {
+  every a: Row {
+    every b: Row {
+      if not key.is_missing(a) and not key.is_missing(b) and key.before(a, b) {
+        not key.before(b, a)
+          and every c: Row { key.is_missing(c) or key.before(a, c) or key.before(c, b) }
+      }
+    }
+  }
+}
+
+pub spec fn relation<Row>(key: SortKey<Row>, a: Row, b: Row) -> Relation {
+  if key.is_missing(a) {
+    return if key.is_missing(b) { :tie } else { :missing_first }
+  }
+
+  if key.is_missing(b) { return :missing_last }
+  if key.before(a, b) { :rises } else if key.before(b, a) { :falls } else { :tie }
+}
+
 pub fn relate<Row>(key: SortKey<Row>, a: Row, b: Row) -> Relation fails ContradictoryKey {
+  claim if succeeds { result == relation(key, a, b) }
+  claim if is_consistent(key) { succeeds }
+
   match (key.is_missing(a), key.is_missing(b)) {
     (true, true) => :tie
     (true, false) => :missing_first
