@@ -1,8 +1,22 @@
 // What it means for a chain to fit, in the terms that the search's claims use. None of it runs.
 
-import ./chain { Direction, End, Step }
+import ./chain { Direction, End, Step, judge }
+import ./order { decides_a_pair, explains, is_reported, step_verdict, verdict }
 import ./search { Column }
-import ./sort_key { Relation }
+import ./sort_key { Relation, SortKey, relation }
+
+pub spec fn are_columns_of<Row>(columns: [Column], keys: [SortKey<Row>], rows: [Row]) -> Bool {
+  columns.size == keys.size
+    and every at in 0..keys.size { is_column_of(columns[at], keys[at], rows) }
+}
+
+pub spec fn is_column_of<Row>(column: Column, key: SortKey<Row>, rows: [Row]) -> Bool {
+  column.name == key.name
+    and column.relations.size == max(rows.size - 1, 0)
+    and every pair in 0..rows.size - 1 {
+      column.relations[pair] == relation(key, rows[pair], rows[pair + 1])
+    }
+}
 
 // Each step has true evidence about the pairs that the steps before it leave tied.
 pub spec fn fits(steps: [Step], columns: [Column], pair_count: Int) -> Bool {
@@ -29,8 +43,8 @@ pub spec fn has_true_evidence(step: Step, column: Column, pairs: [Int]) -> Bool 
     and step.decided + step.strays.size + step.ties == pairs.size
 }
 
-pub spec fn pairs_with(column: Column, pairs: [Int], relation: Relation) -> [Int] {
-  pairs.filter(pair => column.relations.get(pair) == relation)
+pub spec fn pairs_with(column: Column, pairs: [Int], wanted: Relation) -> [Int] {
+  pairs.filter(pair => column.relations.get(pair) == wanted)
 }
 
 spec fn forward_pairs(column: Column, pairs: [Int], direction: Direction?, missing: End?) -> [Int] {
@@ -93,5 +107,99 @@ pub proof fn votes_add_up(column: Column, pairs: [Int], direction: Direction?, m
 
   if pairs.size > 0 {
     votes_add_up(column, pairs[..pairs.size - 1], direction, missing)
+  }
+}
+
+// What the search proves about the columns is true of the rows that they came from.
+pub proof fn fit_explains_rows<Row>(
+  steps: [Step],
+  columns: [Column],
+  keys: [SortKey<Row>],
+  rows: [Row],
+) {
+  spec pair_count = max(rows.size - 1, 0)
+
+  require are_columns_of(columns, keys, rows), fits(steps, columns, pair_count)
+
+  claim explains(steps, keys, rows)
+
+  prove every pair in 0..rows.size - 1 {
+    is_reported(steps, pair, verdict(steps, keys, rows[pair], rows[pair + 1]))
+  } by {
+    fit_explains_pair(steps, columns, keys, rows, pair)
+  }
+
+  if steps.last() is some(last) {
+    earlier = steps[..steps.size - 1]
+    fit_explains_rows(earlier, columns, keys, rows)
+    prove is_column_of(columns[last.key], keys[last.key], rows)
+    tied = tied_pairs(earlier, columns, pair_count)
+    pair = forward_pairs(columns[last.key], tied, last.direction, last.missing)[0]
+    prove tied.has(pair) and 0 <= pair < rows.size - 1
+    fit_explains_pair(earlier, columns, keys, rows, pair)
+    prove step_verdict(last, keys, rows[pair], rows[pair + 1]) == :before
+    prove decides_a_pair(earlier, last, keys, rows)
+    prove every at in 0..earlier.size {
+      steps[..at] == earlier[..at] and decides_a_pair(earlier[..at], earlier[at], keys, rows)
+    }
+  }
+}
+
+proof fn fit_explains_pair<Row>(
+  steps: [Step],
+  columns: [Column],
+  keys: [SortKey<Row>],
+  rows: [Row],
+  pair: Int,
+) {
+  require 0 <= pair < rows.size - 1
+  require are_columns_of(columns, keys, rows), fits(steps, columns, rows.size - 1)
+
+  spec said = verdict(steps, keys, rows[pair], rows[pair + 1])
+  claim tied_pairs(steps, columns, rows.size - 1).has(pair) == (said == :tied)
+  claim is_reported(steps, pair, said)
+
+  if steps.last() is some(last) {
+    earlier = steps[..steps.size - 1]
+    fit_explains_pair(earlier, columns, keys, rows, pair)
+    prove is_column_of(columns[last.key], keys[last.key], rows)
+    prove columns[last.key].relations[pair] == relation(keys[last.key], rows[pair], rows[pair + 1])
+    evidence_covers_pair(last, columns[last.key], tied_pairs(earlier, columns, rows.size - 1), pair)
+    prove steps == earlier + [last]
+  }
+}
+
+proof fn evidence_covers_pair(step: Step, column: Column, pairs: [Int], pair: Int) {
+  require has_true_evidence(step, column, pairs), 0 <= pair < column.relations.size
+
+  spec said = judge(column.relations[pair], step.direction, step.missing)
+  claim if pairs.has(pair) { said != :unsettled }
+  claim (any stray in step.strays { stray == pair }) == (pairs.has(pair) and said == :after)
+  claim pairs_with(column, pairs, :tie).has(pair) == (pairs.has(pair) and said == :tied)
+
+  unsettled_pair_is_uncounted(column, pairs, step.direction, step.missing, pair)
+  prove backward_pairs(column, pairs, step.direction, step.missing).has(pair)
+    == (pairs.has(pair) and said == :after)
+}
+
+proof fn unsettled_pair_is_uncounted(
+  column: Column,
+  pairs: [Int],
+  direction: Direction?,
+  missing: End?,
+  pair: Int,
+) {
+  require 0 <= pair < column.relations.size
+
+  spec counted = forward_pairs(column, pairs, direction, missing).size
+    + backward_pairs(column, pairs, direction, missing).size
+    + pairs_with(column, pairs, :tie).size
+  claim counted <= pairs.size
+  claim if pairs.has(pair) and judge(column.relations[pair], direction, missing) == :unsettled {
+    counted < pairs.size
+  }
+
+  if pairs.size > 0 {
+    unsettled_pair_is_uncounted(column, pairs[..pairs.size - 1], direction, missing, pair)
   }
 }

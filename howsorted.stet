@@ -3,9 +3,11 @@
 pub module
 
 import ./chain as chains { is_before }
+import ./fit { are_columns_of, fit_explains_rows }
+import ./order { explains }
 import ./placement { agree, allowed_indexes }
 import ./search { Column, Search }
-import ./sort_key { relate }
+import ./sort_key
 
 pub type SortKey<Row> = sort_key.SortKey<Row>
 pub type ContradictoryKey = sort_key.ContradictoryKey
@@ -32,6 +34,7 @@ pub type Explanation<Row> {
   // The best is first. There are none if no key explains the order.
   pub readonly chains: List<Chain>,
 }
+  claim every chain in @chains { explains(chain.steps, @keys, @rows) }
 
 // Finds every chain of `keys` that fits the order of `rows`, and follows each as far as it goes.
 // A chain may go backward at up to `max_strays` pairs of neighbors, over all of its keys.
@@ -50,17 +53,16 @@ pub fn explain<Row>(
     names.add(key.name)
   }
 
+  columns = keys.map(key => Column.of(key, rows))
   pair_count = max(rows.size - 1, 0)
-  columns = keys.map(key => Column {
-    name: key.name,
-    relations: List.filled_by(pair_count, pair => relate(key, rows[pair], rows[pair + 1])),
-  })
-
-  Explanation {
-    rows,
-    keys,
-    chains: Search { columns, pair_count, max_strays, max_chains }.find_chains(),
+  finder = Search { columns, pair_count, max_strays, max_chains }
+  found = finder.find_chains()
+  prove are_columns_of(finder.columns, keys, rows)
+  prove every chain in found { explains(chain.steps, keys, rows) } by {
+    fit_explains_rows(chain.steps, finder.columns, keys, rows)
   }
+
+  Explanation { rows, keys, chains: found }
 }
 
 // Says where a new item belongs in the list.

@@ -19,6 +19,35 @@ pub spec fn step_verdict<Row>(step: Step, keys: [SortKey<Row>], a: Row, b: Row) 
   judge(relation(keys[step.key], a, b), step.direction, step.missing)
 }
 
+// The steps name the caller's keys, each decides a pair of these rows, and every pair of neighbors
+// is in order, except for exactly those that are listed as strays.
+pub spec fn explains<Row>(steps: [Step], keys: [SortKey<Row>], rows: [Row]) -> Bool {
+  (every step in steps { step.key < keys.size and keys[step.key].name == step.name })
+    and (every at in 0..steps.size { decides_a_pair(steps[..at], steps[at], keys, rows) })
+    and every pair in 0..rows.size - 1 {
+      is_reported(steps, pair, verdict(steps, keys, rows[pair], rows[pair + 1]))
+    }
+}
+
+pub spec fn decides_a_pair<Row>(
+  earlier: [Step],
+  step: Step,
+  keys: [SortKey<Row>],
+  rows: [Row],
+) -> Bool {
+  any pair in 0..rows.size - 1 {
+    verdict(earlier, keys, rows[pair], rows[pair + 1]) == :tied
+      and step_verdict(step, keys, rows[pair], rows[pair + 1]) == :before
+  }
+}
+
+pub spec fn is_reported(steps: [Step], pair: Int, said: Verdict) -> Bool {
+  said != :unsettled
+    and (said == :after) == any step in steps {
+      any stray in step.strays { stray == pair }
+    }
+}
+
 pub proof fn later_steps_only_break_ties<Row>(
   steps: [Step],
   count: Int,

@@ -1,11 +1,24 @@
 // Finds the chains that fit. It never sees the rows, only how each key relates their neighbors.
 
 import ./chain { Chain, Direction, End, Step, judge }
-import ./fit { backward_pairs, fits, has_true_evidence, pairs_with, tied_pairs, votes_add_up }
-import ./sort_key { Relation }
+import ./fit {
+  backward_pairs, fits, has_true_evidence, is_column_of, pairs_with, tied_pairs, votes_add_up,
+}
+import ./sort_key { ContradictoryKey, Relation, SortKey, is_consistent, relate }
 
 // What one key says about each pair of neighbors. Pair n is rows n and n + 1.
 pub data Column { name: Text, relations: List<Relation> }
+
+pub fn Column.of<Row>(key: SortKey<Row>, rows: [Row]) -> Column fails ContradictoryKey {
+  claim if succeeds { is_column_of(result, key, rows) }
+  claim if is_consistent(key) { succeeds }
+
+  pair_count = max(rows.size - 1, 0)
+  Column {
+    name: key.name,
+    relations: List.filled_by(pair_count, pair => relate(key, rows[pair], rows[pair + 1])),
+  }
+}
 
 fn Column.ties_among(self, pairs: [Size]) -> List<Size> {
   proved require every pair in pairs { pair < @relations.size }
