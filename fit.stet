@@ -18,13 +18,15 @@ pub spec fn is_column_of<Row>(column: Column, key: SortKey<Row>, rows: [Row]) ->
     }
 }
 
-// Each step has true evidence about the pairs that the steps before it leave tied.
+// Each step has true evidence about the pairs that the steps before it leave tied, and that
+// evidence supports it.
 pub spec fn fits(steps: [Step], columns: [Column], pair_count: Int) -> Bool {
   last = steps.last() else return true
   earlier = steps[..steps.size - 1]
   fits(earlier, columns, pair_count)
     and last.key < columns.size
     and has_true_evidence(last, columns[last.key], tied_pairs(earlier, columns, pair_count))
+    and is_supported(last, columns[last.key], tied_pairs(earlier, columns, pair_count))
 }
 
 pub spec fn tied_pairs(steps: [Step], columns: [Column], pair_count: Int) -> [Int] {
@@ -41,6 +43,26 @@ pub spec fn has_true_evidence(step: Step, column: Column, pairs: [Int]) -> Bool 
     and step.strays == backward_pairs(column, pairs, step.direction, step.missing)
     and step.ties == pairs_with(column, pairs, :tie).size
     and step.decided + step.strays.size + step.ties == pairs.size
+}
+
+// The step is right more often than wrong. It makes each choice that any of the pairs shows, and
+// never the one that fewer of them support.
+pub spec fn is_supported(step: Step, column: Column, pairs: [Int]) -> Bool {
+  rises = pairs_with(column, pairs, :rises).size
+  falls = pairs_with(column, pairs, :falls).size
+  firsts = pairs_with(column, pairs, :missing_first).size
+  lasts = pairs_with(column, pairs, :missing_last).size
+  step.decided > step.strays.size
+    and (match step.direction {
+      some(:ascending) => rises > 0 and rises >= falls
+      some(:descending) => falls > 0 and falls >= rises
+      none => rises == 0 and falls == 0
+    })
+    and (match step.missing {
+      some(:first) => firsts > 0 and firsts >= lasts
+      some(:last) => lasts > 0 and lasts >= firsts
+      none => firsts == 0 and lasts == 0
+    })
 }
 
 pub spec fn pairs_with(column: Column, pairs: [Int], wanted: Relation) -> [Int] {

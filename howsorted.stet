@@ -6,7 +6,7 @@ import ./chain as chains { is_before }
 import ./fit { are_columns_of, fit_explains_rows }
 import ./order { explains }
 import ./placement { agree, allowed_indexes }
-import ./search { Column, Search }
+import ./search { Search }
 import ./sort_key
 
 pub type SortKey<Row> = sort_key.SortKey<Row>
@@ -47,15 +47,29 @@ pub fn explain<Row>(
   max_strays: Size = 0,
   max_chains: Size? = none,
 ) -> Explanation<Row> fails DuplicateKey | ContradictoryKey | TooManyChains {
+  claim if succeeds {
+    identical(result.rows, rows) and identical(result.keys, keys)
+  }
+
+  // The chains are exactly those that fit, within the allowance, and can't be continued.
+  claim if succeeds and Search.of(rows, keys, max_strays, max_chains) returns whole {
+    every chain: Chain { result.chains.has(chain) == whole.is_answer(chain.steps) }
+  }
+
+  claim if succeeds {
+    every chain in result.chains { chain.steps.sum(step => step.strays.size) <= max_strays }
+  }
+
+  claim if succeeds and max_chains is some(limit) { result.chains.size <= limit }
+  claim if max_chains is none { never fails TooManyChains }
+
   var names = Set<Text>()
   for key in keys {
     if names.has(key.name) { fail DuplicateKey { name: key.name } }
     names.add(key.name)
   }
 
-  columns = keys.map(key => Column.of(key, rows))
-  pair_count = max(rows.size - 1, 0)
-  finder = Search { columns, pair_count, max_strays, max_chains }
+  finder = Search.of(rows, keys, max_strays, max_chains)
   found = finder.find_chains()
   prove are_columns_of(finder.columns, keys, rows)
   prove every chain in found { explains(chain.steps, keys, rows) } by {

@@ -1,15 +1,17 @@
-// Finds the chains that fit. It never sees the rows, only how each key relates their neighbors.
+// Finds the chains that fit. It reads the rows once, to see how each key relates their neighbors.
 
 import ./chain { Chain, Direction, End, Step, judge }
 import ./fit {
-  backward_pairs, fits, has_true_evidence, is_column_of, pairs_with, tied_pairs, votes_add_up,
+  are_columns_of, backward_pairs, fits, has_true_evidence, is_column_of, is_supported, pairs_with,
+  tied_pairs, votes_add_up,
 }
+import ./order { are_consistent }
 import ./sort_key { ContradictoryKey, Relation, SortKey, is_consistent, relate }
 
 // What one key says about each pair of neighbors. Pair n is rows n and n + 1.
 pub data Column { name: Text, relations: List<Relation> }
 
-pub fn Column.of<Row>(key: SortKey<Row>, rows: [Row]) -> Column fails ContradictoryKey {
+fn Column.of<Row>(key: SortKey<Row>, rows: [Row]) -> Column fails ContradictoryKey {
   claim if succeeds { is_column_of(result, key, rows) }
   claim if is_consistent(key) { succeeds }
 
@@ -45,10 +47,39 @@ TooManyChains is Shown {
 pub data Search { columns: List<Column>, pair_count: Size, max_strays: Size, max_chains: Size? }
   where columns.all(column => column.relations.size == pair_count)
 
+pub fn Search.of<Row>(
+  rows: [Row],
+  keys: [SortKey<Row>],
+  max_strays: Size,
+  max_chains: Size?,
+) -> Search fails ContradictoryKey {
+  claim if succeeds {
+    are_columns_of(result.columns, keys, rows)
+      and result.pair_count == max(rows.size - 1, 0)
+      and result.max_strays == max_strays
+      and result.max_chains == max_chains
+  }
+
+  claim if are_consistent(keys) { succeeds }
+
+  columns = keys.map(key => Column.of(key, rows))
+  Search { columns, pair_count: max(rows.size - 1, 0), max_strays, max_chains }
+}
+
 // Returns every chain that fits and can't be continued, with the best first.
 pub fn Search.find_chains(self) -> List<Chain> fails TooManyChains {
   claim if succeeds {
-    every chain in result { @allows(chain.steps) }
+    every chain in result { @is_answer(chain.steps) }
+  }
+
+  // No chain is left out.
+  claim every wanted: Chain {
+    if succeeds and @is_answer(wanted.steps) { result.has(wanted) }
+  }
+
+  claim match @max_chains {
+    some(limit) => fails or result.size <= limit
+    none => succeeds
   }
 
   var chains = List<Chain>()
@@ -62,6 +93,11 @@ pub fn Search.find_chains(self) -> List<Chain> fails TooManyChains {
   chains
 }
 
+// The steps fit, and no step could follow them.
+pub spec fn Search.is_answer(self, steps: [Step]) -> Bool {
+  steps.size > 0 and @allows(steps) and every next: Step { not @allows(steps + [next]) }
+}
+
 spec fn Search.allows(self, steps: [Step]) -> Bool {
   fits(steps, @columns, @pair_count) and steps.sum(step => step.strays.size) <= @max_strays
 }
@@ -71,20 +107,112 @@ spec fn Search.allows(self, steps: [Step]) -> Bool {
 fn Search.explore(self, steps: [Step], tied: [Size], edit chains: List<Chain>) fails TooManyChains {
   proved require @allows(steps) and tied == tied_pairs(steps, @columns, @pair_count)
   proved require every pair in tied { pair < @pair_count }
-  proved require every chain in chains { @allows(chain.steps) }
-  claim every chain in chains { @allows(chain.steps) }
+  proved require every chain in chains { @is_answer(chain.steps) }
+  proved require if @max_chains is some(limit) { chains.size <= limit }
+  claim every chain in chains { @is_answer(chain.steps) }
+  claim every wanted: Chain {
+    if (old chains).has(wanted) { chains.has(wanted) }
+  }
+
+  claim every wanted: Chain {
+    if succeeds and @is_answer(wanted.steps) and steps.is_prefix_of(wanted.steps) {
+      chains.has(wanted)
+    }
+  }
+
+  claim match @max_chains {
+    some(limit) => chains.size <= limit
+    none => succeeds
+  }
+
   claim terminates
   decreases tied.size
 
   spare_strays = @max_strays - steps.sum(step => step.strays.size)
   var is_complete = true
   for key, column in @columns {
-    for step in fitting_steps(key, column, tied, spare_strays) {
+    invariant every chain in chains { @is_answer(chain.steps) }
+    invariant if @max_chains is some(limit) { chains.size <= limit }
+    invariant every wanted: Chain {
+      if (old chains).has(wanted) { chains.has(wanted) }
+    }
+
+    invariant is_complete or not @is_answer(steps)
+    invariant every next: Step {
+      if is_complete and next.key < key { not @allows(steps + [next]) }
+    }
+
+    invariant every wanted: Chain {
+      if @continues(wanted, steps) and wanted.steps[steps.size].key < key { chains.has(wanted) }
+    }
+
+    next_steps = fitting_steps(key, column, tied, spare_strays)
+    prove every next: Step {
+      next_steps.has(next) == (next.key == key and @allows(steps + [next]))
+    } by {
+      one_more_step(self, steps, next)
+    }
+
+    for at, step in next_steps {
+      invariant every chain in chains { @is_answer(chain.steps) }
+      invariant if @max_chains is some(limit) { chains.size <= limit }
+      invariant every wanted: Chain {
+        if (old chains).has(wanted) { chains.has(wanted) }
+      }
+
+      invariant if is_complete { at == 0 } else { not @is_answer(steps) }
+      invariant every next: Step {
+        if is_complete and next.key < key { not @allows(steps + [next]) }
+      }
+
+      invariant every wanted: Chain {
+        if @continues(wanted, steps)
+            and (wanted.steps[steps.size].key < key
+              or next_steps[..at].has(wanted.steps[steps.size])) {
+          chains.has(wanted)
+        }
+      }
+
+      prove next_steps.has(step)
+      proof one_more_step(self, steps, step)
+      prove @allows(steps + [step])
+      prove every wanted: Chain {
+        if @continues(wanted, steps) and wanted.steps[steps.size] == step {
+          (steps + [step]).is_prefix_of(wanted.steps)
+        }
+      }
+
       is_complete = false
       still_tied = column.ties_among(tied)
 
       // allow(deep-input): Each level uses up one of the caller's keys.
       @explore(steps + [step], still_tied, edit chains)
+    }
+
+    prove every wanted: Chain {
+      if @continues(wanted, steps) and wanted.steps[steps.size].key == key {
+        next_steps.has(wanted.steps[steps.size])
+      }
+    } by {
+      next_step_is_allowed(self, wanted, steps)
+    }
+  }
+
+  prove every next: Step {
+    if @allows(steps + [next]) { next.key < @columns.size }
+  } by {
+    one_more_step(self, steps, next)
+  }
+
+  prove every wanted: Chain {
+    if @continues(wanted, steps) { chains.has(wanted) }
+  } by {
+    next_step_is_allowed(self, wanted, steps)
+  }
+
+  prove every wanted: Chain {
+    if @is_answer(wanted.steps) and steps.is_prefix_of(wanted.steps) {
+      @continues(wanted, steps) or wanted.steps == steps
     }
   }
 
@@ -96,29 +224,103 @@ fn Search.explore(self, steps: [Step], tied: [Size], edit chains: List<Chain>) f
   chains.push(Chain { steps })
 }
 
+// The chain is an answer that begins with `steps`, and has more.
+spec fn Search.continues(self, chain: Chain, steps: [Step]) -> Bool {
+  @is_answer(chain.steps) and steps.is_prefix_of(chain.steps) and steps.size < chain.steps.size
+}
+
+proof fn one_more_step(search: Search, steps: [Step], next: Step) {
+  require search.allows(steps)
+
+  spec tied = tied_pairs(steps, search.columns, search.pair_count)
+  spec spare_strays = search.max_strays - steps.sum(step => step.strays.size)
+  claim search.allows(steps + [next])
+    == (next.key < search.columns.size
+      and is_sound(next, next.key, search.columns[next.key], tied, spare_strays))
+
+  prove (steps + [next])[..steps.size] == steps
+}
+
+proof fn next_step_is_allowed(search: Search, chain: Chain, steps: [Step]) {
+  require search.continues(chain, steps)
+  claim search.allows(steps + [chain.steps[steps.size]])
+
+  start_is_allowed(search, chain.steps, steps.size + 1)
+  prove chain.steps[..steps.size + 1] == steps + [chain.steps[steps.size]]
+}
+
+proof fn start_is_allowed(search: Search, steps: [Step], count: Int) {
+  require search.allows(steps), 0 <= count <= steps.size
+  claim search.allows(steps[..count])
+
+  if count < steps.size { start_is_allowed(search, steps[..steps.size - 1], count) }
+}
+
 // Returns the ways that a key can come next. There's more than one only if strays leave two
 // directions or two ends with equal support.
 fn fitting_steps(key: Size, column: Column, tied: [Size], spare_strays: Size) -> List<Step> {
   proved require every pair in tied { pair < column.relations.size }
-  claim every step in result { is_sound(step, key, column, tied, spare_strays) }
+  claim every step: Step {
+    result.has(step) == is_sound(step, key, column, tied, spare_strays)
+  }
 
   by_value = count_votes(column, tied, :rises, :falls)
   by_missing = count_votes(column, tied, :missing_first, :missing_last)
   decided = by_value.majority() + by_missing.majority()
   stray_count = by_value.minority() + by_missing.minority()
 
+  prove every wanted: Step {
+    if is_sound(wanted, key, column, tied, spare_strays) {
+      wanted.decided == decided and wanted.strays.size == stray_count
+    }
+  } by {
+    votes_add_up(column, tied, wanted.direction, wanted.missing)
+  }
+
   // A key has to be right more often than wrong, or any key would fit the last few ties.
   if stray_count > spare_strays or decided <= stray_count { return [] }
 
-  var steps = List<Step>()
-  for direction in by_value.winners(Direction.ascending, Direction.descending) {
-    invariant every step in steps { is_sound(step, key, column, tied, spare_strays) }
+  directions = by_value.winners(Direction.ascending, Direction.descending)
+  ends = by_missing.winners(End.first, End.last)
+  prove every wanted: Step {
+    if is_sound(wanted, key, column, tied, spare_strays) {
+      directions.has(wanted.direction) and ends.has(wanted.missing)
+    }
+  }
 
-    for missing in by_missing.winners(End.first, End.last) {
+  var steps = List<Step>()
+  for directions_done, direction in directions {
+    invariant every step in steps { is_sound(step, key, column, tied, spare_strays) }
+    invariant every wanted: Step {
+      if is_sound(wanted, key, column, tied, spare_strays)
+          and directions[..directions_done].has(wanted.direction) {
+        steps.has(wanted)
+      }
+    }
+
+    for ends_done, missing in ends {
+      invariant every step in steps { is_sound(step, key, column, tied, spare_strays) }
+      invariant every wanted: Step {
+        if is_sound(wanted, key, column, tied, spare_strays)
+            and (directions[..directions_done].has(wanted.direction)
+              or (wanted.direction == direction and ends[..ends_done].has(wanted.missing))) {
+          steps.has(wanted)
+        }
+      }
+
       strays = column.strays_among(tied, direction, missing)
       ties = tied.size - decided - stray_count
       step = Step { key, name: column.name, direction, missing, decided, strays, ties }
       proof votes_add_up(column, tied, direction, missing)
+      prove is_sound(step, key, column, tied, spare_strays)
+      prove every wanted: Step {
+        if is_sound(wanted, key, column, tied, spare_strays)
+            and wanted.direction == direction
+            and wanted.missing == missing {
+          wanted == step
+        }
+      }
+
       steps.push(step)
     }
   }
@@ -127,7 +329,10 @@ fn fitting_steps(key: Size, column: Column, tied: [Size], spare_strays: Size) ->
 }
 
 spec fn is_sound(step: Step, key: Int, column: Column, tied: [Int], spare_strays: Int) -> Bool {
-  step.key == key and step.strays.size <= spare_strays and has_true_evidence(step, column, tied)
+  step.key == key
+    and step.strays.size <= spare_strays
+    and has_true_evidence(step, column, tied)
+    and is_supported(step, column, tied)
 }
 
 // How many pairs support each of two opposite choices.
@@ -151,8 +356,20 @@ fn Votes.minority(self) -> Size { min(@one, @other) }
 fn Votes.winners<Choice: Plain>(self, one: Choice, other: Choice) -> List<Choice?> {
   claim every choice in result {
     (choice is none and @one == 0 and @other == 0)
-      or (identical(choice, some(one)) and @one >= @other)
-      or (identical(choice, some(other)) and @other >= @one)
+      or (identical(choice, some(one)) and @one > 0 and @one >= @other)
+      or (identical(choice, some(other)) and @other > 0 and @other >= @one)
+  }
+
+  claim if @one == 0 and @other == 0 {
+    any choice in result { choice is none }
+  }
+
+  claim if @one > 0 and @one >= @other {
+    any choice in result { identical(choice, some(one)) }
+  }
+
+  claim if @other > 0 and @other >= @one {
+    any choice in result { identical(choice, some(other)) }
   }
 
   if @majority() == 0 { return [none] }
