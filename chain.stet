@@ -1,6 +1,6 @@
 // A chain of keys that explains a list's order, with the evidence for each key.
 
-import ./order { are_consistent, later_steps_only_break_ties, verdict }
+import ./order { are_consistent, has_no_strays, later_steps_only_break_ties, verdict }
 import ./sort_key { ContradictoryKey, Relation, SortKey, relate }
 
 pub type Direction = ascending | descending
@@ -46,7 +46,11 @@ pub fn Chain.decided(self) -> Int { @steps.sum(step => step.decided) }
 pub fn Chain.stray_count(self) -> Int { @steps.sum(step => step.strays.size) }
 
 // Whether the chain never goes backward, so that a stable sort by it leaves the list unchanged.
-pub fn Chain.is_exact(self) -> Bool { @stray_count() == 0 }
+pub fn Chain.is_exact(self) -> Bool {
+  claim result == has_no_strays(@steps)
+
+  @stray_count() == 0
+}
 
 Chain is Shown {
   fn text(self) -> Text { @steps.map(step => "{step}").join(", then ") }

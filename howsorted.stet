@@ -4,7 +4,7 @@ pub module
 
 import ./chain as chains { is_before }
 import ./fit { are_columns_of, fit_explains_rows }
-import ./order { explains }
+import ./order { are_consistent, exact_chain_reproduces_rows, explains, has_no_strays, reproduces }
 import ./placement { agree, allowed_indexes }
 import ./search { Search }
 import ./sort_key
@@ -35,6 +35,12 @@ pub type Explanation<Row> {
   pub readonly chains: List<Chain>,
 }
   claim every chain in @chains { explains(chain.steps, @keys, @rows) }
+  // Any stable sort by an exact chain gives the list back.
+  claim every chain in @chains {
+    if are_consistent(@keys) and has_no_strays(chain.steps) {
+      reproduces(chain.steps, @keys, @rows)
+    }
+  }
 
 // Finds every chain of `keys` that fits the order of `rows`, and follows each as far as it goes.
 // A chain may go backward at up to `max_strays` pairs of neighbors, over all of its keys.
@@ -76,6 +82,12 @@ pub fn explain<Row>(
     fit_explains_rows(chain.steps, finder.columns, keys, rows)
   }
 
+  prove every chain in found {
+    if are_consistent(keys) and has_no_strays(chain.steps) { reproduces(chain.steps, keys, rows) }
+  } by {
+    exact_chain_reproduces_rows(chain.steps, keys, rows)
+  }
+
   Explanation { rows, keys, chains: found }
 }
 
@@ -90,6 +102,10 @@ pub fn Explanation.place(self, item: Row) -> Placement fails ContradictoryKey {
 pub fn Explanation.sorted<Row: Copy>(self, chain: Chain, rows: [Row]) -> List<Row>
     fails ContradictoryKey | Unsettled {
   require chain.steps.all(step => step.key < @keys.size and @keys[step.key].name == step.name)
+
+  // No row is lost or repeated, whatever the keys do. Their order is only tested, since the prover
+  // can't follow `sort_with` when its comparison can fail.
+  claim if succeeds { is_permutation(result, rows) }
 
   var in_order = copy rows
   in_order.sort_with((a, b) => is_before(chain, @keys, a, b))

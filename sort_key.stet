@@ -107,3 +107,13 @@ fn has_none<Row, Value: Ordered>(row: Row, value_of: fn(Row) -> Value?) -> Bool 
 
 // Under `<`, a NaN would tie with everything, and 2, NaN, 1 would seem to be in order.
 fn is_nan<Value: Equal>(value: Value) -> Bool { value != value }
+
+pub proof fn relation_is_an_order<Row>(key: SortKey<Row>, a: Row, b: Row, c: Row) {
+  require is_consistent(key)
+  claim (relation(key, a, b) == :rises) == (relation(key, b, a) == :falls)
+  claim if relation(key, a, b) is :tie | :rises and relation(key, b, c) is :tie | :rises {
+    relation(key, a, c) == if relation(key, a, b) == :tie { relation(key, b, c) } else { :rises }
+  }
+
+  prove key.is_missing(a) or key.is_missing(b) or not key.before(a, b) or not key.before(b, a)
+}
