@@ -1,6 +1,11 @@
 // Works out where a new item belongs.
 
-import ./chain { Chain, Direction, End, Step, Unsettled, is_before }
+import ./belonging {
+  are_versions, can_search, is_cleanest, is_on_its_side, keeps_choices, later_rows, might_put,
+  misplaced_by, settles_item, suits_neighbors, with_step,
+}
+import ./chain { Chain, Direction, End, Step, Unsettled, is_before, is_open }
+import ./order { verdict }
 import ./sort_key { ContradictoryKey, SortKey }
 
 // An index says where to insert the item, so it runs from 0 to the list's size.
@@ -50,18 +55,68 @@ pub fn allowed_indexes<Row>(
   rows: [Row],
   item: Row,
 ) -> List<Size> fails ContradictoryKey {
+  claim if succeeds { are_places_for(result, chain, keys, rows, item) }
+  claim terminates
+  decreases chain.steps.count(step => is_open(step))
+
   best_indexes(chain, keys, rows, item) catch Unsettled(open) {
-    settled_versions(chain.steps[open.step]).flat_map(step => {
+    versions = settled_versions(chain.steps[open.step])
+    var indexes = List<Size>()
+    for done, step in versions {
+      invariant done == 0 or indexes.size > 0
+      invariant every index in indexes { suits_neighbors(chain.steps, keys, rows, item, index) }
+      invariant every index: Size {
+        if can_search(chain.steps, keys, rows) {
+          indexes.has(index) == any tried in 0..done {
+            might_put(with_step(chain, open.step, versions[tried]), keys, rows, item, index)
+          }
+        }
+      }
+
       var settled = copy chain
       settled.steps[open.step] = step
+      prove versions.has(step)
+      prove keeps_choices(step, chain.steps[open.step]) and not is_open(step)
+      prove settled == with_step(chain, open.step, step)
+      proof belonging.settling_keeps_order(chain, open.step, step, keys, rows, item)
 
-      // allow(may-not-terminate): Each level settles one more of the chain's steps.
-      allowed_indexes(settled, keys, rows, item)
-    })
+      // allow(deep-input): Each level settles one more of the chain's steps.
+      indexes.append(allowed_indexes(settled, keys, rows, item))
+    }
+
+    prove every index: Size {
+      if can_search(chain.steps, keys, rows) {
+        indexes.has(index) == might_put(chain, keys, rows, item, index)
+      }
+    } by {
+      belonging.versions_cover_readings(chain, open.step, versions, keys, rows, item, index)
+    }
+
+    indexes
   }
 }
 
+// There's at least one index, each suits its neighbors, and they're just those where the chain
+// might put the item.
+pub spec fn are_places_for<Row>(
+  indexes: [Size],
+  chain: Chain,
+  keys: [SortKey<Row>],
+  rows: [Row],
+  item: Row,
+) -> Bool {
+  indexes.size > 0
+    and (every index in indexes { suits_neighbors(chain.steps, keys, rows, item, index) })
+    and every index: Size {
+      if can_search(chain.steps, keys, rows) {
+        indexes.has(index) == might_put(chain, keys, rows, item, index)
+      }
+    }
+}
+
 fn settled_versions(step: Step) -> List<Step> {
+  claim result.size > 0 and are_versions(result, step)
+
   var versions = List<Step>()
   for direction in Direction.all {
     for missing in End.all {
@@ -77,12 +132,68 @@ fn settled_versions(step: Step) -> List<Step> {
 // The item goes after the rows that it ties with, as in a stable sort.
 fn best_indexes<Row>(chain: Chain, keys: [SortKey<Row>], rows: [Row], item: Row) -> List<Size>
     fails ContradictoryKey | Unsettled {
+  claim if succeeds { are_places_for(result, chain, keys, rows, item) }
+  claim if fails Unsettled(open) {
+    open.step < chain.steps.size and is_open(chain.steps[open.step])
+  }
+
   if chain.is_exact() {
-    [rows.partition_point(row => not is_before(chain, keys, item, row))]
+    index = binary_search(chain, keys, rows, item)
+    proof if can_search(chain.steps, keys, rows) {
+      belonging.search_finds_the_only_place(chain.steps, keys, rows, item, index)
+      prove every cut: Size { might_put(chain, keys, rows, item, cut) == (cut == index) } by {
+        belonging.readings_agree(chain, keys, rows, item, cut)
+      }
+    }
+
+    [index]
   } else {
     // A stray row could lead a binary search far from the right place.
-    cleanest_cuts(rows.map(row => is_before(chain, keys, item, row)))
+    var belongs_after = List<Bool>()
+    for done, row in rows {
+      invariant belongs_after.size == done and every at in 0..done {
+        verdict(chain.steps, keys, item, rows[at]) != :unsettled
+          and belongs_after[at] == (verdict(chain.steps, keys, item, rows[at]) == :before)
+      }
+
+      belongs_after.push(is_before(chain, keys, item, row))
+    }
+
+    prove belongs_after == later_rows(chain.steps, keys, rows, item)
+    prove every cut: Size {
+      might_put(chain, keys, rows, item, cut) == is_cleanest(belongs_after, cut)
+    } by {
+      belonging.readings_agree(chain, keys, rows, item, cut)
+    }
+
+    cleanest_cuts(belongs_after)
   }
+}
+
+// This is written out, since the prover can't follow `is_before` through `partition_point`.
+fn binary_search<Row>(chain: Chain, keys: [SortKey<Row>], rows: [Row], item: Row) -> Size
+    fails ContradictoryKey | Unsettled {
+  claim if succeeds {
+    result <= rows.size
+      and is_on_its_side(chain.steps, keys, rows, item, result, result - 1)
+      and is_on_its_side(chain.steps, keys, rows, item, result, result)
+  }
+
+  claim if fails Unsettled(open) {
+    open.step < chain.steps.size and is_open(chain.steps[open.step])
+  }
+
+  var low: Size = 0, high: Size = rows.size
+  while low < high {
+    invariant low <= high <= rows.size
+    invariant low == 0 or verdict(chain.steps, keys, item, rows[low - 1]) is :after | :tied
+    invariant high == rows.size or verdict(chain.steps, keys, item, rows[high]) == :before
+
+    middle = (low + high) / 2
+    if is_before(chain, keys, item, rows[middle]) { high = middle } else { low = middle + 1 }
+  }
+
+  low
 }
 
 // Given which rows belong after the item, returns the indexes that leave the fewest rows on the
@@ -95,6 +206,8 @@ fn cleanest_cuts(belongs_after: [Bool]) -> List<Size> {
     }
   }
 
+  claim every cut: Size { result.has(cut) == is_cleanest(belongs_after, cut) }
+
   // Whatever the other rows do, the item is in order with the two beside it.
   claim every cut in result {
     (cut == 0 or not belongs_after[cut - 1]) and (cut == belongs_after.size or belongs_after[cut])
@@ -106,6 +219,9 @@ fn cleanest_cuts(belongs_after: [Bool]) -> List<Size> {
     invariant misplaced == misplaced_by(belongs_after, at) and cuts.size > 0
     invariant every other in 0..=at { fewest <= misplaced_by(belongs_after, other) }
     invariant every cut in cuts { cut <= at and misplaced_by(belongs_after, cut) == fewest }
+    invariant every cut: Size {
+      if cut <= at and misplaced_by(belongs_after, cut) == fewest { cuts.has(cut) }
+    }
 
     misplaced += if is_after { 1 } else { -1 }
     if misplaced < fewest {
@@ -117,11 +233,4 @@ fn cleanest_cuts(belongs_after: [Bool]) -> List<Size> {
   }
 
   cuts
-}
-
-spec fn misplaced_by(belongs_after: [Bool], cut: Int) -> Int {
-  require 0 <= cut <= belongs_after.size
-
-  belongs_after[..cut].count(is_after => is_after)
-    + belongs_after[cut..].count(is_after => not is_after)
 }

@@ -1,0 +1,345 @@
+// Where a chain might put a new item, in the terms that the claims use. None of it runs.
+
+import ./chain { Chain, Step, is_open }
+import ./order {
+  are_consistent, explains, has_no_strays, is_in_order, is_reported, step_verdict, verdict,
+  verdict_is_transitive, verdict_reverses,
+}
+import ./sort_key { SortKey }
+
+// For some way to make the chain's open choices, no index leaves fewer rows on the wrong side.
+pub spec fn might_put<Row>(
+  chain: Chain,
+  keys: [SortKey<Row>],
+  rows: [Row],
+  item: Row,
+  index: Int,
+) -> Bool {
+  any reading: Chain {
+    is_reading(reading.steps, chain.steps)
+      and is_cleanest(later_rows(reading.steps, keys, rows, item), index)
+  }
+}
+
+// These are the original steps, with every open choice made.
+spec fn is_reading(steps: [Step], original: [Step]) -> Bool {
+  narrows(steps, original) and every step in steps { not is_open(step) }
+}
+
+spec fn narrows(steps: [Step], original: [Step]) -> Bool {
+  steps.size == original.size
+    and every at in 0..steps.size { keeps_choices(steps[at], original[at]) }
+}
+
+pub spec fn keeps_choices(step: Step, original: Step) -> Bool {
+  step == Step { ..original, direction: step.direction, missing: step.missing }
+    and (original.direction is none or step.direction == original.direction)
+    and (original.missing is none or step.missing == original.missing)
+}
+
+// For each row, whether it belongs after the item.
+pub spec fn later_rows<Row>(steps: [Step], keys: [SortKey<Row>], rows: [Row], item: Row) -> [Bool] {
+  rows.map(row => verdict(steps, keys, item, row) == :before)
+}
+
+pub spec fn is_cleanest(belongs_after: [Bool], cut: Int) -> Bool {
+  0 <= cut <= belongs_after.size and every other in 0..=belongs_after.size {
+    misplaced_by(belongs_after, cut) <= misplaced_by(belongs_after, other)
+  }
+}
+
+pub spec fn misplaced_by(belongs_after: [Bool], cut: Int) -> Int {
+  require 0 <= cut <= belongs_after.size
+
+  belongs_after[..cut].count(is_after => is_after)
+    + belongs_after[cut..].count(is_after => not is_after)
+}
+
+// The steps don't put the item before the row on its left, or the row on its right before the item.
+pub spec fn suits_neighbors<Row>(
+  steps: [Step],
+  keys: [SortKey<Row>],
+  rows: [Row],
+  item: Row,
+  index: Int,
+) -> Bool {
+  0 <= index <= rows.size
+    and (index == 0 or verdict(steps, keys, item, rows[index - 1]) != :before)
+    and (index == rows.size or verdict(steps, keys, item, rows[index]) != :after)
+}
+
+// What a binary search needs, if the steps are exact.
+pub spec fn can_search<Row>(steps: [Step], keys: [SortKey<Row>], rows: [Row]) -> Bool {
+  are_consistent(keys)
+    and (not has_no_strays(steps) or every pair in 0..rows.size - 1 {
+      is_in_order(verdict(steps, keys, rows[pair], rows[pair + 1]))
+    })
+}
+
+pub spec fn settles_item<Row>(steps: [Step], keys: [SortKey<Row>], rows: [Row], item: Row) -> Bool {
+  every at in 0..rows.size { verdict(steps, keys, item, rows[at]) != :unsettled }
+}
+
+// The steps put row `at` on the side of the item where it would be, if the item went at `index`.
+pub spec fn is_on_its_side<Row>(
+  steps: [Step],
+  keys: [SortKey<Row>],
+  rows: [Row],
+  item: Row,
+  index: Int,
+  at: Int,
+) -> Bool {
+  if not 0 <= at < rows.size { return true }
+  said = verdict(steps, keys, item, rows[at])
+  if at < index { said is :after | :tied } else { said == :before }
+}
+
+pub spec fn with_step(chain: Chain, at: Int, step: Step) -> Chain {
+  require 0 <= at < chain.steps.size
+
+  Chain { steps: chain.steps.with_item_at(at, step) }
+}
+
+pub proof fn explained_rows_can_be_searched<Row>(steps: [Step], keys: [SortKey<Row>], rows: [Row]) {
+  require are_consistent(keys), explains(steps, keys, rows)
+  claim can_search(steps, keys, rows)
+}
+
+proof fn narrowing_keeps_verdict<Row>(
+  steps: [Step],
+  original: [Step],
+  keys: [SortKey<Row>],
+  a: Row,
+  b: Row,
+) {
+  require narrows(steps, original)
+  claim verdict(original, keys, a, b) == :unsettled
+    or verdict(steps, keys, a, b) == verdict(original, keys, a, b)
+
+  if steps.size > 0 {
+    last = steps.size - 1
+    narrowing_keeps_verdict(steps[..last], original[..last], keys, a, b)
+    prove keeps_choices(steps[last], original[last])
+    prove step_verdict(original[last], keys, a, b) == :unsettled
+      or step_verdict(steps[last], keys, a, b) == step_verdict(original[last], keys, a, b)
+  }
+}
+
+// If no row needs an open choice, it doesn't matter how they're made.
+pub proof fn readings_agree<Row>(
+  chain: Chain,
+  keys: [SortKey<Row>],
+  rows: [Row],
+  item: Row,
+  index: Int,
+) {
+  require settles_item(chain.steps, keys, rows, item)
+  claim might_put(chain, keys, rows, item, index)
+    == is_cleanest(later_rows(chain.steps, keys, rows, item), index)
+
+  prove every reading: Chain {
+    if is_reading(reading.steps, chain.steps) {
+      later_rows(reading.steps, keys, rows, item) == later_rows(chain.steps, keys, rows, item)
+    }
+  } by {
+    narrowing_keeps_sides(reading.steps, chain.steps, keys, rows, item)
+  }
+
+  example = Chain {
+    steps: chain.steps.map(step => Step {
+      ..step,
+      direction: step.direction else :ascending,
+      missing: step.missing else :first,
+    }),
+  }
+
+  prove is_reading(example.steps, chain.steps)
+  narrowing_keeps_sides(example.steps, chain.steps, keys, rows, item)
+}
+
+proof fn narrowing_keeps_sides<Row>(
+  steps: [Step],
+  original: [Step],
+  keys: [SortKey<Row>],
+  rows: [Row],
+  item: Row,
+) {
+  require narrows(steps, original), settles_item(original, keys, rows, item)
+  claim later_rows(steps, keys, rows, item) == later_rows(original, keys, rows, item)
+
+  prove every at in 0..rows.size {
+    verdict(steps, keys, item, rows[at]) == verdict(original, keys, item, rows[at])
+  } by {
+    narrowing_keeps_verdict(steps, original, keys, item, rows[at])
+  }
+}
+
+// With an exact chain, an index that's right for both neighbors is right for every row.
+proof fn neighbors_decide_sides<Row>(
+  steps: [Step],
+  keys: [SortKey<Row>],
+  rows: [Row],
+  item: Row,
+  index: Int,
+  at: Int,
+) {
+  require can_search(steps, keys, rows), has_no_strays(steps)
+  require 0 <= index <= rows.size, 0 <= at < rows.size
+  require is_on_its_side(steps, keys, rows, item, index, index - 1)
+  require is_on_its_side(steps, keys, rows, item, index, index)
+  claim is_on_its_side(steps, keys, rows, item, index, at)
+  decreases max(at - index, index - at)
+
+  if at > index {
+    pair = at - 1
+    neighbors_decide_sides(steps, keys, rows, item, index, pair)
+    prove is_in_order(verdict(steps, keys, rows[pair], rows[pair + 1]))
+    verdict_is_transitive(steps, keys, item, rows[pair], rows[at])
+  }
+
+  if at < index - 1 {
+    neighbors_decide_sides(steps, keys, rows, item, index, at + 1)
+    prove is_in_order(verdict(steps, keys, rows[at], rows[at + 1]))
+    verdict_reverses(steps, keys, item, rows[at + 1])
+    verdict_is_transitive(steps, keys, rows[at], rows[at + 1], item)
+    verdict_reverses(steps, keys, rows[at], item)
+  }
+}
+
+pub proof fn search_finds_the_only_place<Row>(
+  steps: [Step],
+  keys: [SortKey<Row>],
+  rows: [Row],
+  item: Row,
+  index: Int,
+) {
+  require can_search(steps, keys, rows), has_no_strays(steps), 0 <= index <= rows.size
+  require is_on_its_side(steps, keys, rows, item, index, index - 1)
+  require is_on_its_side(steps, keys, rows, item, index, index)
+  claim settles_item(steps, keys, rows, item)
+  claim every cut: Size {
+    is_cleanest(later_rows(steps, keys, rows, item), cut) == (cut == index)
+  }
+
+  prove every at in 0..rows.size {
+    verdict(steps, keys, item, rows[at]) != :unsettled
+      and (verdict(steps, keys, item, rows[at]) == :before) == (at >= index)
+  } by {
+    neighbors_decide_sides(steps, keys, rows, item, index, at)
+  }
+
+  prove every cut: Size {
+    is_cleanest(later_rows(steps, keys, rows, item), cut) == (cut == index)
+  } by {
+    clean_cut_is_cleanest(later_rows(steps, keys, rows, item), index, cut)
+  }
+}
+
+proof fn clean_cut_is_cleanest(belongs_after: [Bool], clean: Int, cut: Int) {
+  require 0 <= clean <= belongs_after.size
+  require every at in 0..belongs_after.size { belongs_after[at] == (at >= clean) }
+  claim is_cleanest(belongs_after, cut) == (cut == clean)
+
+  prove misplaced_by(belongs_after, clean) == 0
+
+  if 0 <= cut < clean {
+    prove not belongs_after[cut..][0]
+    prove misplaced_by(belongs_after, cut) > 0
+  }
+
+  if clean < cut <= belongs_after.size {
+    prove belongs_after[..cut][clean]
+    prove misplaced_by(belongs_after, cut) > 0
+  }
+}
+
+// Making one step's choices only decides pairs that were unsettled.
+pub proof fn settling_keeps_order<Row>(
+  chain: Chain,
+  at: Int,
+  step: Step,
+  keys: [SortKey<Row>],
+  rows: [Row],
+  item: Row,
+) {
+  require 0 <= at < chain.steps.size, keeps_choices(step, chain.steps[at])
+
+  spec settled = with_step(chain, at, step)
+  claim if can_search(chain.steps, keys, rows) { can_search(settled.steps, keys, rows) }
+  claim every index: Size {
+    if suits_neighbors(settled.steps, keys, rows, item, index) {
+      suits_neighbors(chain.steps, keys, rows, item, index)
+    }
+  }
+
+  prove narrows(settled.steps, chain.steps)
+  prove every other in 0..chain.steps.size {
+    settled.steps[other].strays.size == chain.steps[other].strays.size
+  }
+
+  prove has_no_strays(settled.steps) == has_no_strays(chain.steps)
+  prove every pair in 0..rows.size - 1 {
+    if is_in_order(verdict(chain.steps, keys, rows[pair], rows[pair + 1])) {
+      is_in_order(verdict(settled.steps, keys, rows[pair], rows[pair + 1]))
+    }
+  } by {
+    narrowing_keeps_verdict(settled.steps, chain.steps, keys, rows[pair], rows[pair + 1])
+  }
+
+  prove every row in rows {
+    verdict(chain.steps, keys, item, row) == :unsettled
+      or verdict(settled.steps, keys, item, row) == verdict(chain.steps, keys, item, row)
+  } by {
+    narrowing_keeps_verdict(settled.steps, chain.steps, keys, item, row)
+  }
+}
+
+// These are all the ways to make the original's open choices.
+pub spec fn are_versions(versions: [Step], original: Step) -> Bool {
+  every step: Step {
+    versions.has(step) == (keeps_choices(step, original) and not is_open(step))
+  }
+}
+
+// Trying each version of one step covers every reading of the chain.
+pub proof fn versions_cover_readings<Row>(
+  chain: Chain,
+  at: Int,
+  versions: [Step],
+  keys: [SortKey<Row>],
+  rows: [Row],
+  item: Row,
+  index: Int,
+) {
+  require 0 <= at < chain.steps.size, are_versions(versions, chain.steps[at])
+  claim might_put(chain, keys, rows, item, index) == any step in versions {
+    might_put(with_step(chain, at, step), keys, rows, item, index)
+  }
+
+  prove every reading: Chain {
+    if is_reading(reading.steps, chain.steps)
+        and is_cleanest(later_rows(reading.steps, keys, rows, item), index) {
+      any step in versions {
+        might_put(with_step(chain, at, step), keys, rows, item, index)
+      }
+    }
+  } by {
+    prove versions.has(reading.steps[at])
+    prove is_reading(reading.steps, with_step(chain, at, reading.steps[at]).steps)
+    prove might_put(with_step(chain, at, reading.steps[at]), keys, rows, item, index)
+  }
+
+  prove every step in versions {
+    if might_put(with_step(chain, at, step), keys, rows, item, index) {
+      might_put(chain, keys, rows, item, index)
+    }
+  } by {
+    prove versions.has(step)
+    prove keeps_choices(step, chain.steps[at])
+    prove every reading: Chain {
+      if is_reading(reading.steps, with_step(chain, at, step).steps) {
+        is_reading(reading.steps, chain.steps)
+      }
+    }
+  }
+}
