@@ -2,10 +2,11 @@
 
 pub module
 
+import ./belonging { can_search, explained_rows_can_be_searched, might_put, suits_neighbors }
 import ./chain as chains { is_before }
 import ./fit { are_columns_of, fit_explains_rows }
 import ./order { are_consistent, exact_chain_reproduces_rows, explains, has_no_strays, reproduces }
-import ./placement { agree, allowed_indexes }
+import ./placement { agree, allowed_indexes, are_places_for, are_rivals, offers }
 import ./search { Search }
 import ./sort_key
 
@@ -68,6 +69,7 @@ pub fn explain<Row>(
 
   claim if succeeds and max_chains is some(limit) { result.chains.size <= limit }
   claim if max_chains is none { never fails TooManyChains }
+  claim if are_consistent(keys) { never fails ContradictoryKey }
 
   var names = Set<Text>()
   for key in keys {
@@ -93,8 +95,63 @@ pub fn explain<Row>(
 
 // Says where a new item belongs in the list.
 pub fn Explanation.place(self, item: Row) -> Placement fails ContradictoryKey {
+  // The places that are offered are exactly those where some chain might put the item. So if two
+  // chains disagree, the answer can't be `:at`.
+  claim if succeeds and are_consistent(@keys) and @rows.size > 0 {
+    every index: Size {
+      offers(result, index) == any chain in @chains { might_put(chain, @keys, @rows, item, index) }
+    }
+  }
+
+  claim if succeeds and result is :ambiguous(candidates) { are_rivals(candidates) }
+  claim if succeeds and are_consistent(@keys) and result is :ambiguous(candidates) {
+    every candidate in candidates {
+      every at: Size {
+        candidate.chains.has(at)
+          == (at < @chains.size and might_put(@chains[at], @keys, @rows, item, candidate.index))
+      }
+    }
+  }
+
+  // Adding the item where you're told to leaves it in order with its neighbors, by every chain.
+  claim if succeeds and result is :at(index) {
+    index <= @rows.size
+      and every chain in @chains { suits_neighbors(chain.steps, @keys, @rows, item, index) }
+  }
+
+  claim if succeeds {
+    (result is :unexplained) == (@chains.size == 0 and @rows.size > 0)
+  }
+
+  claim if @rows.size == 0 { succeeds and result == :at(0) }
+  claim if are_consistent(@keys) { succeeds }
+  claim terminates
+
   if @rows.is_empty() { return :at(0) }
-  agree(@chains.map(chain => allowed_indexes(chain, @keys, @rows, item)))
+  var indexes_by_chain = List<List<Size>>()
+  for done, chain in @chains {
+    invariant indexes_by_chain.size == done and every at in 0..done {
+      are_places_for(indexes_by_chain[at], @chains[at], @keys, @rows, item)
+    }
+
+    indexes_by_chain.push(allowed_indexes(chain, @keys, @rows, item))
+  }
+
+  prove every chain in @chains {
+    if are_consistent(@keys) { can_search(chain.steps, @keys, @rows) }
+  } by {
+    explained_rows_can_be_searched(chain.steps, @keys, @rows)
+  }
+
+  answer = agree(indexes_by_chain)
+  prove every at in 0..@chains.size {
+    indexes_by_chain[at].size > 0
+      and offers(answer, indexes_by_chain[at][0])
+      and suits_neighbors(@chains[at].steps, @keys, @rows, item, indexes_by_chain[at][0])
+  }
+
+  prove @chains.size == 0 or offers(answer, indexes_by_chain[0][0])
+  answer
 }
 
 // Returns any rows, stably sorted by one of the chains. It doesn't guess at a direction or an end

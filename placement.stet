@@ -5,7 +5,7 @@ import ./belonging {
   misplaced_by, settles_item, suits_neighbors, with_step,
 }
 import ./chain { Chain, Direction, End, Step, Unsettled, is_before, is_open }
-import ./order { verdict }
+import ./order { are_consistent, verdict }
 import ./sort_key { ContradictoryKey, SortKey }
 
 // An index says where to insert the item, so it runs from 0 to the list's size.
@@ -19,6 +19,20 @@ pub type Placement =
 
 // A place where the item might belong, and the positions of the chains that would put it there.
 pub data Candidate { index: Size, chains: List<Size> }
+
+pub spec fn offers(placement: Placement, index: Int) -> Bool {
+  match placement {
+    :at(agreed) => index == agreed
+    :ambiguous(candidates) => any candidate in candidates { candidate.index == index }
+    :unexplained => false
+  }
+}
+
+// There are two or more, in rising order.
+pub spec fn are_rivals(candidates: [Candidate]) -> Bool {
+  candidates.size >= 2
+    and every at in 1..candidates.size { candidates[at - 1].index < candidates[at].index }
+}
 
 // Combines the indexes that each chain allows into one answer.
 pub fn agree(indexes_by_chain: [List<Size>]) -> Placement {
@@ -35,16 +49,53 @@ pub fn agree(indexes_by_chain: [List<Size>]) -> Placement {
       and every candidate in candidates { all.has(candidate.index) }
   }
 
+  claim every index: Size {
+    offers(result, index) == any allowed in indexes_by_chain { allowed.has(index) }
+  }
+
+  claim if result is :ambiguous(candidates) { are_rivals(candidates) }
+  claim if result is :ambiguous(candidates) {
+    every candidate in candidates {
+      every chain: Size {
+        candidate.chains.has(chain)
+          == (chain < indexes_by_chain.size and indexes_by_chain[chain].has(candidate.index))
+      }
+    }
+  }
+
   var indexes = indexes_by_chain.flat_map(allowed => allowed).sorted()
   indexes.dedup()
+  prove every index: Size { indexes.has(index) == all.has(index) }
+  prove every index: Size {
+    all.has(index) == any allowed in indexes_by_chain { allowed.has(index) }
+  }
+
+  prove every at in 1..indexes.size { indexes[at - 1] < indexes[at] }
   if indexes.is_empty() { return :unexplained }
   if indexes.size == 1 { return :at(indexes[0]) }
 
+  prove all.has(indexes[0]) and all.has(indexes[1])
+  candidates =
+    indexes.map(index => Candidate { index, chains: chains_allowing(indexes_by_chain, index) })
+  prove every index: Size {
+    indexes.has(index) == any candidate in candidates { candidate.index == index }
+  }
+
+  :ambiguous(candidates)
+}
+
+fn chains_allowing(indexes_by_chain: [List<Size>], index: Size) -> List<Size> {
+  claim every chain: Size {
+    result.has(chain) == (chain < indexes_by_chain.size and indexes_by_chain[chain].has(index))
+  }
+
   all_chains = List.filled_by(indexes_by_chain.size, chain => Size(chain))
-  :ambiguous(indexes.map(index => Candidate {
-    index,
-    chains: all_chains.filter(chain => indexes_by_chain[chain].has(index)),
-  }))
+  prove every chain: Size { chain >= all_chains.size or all_chains[chain] == chain }
+  prove every chain: Size { all_chains.has(chain) == (chain < all_chains.size) } by {
+    if chain < all_chains.size { prove all_chains[chain] == chain }
+  }
+
+  all_chains.filter(chain => indexes_by_chain[chain].has(index))
 }
 
 // Returns each index where a chain might put the item. If that depends on something that the chain
@@ -56,6 +107,7 @@ pub fn allowed_indexes<Row>(
   item: Row,
 ) -> List<Size> fails ContradictoryKey {
   claim if succeeds { are_places_for(result, chain, keys, rows, item) }
+  claim if are_consistent(keys) { succeeds }
   claim terminates
   decreases chain.steps.count(step => is_open(step))
 
@@ -133,6 +185,7 @@ fn settled_versions(step: Step) -> List<Step> {
 fn best_indexes<Row>(chain: Chain, keys: [SortKey<Row>], rows: [Row], item: Row) -> List<Size>
     fails ContradictoryKey | Unsettled {
   claim if succeeds { are_places_for(result, chain, keys, rows, item) }
+  claim if are_consistent(keys) { never fails ContradictoryKey }
   claim if fails Unsettled(open) {
     open.step < chain.steps.size and is_open(chain.steps[open.step])
   }
@@ -179,6 +232,7 @@ fn binary_search<Row>(chain: Chain, keys: [SortKey<Row>], rows: [Row], item: Row
       and is_on_its_side(chain.steps, keys, rows, item, result, result)
   }
 
+  claim if are_consistent(keys) { never fails ContradictoryKey }
   claim if fails Unsettled(open) {
     open.step < chain.steps.size and is_open(chain.steps[open.step])
   }
