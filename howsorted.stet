@@ -70,9 +70,16 @@ pub fn explain<Row>(
   claim if succeeds and max_chains is some(limit) { result.chains.size <= limit }
   claim if max_chains is none { never fails TooManyChains }
   claim if are_consistent(keys) { never fails ContradictoryKey }
+  claim if have_distinct_names(keys) { never fails DuplicateKey } else { fails DuplicateKey }
+  claim terminates
 
   var names = Set<Text>()
-  for key in keys {
+  for done, key in keys {
+    invariant have_distinct_names(keys[..done])
+    invariant every name: Text {
+      names.has(name) == any at in 0..done { keys[at].name == name }
+    }
+
     if names.has(key.name) { fail DuplicateKey { name: key.name } }
     names.add(key.name)
   }
@@ -91,6 +98,12 @@ pub fn explain<Row>(
   }
 
   Explanation { rows, keys, chains: found }
+}
+
+spec fn have_distinct_names<Row>(keys: [SortKey<Row>]) -> Bool {
+  every at in 0..keys.size {
+    every earlier in 0..at { keys[earlier].name != keys[at].name }
+  }
 }
 
 // Says where a new item belongs in the list.

@@ -108,6 +108,16 @@ test "max_chains allows exactly that many" {
   expect explain(rows, milestones(4), max_chains: 23) fails TooManyChains { max_chains: 23 }
 }
 
+test "max_chains refuses a table only if it has more" (sample: Sample, max_strays: Allowance) {
+  rows = sample.rows()
+  keys = keys_of(model.width)
+  chains = explain(rows, keys, max_strays).chains
+  expect explain(rows, keys, max_strays, max_chains: chains.size).chains == chains
+  for max_chains in 0..chains.size {
+    expect explain(rows, keys, max_strays, max_chains) fails TooManyChains { .. }
+  }
+}
+
 test "max_chains stops a search that would never finish" {
   rows = List.filled_by(31, row => row)
   expect explain(rows, milestones(30), max_chains: 100) fails TooManyChains { max_chains: 100 }
