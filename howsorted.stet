@@ -7,7 +7,7 @@ import ./chain as chains { is_before }
 import ./fit { are_columns_of, fit_explains_rows }
 import ./order { are_consistent, exact_chain_reproduces_rows, explains, has_no_strays, reproduces }
 import ./placement { agree, allowed_indexes, are_places_for, are_rivals, offers }
-import ./search { Search }
+import ./search { Search, is_best_first }
 import ./sort_key
 
 pub type SortKey<Row> = sort_key.SortKey<Row>
@@ -67,6 +67,7 @@ pub fn explain<Row>(
     every chain in result.chains { chain.steps.sum(step => step.strays.size) <= max_strays }
   }
 
+  claim if succeeds { is_best_first(result.chains) }
   claim if succeeds and max_chains is some(limit) { result.chains.size <= limit }
   claim if max_chains is none { never fails TooManyChains }
   claim if are_consistent(keys) { never fails ContradictoryKey }

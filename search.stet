@@ -77,6 +77,7 @@ pub fn Search.find_chains(self) -> List<Chain> fails TooManyChains {
     if succeeds and @is_answer(wanted.steps) { result.has(wanted) }
   }
 
+  claim if succeeds { is_best_first(result) }
   claim match @max_chains {
     some(limit) => fails or result.size <= limit
     none => succeeds
@@ -91,6 +92,20 @@ pub fn Search.find_chains(self) -> List<Chain> fails TooManyChains {
   })
 
   chains
+}
+
+pub spec fn is_best_first(chains: [Chain]) -> Bool {
+  every at in 0..chains.size {
+    every earlier in 0..at { not outranks(chains[at].steps, chains[earlier].steps) }
+  }
+}
+
+// `a` decides more pairs than `b`, or else has fewer strays, or else has fewer keys.
+spec fn outranks(a: [Step], b: [Step]) -> Bool {
+  more_decided = a.sum(step => step.decided) - b.sum(step => step.decided)
+  more_strays = a.sum(step => step.strays.size) - b.sum(step => step.strays.size)
+  if more_decided != 0 { return more_decided > 0 }
+  if more_strays != 0 { more_strays < 0 } else { a.size < b.size }
 }
 
 // The steps fit, and no step could follow them.
