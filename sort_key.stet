@@ -34,7 +34,12 @@ pub fn SortKey.by<Row, Value: Ordered>(
   take name: Text,
   take value_of: fn(Row) -> Value,
 ) -> SortKey<Row> {
-  claim is_consistent(result)
+  claim is_consistent(result) and result.name == name
+  claim every a: Row {
+    every b: Row {
+      relation(result, a, b) == by_value(some(value_of(a)), some(value_of(b)))
+    }
+  }
 
   SortKey { name, before: is_less(_, _, value_of), is_missing: has_nan(_, value_of) }
 }
@@ -44,9 +49,25 @@ pub fn SortKey.by_optional<Row, Value: Ordered>(
   take name: Text,
   take value_of: fn(Row) -> Value?,
 ) -> SortKey<Row> {
-  claim is_consistent(result)
+  claim is_consistent(result) and result.name == name
+  claim every a: Row {
+    every b: Row { relation(result, a, b) == by_value(value_of(a), value_of(b)) }
+  }
 
   SortKey { name, before: is_some_and_less(_, _, value_of), is_missing: has_none(_, value_of) }
+}
+
+// How `<` relates two values. One that doesn't equal itself is a NaN, and is missing as none is.
+spec fn by_value<Value: Ordered>(a: Value?, b: Value?) -> Relation {
+  if a is some(left) and left == left {
+    if b is some(right) and right == right {
+      return if left < right { :rises } else if right < left { :falls } else { :tie }
+    }
+
+    return :missing_last
+  }
+
+  if b is some(right) and right == right { :missing_first } else { :tie }
 }
 
 // The key's comparator is a strict weak order on the rows that have a value.
