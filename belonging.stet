@@ -2,8 +2,7 @@
 
 import ./chain { Chain, Step, is_open }
 import ./order {
-  are_consistent, explains, has_no_strays, is_in_order, is_reported, step_verdict, verdict,
-  verdict_is_transitive, verdict_reverses,
+  are_consistent, has_no_strays, is_in_order, verdict, verdict_is_transitive, verdict_reverses,
 }
 import ./sort_key { SortKey }
 
@@ -100,11 +99,6 @@ pub spec fn with_step(chain: Chain, at: Int, step: Step) -> Chain {
   Chain { steps: chain.steps.with_item_at(at, step) }
 }
 
-pub proof fn explained_rows_can_be_searched<Row>(steps: [Step], keys: [SortKey<Row>], rows: [Row]) {
-  require are_consistent(keys), explains(steps, keys, rows)
-  claim can_search(steps, keys, rows)
-}
-
 proof fn narrowing_keeps_verdict<Row>(
   steps: [Step],
   original: [Step],
@@ -119,9 +113,6 @@ proof fn narrowing_keeps_verdict<Row>(
   if steps.size > 0 {
     last = steps.size - 1
     narrowing_keeps_verdict(steps[..last], original[..last], keys, a, b)
-    prove keeps_choices(steps[last], original[last])
-    prove step_verdict(original[last], keys, a, b) == :unsettled
-      or step_verdict(steps[last], keys, a, b) == step_verdict(original[last], keys, a, b)
   }
 }
 
@@ -193,16 +184,13 @@ proof fn neighbors_decide_sides<Row>(
   if at > index {
     pair = at - 1
     neighbors_decide_sides(steps, keys, rows, item, index, pair)
-    prove is_in_order(verdict(steps, keys, rows[pair], rows[pair + 1]))
     verdict_is_transitive(steps, keys, item, rows[pair], rows[at])
   }
 
   if at < index - 1 {
     neighbors_decide_sides(steps, keys, rows, item, index, at + 1)
-    prove is_in_order(verdict(steps, keys, rows[at], rows[at + 1]))
     verdict_reverses(steps, keys, item, rows[at + 1])
     verdict_is_transitive(steps, keys, rows[at], rows[at + 1], item)
-    verdict_reverses(steps, keys, rows[at], item)
   }
 }
 
@@ -241,16 +229,6 @@ proof fn clean_cut_is_cleanest(belongs_after: [Bool], clean: Int, cut: Int) {
   claim is_cleanest(belongs_after, cut) == (cut == clean)
 
   prove misplaced_by(belongs_after, clean) == 0
-
-  if 0 <= cut < clean {
-    prove not belongs_after[cut..][0]
-    prove misplaced_by(belongs_after, cut) > 0
-  }
-
-  if clean < cut <= belongs_after.size {
-    prove belongs_after[..cut][clean]
-    prove misplaced_by(belongs_after, cut) > 0
-  }
 }
 
 // Making one step's choices only decides pairs that were unsettled.
@@ -273,24 +251,13 @@ pub proof fn settling_keeps_order<Row>(
   }
 
   prove narrows(settled.steps, chain.steps)
-  prove every other in 0..chain.steps.size {
-    settled.steps[other].strays.size == chain.steps[other].strays.size
-  }
 
-  prove has_no_strays(settled.steps) == has_no_strays(chain.steps)
   prove every pair in 0..rows.size - 1 {
     if is_in_order(verdict(chain.steps, keys, rows[pair], rows[pair + 1])) {
       is_in_order(verdict(settled.steps, keys, rows[pair], rows[pair + 1]))
     }
   } by {
     narrowing_keeps_verdict(settled.steps, chain.steps, keys, rows[pair], rows[pair + 1])
-  }
-
-  prove every row in rows {
-    verdict(chain.steps, keys, item, row) == :unsettled
-      or verdict(settled.steps, keys, item, row) == verdict(chain.steps, keys, item, row)
-  } by {
-    narrowing_keeps_verdict(settled.steps, chain.steps, keys, item, row)
   }
 }
 
@@ -314,32 +281,5 @@ pub proof fn versions_cover_readings<Row>(
   require 0 <= at < chain.steps.size, are_versions(versions, chain.steps[at])
   claim might_put(chain, keys, rows, item, index) == any step in versions {
     might_put(with_step(chain, at, step), keys, rows, item, index)
-  }
-
-  prove every reading: Chain {
-    if is_reading(reading.steps, chain.steps)
-        and is_cleanest(later_rows(reading.steps, keys, rows, item), index) {
-      any step in versions {
-        might_put(with_step(chain, at, step), keys, rows, item, index)
-      }
-    }
-  } by {
-    prove versions.has(reading.steps[at])
-    prove is_reading(reading.steps, with_step(chain, at, reading.steps[at]).steps)
-    prove might_put(with_step(chain, at, reading.steps[at]), keys, rows, item, index)
-  }
-
-  prove every step in versions {
-    if might_put(with_step(chain, at, step), keys, rows, item, index) {
-      might_put(chain, keys, rows, item, index)
-    }
-  } by {
-    prove versions.has(step)
-    prove keeps_choices(step, chain.steps[at])
-    prove every reading: Chain {
-      if is_reading(reading.steps, with_step(chain, at, step).steps) {
-        is_reading(reading.steps, chain.steps)
-      }
-    }
   }
 }

@@ -100,6 +100,7 @@ pub fn is_before<Row>(chain: Chain, keys: [SortKey<Row>], a: Row, b: Row) -> Boo
   for at, step in chain.steps {
     invariant verdict(chain.steps[..at], keys, a, b) == :tied
 
+    // The first step that doesn't tie the rows has the last word.
     proof later_steps_only_break_ties(chain.steps, at + 1, keys, a, b)
     match judge(relate(keys[step.key], a, b), step.direction, step.missing) {
       :tied => {}

@@ -1,7 +1,7 @@
 // What it means for a chain to fit, in the terms that the search's claims use. None of it runs.
 
 import ./chain { Direction, End, Step, judge }
-import ./order { decides_a_pair, explains, is_reported, step_verdict, verdict }
+import ./order { explains, is_reported, verdict }
 import ./search { Column }
 import ./sort_key { Relation, SortKey, relation }
 
@@ -154,16 +154,9 @@ pub proof fn fit_explains_rows<Row>(
   if steps.last() is some(last) {
     earlier = steps[..steps.size - 1]
     fit_explains_rows(earlier, columns, keys, rows)
-    prove is_column_of(columns[last.key], keys[last.key], rows)
     tied = tied_pairs(earlier, columns, pair_count)
     pair = forward_pairs(columns[last.key], tied, last.direction, last.missing)[0]
-    prove tied.has(pair) and 0 <= pair < rows.size - 1
     fit_explains_pair(earlier, columns, keys, rows, pair)
-    prove step_verdict(last, keys, rows[pair], rows[pair + 1]) == :before
-    prove decides_a_pair(earlier, last, keys, rows)
-    prove every at in 0..earlier.size {
-      steps[..at] == earlier[..at] and decides_a_pair(earlier[..at], earlier[at], keys, rows)
-    }
   }
 }
 
@@ -184,10 +177,7 @@ proof fn fit_explains_pair<Row>(
   if steps.last() is some(last) {
     earlier = steps[..steps.size - 1]
     fit_explains_pair(earlier, columns, keys, rows, pair)
-    prove is_column_of(columns[last.key], keys[last.key], rows)
-    prove columns[last.key].relations[pair] == relation(keys[last.key], rows[pair], rows[pair + 1])
     evidence_covers_pair(last, columns[last.key], tied_pairs(earlier, columns, rows.size - 1), pair)
-    prove steps == earlier + [last]
   }
 }
 
@@ -200,8 +190,6 @@ proof fn evidence_covers_pair(step: Step, column: Column, pairs: [Int], pair: In
   claim pairs_with(column, pairs, :tie).has(pair) == (pairs.has(pair) and said == :tied)
 
   unsettled_pair_is_uncounted(column, pairs, step.direction, step.missing, pair)
-  prove backward_pairs(column, pairs, step.direction, step.missing).has(pair)
-    == (pairs.has(pair) and said == :after)
 }
 
 proof fn unsettled_pair_is_uncounted(

@@ -2,9 +2,9 @@
 
 pub module
 
-import ./belonging { can_search, explained_rows_can_be_searched, might_put, suits_neighbors }
+import ./belonging { can_search, might_put, suits_neighbors }
 import ./chain as chains { is_before }
-import ./fit { are_columns_of, fit_explains_rows }
+import ./fit { fit_explains_rows }
 import ./order { are_consistent, exact_chain_reproduces_rows, explains, has_no_strays, reproduces }
 import ./placement { agree, allowed_indexes, are_places_for, are_rivals, offers }
 import ./search { Search, is_best_first }
@@ -76,7 +76,6 @@ pub fn explain<Row>(
 
   var names = Set<Text>()
   for done, key in keys {
-    invariant have_distinct_names(keys[..done])
     invariant every name: Text {
       names.has(name) == any at in 0..done { keys[at].name == name }
     }
@@ -87,7 +86,6 @@ pub fn explain<Row>(
 
   finder = Search.of(rows, keys, max_strays, max_chains)
   found = finder.find_chains()
-  prove are_columns_of(finder.columns, keys, rows)
   prove every chain in found { explains(chain.steps, keys, rows) } by {
     fit_explains_rows(chain.steps, finder.columns, keys, rows)
   }
@@ -153,8 +151,6 @@ pub fn Explanation.place(self, item: Row) -> Placement fails ContradictoryKey {
 
   prove every chain in @chains {
     if are_consistent(@keys) { can_search(chain.steps, @keys, @rows) }
-  } by {
-    explained_rows_can_be_searched(chain.steps, @keys, @rows)
   }
 
   answer = agree(indexes_by_chain)
@@ -164,7 +160,6 @@ pub fn Explanation.place(self, item: Row) -> Placement fails ContradictoryKey {
       and suits_neighbors(@chains[at].steps, @keys, @rows, item, indexes_by_chain[at][0])
   }
 
-  prove @chains.size == 0 or offers(answer, indexes_by_chain[0][0])
   answer
 }
 

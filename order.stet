@@ -138,7 +138,6 @@ pub proof fn verdict_is_transitive<Row>(
 
   if steps.last() is some(last) {
     verdict_is_transitive(steps[..steps.size - 1], keys, a, b, c)
-    step_is_an_order(last, keys, a, b, c)
   }
 }
 
@@ -154,7 +153,6 @@ proof fn step_is_an_order<Row>(step: Step, keys: [SortKey<Row>], a: Row, b: Row,
   if step.key < keys.size {
     key = keys[step.key]
     relation_is_an_order(key, a, b, c)
-    relation_is_an_order(key, c, b, a)
   }
 }
 
@@ -175,7 +173,6 @@ proof fn exact_chain_orders_rows<Row>(
   if low < high {
     pair = high - 1
     exact_chain_orders_rows(steps, keys, rows, low, pair)
-    prove is_reported(steps, pair, verdict(steps, keys, rows[pair], rows[pair + 1]))
     verdict_is_transitive(steps, keys, rows[low], rows[pair], rows[high])
   }
 }
@@ -220,30 +217,11 @@ proof fn settled_order_is_valid<Row>(steps: [Step], keys: [SortKey<Row>], rows: 
   }
 }
 
-proof fn stable_sort_changes_nothing<Row>(
-  in_order: [Row],
-  rows: [Row],
-  steps: [Step],
-  keys: [SortKey<Row>],
-) {
-  require is_stable_sort(in_order, rows, steps, keys)
-  require rows.sorted((a, b) => verdict(steps, keys, a, b) == :before)
-  claim identical(in_order, rows)
-
-  prove keeps_ties(rows, rows, (a, b) => verdict(steps, keys, a, b) == :before)
-
-  stable_sorts_agree(in_order, rows, rows, (a, b) => verdict(steps, keys, a, b) == :before)
-}
-
+// The rows are a stable sort of themselves, and under a valid order a list has only one.
 pub proof fn exact_chain_reproduces_rows<Row>(steps: [Step], keys: [SortKey<Row>], rows: [Row]) {
   require are_consistent(keys), explains(steps, keys, rows), has_no_strays(steps)
   claim reproduces(steps, keys, rows)
 
   exact_chain_sorts_rows(steps, keys, rows)
   settled_order_is_valid(steps, keys, rows)
-  prove every in_order: List<Row> {
-    if is_stable_sort(in_order, rows, steps, keys) { identical(in_order, rows) }
-  } by {
-    stable_sort_changes_nothing(in_order, rows, steps, keys)
-  }
 }

@@ -1,8 +1,8 @@
 // Works out where a new item belongs.
 
 import ./belonging {
-  are_versions, can_search, is_cleanest, is_on_its_side, keeps_choices, later_rows, might_put,
-  misplaced_by, settles_item, suits_neighbors, with_step,
+  are_versions, can_search, is_cleanest, is_on_its_side, might_put, misplaced_by, suits_neighbors,
+  with_step,
 }
 import ./chain { Chain, Direction, End, Step, Unsettled, is_before, is_open }
 import ./order { are_consistent, verdict }
@@ -90,11 +90,6 @@ fn chains_allowing(indexes_by_chain: [List<Size>], index: Size) -> List<Size> {
   }
 
   all_chains = List.filled_by(indexes_by_chain.size, chain => Size(chain))
-  prove every chain: Size { chain >= all_chains.size or all_chains[chain] == chain }
-  prove every chain: Size { all_chains.has(chain) == (chain < all_chains.size) } by {
-    if chain < all_chains.size { prove all_chains[chain] == chain }
-  }
-
   all_chains.filter(chain => indexes_by_chain[chain].has(index))
 }
 
@@ -116,7 +111,6 @@ pub fn allowed_indexes<Row>(
     var indexes = List<Size>()
     for done, step in versions {
       invariant done == 0 or indexes.size > 0
-      invariant every index in indexes { suits_neighbors(chain.steps, keys, rows, item, index) }
       invariant every index: Size {
         if can_search(chain.steps, keys, rows) {
           indexes.has(index) == any tried in 0..done {
@@ -127,8 +121,6 @@ pub fn allowed_indexes<Row>(
 
       var settled = copy chain
       settled.steps[open.step] = step
-      prove versions.has(step)
-      prove keeps_choices(step, chain.steps[open.step]) and not is_open(step)
       prove settled == with_step(chain, open.step, step)
       proof belonging.settling_keeps_order(chain, open.step, step, keys, rows, item)
 
@@ -212,13 +204,6 @@ fn best_indexes<Row>(chain: Chain, keys: [SortKey<Row>], rows: [Row], item: Row)
       belongs_after.push(is_before(chain, keys, item, row))
     }
 
-    prove belongs_after == later_rows(chain.steps, keys, rows, item)
-    prove every cut: Size {
-      might_put(chain, keys, rows, item, cut) == is_cleanest(belongs_after, cut)
-    } by {
-      belonging.readings_agree(chain, keys, rows, item, cut)
-    }
-
     cleanest_cuts(belongs_after)
   }
 }
@@ -239,7 +224,7 @@ fn binary_search<Row>(chain: Chain, keys: [SortKey<Row>], rows: [Row], item: Row
 
   var low: Size = 0, high: Size = rows.size
   while low < high {
-    invariant low <= high <= rows.size
+    // The item doesn't belong before the row below `low`, and does belong before the one at `high`.
     invariant low == 0 or verdict(chain.steps, keys, item, rows[low - 1]) is :after | :tied
     invariant high == rows.size or verdict(chain.steps, keys, item, rows[high]) == :before
 

@@ -252,8 +252,6 @@ proof fn one_more_step(search: Search, steps: [Step], next: Step) {
   claim search.allows(steps + [next])
     == (next.key < search.columns.size
       and is_sound(next, next.key, search.columns[next.key], tied, spare_strays))
-
-  prove (steps + [next])[..steps.size] == steps
 }
 
 proof fn next_step_is_allowed(search: Search, chain: Chain, steps: [Step]) {
@@ -261,7 +259,6 @@ proof fn next_step_is_allowed(search: Search, chain: Chain, steps: [Step]) {
   claim search.allows(steps + [chain.steps[steps.size]])
 
   start_is_allowed(search, chain.steps, steps.size + 1)
-  prove chain.steps[..steps.size + 1] == steps + [chain.steps[steps.size]]
 }
 
 proof fn start_is_allowed(search: Search, steps: [Step], count: Int) {
@@ -297,11 +294,6 @@ fn fitting_steps(key: Size, column: Column, tied: [Size], spare_strays: Size) ->
 
   directions = by_value.winners(Direction.ascending, Direction.descending)
   ends = by_missing.winners(End.first, End.last)
-  prove every wanted: Step {
-    if is_sound(wanted, key, column, tied, spare_strays) {
-      directions.has(wanted.direction) and ends.has(wanted.missing)
-    }
-  }
 
   var steps = List<Step>()
   for directions_done, direction in directions {
@@ -314,7 +306,6 @@ fn fitting_steps(key: Size, column: Column, tied: [Size], spare_strays: Size) ->
     }
 
     for ends_done, missing in ends {
-      invariant every step in steps { is_sound(step, key, column, tied, spare_strays) }
       invariant every wanted: Step {
         if is_sound(wanted, key, column, tied, spare_strays)
             and (directions[..directions_done].has(wanted.direction)
