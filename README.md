@@ -75,18 +75,32 @@ An `Explanation` is about the list as it was, so call `explain` again after you 
 A million rows with ten keys and one chain take about 0.4 s to explain, and the time grows with the number of chains. `place` is a binary search for each exact chain, and reads every row for one with strays.
 
 ## What's proved
-The proofs start from what each key says about each pair of rows, and hold whatever it says.
+These are about the rows and keys that you give `explain`, in calls that return. Those marked † need each comparator to be a consistent order.
+
+**Keys**
+- `by` and `by_optional` compare your values with `<`, take none and NaN as missing, and are consistent.
+
+**Chains**
+- An exact chain can compare any two of the rows, and any stable sort by it gives the list back unchanged.† `sorted` and `place` compare two rows in that same way, but that `sorted` is a stable sort is only tested.
 - Every key in a chain decides at least one pair of neighbors, and its evidence is true.
-- A chain goes backward only at the strays that it lists, and has no more than `max_strays` of them. So an exact chain never goes backward.
-- The search for chains ends.
-- Given the places that the chains allow, the answer is `:at` only if they're all the same. If they differ, it's `:ambiguous` and lists just those places.
-- Given which rows belong after an item, a chain with strays allows at least one place. Each leaves the fewest rows on the wrong side of the item, and is in order with both neighbors.
+- A chain goes backward at just the strays that it lists, and has no more than `max_strays` of them.
+- The chains are exactly those that fit and that no key can continue. (NOTES.md says when a key with strays fits.) The best is first, and there are no more than `max_chains`.
+- `explain` ends. It fails with `DuplicateKey` just when two keys share a name, never with `TooManyChains` if you set no limit, and never with `ContradictoryKey`.†
+
+**New rows**
+- `place` offers exactly the indexes where some chain might put the item, and names just the chains that allow each.† A chain might put it wherever the fewest rows are on the wrong side, for some way of choosing what the chain leaves open.
+- It's `:ambiguous` only with two or more indexes, so it's `:at` just when all the chains agree on one.† It's `:unexplained` just when the list has rows and no chain fits, and `:at(0)` if the list is empty.
+- At an `:at` index, no chain has the item out of order with either neighbor.
+- `place` ends, and never fails.†
+- `sorted` never loses or repeats a row.
+
+Stet proves generic code one type at a time. Here that's for rows that are Ints or the demo's players, and for the demo's kinds of key and the float keys in proved.stet. To prove one of these for your own types, claim it on a function of yours that calls the package. It isn't proved that no call panics.
 
 ## What's only tested
-These are tested by examples, and on generated tables against a plain model (tests/model.tests).
-- Comparing the rows by your keys.
-- That a stable sort by an exact chain gives the list back unchanged.
-- That no fitting chain is left out or stopped early, and the order of the chains.
-- Where an exact chain puts an item, trying both ways of what a chain leaves open, and which chains are named for each candidate.
+These are tested by examples, and against a plain model (tests/model.tests) on generated tables of up to 80 rows and six keys of every kind.
+- The order that `sorted` gives, that it's stable, and that it fails with `Unsettled` just when the order depends on an open choice. Stability is also tested on 6,000 rows.
+- That no chain is returned twice, and that chains of equal rank are in the order of your keys.
 
-`max_chains` and the failures are tested by examples alone. That a chain given to `sorted` names the explanation's keys is checked on every call, and it panics if not. That your comparator is transitive isn't checked.
+That `TooManyChains` comes just when more chains fit than `max_chains` is tested on small generated tables. That `explain`, `place` and `sorted` report a comparator that contradicts itself, and how chains are printed, are tested by examples alone.
+
+That a chain given to `sorted` names the explanation's keys is checked on every call, and it panics if not. That your own comparator is transitive isn't checked.
