@@ -55,6 +55,11 @@ test "an item between two swapped rows has two places" {
   expect indexes(place("5", "1 2 6 4 8", max_strays: 1)) == [2, 4]
 }
 
+test "strays in a key with few values don't hide the item's real place" {
+  expect indexes(place("2c", "1a 1c 1e 1g 2b 2d 2f 1h", max_strays: 1)) == [0, 2, 5]
+  expect indexes(place("3", "2 1 1 1 1 2 2 2 2 1", max_strays: 2)) == [0, 10]
+}
+
 test "a list with no chain gives no place, unless it's empty" {
   expect place("2", each("1 3 2", "1", "2 2")) == :unexplained
   expect place("2", "") == :at(0)

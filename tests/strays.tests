@@ -49,3 +49,14 @@ test "chains that begin with a draw are still in the order of the caller's keys"
     "z ascending (missing last), then y (missing first)",
   ]
 }
+
+test "a key with two values still fits when a row is added at the end" {
+  expect chains_of("1 1 1 2 2 2 1", 1) == ["x ascending", "x descending"]
+  expect chains_of("1a 1c 1e 1g 2b 2d 2f 1h", 1).has("x ascending, then y ascending")
+}
+
+test "a direction or an end that strays outvote still fits, if that many are allowed" {
+  expect chains_of("2 1 1 1 1 2 2 2 2 1", 1) == ["x descending"]
+  expect chains_of("2 1 1 1 1 2 2 2 2 1", 2) == ["x descending", "x ascending"]
+  expect chains_of("_ 1 2 3 _ _ _ _ 4", 2).has("x ascending (missing last)")
+}
