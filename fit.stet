@@ -45,22 +45,22 @@ pub spec fn has_true_evidence(step: Step, column: Column, pairs: [Int]) -> Bool 
     and step.decided + step.strays.size + step.ties == pairs.size
 }
 
-// The step is right more often than wrong. It makes each choice that any of the pairs shows, and
-// never the one that fewer of them support.
+// Most of the pairs are in order, as ties are. The step makes each choice that any of them shows,
+// and in a way that at least one supports.
 pub spec fn is_supported(step: Step, column: Column, pairs: [Int]) -> Bool {
   rises = pairs_with(column, pairs, :rises).size
   falls = pairs_with(column, pairs, :falls).size
   firsts = pairs_with(column, pairs, :missing_first).size
   lasts = pairs_with(column, pairs, :missing_last).size
-  step.decided > step.strays.size
+  2 * step.strays.size < pairs.size
     and (match step.direction {
-      some(:ascending) => rises > 0 and rises >= falls
-      some(:descending) => falls > 0 and falls >= rises
+      some(:ascending) => rises > 0
+      some(:descending) => falls > 0
       none => rises == 0 and falls == 0
     })
     and (match step.missing {
-      some(:first) => firsts > 0 and firsts >= lasts
-      some(:last) => lasts > 0 and lasts >= firsts
+      some(:first) => firsts > 0
+      some(:last) => lasts > 0
       none => firsts == 0 and lasts == 0
     })
 }

@@ -53,8 +53,15 @@ fn can_follow(rows: [Text], terms: [Term], next: Term, max_strays: Int) -> Bool 
   }
 
   backward <= max_strays
-    and seen.decided > seen.strays.size
-    and terms_for(next.key).all(rival => evidence(rows, terms + [rival]).decided <= seen.decided)
+    and seen.decided > 0
+    and seen.decided + seen.ties > seen.strays.size
+    and not terms_for(next.key).any(rival => only_mends(evidence(rows, terms + [rival]), seen))
+}
+
+// The rival mends some strays and makes no new one, so no pair supports the choice that it
+// reverses.
+fn only_mends(rival: Evidence, seen: Evidence) -> Bool {
+  rival.strays.size < seen.strays.size and rival.strays.all(pair => seen.strays.has(pair))
 }
 
 // Returns every list of terms that begins with `terms`, fits, and can't be continued.

@@ -2,18 +2,10 @@ import howsorted { Candidate, ContradictoryKey, Placement, SortKey, explain }
 import random
 import ./large { draw_row, draw_table }
 import ./model { Allowance, Cell, Sample }
-import ./tables { is_at_most, keys_of, rows_of }
+import ./tables { indexes, is_at_most, keys_of, rows_of }
 
 fn place(item: Str, text: Str, max_strays: Size = 0) -> Placement {
   explain(rows_of(text), keys_of(item.size), max_strays).place(item)
-}
-
-fn indexes(placement: Placement) -> List<Int> {
-  match placement {
-    :at(index) => [index]
-    :ambiguous(candidates) => candidates.map(candidate => Int(candidate.index))
-    :unexplained => []
-  }
 }
 
 test "an item goes where the chain puts it, after any that it ties with" {

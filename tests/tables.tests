@@ -1,7 +1,7 @@
 // Small tables for the tests. In a table such as "1a 2_", each word is a row and each character is
 // a cell, where _ is missing. The keys x, y, z, u, v and w read the cells in that order.
 
-import howsorted { Explanation, SortKey }
+import howsorted { Explanation, Placement, SortKey }
 
 pub fn rows_of(text: Str) -> List<Text> { text.words().map(word => copy word) }
 
@@ -33,6 +33,14 @@ fn cell(row: Text, at: Int) -> u8? {
 }
 
 pub fn described(found: Explanation<Text>) -> List<Text> { found.chains.map(chain => "{chain}") }
+
+pub fn indexes(placement: Placement) -> List<Int> {
+  match placement {
+    :at(index) => [index]
+    :ambiguous(candidates) => candidates.map(candidate => Int(candidate.index))
+    :unexplained => []
+  }
+}
 
 // A faulty comparator, which puts each of two equal numbers before the other.
 pub fn is_at_most(a: Int, b: Int) -> Bool { a <= b }
