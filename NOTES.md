@@ -16,8 +16,8 @@
 ## Other rules
 - A key has one direction and one end for missing values, across all the runs of ties that it looks inside.
 - Two missing values tie.
-- However many strays are allowed, a key has to decide more pairs than it has strays.
-- A key takes the direction, and the end, that more pairs support. In a draw, each makes its own chain.
+- However many strays are allowed, a key's strays have to be fewer than half of the pairs that it looks at, counting those that it ties.
+- Each direction, and each end, that at least one pair supports makes its own chain, if its strays are allowed.
 - A stray pair isn't a tie, so later keys don't look at it.
 - Chains that rank equally are in the order of the caller's keys.
 - Every fitting chain has a say in where an item belongs, whatever its rank.

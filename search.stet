@@ -86,7 +86,8 @@ pub fn Search.find_chains(self) -> List<Chain> fails TooManyChains {
   var chains = List<Chain>()
   @explore([], List.filled_by(@pair_count, pair => Size(pair)), edit chains)
 
-  // They aren't found in the order of their keys, since each side of a draw is followed in turn.
+  // They aren't found in the order of their keys, since each of a key's choices is followed in
+  // turn.
   chains.sort_by(chain => {
     (-chain.decided(), chain.stray_count(), chain.steps.size, chain.steps.map(step => step.key))
   })
@@ -268,8 +269,8 @@ proof fn start_is_allowed(search: Search, steps: [Step], count: Int) {
   if count < steps.size { start_is_allowed(search, steps[..steps.size - 1], count) }
 }
 
-// Returns the ways that a key can come next. There's more than one only if strays leave two
-// directions or two ends with equal support.
+// Returns the ways that a key can come next. There's more than one only if the pairs show both
+// directions or both ends, and there are enough spare strays for either.
 fn fitting_steps(key: Size, column: Column, tied: [Size], spare_strays: Size) -> List<Step> {
   proved require every pair in tied { pair < column.relations.size }
   claim every step: Step {
@@ -278,22 +279,9 @@ fn fitting_steps(key: Size, column: Column, tied: [Size], spare_strays: Size) ->
 
   by_value = count_votes(column, tied, :rises, :falls)
   by_missing = count_votes(column, tied, :missing_first, :missing_last)
-  decided = by_value.majority() + by_missing.majority()
-  stray_count = by_value.minority() + by_missing.minority()
-
-  prove every wanted: Step {
-    if is_sound(wanted, key, column, tied, spare_strays) {
-      wanted.decided == decided and wanted.strays.size == stray_count
-    }
-  } by {
-    votes_add_up(column, tied, wanted.direction, wanted.missing)
-  }
-
-  // A key has to be right more often than wrong, or any key would fit the last few ties.
-  if stray_count > spare_strays or decided <= stray_count { return [] }
-
-  directions = by_value.winners(Direction.ascending, Direction.descending)
-  ends = by_missing.winners(End.first, End.last)
+  ties = tied.size - by_value.total() - by_missing.total()
+  directions = by_value.choices(Direction.ascending, Direction.descending)
+  ends = by_missing.choices(End.first, End.last)
 
   var steps = List<Step>()
   for directions_done, direction in directions {
@@ -314,10 +302,16 @@ fn fitting_steps(key: Size, column: Column, tied: [Size], spare_strays: Size) ->
         }
       }
 
-      strays = column.strays_among(tied, direction, missing)
-      ties = tied.size - decided - stray_count
-      step = Step { key, name: column.name, direction, missing, decided, strays, ties }
       proof votes_add_up(column, tied, direction, missing)
+      decided = by_value.support(direction == :ascending) + by_missing.support(missing == :first)
+      stray_count = tied.size - ties - decided
+      if decided == 0 or stray_count > spare_strays { continue }
+
+      // Strays have to be the exception, or any key would fit the last few ties.
+      if 2 * stray_count >= tied.size { continue }
+
+      strays = column.strays_among(tied, direction, missing)
+      step = Step { key, name: column.name, direction, missing, decided, strays, ties }
       prove is_sound(step, key, column, tied, spare_strays)
       prove every wanted: Step {
         if is_sound(wanted, key, column, tied, spare_strays)
@@ -355,30 +349,37 @@ fn count_votes(column: Column, pairs: [Size], one: Relation, other: Relation) ->
   }
 }
 
-fn Votes.majority(self) -> Size { max(@one, @other) }
-fn Votes.minority(self) -> Size { min(@one, @other) }
+fn Votes.total(self) -> Int { @one + @other }
 
-// Returns the choice with more support, or both in a draw, or just none if neither has any.
-fn Votes.winners<Choice: Plain>(self, one: Choice, other: Choice) -> List<Choice?> {
+fn Votes.support(self, is_one: Bool) -> Size {
+  if is_one { @one } else { @other }
+}
+
+// Returns each choice that some pair supports, or just none if neither has any. The one with fewer
+// votes may be the real one, since a key with two values decides one pair, however long the list.
+fn Votes.choices<Choice: Plain>(self, one: Choice, other: Choice) -> List<Choice?> {
   claim every choice in result {
     (choice is none and @one == 0 and @other == 0)
-      or (identical(choice, some(one)) and @one > 0 and @one >= @other)
-      or (identical(choice, some(other)) and @other > 0 and @other >= @one)
+      or (identical(choice, some(one)) and @one > 0)
+      or (identical(choice, some(other)) and @other > 0)
   }
 
   claim if @one == 0 and @other == 0 {
     any choice in result { choice is none }
   }
 
-  claim if @one > 0 and @one >= @other {
+  claim if @one > 0 {
     any choice in result { identical(choice, some(one)) }
   }
 
-  claim if @other > 0 and @other >= @one {
+  claim if @other > 0 {
     any choice in result { identical(choice, some(other)) }
   }
 
-  if @majority() == 0 { return [none] }
-  if @one == @other { return [one, other] }
-  if @one > @other { [one] } else { [other] }
+  match (@one > 0, @other > 0) {
+    (true, true) => [one, other]
+    (true, false) => [one]
+    (false, true) => [other]
+    (false, false) => [none]
+  }
 }

@@ -33,8 +33,14 @@ test "a missing value in the middle could belong at either end" {
   expect chains_of("1 2 _ 3 4", 1) == ["x ascending (missing first)", "x ascending (missing last)"]
 }
 
-test "the end with less support isn't offered" {
-  expect chains_of("_ 1 2 _ 3 4 5", 9) == ["x ascending (missing first)"]
+test "the end with less support comes second, and only if its strays are allowed" {
+  expect chains_of("_ 1 2 _ 3 4 5", 1) == ["x ascending (missing first)"]
+  expect chains_of("_ 1 2 _ 3 4 5", 9)
+    == ["x ascending (missing first)", "x ascending (missing last)"]
+}
+
+test "a direction or an end that no pair supports isn't offered" {
+  expect chains_of("1 1 2 2 _ _", 9) == ["x ascending (missing last)"]
 }
 
 test "a chain that explains more of the list comes first, even with a stray" {
@@ -47,6 +53,10 @@ test "chains that begin with a draw are still in the order of the caller's keys"
     "z ascending (missing last), then x (missing first)",
     "z ascending (missing first), then y (missing first)",
     "z ascending (missing last), then y (missing first)",
+    "x (missing first)",
+    "x (missing last)",
+    "y (missing first)",
+    "y (missing last)",
   ]
 }
 
