@@ -26,6 +26,14 @@ test "a NaN is missing" {
   expect relate(key, unknown, unknown) == :tie
 }
 
+fn label_and_kilos(parcel: Parcel) -> (Str, F64) { (parcel.label, parcel.kilos) }
+
+test "so is a value that holds a NaN" {
+  key = SortKey.by("label and kilos", label_and_kilos)
+  unknown = Parcel { label: "a", kilos: 0.0 / 0.0 }
+  expect relate(key, unknown, Parcel { label: "b" }) == :missing_first
+}
+
 fn has_lower_initial(a: Parcel, b: Parcel) -> Bool { a.label[0] < b.label[0] }
 fn is_unlabeled(parcel: Parcel) -> Bool { parcel.label.is_empty() }
 

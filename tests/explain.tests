@@ -79,6 +79,7 @@ test "there's no chain if every key goes backward or ties" {
 
 test "two keys can't share a name" {
   expect explain(rows_of("1 2"), keys_of(1) + keys_of(1)) fails DuplicateKey { name: "x" }
+  expect explain(rows_of("11 22"), keys_of(2) + keys_of(2)[1..]) fails DuplicateKey { name: "y" }
 }
 
 test "a comparator that contradicts itself is reported" {
@@ -106,6 +107,12 @@ test "max_chains allows exactly that many" {
   expect explain(rows, milestones(4)).chains.size == 24
   expect explain(rows, milestones(4), max_chains: 24).chains.size == 24
   expect explain(rows, milestones(4), max_chains: 23) fails TooManyChains { max_chains: 23 }
+}
+
+test "so does a limit in the thousands" {
+  rows = [0, 1, 2, 3, 4, 5, 6, 7]
+  expect explain(rows, milestones(7), max_chains: 5040).chains.size == 5040
+  expect explain(rows, milestones(7), max_chains: 5039) fails TooManyChains { max_chains: 5039 }
 }
 
 test "max_chains refuses a table only if it has more" (sample: Sample, max_strays: Allowance) {

@@ -1,5 +1,7 @@
 import howsorted { Chain, ContradictoryKey, Explanation, SortKey, Unsettled, explain }
 import random
+import sim
+import tasks
 import ./large { draw_row, draw_table }
 import ./model { Allowance, Sample }
 import ./tables { is_at_most, keys_of, rows_of }
@@ -68,6 +70,20 @@ test "a comparator that contradicts itself on the new rows is reported" {
   keys = [SortKey.new("size", is_at_most)]
   found = explain(rows, keys)
   expect found.sorted(found.chains[0], [3, 1, 3]) fails ContradictoryKey { name: "size" }
+}
+
+fn sort_with_other_keys(chain: Chain, keys: [SortKey<Text>]) -> List<Text> {
+  rows = rows_of("1b 2a")
+  explain(rows, keys).sorted(chain, rows)
+}
+
+test "a chain that was found with other keys is refused, and doesn't sort by the wrong one" {
+  sim.allow_panics(1)
+  chain = explain(rows_of("1b 2a"), keys_of(2)).chains[0]
+  expect tasks.isolated(() => sort_with_other_keys(chain, keys_of(2))) succeeds
+  expect tasks.isolated(
+    () => sort_with_other_keys(chain, keys_of(2).reversed())
+  ) fails tasks.StopReport { .. }
 }
 
 // A sort has to fail if two ways to make the chain's open choices give different orders.
