@@ -59,7 +59,7 @@ Each of a chain's `steps` is one key. Its evidence is about the pairs of neighbo
 | `strays` | The pairs where it goes backward. Pair n is rows n and n + 1. |
 | `ties` | How many pairs it leaves tied. |
 
-`max_strays` is how many strays a chain may have over all of its keys. `chain.is_exact()` says that it has none.
+`max_strays` is how many strays a chain may have over all of its keys. `chain.is_exact()` says that it has none. Allow no more than you expect, since each one lets more chains fit, and makes more places ambiguous. A key with two values changes just once, so a single stray can let it fit in both directions.
 
 Keys that rise together, such as running totals, can fit in any order, so n of them may make n! chains. There's no limit unless you set `max_chains`, and then finding more fails with `TooManyChains`. Set it for any table that you haven't seen.
 
@@ -94,13 +94,13 @@ These are about the rows and keys that you give `explain`, in calls that return.
 - `place` ends, and never fails.†
 - `sorted` never loses or repeats a row.
 
-Stet proves generic code one type at a time. Here that's for rows that are Ints or the demo's players, and for the demo's kinds of key and the float keys in proved.stet. To prove one of these for your own types, claim it on a function of yours that calls the package. It isn't proved that no call panics.
+Stet proves generic code one type at a time. Here that's for rows that are Ints or the demo's players (only Ints for `sorted`), and for the demo's kinds of key and the float keys in proved.stet. To rely on one of these for your own types, claim what you need on a function of yours that calls the package. Stet then has to prove that your keys' functions can't panic. It isn't proved that no call panics.
 
 ## What's only tested
 These are tested by examples, and against a plain model (tests/model.tests) on generated tables of up to 80 rows and six keys of every kind.
 - The order that `sorted` gives, that it's stable, and that it fails with `Unsettled` just when the order depends on an open choice. Stability is also tested on 6,000 rows.
 - That no chain is returned twice, and that chains of equal rank are in the order of your keys.
 
-That `TooManyChains` comes just when more chains fit than `max_chains` is tested on small generated tables. That `explain`, `place` and `sorted` report a comparator that contradicts itself, and how chains are printed, are tested by examples alone.
+That the order a table was really sorted in is among the chains, once a few rows have been moved, is tested on generated tables whose keys have two or three values. That `TooManyChains` comes just when more chains fit than `max_chains` is tested on small generated tables, and at 5,040 chains. That `explain`, `place` and `sorted` report a comparator that contradicts itself, and how chains are printed, are tested by examples alone.
 
-That a chain given to `sorted` names the explanation's keys is checked on every call, and it panics if not. That your own comparator is transitive isn't checked.
+That a chain given to `sorted` names the explanation's keys is checked on every call, and it panics if not. That your own comparator is transitive isn't checked. If it isn't, as with `<` on floats that may be NaN, a list that's out of order can get an exact chain, so give `SortKey.new` an `is_missing` for those.
