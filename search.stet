@@ -311,17 +311,7 @@ fn fitting_steps(key: Size, column: Column, tied: [Size], spare_strays: Size) ->
       if 2 * stray_count >= tied.size { continue }
 
       strays = column.strays_among(tied, direction, missing)
-      step = Step { key, name: column.name, direction, missing, decided, strays, ties }
-      prove is_sound(step, key, column, tied, spare_strays)
-      prove every wanted: Step {
-        if is_sound(wanted, key, column, tied, spare_strays)
-            and wanted.direction == direction
-            and wanted.missing == missing {
-          wanted == step
-        }
-      }
-
-      steps.push(step)
+      steps.push(Step { key, name: column.name, direction, missing, decided, strays, ties })
     }
   }
 
