@@ -20,7 +20,7 @@ fn main() {
     Book { shelf: "law", year: 2011 },
   ]
 
-  found = explain(books, keys, max_chains: 1000)
+  found = explain(books, keys)
 
   // Prints: shelf ascending, then year descending (missing last)
   for chain in found.chains { Console.print("{chain}") }
@@ -46,7 +46,7 @@ demo/main.stet is a longer program, which shows the evidence, an ambiguous place
 The functions are named ones, or calls with a `_` such as `cell(_, 3)`, and not closures. As in any sort, a comparator has to be a consistent order, like `<`. One that's seen to put each of two rows before the other fails with `ContradictoryKey`. Two keys with one name fail with `DuplicateKey`.
 
 ## Chains
-`explain(rows, keys, max_strays = 0, max_chains = none)` returns an `Explanation`. Its `chains` are all those that fit, each followed until no key can continue it. The best is first: the one that decides the most pairs of neighbors, then has the fewest strays, then the fewest keys.
+`explain(rows, keys, max_strays = 0, max_chains = 10_000)` returns an `Explanation`. Its `chains` are all those that fit, each followed until no key can continue it. The best is first: the one that decides the most pairs of neighbors, then has the fewest strays, then the fewest keys.
 
 Each of a chain's `steps` is one key. Its evidence is about the pairs of neighbors that the earlier keys left tied.
 
@@ -61,7 +61,10 @@ Each of a chain's `steps` is one key. Its evidence is about the pairs of neighbo
 
 `max_strays` is how many strays a chain may have over all of its keys. `chain.is_exact()` says that it has none. Allow no more than you expect, since each one lets more chains fit, and makes more places ambiguous. A key with two values changes just once, so a single stray can let it fit in both directions.
 
-Keys that rise together, such as running totals, can fit in any order, so n of them may make n! chains. There's no limit unless you set `max_chains`, and then finding more fails with `TooManyChains`. Set it for any table that you haven't seen.
+Keys that rise together, such as running totals, can fit in any order, so n of them may make n! chains. Finding more than `max_chains`, which is 10,000 unless you give it, fails with `TooManyChains`. You get none of the chains then, since those that were left out might disagree with the rest. Catch it, and do one of these:
+- Pass fewer keys. Of those that rise together, keep the one that the list is likeliest to be sorted by.
+- Allow fewer strays.
+- Give a larger `max_chains`, or `max_chains: none` for no limit. Do that only for a table that you know: ten keys that rise together make 3,628,800 chains, which take 3.6 GB.
 
 ## New rows
 `found.place(item)` returns one of these. An item goes after the rows that it ties with.
@@ -85,7 +88,7 @@ These are about the rows and keys that you give `explain`, in calls that return.
 - Every key in a chain decides at least one pair of neighbors, and its evidence is true.
 - A chain goes backward at just the strays that it lists, and has no more than `max_strays` of them.
 - The chains are exactly those that fit and that no key can continue. (NOTES.md says when a key with strays fits.) The best is first, and there are no more than `max_chains`.
-- `explain` ends. It fails with `DuplicateKey` just when two keys share a name, never with `TooManyChains` if you set no limit, and never with `ContradictoryKey`.†
+- `explain` ends. It fails with `DuplicateKey` just when two keys share a name, never with `TooManyChains` if `max_chains` is none, and never with `ContradictoryKey`.†
 
 **New rows**
 - `place` offers exactly the indexes where some chain might put the item, and names just the chains that allow each.† A chain might put it wherever the fewest rows are on the wrong side, for some way of choosing what the chain leaves open.
@@ -101,6 +104,6 @@ These are tested by examples, and against a plain model (tests/model.tests) on g
 - The order that `sorted` gives, that it's stable, and that it fails with `Unsettled` just when the order depends on an open choice. Stability is also tested on 6,000 rows.
 - That no chain is returned twice, and that chains of equal rank are in the order of your keys.
 
-That the order a table was really sorted in is among the chains, once a few rows have been moved, is tested on generated tables whose keys have two or three values. That `TooManyChains` comes just when more chains fit than `max_chains` is tested on small generated tables, and at 5,040 chains. That `explain`, `place` and `sorted` report a comparator that contradicts itself, and how chains are printed, are tested by examples alone.
+That the order a table was really sorted in is among the chains, once a few rows have been moved, is tested on generated tables whose keys have two or three values. That `TooManyChains` comes just when more chains fit than `max_chains` is tested on small generated tables, and at 5,040 chains. The default is tested with 10,000 chains and with 10,001. That `explain`, `place` and `sorted` report a comparator that contradicts itself, and how chains are printed, are tested by examples alone.
 
 That a chain given to `sorted` names the explanation's keys is checked on every call, and it panics if not. That your own comparator is transitive isn't checked. If it isn't, as with `<` on floats that may be NaN, a list that's out of order can get an exact chain, so give `SortKey.new` an `is_missing` for those.

@@ -47,12 +47,12 @@ pub type Explanation<Row> {
 // A chain may go backward at up to `max_strays` pairs of neighbors, over all of its keys.
 //
 // Keys that rise together, such as running totals, can fit in any order, so n of them may make n!
-// chains. Set `max_chains` to fail early on such a table.
+// chains. Finding more than `max_chains` fails early. For no limit, pass none.
 pub fn explain<Row>(
   rows: [Row],
   keys: [SortKey<Row>],
   max_strays: Size = 0,
-  max_chains: Size? = none,
+  max_chains: Size? = 10_000,
 ) -> Explanation<Row> fails DuplicateKey | ContradictoryKey | TooManyChains {
   claim if succeeds {
     identical(result.rows, rows) and identical(result.keys, keys)

@@ -53,7 +53,7 @@ fn main() {
     Player { name: "Ida", club: "West", rating: 1500, joined: 2022 },
   ]
 
-  found = explain(players, keys, max_chains: 1000)
+  found = explain(players, keys)
   Console.print("As it arrived:")
   print_chains(found)
   print_place(found, Player { name: "Joy", club: "North", rating: 1950, joined: 2026 })
@@ -61,5 +61,5 @@ fn main() {
 
   players.swap(6, 7)
   Console.print("With the last two rows swapped, and one stray allowed:")
-  print_chains(explain(players, keys, max_strays: 1, max_chains: 1000))
+  print_chains(explain(players, keys, max_strays: 1))
 }

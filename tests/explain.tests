@@ -115,6 +115,33 @@ test "so does a limit in the thousands" {
   expect explain(rows, milestones(7), max_chains: 5039) fails TooManyChains { max_chains: 5039 }
 }
 
+test "with no limit given, seven keys that rise together fit, and eight are too many" {
+  rows = [0, 1, 2, 3, 4, 5, 6, 7, 8]
+  expect explain(rows[..8], milestones(7)).chains.size == 5040
+  expect explain(rows, milestones(8)) fails TooManyChains { max_chains: 10_000 }
+}
+
+test "the caller can give a larger limit, or none" {
+  rows = [0, 1, 2, 3, 4, 5, 6, 7, 8]
+  expect explain(rows, milestones(8), max_chains: 50_000).chains.size == 40_320
+  expect explain(rows, milestones(8), max_chains: none).chains.size == 40_320
+}
+
+fn digit(row: Text, at: Int) -> u8 { row[at] }
+
+fn copies_of_key(at: Int, count: Size) -> List<SortKey<Text>> {
+  List.filled_by(count, number => SortKey.by("digit {at}, copy {number}", digit(_, at)))
+}
+
+test "the default allows 10,000 chains, and not 10,001" {
+  // A chain is any copy of the first digit's key, and then any copy of the second's.
+  rows = rows_of("11 12 21 22")
+  expect explain(rows, copies_of_key(0, 100) + copies_of_key(1, 100)).chains.size == 10_000
+  expect explain(rows, copies_of_key(0, 73) + copies_of_key(1, 137)) fails TooManyChains {
+    max_chains: 10_000,
+  }
+}
+
 test "max_chains refuses a table only if it has more" (sample: Sample, max_strays: Allowance) {
   rows = sample.rows()
   keys = keys_of(model.width)
@@ -128,6 +155,7 @@ test "max_chains refuses a table only if it has more" (sample: Sample, max_stray
 test "max_chains stops a search that would never finish" {
   rows = List.filled_by(31, row => row)
   expect explain(rows, milestones(30), max_chains: 100) fails TooManyChains { max_chains: 100 }
+  expect explain(rows, milestones(30)) fails TooManyChains { max_chains: 10_000 }
 }
 
 fn expect_the_models_chains(rows: [Text], keys: [SortKey<Text>], max_strays: Size) {
