@@ -46,7 +46,7 @@ demo/main.stet is a longer program, which shows the evidence, an ambiguous place
 The functions are named ones, or calls with a `_` such as `cell(_, 3)`, and not closures. As in any sort, a comparator has to be a consistent order, like `<`. One that's seen to put each of two rows before the other fails with `ContradictoryKey`. Two keys with one name fail with `DuplicateKey`.
 
 ## Chains
-`explain(rows, keys, max_strays = 0, max_chains = 10_000)` returns an `Explanation`. Its `chains` are all those that fit, each followed until no key can continue it. The best is first: the one that decides the most pairs of neighbors, then has the fewest strays, then the fewest keys.
+`explain(rows, keys, max_strays = 0, max_chains = 10_000)` returns an `Explanation`. Its `chains` are all those that fit, each followed until no key can continue it, along with any exact starts (see below). The best is first: the one that decides the most pairs of neighbors, then has the fewest strays, then the fewest keys.
 
 Each of a chain's `steps` is one key. Its evidence is about the pairs of neighbors that the earlier keys left tied.
 
@@ -61,6 +61,8 @@ Each of a chain's `steps` is one key. Its evidence is about the pairs of neighbo
 
 `max_strays` is how many strays a chain may have over all of its keys. `chain.is_exact()` says that it has none. Allow no more than you expect, since each one lets more chains fit, and makes more places ambiguous. A key with two values changes just once, so a single stray can let it fit in both directions.
 
+Allowing strays never takes away an exact chain. If a key with strays continues one, as an unrelated key may by chance, you get both the longer chain and that *exact start*. The longer one decides more pairs, so it comes first. For a chain that moves none of the rows, use `found.chains.first_where(chain => chain.is_exact())`. Exact starts count toward `max_chains`.
+
 Keys that rise together, such as running totals, can fit in any order, so n of them may make n! chains. Finding more than `max_chains`, which is 10,000 unless you give it, fails with `TooManyChains`. You get none of the chains then, since those that were left out might disagree with the rest. Catch it, and do one of these:
 - Pass fewer keys. Of those that rise together, keep the one that the list is likeliest to be sorted by.
 - Allow fewer strays.
@@ -71,6 +73,8 @@ Keys that rise together, such as running totals, can fit in any order, so n of t
 - `:at(index)`, if every chain would insert it there.
 - `:ambiguous(candidates)`, with each possible `index` and the positions of the `chains` that allow it. One chain can allow several, as when the item has a missing value and the list shows no end for those.
 - `:unexplained`, if no chain fits.
+
+An exact start has no say here, and no candidate names it. The chains that continue it put the item among the rows that it ties with the item, so they don't disagree with it.
 
 An `Explanation` is about the list as it was, so call `explain` again after you insert a row. To add many at once, choose a chain, and call `found.sorted(chain, rows + new_rows)`, which is a stable sort. It fails with `Unsettled` if it needs a `direction` or a `missing` that's none. To choose one yourself, set it in a copy of the chain.
 

@@ -56,6 +56,34 @@ Chain is Shown {
   fn text(self) -> Text { @steps.map(step => "{step}").join(", then ") }
 }
 
+// The steps are exact, and `longer` continues them with a step that has strays.
+pub spec fn is_exact_start(steps: [Step], longer: [Step]) -> Bool {
+  has_no_strays(steps)
+    and steps.is_prefix_of(longer)
+    and steps.size < longer.size
+    and longer[steps.size].strays.size > 0
+}
+
+// Whether the chain has a say in where an item belongs.
+pub spec fn has_a_say(chain: Chain, chains: [Chain]) -> Bool {
+  not any longer in chains { is_exact_start(chain.steps, longer.steps) }
+}
+
+// Returns, for each chain, whether it's the exact start of another.
+pub fn mark_exact_starts(chains: [Chain]) -> List<Bool> {
+  claim result.size == chains.size
+    and every at in 0..chains.size { result[at] == not has_a_say(chains[at], chains) }
+
+  var starts = Set<List<Step>>()
+  for chain in chains {
+    if chain.steps.find_where(step => not step.strays.is_empty()) is some(count) {
+      starts.add(chain.steps[..count])
+    }
+  }
+
+  chains.map(chain => chain.is_exact() and starts.has(chain.steps))
+}
+
 // Where one row belongs beside another. It's unsettled if that depends on a direction or an end
 // that the list didn't show.
 pub type Verdict = before | tied | after | unsettled

@@ -3,7 +3,7 @@
 pub module
 
 import ./belonging { can_search, might_put, suits_neighbors }
-import ./chain as chains { is_before }
+import ./chain as chains { has_a_say, is_before, mark_exact_starts }
 import ./fit { fit_explains_rows }
 import ./order { are_consistent, exact_chain_reproduces_rows, explains, has_no_strays, reproduces }
 import ./placement { agree, allowed_indexes, are_places_for, are_rivals, offers }
@@ -34,7 +34,10 @@ pub type Explanation<Row> {
   keys: [SortKey<Row>],
   // The best is first. There are none if no key explains the order.
   pub readonly chains: List<Chain>,
-}
+  // For each chain, whether it's an exact one that another continues.
+  is_continued: List<Bool>,
+} where is_continued.size == chains.size
+  claim every at in 0..@chains.size { @is_continued[at] == not has_a_say(@chains[at], @chains) }
   claim every chain in @chains { explains(chain.steps, @keys, @rows) }
   // Any stable sort by an exact chain gives the list back.
   claim every chain in @chains {
@@ -44,7 +47,9 @@ pub type Explanation<Row> {
   }
 
 // Finds every chain of `keys` that fits the order of `rows`, and follows each as far as it goes.
-// A chain may go backward at up to `max_strays` pairs of neighbors, over all of its keys.
+// A chain may go backward at up to `max_strays` pairs of neighbors, over all of its keys. The
+// exact chains that fit with no strays allowed are returned too, even if such a chain continues
+// them.
 //
 // Keys that rise together, such as running totals, can fit in any order, so n of them may make n!
 // chains. Finding more than `max_chains` fails early. For no limit, pass none.
@@ -58,7 +63,8 @@ pub fn explain<Row>(
     identical(result.rows, rows) and identical(result.keys, keys)
   }
 
-  // The chains are exactly those that fit, within the allowance, and can't be continued.
+  // The chains are exactly those that fit, within the allowance, and can't be continued, or are
+  // exact and can't be continued without a stray.
   claim if succeeds and Search.of(rows, keys, max_strays, max_chains) returns whole {
     every chain: Chain { result.chains.has(chain) == whole.is_answer(chain.steps) }
   }
@@ -96,7 +102,8 @@ pub fn explain<Row>(
     exact_chain_reproduces_rows(chain.steps, keys, rows)
   }
 
-  Explanation { rows, keys, chains: found }
+  is_continued = mark_exact_starts(found)
+  Explanation { rows, keys, chains: found, is_continued }
 }
 
 spec fn have_distinct_names<Row>(keys: [SortKey<Row>]) -> Bool {
@@ -107,11 +114,13 @@ spec fn have_distinct_names<Row>(keys: [SortKey<Row>]) -> Bool {
 
 // Says where a new item belongs in the list.
 pub fn Explanation.place(self, item: Row) -> Placement fails ContradictoryKey {
-  // The places that are offered are exactly those where some chain might put the item. So if two
-  // chains disagree, the answer can't be `:at`.
+  // The places that are offered are exactly those where some chain with a say might put the item.
+  // So if two of those disagree, the answer can't be `:at`.
   claim if succeeds and are_consistent(@keys) and @rows.size > 0 {
     every index: Size {
-      offers(result, index) == any chain in @chains { might_put(chain, @keys, @rows, item, index) }
+      offers(result, index) == any chain in @chains {
+        has_a_say(chain, @chains) and might_put(chain, @keys, @rows, item, index)
+      }
     }
   }
 
@@ -120,7 +129,9 @@ pub fn Explanation.place(self, item: Row) -> Placement fails ContradictoryKey {
     every candidate in candidates {
       every at: Size {
         candidate.chains.has(at)
-          == (at < @chains.size and might_put(@chains[at], @keys, @rows, item, candidate.index))
+          == (at < @chains.size
+            and has_a_say(@chains[at], @chains)
+            and might_put(@chains[at], @keys, @rows, item, candidate.index))
       }
     }
   }
@@ -143,10 +154,18 @@ pub fn Explanation.place(self, item: Row) -> Placement fails ContradictoryKey {
   var indexes_by_chain = List<List<Size>>()
   for done, chain in @chains {
     invariant indexes_by_chain.size == done and every at in 0..done {
-      are_places_for(indexes_by_chain[at], @chains[at], @keys, @rows, item)
+      if @is_continued[at] {
+        indexes_by_chain[at].size == 0
+      } else {
+        are_places_for(indexes_by_chain[at], @chains[at], @keys, @rows, item)
+      }
     }
 
-    indexes_by_chain.push(allowed_indexes(chain, @keys, @rows, item))
+    // A longer chain puts the item among the rows that its exact start ties it with, so the two
+    // don't disagree.
+    indexes_by_chain.push(
+      if @is_continued[done] { [] } else { allowed_indexes(chain, @keys, @rows, item) }
+    )
   }
 
   prove every chain in @chains {
@@ -155,9 +174,11 @@ pub fn Explanation.place(self, item: Row) -> Placement fails ContradictoryKey {
 
   answer = agree(indexes_by_chain)
   prove every at in 0..@chains.size {
-    indexes_by_chain[at].size > 0
-      and offers(answer, indexes_by_chain[at][0])
-      and suits_neighbors(@chains[at].steps, @keys, @rows, item, indexes_by_chain[at][0])
+    if not @is_continued[at] {
+      indexes_by_chain[at].size > 0
+        and offers(answer, indexes_by_chain[at][0])
+        and suits_neighbors(@chains[at].steps, @keys, @rows, item, indexes_by_chain[at][0])
+    }
   }
 
   answer

@@ -5,7 +5,7 @@ import ./fit {
   are_columns_of, backward_pairs, fits, has_true_evidence, is_column_of, is_supported, pairs_with,
   tied_pairs, votes_add_up,
 }
-import ./order { are_consistent }
+import ./order { are_consistent, has_no_strays }
 import ./sort_key { ContradictoryKey, Relation, SortKey, is_consistent, relate }
 
 // What one key says about each pair of neighbors. Pair n is rows n and n + 1.
@@ -66,7 +66,8 @@ pub fn Search.of<Row>(
   Search { columns, pair_count: max(rows.size - 1, 0), max_strays, max_chains }
 }
 
-// Returns every chain that fits and can't be continued, with the best first.
+// Returns every chain that fits and can't be continued, and every exact one that can't be continued
+// without a stray. The best is first.
 pub fn Search.find_chains(self) -> List<Chain> fails TooManyChains {
   claim if succeeds {
     every chain in result { @is_answer(chain.steps) }
@@ -109,9 +110,11 @@ spec fn outranks(a: [Step], b: [Step]) -> Bool {
   if more_strays != 0 { more_strays < 0 } else { a.size < b.size }
 }
 
-// The steps fit, and no step could follow them.
+// The steps fit, and no step could follow them. If they're exact, a step with strays doesn't count.
 pub spec fn Search.is_answer(self, steps: [Step]) -> Bool {
-  steps.size > 0 and @allows(steps) and every next: Step { not @allows(steps + [next]) }
+  steps.size > 0 and @allows(steps) and every next: Step {
+    if @allows(steps + [next]) { has_no_strays(steps) and next.strays.size > 0 }
+  }
 }
 
 spec fn Search.allows(self, steps: [Step]) -> Bool {
@@ -144,8 +147,9 @@ fn Search.explore(self, steps: [Step], tied: [Size], edit chains: List<Chain>) f
   claim terminates
   decreases tied.size
 
-  spare_strays = @max_strays - steps.sum(step => step.strays.size)
-  var is_complete = true
+  stray_count = steps.sum(step => step.strays.size)
+  spare_strays = @max_strays - stray_count
+  var is_answer = true
   for key, column in @columns {
     invariant every chain in chains { @is_answer(chain.steps) }
     invariant if @max_chains is some(limit) { chains.size <= limit }
@@ -153,9 +157,11 @@ fn Search.explore(self, steps: [Step], tied: [Size], edit chains: List<Chain>) f
       if (old chains).has(wanted) { chains.has(wanted) }
     }
 
-    invariant is_complete or not @is_answer(steps)
+    invariant is_answer or not @is_answer(steps)
     invariant every next: Step {
-      if is_complete and next.key < key { not @allows(steps + [next]) }
+      if is_answer and next.key < key and @allows(steps + [next]) {
+        has_no_strays(steps) and next.strays.size > 0
+      }
     }
 
     invariant every wanted: Chain {
@@ -176,9 +182,13 @@ fn Search.explore(self, steps: [Step], tied: [Size], edit chains: List<Chain>) f
         if (old chains).has(wanted) { chains.has(wanted) }
       }
 
-      invariant if is_complete { at == 0 } else { not @is_answer(steps) }
+      invariant is_answer or not @is_answer(steps)
       invariant every next: Step {
-        if is_complete and next.key < key { not @allows(steps + [next]) }
+        if is_answer
+            and (next.key < key or next_steps[..at].has(next))
+            and @allows(steps + [next]) {
+          has_no_strays(steps) and next.strays.size > 0
+        }
       }
 
       invariant every wanted: Chain {
@@ -198,7 +208,8 @@ fn Search.explore(self, steps: [Step], tied: [Size], edit chains: List<Chain>) f
         }
       }
 
-      is_complete = false
+      // A step with strays may fit by chance, so it doesn't take the place of an exact chain.
+      if stray_count > 0 or step.strays.is_empty() { is_answer = false }
       still_tied = column.ties_among(tied)
 
       // allow(deep-input): Each level uses up one of the caller's keys.
@@ -232,7 +243,7 @@ fn Search.explore(self, steps: [Step], tied: [Size], edit chains: List<Chain>) f
     }
   }
 
-  if not is_complete or steps.is_empty() { return }
+  if not is_answer or steps.is_empty() { return }
   if @max_chains is some(max_chains) and chains.size >= max_chains {
     fail TooManyChains { max_chains }
   }

@@ -161,7 +161,7 @@ test "max_chains stops a search that would never finish" {
 fn expect_the_models_chains(rows: [Text], keys: [SortKey<Text>], max_strays: Size) {
   chains = explain(rows, keys, max_strays).chains
   actual = chains.flat_map(model.readings)
-  expected = model.fitting(rows, keys.size, max_strays)
+  expected = model.returned(rows, keys.size, max_strays)
   expect actual.size == expected.size and Set.of(actual) == Set.of(expected)
   expect chains.map(chain => (-chain.decided(), chain.stray_count(), chain.steps.size)).is_sorted()
   expect actual.map(terms => model.standing(rows, terms)).is_sorted()

@@ -83,6 +83,19 @@ pub fn fitting(
   if longer.is_empty() and not terms.is_empty() { [terms] } else { longer }
 }
 
+// Returns what fits with the allowance, and whatever else fits with none.
+pub fn returned(rows: [Text], key_count: Size, max_strays: Int) -> List<List<Term>> {
+  Set.of(fitting(rows, key_count, max_strays) + fitting(rows, key_count, 0)).keys()
+}
+
+// Whether the chain is an exact one that another of `chains` continues.
+pub fn is_continued(chain: Chain, chains: [Chain]) -> Bool {
+  chain.steps.all(step => step.strays.is_empty())
+    and chains.any(
+      other => other != chain and other.steps.first_items(chain.steps.size) == chain.steps
+    )
+}
+
 // The lower this is, the earlier a chain comes: by the pairs that it decides, its strays, its
 // length, and then the order of the caller's keys.
 pub fn standing(rows: [Text], terms: [Term]) -> (Int, Int, Int, List<Size>) {

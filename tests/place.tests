@@ -73,6 +73,8 @@ test "a fourth, fifth or sixth key can decide the place" {
 fn expect_the_models_places(rows: [Text], keys: [SortKey<Text>], max_strays: Size, item: Text) {
   found = explain(rows, keys, max_strays)
   placement = found.place(item)
+
+  // The exact chains that are returned as well as these add no index.
   expected = model.fitting(rows, keys.size, max_strays)
     .flat_map(terms => model.best_indexes(rows, terms, item))
   expect indexes(placement) == Set.of(expected).keys().sorted()
@@ -81,8 +83,9 @@ fn expect_the_models_places(rows: [Text], keys: [SortKey<Text>], max_strays: Siz
   expect candidates.size >= 2
   for at, chain in found.chains {
     allowed = model.readings(chain).flat_map(terms => model.best_indexes(rows, terms, item))
+    has_a_say = not model.is_continued(chain, found.chains)
     for candidate in candidates {
-      expect candidate.chains.has(at) == allowed.has(candidate.index)
+      expect candidate.chains.has(at) == (has_a_say and allowed.has(candidate.index))
     }
   }
 }
