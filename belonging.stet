@@ -2,7 +2,8 @@
 
 import ./chain { Chain, Step, is_open }
 import ./order {
-  are_consistent, has_no_strays, is_in_order, verdict, verdict_is_transitive, verdict_reverses,
+  are_consistent, has_no_strays, is_in_order, later_steps_only_break_ties, verdict,
+  verdict_is_transitive, verdict_reverses,
 }
 import ./sort_key { SortKey }
 
@@ -65,6 +66,27 @@ pub spec fn suits_neighbors<Row>(
   0 <= index <= rows.size
     and (index == 0 or verdict(steps, keys, item, rows[index - 1]) != :before)
     and (index == rows.size or verdict(steps, keys, item, rows[index]) != :after)
+}
+
+// Later steps only break ties, so an index that suits a chain suits any start of it.
+pub proof fn start_suits_neighbors<Row>(
+  steps: [Step],
+  longer: [Step],
+  keys: [SortKey<Row>],
+  rows: [Row],
+  item: Row,
+  index: Int,
+) {
+  require steps.is_prefix_of(longer), suits_neighbors(longer, keys, rows, item, index)
+  claim suits_neighbors(steps, keys, rows, item, index)
+
+  if index > 0 {
+    later_steps_only_break_ties(longer, steps.size, keys, item, rows[index - 1])
+  }
+
+  if index < rows.size {
+    later_steps_only_break_ties(longer, steps.size, keys, item, rows[index])
+  }
 }
 
 // What a binary search needs, if the steps are exact.

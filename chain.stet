@@ -75,7 +75,11 @@ pub fn mark_exact_starts(chains: [Chain]) -> List<Bool> {
     and every at in 0..chains.size { result[at] == not has_a_say(chains[at], chains) }
 
   var starts = Set<List<Step>>()
-  for chain in chains {
+  for done, chain in chains {
+    invariant every steps: List<Step> {
+      starts.has(steps) == any at in 0..done { is_exact_start(steps, chains[at].steps) }
+    }
+
     if chain.steps.find_where(step => not step.strays.is_empty()) is some(count) {
       starts.add(chain.steps[..count])
     }

@@ -3,7 +3,7 @@
 pub module
 
 import ./belonging { can_search, might_put, suits_neighbors }
-import ./chain as chains { has_a_say, is_before, mark_exact_starts }
+import ./chain as chains { has_a_say, is_before, is_exact_start, mark_exact_starts }
 import ./fit { fit_explains_rows }
 import ./order { are_consistent, exact_chain_reproduces_rows, explains, has_no_strays, reproduces }
 import ./placement { agree, allowed_indexes, are_places_for, are_rivals, offers }
@@ -178,6 +178,19 @@ pub fn Explanation.place(self, item: Row) -> Placement fails ContradictoryKey {
       indexes_by_chain[at].size > 0
         and offers(answer, indexes_by_chain[at][0])
         and suits_neighbors(@chains[at].steps, @keys, @rows, item, indexes_by_chain[at][0])
+    }
+  }
+
+  proof if answer is :at(index) {
+    prove every chain in @chains {
+      every longer in @chains {
+        if is_exact_start(chain.steps, longer.steps) {
+          suits_neighbors(chain.steps, @keys, @rows, item, index)
+        }
+      }
+    } by {
+      prove has_a_say(longer, @chains)
+      belonging.start_suits_neighbors(chain.steps, longer.steps, @keys, @rows, item, index)
     }
   }
 
