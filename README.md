@@ -91,17 +91,19 @@ These are about the rows and keys that you give `explain`, in calls that return.
 - An exact chain can compare any two of the rows, and any stable sort by it gives the list back unchanged.† `sorted` and `place` compare two rows in that same way, but that `sorted` is a stable sort is only tested.
 - Every key in a chain decides at least one pair of neighbors, and its evidence is true.
 - A chain goes backward at just the strays that it lists, and has no more than `max_strays` of them.
-- The chains are exactly those that fit and that no key can continue. (NOTES.md says when a key with strays fits.) The best is first, and there are no more than `max_chains`.
+- The chains are exactly those that fit and that no key can continue, and the exact ones that only a key with strays can continue. (NOTES.md says when a key with strays fits.) The best is first, and there are no more than `max_chains`.
+- With any allowance, the exact chains are just those that you get with no strays allowed, with the same evidence.
 - `explain` ends. It fails with `DuplicateKey` just when two keys share a name, never with `TooManyChains` if `max_chains` is none, and never with `ContradictoryKey`.†
 
 **New rows**
-- `place` offers exactly the indexes where some chain might put the item, and names just the chains that allow each.† A chain might put it wherever the fewest rows are on the wrong side, for some way of choosing what the chain leaves open.
-- It's `:ambiguous` only with two or more indexes, so it's `:at` just when all the chains agree on one.† It's `:unexplained` just when the list has rows and no chain fits, and `:at(0)` if the list is empty.
-- At an `:at` index, no chain has the item out of order with either neighbor.
+- The chains that have a say are just those that no key can continue, so the exact starts change no place.
+- `place` offers exactly the indexes where one of those might put the item, and names just those of them that allow each.† A chain might put it wherever the fewest rows are on the wrong side, for some way of choosing what the chain leaves open.
+- It's `:ambiguous` only with two or more indexes, so it's `:at` just when all of those chains agree on one.† It's `:unexplained` just when the list has rows and no chain fits, and `:at(0)` if the list is empty.
+- At an `:at` index, no chain has the item out of order with either neighbor, and that includes the exact starts.
 - `place` ends, and never fails.†
 - `sorted` never loses or repeats a row.
 
-Stet proves generic code one type at a time. Here that's for rows that are Ints or the demo's players (only Ints for `sorted`), and for the demo's kinds of key and the float keys in proved.stet. To rely on one of these for your own types, claim what you need on a function of yours that calls the package. Stet then has to prove that your keys' functions can't panic. It isn't proved that no call panics.
+Stet proves generic code one type at a time. Here that's for rows that are Ints or the demo's players (only Ints for `sorted`, and for comparing two allowances), and for the demo's kinds of key and the float keys in proved.stet. To rely on one of these for your own types, claim what you need on a function of yours that calls the package. Stet then has to prove that your keys' functions can't panic. It isn't proved that no call panics.
 
 ## What's only tested
 These are tested by examples, and against a plain model (tests/model.tests) on generated tables of up to 80 rows and six keys of every kind.

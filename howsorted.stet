@@ -63,10 +63,22 @@ pub fn explain<Row>(
     identical(result.rows, rows) and identical(result.keys, keys)
   }
 
+  // So the claims about `whole` cover every call that succeeds.
+  claim if succeeds { Search.of(rows, keys, max_strays, max_chains) succeeds }
+
   // The chains are exactly those that fit, within the allowance, and can't be continued, or are
   // exact and can't be continued without a stray.
   claim if succeeds and Search.of(rows, keys, max_strays, max_chains) returns whole {
     every chain: Chain { result.chains.has(chain) == whole.is_answer(chain.steps) }
+  }
+
+  // Keeping the exact starts changes no place: the chains that have a say are just those that can't
+  // be continued at all.
+  claim if succeeds and Search.of(rows, keys, max_strays, max_chains) returns whole {
+    every chain: Chain {
+      (result.chains.has(chain) and has_a_say(chain, result.chains))
+        == whole.is_finished(chain.steps)
+    }
   }
 
   claim if succeeds {
@@ -100,6 +112,10 @@ pub fn explain<Row>(
     if are_consistent(keys) and has_no_strays(chain.steps) { reproduces(chain.steps, keys, rows) }
   } by {
     exact_chain_reproduces_rows(chain.steps, keys, rows)
+  }
+
+  prove every chain in found { has_a_say(chain, found) == finder.is_finished(chain.steps) } by {
+    search.finished_chains_have_a_say(finder, found, chain)
   }
 
   is_continued = mark_exact_starts(found)

@@ -1,13 +1,42 @@
-// A generic function is proved for the types that the package gives it. The demo has keys that are
-// integers and text, and these add floats, which may be NaN.
+// What's proved about the package from a caller's side.
 
-import ./howsorted { SortKey }
+import ./howsorted { Chain, SortKey, explain }
+import ./order { has_no_strays }
+import ./search { Search }
 
 pub data Reading { sure: F64, maybe: F64? }
 
 fn sure(reading: Reading) -> F64 { reading.sure }
 fn maybe(reading: Reading) -> F64? { reading.maybe }
 
+// A generic function is proved for the types that the package gives it. The demo has keys that are
+// integers and text, and these add floats, which may be NaN.
 pub fn float_keys() -> List<SortKey<Reading>> {
   [SortKey.by("sure", sure), SortKey.by_optional("maybe", maybe)]
+}
+
+// Allowing strays neither takes away an exact chain nor adds one.
+pub proof fn exact_chains_are_kept(
+  rows: [Int],
+  keys: [SortKey<Int>],
+  max_strays: Size,
+  max_chains: Size?,
+) {
+  claim if explain(rows, keys, 0, none) returns strict
+      and explain(rows, keys, max_strays, max_chains) returns tolerant {
+    every chain: Chain {
+      strict.chains.has(chain) == (tolerant.chains.has(chain) and has_no_strays(chain.steps))
+    }
+  }
+
+  if Search.of(rows, keys, 0, none) returns strict
+      and Search.of(rows, keys, max_strays, max_chains) returns tolerant {
+    prove strict.columns == tolerant.columns
+    prove every chain: Chain {
+      strict.is_answer(chain.steps)
+        == (tolerant.is_answer(chain.steps) and has_no_strays(chain.steps))
+    } by {
+      search.exact_answers_are_the_same(strict, tolerant, chain.steps)
+    }
+  }
 }

@@ -1,6 +1,6 @@
 // Finds the chains that fit. It reads the rows once, to see how each key relates their neighbors.
 
-import ./chain { Chain, Direction, End, Step, judge }
+import ./chain { Chain, Direction, End, Step, has_a_say, is_exact_start, judge }
 import ./fit {
   are_columns_of, backward_pairs, fits, has_true_evidence, is_column_of, is_supported, pairs_with,
   tied_pairs, votes_add_up,
@@ -78,6 +78,7 @@ pub fn Search.find_chains(self) -> List<Chain> fails TooManyChains {
     if succeeds and @is_answer(wanted.steps) { result.has(wanted) }
   }
 
+  claim if succeeds { @are_followed_up(result) }
   claim if succeeds { is_best_first(result) }
   claim match @max_chains {
     some(limit) => fails or result.size <= limit
@@ -87,12 +88,15 @@ pub fn Search.find_chains(self) -> List<Chain> fails TooManyChains {
   var chains = List<Chain>()
   @explore([], List.filled_by(@pair_count, pair => Size(pair)), edit chains)
 
+  spec unsorted = chains
+
   // They aren't found in the order of their keys, since each of a key's choices is followed in
   // turn.
   chains.sort_by(chain => {
     (-chain.decided(), chain.stray_count(), chain.steps.size, chain.steps.map(step => step.key))
   })
 
+  proof order_keeps_follow_ups(self, unsorted, chains)
   chains
 }
 
@@ -117,6 +121,25 @@ pub spec fn Search.is_answer(self, steps: [Step]) -> Bool {
   }
 }
 
+// The steps fit, and no step at all could follow them.
+pub spec fn Search.is_finished(self, steps: [Step]) -> Bool {
+  steps.size > 0 and @allows(steps) and every next: Step { not @allows(steps + [next]) }
+}
+
+// Each of the chains is finished, or another of them continues it.
+pub spec fn Search.are_followed_up(self, chains: [Chain]) -> Bool {
+  opaque
+  every chain in chains {
+    @is_finished(chain.steps) or is_continued_in(chains, chain.steps)
+  }
+}
+
+spec fn is_continued_in(chains: [Chain], steps: [Step]) -> Bool {
+  any longer in chains {
+    steps.is_prefix_of(longer.steps) and steps.size < longer.steps.size
+  }
+}
+
 spec fn Search.allows(self, steps: [Step]) -> Bool {
   fits(steps, @columns, @pair_count) and steps.sum(step => step.strays.size) <= @max_strays
 }
@@ -128,7 +151,9 @@ fn Search.explore(self, steps: [Step], tied: [Size], edit chains: List<Chain>) f
   proved require every pair in tied { pair < @pair_count }
   proved require every chain in chains { @is_answer(chain.steps) }
   proved require if @max_chains is some(limit) { chains.size <= limit }
+  proved require @are_followed_up(chains)
   claim every chain in chains { @is_answer(chain.steps) }
+  claim @are_followed_up(chains)
   claim every wanted: Chain {
     if (old chains).has(wanted) { chains.has(wanted) }
   }
@@ -137,6 +162,10 @@ fn Search.explore(self, steps: [Step], tied: [Size], edit chains: List<Chain>) f
     if succeeds and @is_answer(wanted.steps) and steps.is_prefix_of(wanted.steps) {
       chains.has(wanted)
     }
+  }
+
+  claim if succeeds and steps.size > 0 {
+    any chain in chains { steps.is_prefix_of(chain.steps) }
   }
 
   claim match @max_chains {
@@ -150,7 +179,18 @@ fn Search.explore(self, steps: [Step], tied: [Size], edit chains: List<Chain>) f
   stray_count = steps.sum(step => step.strays.size)
   spare_strays = @max_strays - stray_count
   var is_answer = true
+  spec var is_followed = false
   for key, column in @columns {
+    invariant @are_followed_up(chains)
+    invariant is_answer or is_followed
+    invariant if is_followed {
+      is_continued_in(chains, steps)
+    } else {
+      every next: Step {
+        if next.key < key { not @allows(steps + [next]) }
+      }
+    }
+
     invariant every chain in chains { @is_answer(chain.steps) }
     invariant if @max_chains is some(limit) { chains.size <= limit }
     invariant every wanted: Chain {
@@ -176,6 +216,16 @@ fn Search.explore(self, steps: [Step], tied: [Size], edit chains: List<Chain>) f
     }
 
     for at, step in next_steps {
+      invariant @are_followed_up(chains)
+      invariant is_answer or is_followed
+      invariant if is_followed {
+        is_continued_in(chains, steps)
+      } else {
+        at == 0 and every next: Step {
+          if next.key < key { not @allows(steps + [next]) }
+        }
+      }
+
       invariant every chain in chains { @is_answer(chain.steps) }
       invariant if @max_chains is some(limit) { chains.size <= limit }
       invariant every wanted: Chain {
@@ -214,6 +264,7 @@ fn Search.explore(self, steps: [Step], tied: [Size], edit chains: List<Chain>) f
 
       // allow(deep-input): Each level uses up one of the caller's keys.
       @explore(steps + [step], still_tied, edit chains)
+      spec is_followed = true
     }
 
     prove every wanted: Chain {
@@ -248,12 +299,54 @@ fn Search.explore(self, steps: [Step], tied: [Size], edit chains: List<Chain>) f
     fail TooManyChains { max_chains }
   }
 
+  proof one_more_chain(self, chains, Chain { steps })
   chains.push(Chain { steps })
 }
 
 // The chain is an answer that begins with `steps`, and has more.
 spec fn Search.continues(self, chain: Chain, steps: [Step]) -> Bool {
   @is_answer(chain.steps) and steps.is_prefix_of(chain.steps) and steps.size < chain.steps.size
+}
+
+proof fn one_more_chain(search: Search, chains: [Chain], chain: Chain) {
+  require search.are_followed_up(chains)
+  require search.is_finished(chain.steps) or is_continued_in(chains, chain.steps)
+  claim search.are_followed_up(chains + [chain])
+}
+
+proof fn order_keeps_follow_ups(search: Search, chains: [Chain], reordered: [Chain]) {
+  require search.are_followed_up(chains), is_permutation(reordered, chains)
+  claim search.are_followed_up(reordered)
+}
+
+pub proof fn finished_chains_have_a_say(search: Search, chains: [Chain], chain: Chain) {
+  require search.are_followed_up(chains), chains.has(chain)
+  require every other in chains { search.is_answer(other.steps) }
+  claim has_a_say(chain, chains) == search.is_finished(chain.steps)
+
+  prove every longer in chains {
+    if search.continues(longer, chain.steps) {
+      is_exact_start(chain.steps, longer.steps) and not search.is_finished(chain.steps)
+    }
+  } by {
+    next_step_is_allowed(search, longer, chain.steps)
+  }
+}
+
+pub proof fn exact_answers_are_the_same(strict: Search, tolerant: Search, steps: [Step]) {
+  require strict.columns == tolerant.columns, strict.pair_count == tolerant.pair_count
+  require strict.max_strays == 0
+  claim strict.is_answer(steps) == (tolerant.is_answer(steps) and has_no_strays(steps))
+
+  prove has_no_strays(steps) == (steps.sum(step => step.strays.size) == 0)
+  prove every next: Step {
+    if strict.allows(steps) {
+      strict.allows(steps + [next]) == (tolerant.allows(steps + [next]) and next.strays.size == 0)
+    }
+  } by {
+    one_more_step(strict, steps, next)
+    one_more_step(tolerant, steps, next)
+  }
 }
 
 proof fn one_more_step(search: Search, steps: [Step], next: Step) {
