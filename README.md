@@ -91,7 +91,8 @@ These are about the rows and keys that you give `explain`, in calls that return.
 - An exact chain can compare any two of the rows, and any stable sort by it gives the list back unchanged.† `sorted` and `place` compare two rows in that same way, but that `sorted` is a stable sort is only tested.
 - Every key in a chain decides at least one pair of neighbors, and its evidence is true.
 - A chain goes backward at just the strays that it lists, and has no more than `max_strays` of them.
-- The chains are exactly those that fit and that no key can continue, and the exact ones that only a key with strays can continue. (NOTES.md says when a key with strays fits.) The best is first, and there are no more than `max_chains`.
+- The chains are exactly those that fit and that no key can continue, and the exact ones that only a key with strays can continue. (NOTES.md says when a key with strays fits.) The best is first, and none is returned twice.
+- You never get more than `max_chains`, and `TooManyChains` comes only if there are more than that, and says the limit. That the default is 10,000 is only tested.
 - With any allowance, the exact chains are just those that you get with no strays allowed, with the same evidence.
 - `explain` ends. It fails with `DuplicateKey` just when two keys share a name, never with `TooManyChains` if `max_chains` is none, and never with `ContradictoryKey`.†
 
@@ -108,8 +109,8 @@ Stet proves generic code one type at a time. Here that's for rows that are Ints 
 ## What's only tested
 These are tested by examples, and against a plain model (tests/model.tests) on generated tables of up to 80 rows and six keys of every kind.
 - The order that `sorted` gives, that it's stable, and that it fails with `Unsettled` just when the order depends on an open choice. Stability is also tested on 6,000 rows.
-- That no chain is returned twice, and that chains of equal rank are in the order of your keys.
+- That chains of equal rank are in the order of your keys.
 
-That the order a table was really sorted in is among the chains, once a few rows have been moved, is tested on generated tables whose keys have two or three values. That `TooManyChains` comes just when more chains fit than `max_chains` is tested on small generated tables, and at 5,040 chains. The default is tested with 10,000 chains and with 10,001. That `explain`, `place` and `sorted` report a comparator that contradicts itself, and how chains are printed, are tested by examples alone.
+That the order a table was really sorted in is among the chains, once a few rows have been moved, is tested on generated tables whose keys have two or three values. The default for `max_chains` is tested with 10,000 chains and with 10,001. That `explain`, `place` and `sorted` report a comparator that contradicts itself, and how chains are printed, are tested by examples alone.
 
 That a chain given to `sorted` names the explanation's keys is checked on every call, and it panics if not. That your own comparator is transitive isn't checked. If it isn't, as with `<` on floats that may be NaN, a list that's out of order can get an exact chain, so give `SortKey.new` an `is_missing` for those.

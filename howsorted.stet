@@ -7,7 +7,7 @@ import ./chain as chains { has_a_say, is_before, is_exact_start, mark_exact_star
 import ./fit { fit_explains_rows }
 import ./order { are_consistent, exact_chain_reproduces_rows, explains, has_no_strays, reproduces }
 import ./placement { agree, allowed_indexes, are_places_for, are_rivals, offers }
-import ./search { Search, is_best_first }
+import ./search { Search, has_no_repeats, is_best_first }
 import ./sort_key
 
 pub type SortKey<Row> = sort_key.SortKey<Row>
@@ -85,8 +85,18 @@ pub fn explain<Row>(
     every chain in result.chains { chain.steps.sum(step => step.strays.size) <= max_strays }
   }
 
-  claim if succeeds { is_best_first(result.chains) }
+  claim if succeeds {
+    is_best_first(result.chains) and has_no_repeats(result.chains)
+  }
+
   claim if succeeds and max_chains is some(limit) { result.chains.size <= limit }
+
+  // A table is only refused if it really has more chains than the caller's limit.
+  claim if fails TooManyChains(refusal)
+      and Search.of(rows, keys, max_strays, max_chains) returns whole {
+    max_chains == refusal.max_chains and whole.has_more_answers_than(refusal.max_chains)
+  }
+
   claim if max_chains is none { never fails TooManyChains }
   claim if are_consistent(keys) { never fails ContradictoryKey }
   claim if have_distinct_names(keys) { never fails DuplicateKey } else { fails DuplicateKey }

@@ -80,6 +80,11 @@ pub fn Search.find_chains(self) -> List<Chain> fails TooManyChains {
 
   claim if succeeds { @are_followed_up(result) }
   claim if succeeds { is_best_first(result) }
+  claim if succeeds { has_no_repeats(result) }
+  claim if fails TooManyChains(refusal) {
+    @max_chains == refusal.max_chains and @has_more_answers_than(refusal.max_chains)
+  }
+
   claim match @max_chains {
     some(limit) => fails or result.size <= limit
     none => succeeds
@@ -97,12 +102,28 @@ pub fn Search.find_chains(self) -> List<Chain> fails TooManyChains {
   })
 
   proof order_keeps_follow_ups(self, unsorted, chains)
+  proof permutation_distinct(chains, unsorted, chain => chain)
   chains
 }
 
 pub spec fn is_best_first(chains: [Chain]) -> Bool {
   every at in 0..chains.size {
     every earlier in 0..at { not outranks(chains[at].steps, chains[earlier].steps) }
+  }
+}
+
+pub spec fn has_no_repeats(chains: [Chain]) -> Bool { chains.all_distinct(chain => chain) }
+
+// There are that many different answers, and at least one more.
+pub spec fn Search.has_more_answers_than(self, count: Int) -> Bool {
+  any chains: List<Chain> {
+    any extra: Chain {
+      chains.size == count
+        and has_no_repeats(chains)
+        and (every chain in chains { @is_answer(chain.steps) })
+        and @is_answer(extra.steps)
+        and not chains.has(extra)
+    }
   }
 }
 
@@ -152,6 +173,14 @@ fn Search.explore(self, steps: [Step], tied: [Size], edit chains: List<Chain>) f
   proved require every chain in chains { @is_answer(chain.steps) }
   proved require if @max_chains is some(limit) { chains.size <= limit }
   proved require @are_followed_up(chains)
+  proved require has_no_repeats(chains)
+  proved require every chain in chains { not steps.is_prefix_of(chain.steps) }
+  claim has_no_repeats(chains)
+  claim every chain in chains { (old chains).has(chain) or steps.is_prefix_of(chain.steps) }
+  claim if fails TooManyChains(refusal) {
+    @max_chains == refusal.max_chains and @has_more_answers_than(refusal.max_chains)
+  }
+
   claim every chain in chains { @is_answer(chain.steps) }
   claim @are_followed_up(chains)
   claim every wanted: Chain {
@@ -181,6 +210,11 @@ fn Search.explore(self, steps: [Step], tied: [Size], edit chains: List<Chain>) f
   var is_answer = true
   spec var is_followed = false
   for key, column in @columns {
+    invariant has_no_repeats(chains)
+    invariant every chain in chains {
+      (old chains).has(chain) or (@continues(chain, steps) and chain.steps[steps.size].key < key)
+    }
+
     invariant @are_followed_up(chains)
     invariant is_answer or is_followed
     invariant if is_followed {
@@ -216,6 +250,14 @@ fn Search.explore(self, steps: [Step], tied: [Size], edit chains: List<Chain>) f
     }
 
     for at, step in next_steps {
+      invariant has_no_repeats(chains)
+      invariant every chain in chains {
+        (old chains).has(chain)
+          or (@continues(chain, steps)
+            and (chain.steps[steps.size].key < key
+              or next_steps[..at].has(chain.steps[steps.size])))
+      }
+
       invariant @are_followed_up(chains)
       invariant is_answer or is_followed
       invariant if is_followed {
@@ -258,6 +300,9 @@ fn Search.explore(self, steps: [Step], tied: [Size], edit chains: List<Chain>) f
         }
       }
 
+      prove not next_steps[..at].has(step)
+      prove every chain in chains { not (steps + [step]).is_prefix_of(chain.steps) }
+
       // A step with strays may fit by chance, so it doesn't take the place of an exact chain.
       if stray_count > 0 or step.strays.is_empty() { is_answer = false }
       still_tied = column.ties_among(tied)
@@ -295,7 +340,9 @@ fn Search.explore(self, steps: [Step], tied: [Size], edit chains: List<Chain>) f
   }
 
   if not is_answer or steps.is_empty() { return }
+  prove @is_answer(steps) and not chains.has(Chain { steps })
   if @max_chains is some(max_chains) and chains.size >= max_chains {
+    proof one_too_many(self, chains, Chain { steps })
     fail TooManyChains { max_chains }
   }
 
@@ -312,6 +359,12 @@ proof fn one_more_chain(search: Search, chains: [Chain], chain: Chain) {
   require search.are_followed_up(chains)
   require search.is_finished(chain.steps) or is_continued_in(chains, chain.steps)
   claim search.are_followed_up(chains + [chain])
+}
+
+proof fn one_too_many(search: Search, chains: List<Chain>, extra: Chain) {
+  require has_no_repeats(chains), every chain in chains { search.is_answer(chain.steps) }
+  require search.is_answer(extra.steps), not chains.has(extra)
+  claim search.has_more_answers_than(chains.size)
 }
 
 proof fn order_keeps_follow_ups(search: Search, chains: [Chain], reordered: [Chain]) {
@@ -381,6 +434,8 @@ fn fitting_steps(key: Size, column: Column, tied: [Size], spare_strays: Size) ->
     result.has(step) == is_sound(step, key, column, tied, spare_strays)
   }
 
+  claim result.all_distinct(step => step)
+
   by_value = count_votes(column, tied, :rises, :falls)
   by_missing = count_votes(column, tied, :missing_first, :missing_last)
   ties = tied.size - by_value.total() - by_missing.total()
@@ -389,6 +444,8 @@ fn fitting_steps(key: Size, column: Column, tied: [Size], spare_strays: Size) ->
 
   var steps = List<Step>()
   for directions_done, direction in directions {
+    invariant steps.all_distinct(step => step)
+    invariant every step in steps { directions[..directions_done].has(step.direction) }
     invariant every step in steps { is_sound(step, key, column, tied, spare_strays) }
     invariant every wanted: Step {
       if is_sound(wanted, key, column, tied, spare_strays)
@@ -398,6 +455,12 @@ fn fitting_steps(key: Size, column: Column, tied: [Size], spare_strays: Size) ->
     }
 
     for ends_done, missing in ends {
+      invariant steps.all_distinct(step => step)
+      invariant every step in steps {
+        directions[..directions_done].has(step.direction)
+          or (step.direction == direction and ends[..ends_done].has(step.missing))
+      }
+
       invariant every wanted: Step {
         if is_sound(wanted, key, column, tied, spare_strays)
             and (directions[..directions_done].has(wanted.direction)
@@ -458,6 +521,7 @@ fn Votes.choices<Choice: Plain>(self, one: Choice, other: Choice) -> List<Choice
       or (identical(choice, some(other)) and @other > 0)
   }
 
+  claim if not identical(one, other) { result.all_distinct(choice => choice) }
   claim if @one == 0 and @other == 0 {
     any choice in result { choice is none }
   }
