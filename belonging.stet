@@ -80,10 +80,12 @@ pub proof fn start_suits_neighbors<Row>(
   require steps.is_prefix_of(longer), suits_neighbors(longer, keys, rows, item, index)
   claim suits_neighbors(steps, keys, rows, item, index)
 
+  // If the start put the item before the row on its left, the longer chain would too.
   if index > 0 {
     later_steps_only_break_ties(longer, steps.size, keys, item, rows[index - 1])
   }
 
+  // The same goes for putting it after the row on its right.
   if index < rows.size {
     later_steps_only_break_ties(longer, steps.size, keys, item, rows[index])
   }

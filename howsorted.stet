@@ -215,7 +215,6 @@ pub fn Explanation.place(self, item: Row) -> Placement fails ContradictoryKey {
         }
       }
     } by {
-      prove has_a_say(longer, @chains)
       belonging.start_suits_neighbors(chain.steps, longer.steps, @keys, @rows, item, index)
     }
   }

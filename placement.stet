@@ -224,8 +224,10 @@ fn binary_search<Row>(chain: Chain, keys: [SortKey<Row>], rows: [Row], item: Row
 
   var low: Size = 0, high: Size = rows.size
   while low < high {
-    // The item doesn't belong before the row below `low`, and does belong before the one at `high`.
+    // The item doesn't belong before the row below `low`.
     invariant low == 0 or verdict(chain.steps, keys, item, rows[low - 1]) is :after | :tied
+
+    // It does belong before the one at `high`.
     invariant high == rows.size or verdict(chain.steps, keys, item, rows[high]) == :before
 
     middle = (low + high) / 2

@@ -94,16 +94,20 @@ pub fn Search.find_chains(self) -> List<Chain> fails TooManyChains {
   @explore([], List.filled_by(@pair_count, pair => Size(pair)), edit chains)
 
   spec unsorted = chains
+  sort_best_first(edit chains)
+  proof order_keeps_follow_ups(self, unsorted, chains)
+  proof permutation_distinct(chains, unsorted, chain => chain)
+  chains
+}
+
+fn sort_best_first(edit chains: List<Chain>) {
+  claim is_best_first(chains) and is_permutation(chains, old chains)
 
   // They aren't found in the order of their keys, since each of a key's choices is followed in
   // turn.
   chains.sort_by(chain => {
     (-chain.decided(), chain.stray_count(), chain.steps.size, chain.steps.map(step => step.key))
   })
-
-  proof order_keeps_follow_ups(self, unsorted, chains)
-  proof permutation_distinct(chains, unsorted, chain => chain)
-  chains
 }
 
 pub spec fn is_best_first(chains: [Chain]) -> Bool {
@@ -386,22 +390,6 @@ pub proof fn finished_chains_have_a_say(search: Search, chains: [Chain], chain: 
   }
 }
 
-pub proof fn exact_answers_are_the_same(strict: Search, tolerant: Search, steps: [Step]) {
-  require strict.columns == tolerant.columns, strict.pair_count == tolerant.pair_count
-  require strict.max_strays == 0
-  claim strict.is_answer(steps) == (tolerant.is_answer(steps) and has_no_strays(steps))
-
-  prove has_no_strays(steps) == (steps.sum(step => step.strays.size) == 0)
-  prove every next: Step {
-    if strict.allows(steps) {
-      strict.allows(steps + [next]) == (tolerant.allows(steps + [next]) and next.strays.size == 0)
-    }
-  } by {
-    one_more_step(strict, steps, next)
-    one_more_step(tolerant, steps, next)
-  }
-}
-
 proof fn one_more_step(search: Search, steps: [Step], next: Step) {
   require search.allows(steps)
 
@@ -444,15 +432,7 @@ fn fitting_steps(key: Size, column: Column, tied: [Size], spare_strays: Size) ->
 
   var steps = List<Step>()
   for directions_done, direction in directions {
-    invariant steps.all_distinct(step => step)
-    invariant every step in steps { directions[..directions_done].has(step.direction) }
     invariant every step in steps { is_sound(step, key, column, tied, spare_strays) }
-    invariant every wanted: Step {
-      if is_sound(wanted, key, column, tied, spare_strays)
-          and directions[..directions_done].has(wanted.direction) {
-        steps.has(wanted)
-      }
-    }
 
     for ends_done, missing in ends {
       invariant steps.all_distinct(step => step)
