@@ -92,11 +92,7 @@ pub fn Search.find_chains(self) -> List<Chain> fails TooManyChains {
 
   var chains = List<Chain>()
   @explore([], List.filled_by(@pair_count, pair => Size(pair)), edit chains)
-
-  spec unsorted = chains
   sort_best_first(edit chains)
-  proof order_keeps_follow_ups(self, unsorted, chains)
-  proof permutation_distinct(chains, unsorted, chain => chain)
   chains
 }
 
@@ -369,11 +365,6 @@ proof fn one_too_many(search: Search, chains: List<Chain>, extra: Chain) {
   require has_no_repeats(chains), every chain in chains { search.is_answer(chain.steps) }
   require search.is_answer(extra.steps), not chains.has(extra)
   claim search.has_more_answers_than(chains.size)
-}
-
-proof fn order_keeps_follow_ups(search: Search, chains: [Chain], reordered: [Chain]) {
-  require search.are_followed_up(chains), is_permutation(reordered, chains)
-  claim search.are_followed_up(reordered)
 }
 
 pub proof fn finished_chains_have_a_say(search: Search, chains: [Chain], chain: Chain) {
