@@ -70,11 +70,11 @@ Keys that rise together, such as running totals, can fit in any order, so n of t
 
 ## New rows
 `found.place(item)` returns one of these. An item goes after the rows that it ties with.
-- `:at(index)`, if every chain would insert it there.
+- `:at(index)`, if every chain with a say would insert it there.
 - `:ambiguous(candidates)`, with each possible `index` and the positions of the `chains` that allow it. One chain can allow several, as when the item has a missing value and the list shows no end for those.
 - `:unexplained`, if no chain fits.
 
-An exact start has no say here, and no candidate names it. The chains that continue it put the item among the rows that it ties with the item, so they don't disagree with it.
+Every chain has a say except an exact start, which offers no index and is named by no candidate. A longer chain only chooses among the rows that its exact start ties the item with, so the two don't disagree.
 
 An `Explanation` is about the list as it was, so call `explain` again after you insert a row. To add many at once, choose a chain, and call `found.sorted(chain, rows + new_rows)`, which is a stable sort. It fails with `Unsettled` if it needs a `direction` or a `missing` that's none. To choose one yourself, set it in a copy of the chain.
 
