@@ -79,7 +79,7 @@ Every chain has a say except an exact start, which offers no index and is named 
 An `Explanation` is about the list as it was, so call `explain` again after you insert a row. To add many at once, choose a chain, and call `found.sorted(chain, rows + new_rows)`, which is a stable sort. It fails with `Unsettled` if it needs a `direction` or a `missing` that's none. To choose one yourself, set it in a copy of the chain.
 
 ## Speed
-A million rows with ten keys and one chain take about 0.4 s to explain, and the time grows with the number of chains. `place` is a binary search for each exact chain, and reads every row for one with strays.
+A million rows with ten keys and one chain take about 0.4 s to explain, and the time grows with the number of chains. `place` makes a binary search for each chain, and one more for each of its strays.
 
 ## What's proved
 These are about the rows and keys that you give `explain`, in calls that return. Those marked † need each comparator to be a consistent order.

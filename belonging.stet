@@ -91,12 +91,15 @@ pub proof fn start_suits_neighbors<Row>(
   }
 }
 
-// What a binary search needs, if the steps are exact.
+// What a binary search between the strays needs.
 pub spec fn can_search<Row>(steps: [Step], keys: [SortKey<Row>], rows: [Row]) -> Bool {
-  are_consistent(keys)
-    and (not has_no_strays(steps) or every pair in 0..rows.size - 1 {
-      is_in_order(verdict(steps, keys, rows[pair], rows[pair + 1]))
-    })
+  are_consistent(keys) and every pair in 0..rows.size - 1 {
+    is_stray(steps, pair) or is_in_order(verdict(steps, keys, rows[pair], rows[pair + 1]))
+  }
+}
+
+pub spec fn is_stray(steps: [Step], pair: Int) -> Bool {
+  any step in steps { step.strays.has(pair) }
 }
 
 pub spec fn settles_item<Row>(steps: [Step], keys: [SortKey<Row>], rows: [Row], item: Row) -> Bool {

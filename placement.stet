@@ -182,30 +182,26 @@ fn best_indexes<Row>(chain: Chain, keys: [SortKey<Row>], rows: [Row], item: Row)
     open.step < chain.steps.size and is_open(chain.steps[open.step])
   }
 
-  if chain.is_exact() {
-    index = binary_search(chain, keys, rows, item)
-    proof if can_search(chain.steps, keys, rows) {
-      belonging.search_finds_the_only_place(chain.steps, keys, rows, item, index)
-      prove every cut: Size { might_put(chain, keys, rows, item, cut) == (cut == index) } by {
-        belonging.readings_agree(chain, keys, rows, item, cut)
-      }
-    }
-
-    [index]
-  } else {
-    // A stray row could lead a binary search far from the right place.
-    var belongs_after = List<Bool>()
-    for done, row in rows {
-      invariant belongs_after.size == done and every at in 0..done {
-        verdict(chain.steps, keys, item, rows[at]) != :unsettled
-          and belongs_after[at] == (verdict(chain.steps, keys, item, rows[at]) == :before)
-      }
-
-      belongs_after.push(is_before(chain, keys, item, row))
-    }
-
-    cleanest_cuts(belongs_after)
+  // A stray could lead a binary search far from the right place, so each run is searched by itself.
+  var runs = List<Run>(), start: Size = 0
+  for end in run_ends(chain, rows.size) {
+    earlier = binary_search(chain, keys, rows[start..end], item)
+    runs.push(Run { earlier, later: end - start - earlier })
+    start = end
   }
+
+  cleanest_cuts(runs)
+}
+
+// Returns where each run ends. The strays break the list into runs of rows that are in order.
+fn run_ends(chain: Chain, row_count: Size) -> List<Size> {
+  var ends: List<Size> = [row_count]
+  for step in chain.steps {
+    for pair in step.strays { ends.push(pair + 1) }
+  }
+
+  ends.sort()
+  ends
 }
 
 // This is written out, since the prover can't follow `is_before` through `partition_point`.
@@ -237,9 +233,22 @@ fn binary_search<Row>(chain: Chain, keys: [SortKey<Row>], rows: [Row], item: Row
   low
 }
 
-// Given which rows belong after the item, returns the indexes that leave the fewest rows on the
-// wrong side of it.
-fn cleanest_cuts(belongs_after: [Bool]) -> List<Size> {
+// How many of a run's rows belong before the item, and how many after it.
+data Run { earlier: Size, later: Size }
+
+// For each row of the runs, whether it belongs after the item.
+spec fn sides_of(runs: [Run]) -> [Bool] {
+  last = runs.last() else return []
+  sides_of(runs[..runs.size - 1])
+    + range_list(0, last.earlier + last.later).map(at => at >= last.earlier)
+}
+
+// Returns the indexes that leave the fewest rows on the wrong side of the item. Within a run, the
+// best is between its earlier rows and its later ones.
+fn cleanest_cuts(runs: [Run]) -> List<Size> {
+  proved require runs.size > 0
+
+  spec belongs_after = sides_of(runs)
   claim result.size > 0
   claim every cut in result {
     cut <= belongs_after.size and every other in 0..=belongs_after.size {
@@ -254,23 +263,18 @@ fn cleanest_cuts(belongs_after: [Bool]) -> List<Size> {
     (cut == 0 or not belongs_after[cut - 1]) and (cut == belongs_after.size or belongs_after[cut])
   }
 
-  var misplaced = belongs_after.count(is_after => not is_after)
-  var fewest = misplaced, cuts: List<Size> = [0]
-  for at, is_after in belongs_after {
-    invariant misplaced == misplaced_by(belongs_after, at) and cuts.size > 0
-    invariant every other in 0..=at { fewest <= misplaced_by(belongs_after, other) }
-    invariant every cut in cuts { cut <= at and misplaced_by(belongs_after, cut) == fewest }
-    invariant every cut: Size {
-      if cut <= at and misplaced_by(belongs_after, cut) == fewest { cuts.has(cut) }
-    }
-
-    misplaced += if is_after { 1 } else { -1 }
+  var misplaced = runs.sum(run => run.earlier)
+  var fewest = misplaced, cuts = List<Size>(), start: Size = 0
+  for run in runs {
+    misplaced -= run.earlier
     if misplaced < fewest {
       fewest = misplaced
       cuts.clear()
     }
 
-    if misplaced == fewest { cuts.push(at + 1) }
+    if misplaced == fewest { cuts.push(start + run.earlier) }
+    misplaced += run.later
+    start += run.earlier + run.later
   }
 
   cuts

@@ -47,6 +47,11 @@ test "an item between two swapped rows has two places" {
   expect indexes(place("5", "1 2 6 4 8", max_strays: 1)) == [2, 4]
 }
 
+test "each of several sorted runs may offer a place" {
+  expect indexes(place("5", "1 3 7 9 2 4 6 8 1 4 7 8", max_strays: 2)) == [2, 6, 10]
+  expect place("3", "1 3 7 9 2 4 6 8 1 4 7 8", max_strays: 2) == :at(2)
+}
+
 test "strays in a key with few values don't hide the item's real place" {
   expect indexes(place("2c", "1a 1c 1e 1g 2b 2d 2f 1h", max_strays: 1)) == [0, 2, 5]
   expect indexes(place("3", "2 1 1 1 1 2 2 2 2 1", max_strays: 2)) == [0, 10]
@@ -123,4 +128,13 @@ test "in a long, wide table, the places are the model's, and in order" (seed: u6
   item = draw_row(edit rng, drawn.rows, drawn.keys.size)
   expect_the_models_places(drawn.rows, drawn.keys, drawn.max_strays, item)
   expect_order_with_neighbors(drawn.rows, drawn.keys, drawn.max_strays, item)
+}
+
+test "in up to 16 sorted runs, end to end, the places are the model's" (seed: u64) {
+  var rng = random.new(seed), rows = List<Text>()
+  for _ in 0..=rng.below(16) {
+    rows.append(List.filled_by(1 + rng.below(6), _ => "{rng.below(3)}{rng.below(3)}").sorted())
+  }
+
+  expect_the_models_places(rows, keys_of(2), 15, draw_row(edit rng, rows, 2))
 }
