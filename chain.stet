@@ -52,6 +52,17 @@ pub fn Chain.is_exact(self) -> Bool {
   @stray_count() == 0
 }
 
+// Returns the chain with this direction and this end wherever it leaves one open.
+internal fn Chain.settled(self, direction: Direction, missing: End) -> Chain {
+  Chain {
+    steps: @steps.map(step => Step {
+      ..step,
+      direction: step.direction else direction,
+      missing: step.missing else missing,
+    }),
+  }
+}
+
 Chain is Shown {
   fn text(self) -> Text { @steps.map(step => "{step}").join(", then ") }
 }

@@ -2,6 +2,7 @@
 
 pub module
 
+import ./batch { Survey, weave }
 import ./belonging { can_search, might_put, suits_neighbors }
 import ./chain as chains { has_a_say, is_before, is_exact_start, mark_exact_starts }
 import ./fit { fit_explains_rows }
@@ -20,6 +21,9 @@ pub type Unsettled = chains.Unsettled
 pub type Placement = placement.Placement
 pub type Candidate = placement.Candidate
 pub type TooManyChains = search.TooManyChains
+pub type Addition<Row> = batch.Addition<Row>
+pub type Entry = batch.Entry
+pub type Doubt = batch.Doubt
 
 // Two keys have the same name, so a reader couldn't tell which one a chain means.
 pub data DuplicateKey { name: Text }
@@ -220,6 +224,22 @@ pub fn Explanation.place(self, item: Row) -> Placement fails ContradictoryKey {
   }
 
   answer
+}
+
+// Returns a new list with the new rows among the old ones, which aren't moved. Each new row that
+// has a doubt is held back.
+pub fn Explanation.add<Row: Copy>(self, new_rows: [Row]) -> Addition<Row> fails ContradictoryKey {
+  survey = @survey(new_rows)
+  weave(@rows, new_rows, survey.slots, survey.doubts)
+}
+
+fn Explanation.survey(self, new_rows: [Row]) -> Survey fails ContradictoryKey {
+  var with_a_say = List<Chain>()
+  for at, chain in @chains {
+    if not @is_continued[at] { with_a_say.push(chain) }
+  }
+
+  Survey.of(with_a_say, @keys, new_rows, new_rows.map(row => @place(row)))
 }
 
 // Returns any rows, stably sorted by one of the chains. It doesn't guess at a direction or an end

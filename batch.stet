@@ -1,0 +1,138 @@
+// Adds many new rows to a list at once, and leaves the old rows as they are.
+
+import ./chain { Chain, Unsettled, is_before }
+import ./placement { Candidate, Placement }
+import ./sort_key { ContradictoryKey, SortKey }
+
+// The new list, and an entry for each new row, in the order that they were given.
+pub data Addition<Row> { rows: List<Row>, report: List<Entry> }
+
+pub data Entry {
+  // The row's position in the new list. It's none if the row was held back.
+  position: Size?,
+  doubt: Doubt?,
+}
+
+pub type Doubt =
+  // No chain fits the list.
+  | unexplained
+  // Placing the row alone gives these candidates.
+  | ambiguous(List<Candidate>)
+  // It has this index in the old list, and so has another new row that may go before or after it.
+  | disputed(Size)
+
+// A new row's position in the batch, and the index in the old list where it's to go.
+pub data Slot { row: Size, index: Size }
+
+// What the evidence says about a batch.
+pub data Survey {
+  doubts: List<Doubt?>,
+  // The rows that have no doubt, in the order that they go in.
+  slots: List<Slot>,
+}
+
+// `chains` are those that have a say, and `placements` say where each row would go alone.
+pub fn Survey.of<Row>(
+  chains: [Chain],
+  keys: [SortKey<Row>],
+  new_rows: [Row],
+  placements: [Placement],
+) -> Survey fails ContradictoryKey {
+  var doubts = List<Doubt?>(), slots = List<Slot>()
+  for row, placed in placements {
+    match placed {
+      :at(index) => {
+        doubts.push(none)
+        slots.push(Slot { row, index })
+      }
+      :ambiguous(candidates) => doubts.push(:ambiguous(candidates))
+      :unexplained => doubts.push(:unexplained)
+    }
+  }
+
+  // The first step that doesn't tie two rows decides their order. So if that depends on an open
+  // choice, these two readings disagree, and the others needn't be tried.
+  readings = chains.flat_map(chain => [usual_reading(chain), chain.settled(:descending, :first)])
+  sort_slots(readings.first() else Chain { steps: [] }, keys, new_rows, edit slots)
+  for reading in readings { mark_disputes(reading, keys, new_rows, slots, edit doubts) }
+
+  slots.retain(slot => doubts[slot.row] is none)
+  Survey { doubts, slots }
+}
+
+// Takes an open direction as ascending, and an open end as missing last.
+fn usual_reading(chain: Chain) -> Chain { chain.settled(:ascending, :last) }
+
+// Slots go in the order of their indexes, then in the reading's, and then in the order given. A
+// reading is a chain that leaves nothing open.
+fn goes_first<Row>(reading: Chain, keys: [SortKey<Row>], new_rows: [Row], a: Slot, b: Slot) -> Bool
+    fails ContradictoryKey {
+  if a.index != b.index { return a.index < b.index }
+  {
+    if a.row < b.row {
+      not is_before(reading, keys, new_rows[b.row], new_rows[a.row])
+    } else {
+      is_before(reading, keys, new_rows[a.row], new_rows[b.row])
+    }
+  } catch Unsettled(_) {
+    panic("a reading leaves nothing open")
+  }
+}
+
+fn sort_slots<Row>(reading: Chain, keys: [SortKey<Row>], new_rows: [Row], edit slots: List<Slot>)
+    fails ContradictoryKey {
+  slots.sort_with((a, b) => goes_first(reading, keys, new_rows, a, b))
+}
+
+// Marks both rows of each pair that the reading would put the other way around. It's enough to
+// compare a slot with the latest of those before it, and the earliest of those after it.
+fn mark_disputes<Row>(
+  reading: Chain,
+  keys: [SortKey<Row>],
+  new_rows: [Row],
+  slots: [Slot],
+  edit doubts: List<Doubt?>,
+) fails ContradictoryKey {
+  if slots.is_empty() { return }
+
+  var latest = slots[0]
+  for at in 1..slots.size {
+    slot = slots[at]
+    if goes_first(reading, keys, new_rows, latest, slot) {
+      latest = slot
+    } else {
+      doubts[slot.row] = :disputed(slot.index)
+    }
+  }
+
+  var earliest = slots[slots.size - 1]
+  for at in reverse 0..slots.size - 1 {
+    slot = slots[at]
+    if goes_first(reading, keys, new_rows, slot, earliest) {
+      earliest = slot
+    } else {
+      doubts[slot.row] = :disputed(slot.index)
+    }
+  }
+}
+
+// Puts the slots' rows among the old ones. The slots have to be in the order of their indexes.
+pub fn weave<Row: Copy>(
+  rows: [Row],
+  new_rows: [Row],
+  slots: [Slot],
+  doubts: [Doubt?],
+) -> Addition<Row> {
+  var report = doubts.map(doubt => Entry { position: none, doubt })
+  var woven = List<Row>(), copied: Size = 0
+  woven.reserve(rows.size + slots.size)
+  for slot in slots {
+    woven.extend(rows[copied..slot.index])
+    copied = slot.index
+    report[slot.row].position = woven.size
+    woven.push(new_rows[slot.row])
+  }
+
+  woven.extend(rows[copied..])
+  Addition { rows: woven, report }
+}
