@@ -45,6 +45,36 @@ pub fn draw_row(edit rng: Rng, rows: [Text], width: Int) -> Text {
   "{like[..at]}{"_123"[cell..cell + 1]}{like[at + 1..width]}#{rows.size}"
 }
 
+// Like `draw_table`, but it often keeps just a few of the rows, which leave more in doubt.
+pub fn draw_thinned_table(edit rng: Rng) -> Table {
+  var drawn = draw_table(edit rng)
+  if rng.below(3) == 0 { return drawn }
+
+  size = 2 + rng.below(5)
+  while drawn.rows.size > size { drawn.rows.remove(rng.below(drawn.rows.size)) }
+  drawn
+}
+
+// Draws new rows for a table. Some have a value that it doesn't, and some are like an earlier new
+// row, so that several often share an index. Each has its own tag.
+pub fn draw_batch(edit rng: Rng, drawn: Table) -> List<Text> {
+  width = drawn.keys.size
+  var batch = List<Text>()
+  for number in 0..rng.below(20) {
+    like = if number > 0 and rng.below(3) > 0 {
+      batch[rng.below(number)]
+    } else {
+      drawn.rows[rng.below(drawn.rows.size)]
+    }
+
+    at = rng.below(width)
+    cell = rng.below(6)
+    batch.push("{like[..at]}{"_01234"[cell..cell + 1]}{like[at + 1..width]}+{number}")
+  }
+
+  batch
+}
+
 test "the drawn tables have long lists and long chains, with and without strays" {
   var rng = random.new(1), long_exact = 0, long_with_strays = 0
   for _ in 0..100 {

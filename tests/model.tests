@@ -136,6 +136,44 @@ pub fn best_indexes(rows: [Text], terms: [Term], item: Str) -> List<Int> {
   List.filled_by(wrong.size, index => index).filter(index => wrong[index] == fewest)
 }
 
+// Whether the terms put the new row at `a` before the one at `b`. Ties stay in the order given.
+fn goes_first(new_rows: [Text], terms: [Term], a: Int, b: Int) -> Bool {
+  (rank(new_rows[a], terms), a) < (rank(new_rows[b], terms), b)
+}
+
+// Whether any two of the orders disagree about this new row and another that has the same index.
+// `indexes` has none for a row that has no one index.
+pub fn is_disputed(new_rows: [Text], indexes: [Int?], orders: [List<Term>], row: Int) -> Bool {
+  for other in 0..new_rows.size {
+    if indexes[row] is none or indexes[other] != indexes[row] { continue }
+    votes = orders.count(terms => goes_first(new_rows, terms, row, other))
+    if 0 < votes < orders.size { return true }
+  }
+
+  false
+}
+
+// Returns the new list, and where each new row is in it. A row with no index is left out.
+pub fn added(
+  rows: [Text],
+  new_rows: [Text],
+  indexes: [Int?],
+  terms: [Term],
+) -> (List<Text>, List<Size?>) {
+  in_order = List.filled_by(new_rows.size, row => row).sorted_by(row => rank(new_rows[row], terms))
+  var list = List<Text>(), positions: List<Size?> = new_rows.map(_ => none)
+  for index in 0..=rows.size {
+    for row in in_order.filter(row => indexes[row] == index) {
+      positions[row] = list.size
+      list.push(new_rows[row])
+    }
+
+    if index < rows.size { list.push(rows[index]) }
+  }
+
+  (list, positions)
+}
+
 // How many keys a Sample has.
 pub const width = 3
 

@@ -1,0 +1,96 @@
+// Adds generated batches to generated tables, and checks them against the model and against the
+// rules that must always hold.
+
+import howsorted { Addition, Doubt, Explanation, explain }
+import random
+import ./cases { doubts, positions }
+import ./large { Table, draw_batch, draw_thinned_table }
+import ./model { Allowance, Sample, Term }
+import ./tables { keys_of }
+
+fn expect_the_models_addition(drawn: Table, found: Explanation<Text>, new_rows: [Text]) {
+  orders = model.fitting(drawn.rows, drawn.keys.size, drawn.max_strays)
+  alone = new_rows.map(row => found.place(row))
+  indexes: List<Int?> = alone.map(placed => if placed is :at(index) { index } else { none })
+  expected: List<Doubt?> = List.filled_by(new_rows.size, row => match alone[row] {
+    :unexplained => :unexplained
+    :ambiguous(candidates) => :ambiguous(candidates)
+    :at(index) if model.is_disputed(new_rows, indexes, orders, row) => :disputed(index)
+    :at(_) => none
+  })
+
+  added = found.add(new_rows)
+  expect doubts(added) == expected
+
+  sure =
+    List.filled_by(new_rows.size, row => if expected[row] is none { indexes[row] } else { none })
+  for terms in if orders.is_empty() { [List<Term>()] } else { orders } {
+    expect (added.rows, positions(added)) == model.added(drawn.rows, new_rows, sure, terms)
+  }
+}
+
+// Returns the rows that aren't at any of the positions.
+fn without(rows: [Text], taken: [Size?]) -> List<Text> {
+  List.filled_by(rows.size, at => at).filter(at => not taken.has(at)).map(at => rows[at])
+}
+
+fn expect_every_row(rows: [Text], new_rows: [Text], added: Addition<Text>) {
+  expect without(added.rows, positions(added)) == rows
+  expect added.rows.size == rows.size + positions(added).count(position => position is not none)
+  expect added.report.size == new_rows.size
+  for row, entry in added.report {
+    if entry.position is some(position) { expect added.rows[position] == new_rows[row] }
+  }
+}
+
+fn backward_pairs(rows: [Text], terms: [Term]) -> List<(Text, Text)> {
+  pairs = List.filled_by(max(rows.size - 1, 0), at => (copy rows[at], copy rows[at + 1]))
+  pairs.filter(((a, b)) => model.rank(a, terms) > model.rank(b, terms))
+}
+
+fn expect_no_new_stray(rows: [Text], found: Explanation<Text>, new_list: [Text]) {
+  for chain in found.chains {
+    if chain.is_exact() { expect found.sorted(chain, new_list) == new_list }
+    for terms in model.readings(chain) {
+      expect backward_pairs(new_list, terms) == backward_pairs(rows, terms)
+    }
+  }
+}
+
+fn expect_a_sound_batch(drawn: Table, new_rows: [Text]) {
+  found = explain(drawn.rows, drawn.keys, drawn.max_strays)
+  expect_the_models_addition(drawn, found, new_rows)
+
+  careful = found.add(new_rows)
+  expect_every_row(drawn.rows, new_rows, careful)
+  expect_no_new_stray(drawn.rows, found, careful.rows)
+}
+
+test "a batch is added as in the model, with no row lost and no new stray" (
+  sample: Sample,
+  other: Sample,
+  max_strays: Allowance,
+) {
+  drawn = Table { rows: sample.rows(), keys: keys_of(model.width), max_strays }
+  untagged = other.rows()
+  expect_a_sound_batch(drawn, List.filled_by(untagged.size, at => "{untagged[at]}+{at}"))
+}
+
+test "so is one for a long, wide table" (seed: u64) {
+  var rng = random.new(seed)
+  drawn = draw_thinned_table(edit rng)
+  expect_a_sound_batch(drawn, draw_batch(edit rng, drawn))
+}
+
+test "the drawn batches often have disputes, and sure rows that share an index" {
+  var rng = random.new(1), with_disputes = 0, with_neighbors = 0
+  for _ in 0..100 {
+    drawn = draw_thinned_table(edit rng)
+    added = explain(drawn.rows, drawn.keys, drawn.max_strays).add(draw_batch(edit rng, drawn))
+    if doubts(added).any(doubt => doubt is some(:disputed(_))) { with_disputes += 1 }
+    taken = positions(added).filter_map(position => position)
+    if taken.any(position => taken.has(position + 1)) { with_neighbors += 1 }
+  }
+
+  expect with_disputes >= 10 and with_neighbors >= 30
+}
