@@ -1,7 +1,7 @@
 // Adds many new rows to a list at once, and leaves the old rows as they are.
 
 import ./chain { Chain, Unsettled, is_before }
-import ./placement { Candidate, Placement }
+import ./placement { Candidate, Placement, allowed_indexes }
 import ./sort_key { ContradictoryKey, SortKey }
 
 // The new list, and an entry for each new row, in the order that they were given.
@@ -21,6 +21,15 @@ pub type Doubt =
   // It has this index in the old list, and so has another new row that may go before or after it.
   | disputed(Size)
 
+// A guess was to follow a position that has no chain.
+pub data NoSuchChain { position: Int, chain_count: Size }
+
+NoSuchChain is Shown {
+  fn text(self) -> Text {
+    "there's no chain {@position} to follow: the list has {@chain_count}, counted from 0"
+  }
+}
+
 // A new row's position in the batch, and the index in the old list where it's to go.
 pub data Slot { row: Size, index: Size }
 
@@ -30,6 +39,9 @@ pub data Survey {
   // The rows that have no doubt, in the order that they go in.
   slots: List<Slot>,
 }
+
+// Stands in when no chain fits. It ties all rows, so new ones go at the end, in the order given.
+pub const no_keys = Chain { steps: [] }
 
 // `chains` are those that have a say, and `placements` say where each row would go alone.
 pub fn Survey.of<Row>(
@@ -53,11 +65,32 @@ pub fn Survey.of<Row>(
   // The first step that doesn't tie two rows decides their order. So if that depends on an open
   // choice, these two readings disagree, and the others needn't be tried.
   readings = chains.flat_map(chain => [usual_reading(chain), chain.settled(:descending, :first)])
-  sort_slots(readings.first() else Chain { steps: [] }, keys, new_rows, edit slots)
+  sort_slots(readings.first() else no_keys, keys, new_rows, edit slots)
   for reading in readings { mark_disputes(reading, keys, new_rows, slots, edit doubts) }
 
   slots.retain(slot => doubts[slot.row] is none)
   Survey { doubts, slots }
+}
+
+// Returns a slot for every new row, in the order that they go in. A row that has a doubt goes where
+// the chain's usual reading puts it.
+pub fn Survey.guess<Row>(
+  self,
+  chain: Chain,
+  keys: [SortKey<Row>],
+  rows: [Row],
+  new_rows: [Row],
+) -> List<Slot> fails ContradictoryKey {
+  reading = usual_reading(chain)
+  var slots = copy @slots
+  for row, doubt in @doubts {
+    if doubt is none { continue }
+    indexes = allowed_indexes(reading, keys, rows, new_rows[row])
+    slots.push(Slot { row, index: indexes.max() else panic("a chain allows some index") })
+  }
+
+  sort_slots(reading, keys, new_rows, edit slots)
+  slots
 }
 
 // Takes an open direction as ascending, and an open end as missing last.

@@ -2,7 +2,7 @@
 
 pub module
 
-import ./batch { Survey, weave }
+import ./batch { Survey, no_keys, weave }
 import ./belonging { can_search, might_put, suits_neighbors }
 import ./chain as chains { has_a_say, is_before, is_exact_start, mark_exact_starts }
 import ./fit { fit_explains_rows }
@@ -24,6 +24,7 @@ pub type TooManyChains = search.TooManyChains
 pub type Addition<Row> = batch.Addition<Row>
 pub type Entry = batch.Entry
 pub type Doubt = batch.Doubt
+pub type NoSuchChain = batch.NoSuchChain
 
 // Two keys have the same name, so a reader couldn't tell which one a chain means.
 pub data DuplicateKey { name: Text }
@@ -231,6 +232,30 @@ pub fn Explanation.place(self, item: Row) -> Placement fails ContradictoryKey {
 pub fn Explanation.add<Row: Copy>(self, new_rows: [Row]) -> Addition<Row> fails ContradictoryKey {
   survey = @survey(new_rows)
   weave(@rows, new_rows, survey.slots, survey.doubts)
+}
+
+// Like `add`, with the same doubts, but it holds nothing back, so a row that has a doubt may be in
+// the wrong place. It follows the chain at position `chain`, or else the first.
+pub fn Explanation.add_guessing<Row: Copy>(
+  self,
+  new_rows: [Row],
+  chain: Int? = none,
+) -> Addition<Row> fails ContradictoryKey | NoSuchChain {
+  followed = @chain_to_follow(chain)
+  survey = @survey(new_rows)
+  weave(@rows, new_rows, survey.guess(followed, @keys, @rows, new_rows), survey.doubts)
+}
+
+// An exact start has no say, so it stands for the first chain that continues it.
+fn Explanation.chain_to_follow(self, named: Int?) -> Chain fails NoSuchChain {
+  if named is none and @chains.is_empty() { return no_keys }
+
+  position = named else 0
+  chain = @chains.get(position) else fail NoSuchChain { position, chain_count: @chains.size }
+  if not @is_continued[position] { return chain }
+
+  @chains.first_where(longer => longer != chain and longer.steps.starts_with(chain.steps))
+    else panic("an exact start is continued")
 }
 
 fn Explanation.survey(self, new_rows: [Row]) -> Survey fails ContradictoryKey {

@@ -57,6 +57,19 @@ fn expect_no_new_stray(rows: [Text], found: Explanation<Text>, new_list: [Text])
   }
 }
 
+fn expect_a_sound_guess(rows: [Text], found: Explanation<Text>, new_rows: [Text], chain: Int?) {
+  guessed = found.add_guessing(new_rows, chain)
+  terms = model.followed(found.chains, chain else 0)
+  indexes = new_rows.map(row => model.best_indexes(rows, terms, row).max())
+  expect (guessed.rows, positions(guessed)) == model.added(rows, new_rows, indexes, terms)
+  expect_every_row(rows, new_rows, guessed)
+
+  careful = found.add(new_rows)
+  doubted = guessed.report.filter(entry => entry.doubt is not none).map(entry => entry.position)
+  expect doubts(guessed) == doubts(careful)
+  expect without(guessed.rows, doubted) == careful.rows
+}
+
 fn expect_a_sound_batch(drawn: Table, new_rows: [Text]) {
   found = explain(drawn.rows, drawn.keys, drawn.max_strays)
   expect_the_models_addition(drawn, found, new_rows)
@@ -64,6 +77,9 @@ fn expect_a_sound_batch(drawn: Table, new_rows: [Text]) {
   careful = found.add(new_rows)
   expect_every_row(drawn.rows, new_rows, careful)
   expect_no_new_stray(drawn.rows, found, careful.rows)
+
+  expect_a_sound_guess(drawn.rows, found, new_rows, none)
+  for chain in 0..found.chains.size { expect_a_sound_guess(drawn.rows, found, new_rows, chain) }
 }
 
 test "a batch is added as in the model, with no row lost and no new stray" (

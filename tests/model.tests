@@ -125,6 +125,17 @@ pub fn readings(chain: Chain) -> List<List<Term>> {
   all
 }
 
+// Returns the terms that a guess follows, if it's told to use the chain at `position`.
+pub fn followed(chains: [Chain], position: Int) -> List<Term> {
+  named = chains.get(position) else return []
+  longer = chains.first_where(other => is_continued(named, [other]))
+  (longer else named).steps.map(step => Term {
+    key: step.key,
+    is_descending: step.direction == :descending,
+    is_missing_last: step.missing != :first,
+  })
+}
+
 // Returns the indexes where the fewest rows would be on the wrong side of the item.
 pub fn best_indexes(rows: [Text], terms: [Term], item: Str) -> List<Int> {
   is_later = rows.map(row => rank(row, terms) > rank(item, terms))
