@@ -83,14 +83,23 @@ pub fn Survey.guess<Row>(
 ) -> List<Slot> fails ContradictoryKey {
   reading = usual_reading(chain)
   var slots = copy @slots
-  for row, doubt in @doubts {
-    if doubt is none { continue }
+  for row in search_order(chain, keys, new_rows) {
+    if @doubts[row] is none { continue }
     indexes = allowed_indexes(reading, keys, rows, new_rows[row])
     slots.push(Slot { row, index: indexes.max() else panic("a chain allows some index") })
   }
 
   sort_slots(reading, keys, new_rows, edit slots)
   slots
+}
+
+// Returns each position in the batch, in the chain's order. Rows that are close in that order are
+// compared with the same old rows, so a large batch is placed faster in it.
+pub fn search_order<Row>(chain: Chain, keys: [SortKey<Row>], new_rows: [Row]) -> List<Size>
+    fails ContradictoryKey {
+  var slots = List.filled_by(new_rows.size, row => Slot { row, index: 0 })
+  sort_slots(usual_reading(chain), keys, new_rows, edit slots)
+  slots.map(slot => slot.row)
 }
 
 // Takes an open direction as ascending, and an open end as missing last.

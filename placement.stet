@@ -182,10 +182,12 @@ fn best_indexes<Row>(chain: Chain, keys: [SortKey<Row>], rows: [Row], item: Row)
     open.step < chain.steps.size and is_open(chain.steps[open.step])
   }
 
+  if chain.is_exact() { return [binary_search(chain, keys, rows, item)] }
+
   // A stray could lead a binary search far from the right place, so each run is searched by itself.
   var runs = List<Run>(), start: Size = 0
   for end in run_ends(chain, rows.size) {
-    earlier = binary_search(chain, keys, rows[start..end], item)
+    earlier = binary_search(chain, keys, rows[start..end], item, tries_ends_first: true)
     runs.push(Run { earlier, later: end - start - earlier })
     start = end
   }
@@ -205,8 +207,13 @@ fn run_ends(chain: Chain, row_count: Size) -> List<Size> {
 }
 
 // This is written out, since the prover can't follow `is_before` through `partition_point`.
-fn binary_search<Row>(chain: Chain, keys: [SortKey<Row>], rows: [Row], item: Row) -> Size
-    fails ContradictoryKey | Unsettled {
+fn binary_search<Row>(
+  chain: Chain,
+  keys: [SortKey<Row>],
+  rows: [Row],
+  item: Row,
+  tries_ends_first: Bool = false,
+) -> Size fails ContradictoryKey | Unsettled {
   claim if succeeds {
     result <= rows.size
       and is_on_its_side(chain.steps, keys, rows, item, result, result - 1)
@@ -226,11 +233,21 @@ fn binary_search<Row>(chain: Chain, keys: [SortKey<Row>], rows: [Row], item: Row
     // It does belong before the one at `high`.
     invariant high == rows.size or verdict(chain.steps, keys, item, rows[high]) == :before
 
-    middle = (low + high) / 2
-    if is_before(chain, keys, item, rows[middle]) { high = middle } else { low = middle + 1 }
+    probe = if tries_ends_first { probe_in_run(low, high, rows.size) } else { (low + high) / 2 }
+    if is_before(chain, keys, item, rows[probe]) { high = probe } else { low = probe + 1 }
   }
 
   low
+}
+
+// Most runs are all on one side of the item, except perhaps for a stray row at either end. So the
+// rows just inside the ends are tried before the middle.
+fn probe_in_run(low: Size, high: Size, run_size: Size) -> Size {
+  proved require low < high
+  claim low <= result < high
+
+  if high == run_size { return max(high - 2, low) }
+  if low == 0 { min(1, high - 1) } else { (low + high) / 2 }
 }
 
 // How many of a run's rows belong before the item, and how many after it.
