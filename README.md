@@ -1,40 +1,63 @@
 # howsorted
-A Stet package that works out how a list was sorted. Give it the list and some named keys. It returns each chain of keys and directions that explains the order, with the evidence for each key. It also says where a new item belongs, or that the evidence leaves more than one answer.
+A Stet package that adds new rows to a list that someone else sorted, and leaves the old rows as they are. Give it the list and some named keys. It finds each chain of keys and directions that explains the order, with the evidence for each key. It then puts each new row where those chains agree that it belongs, and tells you where the evidence leaves more than one answer.
 
 Add it to a project with `stet add PATH/TO/THIS/FOLDER local/howsorted`.
 
 ```stet
 import local/howsorted { SortKey, explain }
 
-data Book { shelf: Text, year: Int? }
+data Book { title: Text, shelf: Text, year: Int? }
 
 fn shelf(book: Book) -> Str { book.shelf }
 fn year(book: Book) -> Int? { book.year }
 
 fn main() {
   keys = [SortKey.by("shelf", shelf), SortKey.by_optional("year", year)]
-  var books: List<Book> = [
-    Book { shelf: "art", year: 2020 },
-    Book { shelf: "art", year: 1995 },
-    Book { shelf: "art", year: none },
-    Book { shelf: "law", year: 2011 },
+  books = [
+    Book { title: "Ink", shelf: "art", year: 2020 },
+    Book { title: "Clay", shelf: "art", year: 1995 },
+    Book { title: "Torts", shelf: "law", year: 2011 },
   ]
 
   found = explain(books, keys)
 
-  // Prints: shelf ascending, then year descending (missing last)
+  // Prints: shelf ascending, then year descending
   for chain in found.chains { Console.print("{chain}") }
 
-  book = Book { shelf: "art", year: 2001 }
-  match found.place(book) {
-    :at(index) => books.insert(index, book)  // The index is 1.
-    :ambiguous(candidates) => Console.print("it could go in {candidates.size} places")
-    :unexplained => Console.print("no chain fits")
+  batch = [
+    Book { title: "Oils", shelf: "art", year: 2001 },
+    Book { title: "Wills", shelf: "law", year: none },
+    Book { title: "Glass", shelf: "art", year: 2008 },
+  ]
+
+  // Prints: Ink, Glass, Oils, Clay, Torts
+  added = found.add(batch)
+  Console.print(added.rows.map(book => book.title).join(", "))
+
+  // Nothing shows where a book with no year goes, so this prints: Wills was held back
+  for at, entry in added.report {
+    if entry.position is none { Console.print("{batch[at].title} was held back") }
   }
 }
 ```
 
-demo/main.stet is a longer program, which shows the evidence, an ambiguous place and a stray.
+demo/main.stet is a longer program, which shows the evidence, a batch that's added both ways, an ambiguous place and a stray.
+
+## Adding a batch
+`found.add(new_rows)` returns an `Addition`, with the new list in `rows`, and a `report`. It changes nothing that you pass in, and moves no old row, not even a stray. The report has an `Entry` for each new row, in the order given. Its `position` is where the row is in the new list, or none if it was held back. Its `doubt` is none, or one of these.
+- `:unexplained`, if no chain fits.
+- `:ambiguous(candidates)`, if the row has several possible indexes. They're what `place` gives for it alone (see One new row).
+- `:disputed(index)`, if it and another new row both belong at that index of the old list, and the evidence doesn't settle which goes first. Either the chains with a say disagree, or it depends on a direction or an end that one leaves open. A chain that ties the two puts them in the order given. Both rows are disputed.
+
+`add` is careful: **it holds back each row that has a doubt,** so look at the report. Every other row goes at the index that it gets alone, and those that share one go in the order that the chains agree on. All of the evidence is the old list's, and new rows add none. An empty list takes them all in the order given, with no doubts.
+
+### Guessing
+`found.add_guessing(new_rows, chain = none)` holds nothing back. **A guess may be wrong.** It reports the same doubts as `add`, so check the rows that have one.
+- It follows one chain: the first, or the one at position `chain`. Naming an exact start means the first chain that continues it.
+- An open direction is taken as ascending, and an open end as missing last. Of several equally good indexes, the last is taken.
+- Rows that share an index go in that chain's order, and its ties in the order given.
+- If no chain fits, the rows go at the end, in the order given.
+- Naming a position that has no chain fails with `NoSuchChain`, even with no new rows.
 
 ## Keys
 | Call | Makes a key from |
@@ -68,7 +91,7 @@ Keys that rise together, such as running totals, can fit in any order, so n of t
 - Allow fewer strays.
 - Give a larger `max_chains`, or `max_chains: none` for no limit. Do that only for a table that you know: ten keys that rise together make 3,628,800 chains, which take 3.6 GB.
 
-## New rows
+## One new row
 `found.place(item)` returns one of these. An item goes after the rows that it ties with.
 - `:at(index)`, if every chain with a say would insert it there.
 - `:ambiguous(candidates)`, with each possible `index` and the positions of the `chains` that allow it. One chain can allow several, as when the item has a missing value and the list shows no end for those.
@@ -76,10 +99,13 @@ Keys that rise together, such as running totals, can fit in any order, so n of t
 
 Every chain has a say except an exact start, which offers no index and is named by no candidate. A longer chain only chooses among the rows that its exact start ties the item with, so the two don't disagree.
 
-An `Explanation` is about the list as it was, so call `explain` again after you insert a row. To add many at once, choose a chain, and call `found.sorted(chain, rows + new_rows)`, which is a stable sort. It fails with `Unsettled` if it needs a `direction` or a `missing` that's none. To choose one yourself, set it in a copy of the chain.
+An `Explanation` is about the list as it was, so call `explain` again after you add rows.
+
+## Sorting
+`found.sorted(chain, rows)` is a stable sort of any rows by one chain. Unlike `add`, it moves strays, and doesn't say where other chains disagree. It fails with `Unsettled` if it needs a `direction` or a `missing` that's none. To choose one yourself, set it in a copy of the chain.
 
 ## Speed
-A million rows with ten keys and one chain take about 0.4 s to explain, and the time grows with the number of chains. `place` makes a binary search for each chain, and one more for each of its strays.
+A million rows with ten keys and one chain take about 0.4 s to explain, and the time grows with the number of chains. `place` makes a binary search for each chain, and one more for each of its strays. Adding 100,000 rows to a million, with three chains and 15 strays, takes about 0.5 s either way, even if they all go at one index. It takes up to 2 s if the list is 16 sorted runs that all overlap.
 
 ## What's proved
 These are about the rows and keys that you give `explain`, in calls that return. Those marked † need each comparator to be a consistent order.

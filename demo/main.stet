@@ -1,6 +1,6 @@
-// Works out how a league table was sorted, and where some latecomers belong in it.
+// Works out how a league table was sorted, and adds some latecomers to it.
 
-import howsorted { Explanation, SortKey, explain }
+import howsorted { Addition, Explanation, SortKey, explain }
 
 data Player { name: Text, club: Text, rating: Int?, joined: Int }
 
@@ -34,6 +34,22 @@ fn print_place(found: Explanation<Player>, player: Player) {
   }
 }
 
+fn print_addition(added: Addition<Player>, latecomers: [Player]) {
+  Console.print("  {added.rows.map(player => player.name).join(" ")}")
+  for at, entry in added.report {
+    outcome = if entry.position is some(position) { "at {position}" } else { "held back" }
+    doubt = match entry.doubt {
+      none => ""
+      some(:unexplained) => ", and no chain fits"
+      some(:ambiguous(candidates)) =>
+        ", and could go at any of {candidates.map(place => place.index)}"
+      some(:disputed(index)) => ", and its order among those at {index} is disputed"
+    }
+
+    Console.print("  {latecomers[at].name} is {outcome}{doubt}")
+  }
+}
+
 fn main() {
   keys = [
     SortKey.by("name", name),
@@ -58,6 +74,19 @@ fn main() {
   print_chains(found)
   print_place(found, Player { name: "Joy", club: "North", rating: 1950, joined: 2026 })
   print_place(found, Player { name: "Max", club: "East", rating: 1700, joined: 2026 })
+
+  latecomers = [
+    Player { name: "Lou", club: "West", rating: 1600, joined: 2026 },
+    Player { name: "Max", club: "East", rating: 1700, joined: 2026 },
+    Player { name: "Zoe", club: "South", rating: 1400, joined: 2025 },
+    Player { name: "Ann", club: "South", rating: 1400, joined: 2026 },
+    Player { name: "Pat", club: "West", rating: 1650, joined: 2025 },
+  ]
+
+  Console.print("With a batch added carefully:")
+  print_addition(found.add(latecomers), latecomers)
+  Console.print("With the same batch added by a guess, which may be wrong:")
+  print_addition(found.add_guessing(latecomers), latecomers)
 
   players.swap(6, 7)
   Console.print("With the last two rows swapped, and one stray allowed:")
