@@ -120,6 +120,34 @@ pub spec fn is_on_its_side<Row>(
   if at < index { said is :after | :tied } else { said == :before }
 }
 
+// `belongs_after` is what searches said about the first rows. It's right wherever it turns from
+// false to true, since those rows were compared, and it's right everywhere if the searches could be
+// trusted.
+pub spec fn are_sides<Row>(
+  belongs_after: [Bool],
+  steps: [Step],
+  keys: [SortKey<Row>],
+  rows: [Row],
+  item: Row,
+) -> Bool {
+  belongs_after.size <= rows.size and every at in 0..belongs_after.size {
+    if can_search(steps, keys, rows) or is_at_a_turn(belongs_after, at) {
+      verdict(steps, keys, item, rows[at]) != :unsettled
+        and belongs_after[at] == (verdict(steps, keys, item, rows[at]) == :before)
+    }
+  }
+}
+
+spec fn is_at_a_turn(belongs_after: [Bool], at: Int) -> Bool {
+  require 0 <= at < belongs_after.size
+
+  if belongs_after[at] {
+    at == 0 or not belongs_after[at - 1]
+  } else {
+    at == belongs_after.size - 1 or belongs_after[at + 1]
+  }
+}
+
 pub spec fn with_step(chain: Chain, at: Int, step: Step) -> Chain {
   require 0 <= at < chain.steps.size
 
@@ -192,7 +220,13 @@ proof fn narrowing_keeps_sides<Row>(
   }
 }
 
-// With an exact chain, an index that's right for both neighbors is right for every row.
+spec fn is_run<Row>(steps: [Step], keys: [SortKey<Row>], rows: [Row]) -> Bool {
+  every pair in 0..rows.size - 1 {
+    is_in_order(verdict(steps, keys, rows[pair], rows[pair + 1]))
+  }
+}
+
+// In a run, an index that's right for both neighbors is right for every row.
 proof fn neighbors_decide_sides<Row>(
   steps: [Step],
   keys: [SortKey<Row>],
@@ -201,7 +235,7 @@ proof fn neighbors_decide_sides<Row>(
   index: Int,
   at: Int,
 ) {
-  require can_search(steps, keys, rows), has_no_strays(steps)
+  require are_consistent(keys), is_run(steps, keys, rows)
   require 0 <= index <= rows.size, 0 <= at < rows.size
   require is_on_its_side(steps, keys, rows, item, index, index - 1)
   require is_on_its_side(steps, keys, rows, item, index, index)
@@ -247,6 +281,57 @@ pub proof fn search_finds_the_only_place<Row>(
     is_cleanest(later_rows(steps, keys, rows, item), cut) == (cut == index)
   } by {
     clean_cut_is_cleanest(later_rows(steps, keys, rows, item), index, cut)
+  }
+}
+
+// `longer` adds a run, whose first `earlier` rows a binary search put before the item.
+pub proof fn one_more_run<Row>(
+  sides: [Bool],
+  longer: [Bool],
+  steps: [Step],
+  keys: [SortKey<Row>],
+  rows: [Row],
+  item: Row,
+  earlier: Int,
+) {
+  require sides.size <= sides.size + earlier <= longer.size <= rows.size
+
+  spec start = sides.size
+  spec run = rows[start..longer.size]
+
+  require are_sides(sides, steps, keys, rows, item), sides.is_prefix_of(longer)
+  require every at in start..longer.size { longer[at] == (at >= start + earlier) }
+  require every pair in start..longer.size - 1 { not is_stray(steps, pair) }
+  require is_on_its_side(steps, keys, run, item, earlier, earlier - 1)
+  require is_on_its_side(steps, keys, run, item, earlier, earlier)
+
+  claim are_sides(longer, steps, keys, rows, item)
+
+  if can_search(steps, keys, rows) {
+    prove is_run(steps, keys, run)
+    prove every at in start..longer.size {
+      is_on_its_side(steps, keys, rows, item, start + earlier, at)
+    } by {
+      neighbors_decide_sides(steps, keys, run, item, earlier, at - start)
+    }
+  }
+}
+
+// Within a run, each step away from `cut` puts one more row on the wrong side.
+pub proof fn run_has_one_best_cut(belongs_after: [Bool], start: Int, cut: Int, end: Int) {
+  require 0 <= start <= cut <= end <= belongs_after.size
+  require every at in start..end { belongs_after[at] == (at >= cut) }
+  claim every other in start..=end {
+    misplaced_by(belongs_after, other)
+      == misplaced_by(belongs_after, cut) + max(other - cut, cut - other)
+  }
+
+  decreases end - start
+
+  if cut < end {
+    run_has_one_best_cut(belongs_after, start, cut, end - 1)
+  } else if start < cut {
+    run_has_one_best_cut(belongs_after, start + 1, cut, end)
   }
 }
 

@@ -1,8 +1,8 @@
 // Works out where a new item belongs.
 
 import ./belonging {
-  are_versions, can_search, is_cleanest, is_on_its_side, might_put, misplaced_by, suits_neighbors,
-  with_step,
+  are_sides, are_versions, can_search, is_cleanest, is_on_its_side, is_stray, later_rows, might_put,
+  misplaced_by, suits_neighbors, with_step,
 }
 import ./chain { Chain, Direction, End, Step, Unsettled, is_before, is_open }
 import ./order { are_consistent, verdict }
@@ -182,26 +182,82 @@ fn best_indexes<Row>(chain: Chain, keys: [SortKey<Row>], rows: [Row], item: Row)
     open.step < chain.steps.size and is_open(chain.steps[open.step])
   }
 
-  if chain.is_exact() { return [binary_search(chain, keys, rows, item)] }
+  if chain.is_exact() {
+    index = binary_search(chain, keys, rows, item)
+    proof if can_search(chain.steps, keys, rows) {
+      belonging.search_finds_the_only_place(chain.steps, keys, rows, item, index)
+      prove every cut: Size { might_put(chain, keys, rows, item, cut) == (cut == index) } by {
+        belonging.readings_agree(chain, keys, rows, item, cut)
+      }
+    }
+
+    return [index]
+  }
 
   // A stray could lead a binary search far from the right place, so each run is searched by itself.
+  runs = search_runs(chain, keys, rows, item)
+  cuts = cleanest_cuts(runs)
+  proof if can_search(chain.steps, keys, rows) {
+    prove sides_of(runs) == later_rows(chain.steps, keys, rows, item)
+    prove every cut: Size { might_put(chain, keys, rows, item, cut) == cuts.has(cut) } by {
+      belonging.readings_agree(chain, keys, rows, item, cut)
+    }
+  }
+
+  cuts
+}
+
+fn search_runs<Row>(chain: Chain, keys: [SortKey<Row>], rows: [Row], item: Row) -> List<Run>
+    fails ContradictoryKey | Unsettled {
+  claim if succeeds {
+    result.size > 0
+      and sides_of(result).size == rows.size
+      and are_sides(sides_of(result), chain.steps, keys, rows, item)
+  }
+
+  claim if are_consistent(keys) { never fails ContradictoryKey }
+  claim if fails Unsettled(open) {
+    open.step < chain.steps.size and is_open(chain.steps[open.step])
+  }
+
   var runs = List<Run>(), start: Size = 0
-  for end in run_ends(chain, rows.size) {
+  ends = run_ends(chain, rows.size)
+  for done, end in ends {
+    invariant runs.size == done and start == if done == 0 { 0 } else { ends[done - 1] }
+    invariant start <= rows.size and sides_of(runs).size == start
+    invariant are_sides(sides_of(runs), chain.steps, keys, rows, item)
+
     earlier = binary_search(chain, keys, rows[start..end], item, tries_ends_first: true)
-    runs.push(Run { earlier, later: end - start - earlier })
+    run = Run { earlier, later: end - start - earlier }
+    prove every pair in start..end - 1 { not is_stray(chain.steps, pair) } by {
+      prove not ends.has(pair + 1)
+    }
+
+    proof belonging.one_more_run(
+      sides_of(runs),
+      sides_of(runs + [run]),
+      chain.steps,
+      keys,
+      rows,
+      item,
+      earlier,
+    )
+    runs.push(run)
     start = end
   }
 
-  cleanest_cuts(runs)
+  runs
 }
 
 // Returns where each run ends. The strays break the list into runs of rows that are in order.
 fn run_ends(chain: Chain, row_count: Size) -> List<Size> {
-  var ends: List<Size> = [row_count]
-  for step in chain.steps {
-    for pair in step.strays { ends.push(pair + 1) }
+  claim result.has(row_count) and result.is_sorted()
+  claim every pair in 0..row_count {
+    if is_stray(chain.steps, pair) { result.has(pair + 1) }
   }
 
+  var ends = chain.steps.flat_map(step => step.strays).map(pair => Size(pair + 1))
+  ends.push(row_count)
   ends.sort()
   ends
 }
@@ -260,6 +316,17 @@ spec fn sides_of(runs: [Run]) -> [Bool] {
     + range_list(0, last.earlier + last.later).map(at => at >= last.earlier)
 }
 
+proof fn sides_of_run(runs: [Run], done: Int) {
+  require 0 <= done < runs.size
+
+  spec start = sides_of(runs[..done]).size
+  spec end = start + runs[done].earlier + runs[done].later
+  claim sides_of(runs[..done + 1]).size == end and end <= sides_of(runs).size
+  claim every at in start..end { sides_of(runs)[at] == (at >= start + runs[done].earlier) }
+
+  if done < runs.size - 1 { sides_of_run(runs[..runs.size - 1], done) }
+}
+
 // Returns the indexes that leave the fewest rows on the wrong side of the item. Within a run, the
 // best is between its earlier rows and its later ones.
 fn cleanest_cuts(runs: [Run]) -> List<Size> {
@@ -280,9 +347,31 @@ fn cleanest_cuts(runs: [Run]) -> List<Size> {
     (cut == 0 or not belongs_after[cut - 1]) and (cut == belongs_after.size or belongs_after[cut])
   }
 
-  var misplaced = runs.sum(run => run.earlier)
-  var fewest = misplaced, cuts = List<Size>(), start: Size = 0
-  for run in runs {
+  // The counts are relative to the number of rows that are misplaced at index 0.
+  spec base = misplaced_by(belongs_after, 0)
+  var misplaced = 0, fewest = 0, cuts = List<Size>(), start: Size = 0
+  for done, run in runs {
+    invariant start == sides_of(runs[..done]).size and start <= belongs_after.size
+    invariant base + misplaced == misplaced_by(belongs_after, start)
+    invariant if done == 0 { fewest == misplaced } else { cuts.size > 0 }
+    invariant every other in 0..=start { base + fewest <= misplaced_by(belongs_after, other) }
+    invariant every cut in cuts {
+      cut <= start and misplaced_by(belongs_after, cut) == base + fewest
+    }
+
+    invariant every cut: Size {
+      if done > 0 and cut <= start and misplaced_by(belongs_after, cut) == base + fewest {
+        cuts.has(cut)
+      }
+    }
+
+    proof sides_of_run(runs, done)
+    proof belonging.run_has_one_best_cut(
+      belongs_after,
+      start,
+      start + run.earlier,
+      start + run.earlier + run.later,
+    )
     misplaced -= run.earlier
     if misplaced < fewest {
       fewest = misplaced
