@@ -43,33 +43,39 @@ pub data Survey {
 // Stands in when no chain fits. It ties all rows, so new ones go at the end, in the order given.
 pub const no_keys = Chain { steps: [] }
 
-// `chains` are those that have a say, and `placements` say where each row would go alone.
+// `chains` are those that have a say, and `placements` say where each row would go alone. `order`
+// is the batch's, by the first chain.
 pub fn Survey.of<Row>(
   chains: [Chain],
   keys: [SortKey<Row>],
   new_rows: [Row],
   placements: [Placement],
+  order: [Size],
 ) -> Survey fails ContradictoryKey {
-  var doubts = List<Doubt?>(), slots = List<Slot>()
-  for row, placed in placements {
-    match placed {
-      :at(index) => {
-        doubts.push(none)
-        slots.push(Slot { row, index })
-      }
-      :ambiguous(candidates) => doubts.push(:ambiguous(candidates))
-      :unexplained => doubts.push(:unexplained)
-    }
+  var doubts = placements.map(doubt_of), slots = List<Slot>()
+  for row in order {
+    if placements[row] is :at(index) { slots.push(Slot { row, index }) }
   }
+
+  slots.sort_by_int(slot => slot.index)
 
   // The first step that doesn't tie two rows decides their order. So if that depends on an open
   // choice, these two readings disagree, and the others needn't be tried.
-  readings = chains.flat_map(chain => [usual_reading(chain), chain.settled(:descending, :first)])
-  sort_slots(readings.first() else no_keys, keys, new_rows, edit slots)
-  for reading in readings { mark_disputes(reading, keys, new_rows, slots, edit doubts) }
+  for chain in chains {
+    mark_disputes(usual_reading(chain), keys, new_rows, slots, edit doubts)
+    mark_disputes(opposite_reading(chain), keys, new_rows, slots, edit doubts)
+  }
 
   slots.retain(slot => doubts[slot.row] is none)
   Survey { doubts, slots }
+}
+
+fn doubt_of(placed: Placement) -> Doubt? {
+  match placed {
+    :at(_) => none
+    :ambiguous(candidates) => :ambiguous(candidates)
+    :unexplained => :unexplained
+  }
 }
 
 // Returns a slot for every new row, in the order that they go in. A row that has a doubt goes where
@@ -82,48 +88,66 @@ pub fn Survey.guess<Row>(
   new_rows: [Row],
 ) -> List<Slot> fails ContradictoryKey {
   reading = usual_reading(chain)
-  var slots = copy @slots
-  for row in search_order(chain, keys, new_rows) {
+  var guesses = List<Slot>()
+  for row in order_by(chain, keys, new_rows) {
     if @doubts[row] is none { continue }
     indexes = allowed_indexes(reading, keys, rows, new_rows[row])
-    slots.push(Slot { row, index: indexes.max() else panic("a chain allows some index") })
+    guesses.push(Slot { row, index: indexes.max() else panic("a chain allows some index") })
   }
 
-  sort_slots(reading, keys, new_rows, edit slots)
+  guesses.sort_by_int(slot => slot.index)
+  merge(reading, keys, new_rows, @slots, guesses)
+}
+
+// Puts the guesses among the sure slots, which keep their order whatever the comparators do.
+fn merge<Row>(
+  reading: Chain,
+  keys: [SortKey<Row>],
+  new_rows: [Row],
+  sure: [Slot],
+  guesses: [Slot],
+) -> List<Slot> fails ContradictoryKey {
+  var slots = List<Slot>(), taken: Size = 0
+  for guess in guesses {
+    while taken < sure.size and goes_first(reading, keys, new_rows, sure[taken], guess) {
+      slots.push(sure[taken])
+      taken += 1
+    }
+
+    slots.push(guess)
+  }
+
+  slots.extend(sure[taken..])
   slots
 }
 
-// Returns each position in the batch, in the chain's order. Rows that are close in that order are
-// compared with the same old rows, so a large batch is placed faster in it.
-pub fn search_order<Row>(chain: Chain, keys: [SortKey<Row>], new_rows: [Row]) -> List<Size>
+// Returns each position in the batch, stably sorted by the chain's usual reading. Rows that are
+// close in that order are compared with the same old rows, so it's also the fastest to place them
+// in.
+pub fn order_by<Row>(chain: Chain, keys: [SortKey<Row>], new_rows: [Row]) -> List<Size>
     fails ContradictoryKey {
-  var slots = List.filled_by(new_rows.size, row => Slot { row, index: 0 })
-  sort_slots(usual_reading(chain), keys, new_rows, edit slots)
-  slots.map(slot => slot.row)
+  reading = usual_reading(chain)
+  new_rows.sorted_indexes((a, b) => precedes(reading, keys, a, b)).map(row => Size(row))
 }
 
-// Takes an open direction as ascending, and an open end as missing last.
+// A reading is a chain that leaves nothing open. The usual one is what a guess follows.
 fn usual_reading(chain: Chain) -> Chain { chain.settled(:ascending, :last) }
+fn opposite_reading(chain: Chain) -> Chain { chain.settled(:descending, :first) }
 
-// Slots go in the order of their indexes, then in the reading's, and then in the order given. A
-// reading is a chain that leaves nothing open.
+fn precedes<Row>(reading: Chain, keys: [SortKey<Row>], a: Row, b: Row) -> Bool
+    fails ContradictoryKey {
+  is_before(reading, keys, a, b) catch Unsettled(_) { panic("a reading leaves nothing open") }
+}
+
+// Slots go in the order of their indexes, then in the reading's, and then in the order given.
 fn goes_first<Row>(reading: Chain, keys: [SortKey<Row>], new_rows: [Row], a: Slot, b: Slot) -> Bool
     fails ContradictoryKey {
   if a.index != b.index { return a.index < b.index }
-  {
-    if a.row < b.row {
-      not is_before(reading, keys, new_rows[b.row], new_rows[a.row])
-    } else {
-      is_before(reading, keys, new_rows[a.row], new_rows[b.row])
-    }
-  } catch Unsettled(_) {
-    panic("a reading leaves nothing open")
+  if a.row < b.row {
+    return not precedes(reading, keys, new_rows[b.row], new_rows[a.row])
   }
-}
 
-fn sort_slots<Row>(reading: Chain, keys: [SortKey<Row>], new_rows: [Row], edit slots: List<Slot>)
-    fails ContradictoryKey {
-  slots.sort_with((a, b) => goes_first(reading, keys, new_rows, a, b))
+  precedes(reading, keys, new_rows[a.row], new_rows[b.row])
 }
 
 // Marks both rows of each pair that the reading would put the other way around. It's enough to

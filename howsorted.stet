@@ -2,7 +2,7 @@
 
 pub module
 
-import ./batch { Survey, no_keys, search_order, weave }
+import ./batch { Survey, no_keys, order_by, weave }
 import ./belonging { can_search, might_put, suits_neighbors }
 import ./chain as chains { has_a_say, is_before, is_exact_start, mark_exact_starts }
 import ./fit { fit_explains_rows }
@@ -264,12 +264,11 @@ fn Explanation.survey(self, new_rows: [Row]) -> Survey fails ContradictoryKey {
     if not @is_continued[at] { with_a_say.push(chain) }
   }
 
+  order = order_by(@chains.first() else no_keys, @keys, new_rows)
   var placements = List.filled(new_rows.size, Placement.unexplained)
-  for row in search_order(@chains.first() else no_keys, @keys, new_rows) {
-    placements[row] = @place(new_rows[row])
-  }
+  for row in order { placements[row] = @place(new_rows[row]) }
 
-  Survey.of(with_a_say, @keys, new_rows, placements)
+  Survey.of(with_a_say, @keys, new_rows, placements, order)
 }
 
 // Returns any rows, stably sorted by one of the chains. It doesn't guess at a direction or an end

@@ -1,12 +1,12 @@
 // Adds generated batches to generated tables, and checks them against the model and against the
 // rules that must always hold.
 
-import howsorted { Addition, Doubt, Explanation, explain }
+import howsorted { Addition, Doubt, Explanation, SortKey, explain }
 import random
 import ./cases { doubts, positions }
 import ./large { Table, draw_batch, draw_thinned_table }
 import ./model { Allowance, Sample, Term }
-import ./tables { keys_of }
+import ./tables { keys_of, rows_of }
 
 fn expect_the_models_addition(drawn: Table, found: Explanation<Text>, new_rows: [Text]) {
   orders = model.fitting(drawn.rows, drawn.keys.size, drawn.max_strays)
@@ -63,8 +63,10 @@ fn expect_a_sound_guess(rows: [Text], found: Explanation<Text>, new_rows: [Text]
   indexes = new_rows.map(row => model.best_indexes(rows, terms, row).max())
   expect (guessed.rows, positions(guessed)) == model.added(rows, new_rows, indexes, terms)
   expect_every_row(rows, new_rows, guessed)
+  expect_only_doubts_added(guessed, found.add(new_rows))
+}
 
-  careful = found.add(new_rows)
+fn expect_only_doubts_added(guessed: Addition<Text>, careful: Addition<Text>) {
   doubted = guessed.report.filter(entry => entry.doubt is not none).map(entry => entry.position)
   expect doubts(guessed) == doubts(careful)
   expect without(guessed.rows, doubted) == careful.rows
@@ -109,4 +111,34 @@ test "the drawn batches often have disputes, and sure rows that share an index" 
   }
 
   expect with_disputes >= 10 and with_neighbors >= 30
+}
+
+// This is like `<` on floats that may be NaN, where _ ties with everything. It isn't transitive.
+fn is_loosely_less(a: Text, b: Text) -> Bool { a[0] != '_' and b[0] != '_' and a[0] < b[0] }
+
+fn expect_no_harm_from_a_loose_key(seed: u64) {
+  var rng = random.new(seed)
+  rows = rows_of("1 4 8 3 7")
+  keys = [SortKey.new("x", is_loosely_less)]
+  found = explain(rows, keys, max_strays: 1)
+  new_rows = List.filled_by(rng.below(80), number => {
+    cell = rng.below(10)
+    "{"_012356789"[cell..cell + 1]}+{number}"
+  })
+
+  careful = found.add(new_rows)
+  guessed = found.add_guessing(new_rows)
+  expect_every_row(rows, new_rows, careful)
+  expect_every_row(rows, new_rows, guessed)
+  expect_only_doubts_added(guessed, careful)
+}
+
+test "an intransitive comparator loses no row, and a guess still only adds those with doubts" (
+  seed: u64,
+) {
+  expect_no_harm_from_a_loose_key(seed)
+}
+
+test "nor does it put the slots out of the order of their indexes" {
+  expect_no_harm_from_a_loose_key(549151881293)
 }
