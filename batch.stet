@@ -1,6 +1,11 @@
 // Adds many new rows to a list at once, and leaves the old rows as they are.
 
+import ./adding {
+  are_placed, is_doubt_for, is_order_of, only_adds_disputes, sure_slots, are_positions_of,
+  can_weave, has_slot, have_distinct_rows, is_made_by, keeps_every_row, woven,
+}
 import ./chain { Chain, Unsettled, is_before }
+import ./order { verdict }
 import ./placement { Candidate, Placement, allowed_indexes }
 import ./sort_key { ContradictoryKey, SortKey }
 
@@ -34,11 +39,13 @@ NoSuchChain is Shown {
 pub data Slot { row: Size, index: Size }
 
 // What the evidence says about a batch.
-pub data Survey {
-  doubts: List<Doubt?>,
+pub type Survey {
+  pub readonly doubts: List<Doubt?>,
   // The rows that have no doubt, in the order that they go in.
-  slots: List<Slot>,
+  pub readonly slots: List<Slot>,
 }
+  claim have_distinct_rows(@slots) and every slot in @slots { slot.row < @doubts.size }
+  claim every row in 0..@doubts.size { has_slot(@slots, row) == (@doubts[row] is none) }
 
 // Stands in when no chain fits. It ties all rows, so new ones go at the end, in the order given.
 pub const no_keys = Chain { steps: [] }
@@ -52,16 +59,39 @@ pub fn Survey.of<Row>(
   placements: [Placement],
   order: [Size],
 ) -> Survey fails ContradictoryKey {
+  proved require placements.size == new_rows.size and is_order_of(order, new_rows.size)
+  claim if succeeds {
+    result.doubts.size == placements.size
+      and every row in 0..placements.size { is_doubt_for(result.doubts[row], placements[row]) }
+  }
+
   var doubts = placements.map(doubt_of), slots = List<Slot>()
-  for row in order {
+  for done, row in order {
+    invariant have_distinct_rows(slots) and are_placed(slots, placements)
+    invariant every slot in slots { order[..done].has(slot.row) }
+    invariant every at in 0..done {
+      if placements[order[at]] is :at(_) { has_slot(slots, order[at]) }
+    }
+
     if placements[row] is :at(index) { slots.push(Slot { row, index }) }
   }
 
+  prove every row in 0..placements.size {
+    if placements[row] is :at(_) { has_slot(slots, row) }
+  }
+
   slots.sort_by_int(slot => slot.index)
+  prove have_distinct_rows(slots) and are_placed(slots, placements)
+  prove every row in 0..placements.size {
+    if placements[row] is :at(_) { has_slot(slots, row) }
+  }
 
   // The first step that doesn't tie two rows decides their order. So if that depends on an open
   // choice, these two readings disagree, and the others needn't be tried.
   for chain in chains {
+    invariant doubts.size == placements.size
+      and every row in 0..placements.size { is_doubt_for(doubts[row], placements[row]) }
+
     mark_disputes(usual_reading(chain), keys, new_rows, slots, edit doubts)
     mark_disputes(opposite_reading(chain), keys, new_rows, slots, edit doubts)
   }
@@ -87,16 +117,37 @@ pub fn Survey.guess<Row>(
   rows: [Row],
   new_rows: [Row],
 ) -> List<Slot> fails ContradictoryKey {
+  proved require @doubts.size == new_rows.size
+  claim if succeeds {
+    have_distinct_rows(result)
+      and (every row in 0..new_rows.size { has_slot(result, row) })
+      and sure_slots(result, @doubts) == @slots
+  }
+
   reading = usual_reading(chain)
+  order = order_by(chain, keys, new_rows)
   var guesses = List<Slot>()
-  for row in order_by(chain, keys, new_rows) {
+  for done, row in order {
+    invariant have_distinct_rows(guesses)
+    invariant every guess in guesses {
+      order[..done].has(guess.row) and @doubts[guess.row] is not none
+    }
+
+    invariant every at in 0..done { @doubts[order[at]] is none or has_slot(guesses, order[at]) }
+
     if @doubts[row] is none { continue }
     indexes = allowed_indexes(reading, keys, rows, new_rows[row])
     guesses.push(Slot { row, index: indexes.max() else panic("a chain allows some index") })
   }
 
   guesses.sort_by_int(slot => slot.index)
-  merge(reading, keys, new_rows, @slots, guesses)
+  prove have_distinct_rows(guesses)
+  prove every row in 0..new_rows.size { @doubts[row] is none or has_slot(guesses, row) }
+  prove every guess in guesses { guess.row < @doubts.size and @doubts[guess.row] is not none }
+  prove have_distinct_rows(@slots + guesses)
+  slots = merge(reading, keys, new_rows, @slots, guesses)
+  proof filter_same(slots, slot => @slots.has(slot), slot => @doubts.get(slot.row) is some(none))
+  slots
 }
 
 // Puts the guesses among the sure slots, which keep their order whatever the comparators do.
@@ -107,9 +158,20 @@ fn merge<Row>(
   sure: [Slot],
   guesses: [Slot],
 ) -> List<Slot> fails ContradictoryKey {
+  proved require every guess in guesses { not sure.has(guess) }
+  claim if succeeds {
+    is_permutation(result, sure + guesses) and result.filter(slot => sure.has(slot)) == sure
+  }
+
   var slots = List<Slot>(), taken: Size = 0
-  for guess in guesses {
+  for done, guess in guesses {
+    invariant taken <= sure.size and is_permutation(slots, sure[..taken] + guesses[..done])
+    invariant slots.filter(slot => sure.has(slot)) == sure[..taken]
+
     while taken < sure.size and goes_first(reading, keys, new_rows, sure[taken], guess) {
+      invariant taken <= sure.size and is_permutation(slots, sure[..taken] + guesses[..done])
+      invariant slots.filter(slot => sure.has(slot)) == sure[..taken]
+
       slots.push(sure[taken])
       taken += 1
     }
@@ -126,6 +188,8 @@ fn merge<Row>(
 // in.
 pub fn order_by<Row>(chain: Chain, keys: [SortKey<Row>], new_rows: [Row]) -> List<Size>
     fails ContradictoryKey {
+  claim if succeeds { is_order_of(result, new_rows.size) }
+
   reading = usual_reading(chain)
   new_rows.sorted_indexes((a, b) => precedes(reading, keys, a, b)).map(row => Size(row))
 }
@@ -136,6 +200,8 @@ fn opposite_reading(chain: Chain) -> Chain { chain.settled(:descending, :first) 
 
 fn precedes<Row>(reading: Chain, keys: [SortKey<Row>], a: Row, b: Row) -> Bool
     fails ContradictoryKey {
+  claim if succeeds { result == (verdict(reading.steps, keys, a, b) == :before) }
+
   is_before(reading, keys, a, b) catch Unsettled(_) { panic("a reading leaves nothing open") }
 }
 
@@ -159,10 +225,14 @@ fn mark_disputes<Row>(
   slots: [Slot],
   edit doubts: List<Doubt?>,
 ) fails ContradictoryKey {
+  claim only_adds_disputes(doubts, old doubts, slots)
+
   if slots.is_empty() { return }
 
   var latest = slots[0]
   for at in 1..slots.size {
+    invariant only_adds_disputes(doubts, old doubts, slots)
+
     slot = slots[at]
     if goes_first(reading, keys, new_rows, latest, slot) {
       latest = slot
@@ -173,6 +243,8 @@ fn mark_disputes<Row>(
 
   var earliest = slots[slots.size - 1]
   for at in reverse 0..slots.size - 1 {
+    invariant only_adds_disputes(doubts, old doubts, slots)
+
     slot = slots[at]
     if goes_first(reading, keys, new_rows, slot, earliest) {
       earliest = slot
@@ -189,16 +261,32 @@ pub fn weave<Row: Copy>(
   slots: [Slot],
   doubts: [Doubt?],
 ) -> Addition<Row> {
+  proved require doubts.size == new_rows.size and have_distinct_rows(slots)
+  claim is_made_by(result, rows, new_rows, slots) and keeps_every_row(result, rows, new_rows)
+  claim every row in 0..doubts.size { result.report[row].doubt == doubts[row] }
+
   var report = doubts.map(doubt => Entry { position: none, doubt })
-  var woven = List<Row>(), copied: Size = 0
-  woven.reserve(rows.size + slots.size)
-  for slot in slots {
-    woven.extend(rows[copied..slot.index])
+  var list = List<Row>(), copied: Size = 0
+  list.reserve(rows.size + slots.size)
+  for done, slot in slots {
+    invariant copied <= rows.size and can_weave(slots[..done], copied, new_rows.size)
+    invariant identical(list, woven(rows[..copied], new_rows, slots[..done]))
+    invariant report.size == doubts.size and are_positions_of(report, slots[..done])
+    invariant every row in 0..doubts.size { report[row].doubt == doubts[row] }
+
+    between = rows[copied..slot.index]
+    proof adding.more_rows_go_at_the_end(rows[..copied], between, new_rows, slots[..done])
+    prove identical(rows[..copied] + between, rows[..slot.index])
+    list.extend(between)
     copied = slot.index
-    report[slot.row].position = woven.size
-    woven.push(new_rows[slot.row])
+    report[slot.row].position = list.size
+    list.push(new_rows[slot.row])
   }
 
-  woven.extend(rows[copied..])
-  Addition { rows: woven, report }
+  proof adding.more_rows_go_at_the_end(rows[..copied], rows[copied..], new_rows, slots)
+  prove identical(rows[..copied] + rows[copied..], rows)
+  list.extend(rows[copied..])
+  added = Addition { rows: list, report }
+  proof adding.weaving_keeps_every_row(added, rows, new_rows, slots)
+  added
 }

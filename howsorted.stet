@@ -2,6 +2,7 @@
 
 pub module
 
+import ./adding { doubted_positions, is_doubt_for, keeps_every_row, without }
 import ./batch { Survey, no_keys, order_by, weave }
 import ./belonging { can_search, might_put, suits_neighbors }
 import ./chain as chains { has_a_say, is_before, is_exact_start, mark_exact_starts }
@@ -230,6 +231,17 @@ pub fn Explanation.place(self, item: Row) -> Placement fails ContradictoryKey {
 // Returns a new list with the new rows among the old ones, which aren't moved. Each new row that
 // has a doubt is held back.
 pub fn Explanation.add<Row: Copy>(self, new_rows: [Row]) -> Addition<Row> fails ContradictoryKey {
+  claim if succeeds { keeps_every_row(result, @rows, new_rows) }
+  claim if succeeds {
+    every entry in result.report { (entry.position is none) == (entry.doubt is not none) }
+  }
+
+  claim if succeeds {
+    every row in 0..new_rows.size {
+      if @place(new_rows[row]) returns alone { is_doubt_for(result.report[row].doubt, alone) }
+    }
+  }
+
   survey = @survey(new_rows)
   weave(@rows, new_rows, survey.slots, survey.doubts)
 }
@@ -241,9 +253,29 @@ pub fn Explanation.add_guessing<Row: Copy>(
   new_rows: [Row],
   chain: Int? = none,
 ) -> Addition<Row> fails ContradictoryKey | NoSuchChain {
+  claim if succeeds {
+    keeps_every_row(result, @rows, new_rows)
+      and every entry in result.report { entry.position is not none }
+  }
+
+  // A guess has the same doubts, and only differs from the careful list by the rows that have one.
+  claim if succeeds and @add(new_rows) returns careful {
+    (every row in 0..new_rows.size { result.report[row].doubt == careful.report[row].doubt })
+      and identical(without(result.rows, doubted_positions(result.report)), careful.rows)
+  }
+
+  claim if chain is some(position) and not 0 <= position < @chains.size {
+    fails NoSuchChain
+  } else {
+    never fails NoSuchChain
+  }
+
   followed = @chain_to_follow(chain)
   survey = @survey(new_rows)
-  weave(@rows, new_rows, survey.guess(followed, @keys, @rows, new_rows), survey.doubts)
+  slots = survey.guess(followed, @keys, @rows, new_rows)
+  guessed = weave(@rows, new_rows, slots, survey.doubts)
+  proof adding.taking_out_doubts(guessed, @rows, new_rows, slots, survey.doubts)
+  guessed
 }
 
 // An exact start has no say, so it stands for the first chain that continues it.
@@ -259,6 +291,12 @@ fn Explanation.chain_to_follow(self, named: Int?) -> Chain fails NoSuchChain {
 }
 
 fn Explanation.survey(self, new_rows: [Row]) -> Survey fails ContradictoryKey {
+  claim if succeeds {
+    result.doubts.size == new_rows.size and every row in 0..new_rows.size {
+      if @place(new_rows[row]) returns alone { is_doubt_for(result.doubts[row], alone) }
+    }
+  }
+
   var with_a_say = List<Chain>()
   for at, chain in @chains {
     if not @is_continued[at] { with_a_say.push(chain) }
@@ -266,7 +304,13 @@ fn Explanation.survey(self, new_rows: [Row]) -> Survey fails ContradictoryKey {
 
   order = order_by(@chains.first() else no_keys, @keys, new_rows)
   var placements = List.filled(new_rows.size, Placement.unexplained)
-  for row in order { placements[row] = @place(new_rows[row]) }
+  for done, row in order {
+    invariant placements.size == new_rows.size and every at in 0..done {
+      @place(new_rows[order[at]]) returns alone and placements[order[at]] == alone
+    }
+
+    placements[row] = @place(new_rows[row])
+  }
 
   Survey.of(with_a_say, @keys, new_rows, placements, order)
 }
