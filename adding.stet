@@ -1,7 +1,11 @@
 // What it means to add a batch, in the terms that the claims use. None of it runs.
 
 import ./batch { Addition, Doubt, Entry, Slot }
+import ./belonging { is_only_place }
+import ./chain { Chain, Step, settled_steps }
+import ./order { are_consistent, explains, has_no_strays, is_in_order, is_run, reproduces, verdict }
 import ./placement { Placement }
+import ./sort_key { SortKey }
 
 // Each new row is at its reported position or held back, no two have one position, and taking them
 // out gives the old list back.
@@ -15,6 +19,20 @@ pub spec fn keeps_every_row<Row>(added: Addition<Row>, rows: [Row], new_rows: [R
       }
     })
     and identical(without(added.rows, added.report.map(entry => entry.position)), rows)
+}
+
+// Each row that was added is in order with both of its neighbors, whatever the steps leave open. If
+// they're exact, any stable sort by them gives the new list back.
+pub spec fn makes_no_stray<Row>(added: Addition<Row>, steps: [Step], keys: [SortKey<Row>]) -> Bool {
+  (every entry in added.report {
+    if entry.position is some(position) { is_in_order_at(steps, keys, added.rows, position) }
+  }) and if has_no_strays(steps) { reproduces(steps, keys, added.rows) }
+}
+
+spec fn is_in_order_at<Row>(steps: [Step], keys: [SortKey<Row>], rows: [Row], at: Int) -> Bool {
+  0 <= at < rows.size
+    and (at == 0 or is_in_order(verdict(steps, keys, rows[at - 1], rows[at])))
+    and (at == rows.size - 1 or is_in_order(verdict(steps, keys, rows[at], rows[at + 1])))
 }
 
 // The list without the rows at these positions.
@@ -258,4 +276,277 @@ pub proof fn taking_out_doubts<Row>(
     slot => positions.get(slot.row) is some(none),
   )
   taking_out_rows(guessed, rows, new_rows, slots, positions, sure)
+}
+
+// Slot `a` goes before `b`: by its index, or by the steps, or else in the order given.
+pub spec fn is_ahead<Row>(
+  steps: [Step],
+  keys: [SortKey<Row>],
+  new_rows: [Row],
+  a: Slot,
+  b: Slot,
+) -> Bool {
+  if a.row >= new_rows.size or b.row >= new_rows.size { return false }
+  if a.index != b.index { return a.index < b.index }
+  said = verdict(steps, keys, new_rows[a.row], new_rows[b.row])
+  said == :before or (said == :tied and a.row < b.row)
+}
+
+// Each slot that has no doubt goes after all of those before it.
+pub spec fn sure_slots_follow<Row>(
+  steps: [Step],
+  keys: [SortKey<Row>],
+  new_rows: [Row],
+  slots: [Slot],
+  doubts: [Doubt?],
+) -> Bool {
+  every at in 0..slots.size {
+    every earlier in 0..at {
+      if doubts.get(slots[at].row) is some(none) {
+        is_ahead(steps, keys, new_rows, slots[earlier], slots[at])
+      }
+    }
+  }
+}
+
+pub spec fn are_in_order<Row>(
+  steps: [Step],
+  keys: [SortKey<Row>],
+  new_rows: [Row],
+  slots: [Slot],
+) -> Bool {
+  every at in 0..slots.size {
+    every earlier in 0..at { is_ahead(steps, keys, new_rows, slots[earlier], slots[at]) }
+  }
+}
+
+pub proof fn ahead_is_transitive<Row>(
+  steps: [Step],
+  keys: [SortKey<Row>],
+  new_rows: [Row],
+  a: Slot,
+  b: Slot,
+  c: Slot,
+) {
+  require are_consistent(keys)
+  claim if is_ahead(steps, keys, new_rows, a, b) and is_ahead(steps, keys, new_rows, b, c) {
+    is_ahead(steps, keys, new_rows, a, c)
+  }
+
+  if a.row < new_rows.size and b.row < new_rows.size and c.row < new_rows.size {
+    order.verdict_is_transitive(steps, keys, new_rows[a.row], new_rows[b.row], new_rows[c.row])
+  }
+}
+
+pub proof fn two_readings_settle_slots<Row>(
+  steps: [Step],
+  keys: [SortKey<Row>],
+  new_rows: [Row],
+  slots: [Slot],
+  doubts: [Doubt?],
+) {
+  require sure_slots_follow(settled_steps(steps, :ascending, :last), keys, new_rows, slots, doubts)
+  require sure_slots_follow(
+    settled_steps(steps, :descending, :first),
+    keys,
+    new_rows,
+    slots,
+    doubts,
+  )
+  claim sure_slots_follow(steps, keys, new_rows, slots, doubts)
+
+  prove every at in 0..slots.size {
+    every earlier in 0..at {
+      if doubts.get(slots[at].row) is some(none) {
+        is_ahead(steps, keys, new_rows, slots[earlier], slots[at])
+      }
+    }
+  } by {
+    prove is_ahead(
+      settled_steps(steps, :ascending, :last),
+      keys,
+      new_rows,
+      slots[earlier],
+      slots[at],
+    )
+    prove is_ahead(
+      settled_steps(steps, :descending, :first),
+      keys,
+      new_rows,
+      slots[earlier],
+      slots[at],
+    )
+    belonging.two_readings_are_enough(
+      steps,
+      keys,
+      new_rows[slots[earlier].row],
+      new_rows[slots[at].row],
+    )
+  }
+}
+
+// Each slot's row is in order with the old rows beside its index, and with the last slot's there.
+spec fn slots_fit<Row>(
+  steps: [Step],
+  keys: [SortKey<Row>],
+  rows: [Row],
+  new_rows: [Row],
+  slots: [Slot],
+) -> Bool {
+  require can_weave(slots, rows.size, new_rows.size)
+
+  (every slot in slots { fits_at(steps, keys, rows, new_rows[slot.row], slot.index) })
+    and every at in 1..slots.size {
+      if slots[at - 1].index == slots[at].index {
+        is_in_order(verdict(steps, keys, new_rows[slots[at - 1].row], new_rows[slots[at].row]))
+      }
+    }
+}
+
+spec fn fits_at<Row>(
+  steps: [Step],
+  keys: [SortKey<Row>],
+  rows: [Row],
+  item: Row,
+  index: Int,
+) -> Bool {
+  (not 0 < index <= rows.size or is_in_order(verdict(steps, keys, rows[index - 1], item)))
+    and (not 0 <= index < rows.size or is_in_order(verdict(steps, keys, item, rows[index])))
+}
+
+// Each slot's index is the only one that the chain allows for its row.
+pub spec fn are_only_places<Row>(
+  chain: Chain,
+  keys: [SortKey<Row>],
+  rows: [Row],
+  new_rows: [Row],
+  slots: [Slot],
+) -> Bool {
+  every slot in slots {
+    slot.row < new_rows.size and is_only_place(chain, keys, rows, new_rows[slot.row], slot.index)
+  }
+}
+
+proof fn only_place_fits<Row>(
+  chain: Chain,
+  keys: [SortKey<Row>],
+  rows: [Row],
+  item: Row,
+  index: Int,
+) {
+  require are_consistent(keys), is_only_place(chain, keys, rows, item, index)
+  claim fits_at(chain.steps, keys, rows, item, index)
+
+  belonging.only_place_is_settled(chain, keys, rows, item, index)
+  if 0 < index <= rows.size {
+    order.verdict_reverses(chain.steps, keys, item, rows[index - 1])
+  }
+}
+
+// Wherever a slot's row is beside another, the two are in order. So a run stays one.
+proof fn fitting_slots_stay_in_order<Row>(
+  steps: [Step],
+  keys: [SortKey<Row>],
+  rows: [Row],
+  new_rows: [Row],
+  slots: [Slot],
+) {
+  require can_weave(slots, rows.size, new_rows.size), slots_fit(steps, keys, rows, new_rows, slots)
+
+  spec list = woven(rows, new_rows, slots)
+  claim every at in 0..slots.size { is_in_order_at(steps, keys, list, slots[at].index + at) }
+  claim if is_run(steps, keys, rows) { is_run(steps, keys, list) }
+
+  if slots.last() is some(last) {
+    earlier = slots[..slots.size - 1]
+    head = rows[..last.index]
+    item = new_rows[last.row]
+    start = woven(head, new_rows, earlier)
+    prove slots_fit(steps, keys, head, new_rows, earlier)
+    fitting_slots_stay_in_order(steps, keys, head, new_rows, earlier)
+    prove fits_at(steps, keys, rows, item, last.index)
+    if earlier.last() is some(previous) {
+      if previous.index == last.index {
+        prove identical(start[start.size - 1], new_rows[previous.row])
+      } else {
+        prove identical(start[start.size - 1], rows[last.index - 1])
+      }
+    }
+
+    prove start.size == 0 or is_in_order(verdict(steps, keys, start[start.size - 1], item))
+    prove every at in 0..start.size { identical(list[at], start[at]) }
+    prove identical(list[start.size], item)
+    prove every at in start.size + 1..list.size { identical(list[at], rows[at - slots.size]) }
+    prove is_in_order_at(steps, keys, list, start.size)
+    prove every at in 0..earlier.size {
+      is_in_order_at(steps, keys, list, slots[at].index + at)
+    } by {
+      prove is_in_order_at(steps, keys, start, earlier[at].index + at)
+    }
+
+    if is_run(steps, keys, rows) { prove is_run(steps, keys, head) }
+  }
+}
+
+// Later steps only break ties, so what's in order by a chain is in order by any start of it.
+proof fn start_keeps_order<Row>(
+  steps: [Step],
+  longer: [Step],
+  keys: [SortKey<Row>],
+  a: Row,
+  b: Row,
+) {
+  require steps.is_prefix_of(longer)
+  claim if is_in_order(verdict(longer, keys, a, b)) { is_in_order(verdict(steps, keys, a, b)) }
+
+  order.later_steps_only_break_ties(longer, steps.size, keys, a, b)
+}
+
+pub proof fn sure_slots_make_no_stray<Row>(
+  added: Addition<Row>,
+  steps: [Step],
+  longer: Chain,
+  keys: [SortKey<Row>],
+  rows: [Row],
+  new_rows: [Row],
+  slots: [Slot],
+) {
+  require are_consistent(keys), is_made_by(added, rows, new_rows, slots)
+  require explains(steps, keys, rows), steps.is_prefix_of(longer.steps)
+  require are_in_order(longer.steps, keys, new_rows, slots),
+    are_only_places(longer, keys, rows, new_rows, slots)
+  claim makes_no_stray(added, steps, keys)
+
+  prove every slot in slots { fits_at(steps, keys, rows, new_rows[slot.row], slot.index) } by {
+    item = new_rows[slot.row]
+    only_place_fits(longer, keys, rows, item, slot.index)
+    if slot.index > 0 {
+      start_keeps_order(steps, longer.steps, keys, rows[slot.index - 1], item)
+    }
+
+    if slot.index < rows.size {
+      start_keeps_order(steps, longer.steps, keys, item, rows[slot.index])
+    }
+  }
+
+  prove every at in 1..slots.size {
+    if slots[at - 1].index == slots[at].index {
+      is_in_order(verdict(steps, keys, new_rows[slots[at - 1].row], new_rows[slots[at].row]))
+    }
+  } by {
+    prove is_ahead(longer.steps, keys, new_rows, slots[at - 1], slots[at])
+    start_keeps_order(
+      steps,
+      longer.steps,
+      keys,
+      new_rows[slots[at - 1].row],
+      new_rows[slots[at].row],
+    )
+  }
+
+  fitting_slots_stay_in_order(steps, keys, rows, new_rows, slots)
+  if has_no_strays(steps) {
+    prove is_run(steps, keys, rows)
+    order.exact_chain_reproduces_rows(steps, keys, added.rows)
+  }
 }

@@ -1,11 +1,12 @@
 // Adds many new rows to a list at once, and leaves the old rows as they are.
 
 import ./adding {
-  are_placed, is_doubt_for, is_order_of, only_adds_disputes, sure_slots, are_positions_of,
-  can_weave, has_slot, have_distinct_rows, is_made_by, keeps_every_row, woven,
+  are_in_order, are_placed, is_ahead, sure_slots_follow, is_doubt_for, is_order_of,
+  only_adds_disputes, sure_slots, are_positions_of, can_weave, has_slot, have_distinct_rows,
+  is_made_by, keeps_every_row, woven,
 }
 import ./chain { Chain, Unsettled, is_before }
-import ./order { verdict }
+import ./order { are_consistent, verdict, verdict_reverses }
 import ./placement { Candidate, Placement, allowed_indexes }
 import ./sort_key { ContradictoryKey, SortKey }
 
@@ -65,6 +66,11 @@ pub fn Survey.of<Row>(
       and every row in 0..placements.size { is_doubt_for(result.doubts[row], placements[row]) }
   }
 
+  claim if succeeds { are_placed(result.slots, placements) }
+  claim if succeeds and are_consistent(keys) {
+    every chain in chains { are_in_order(chain.steps, keys, new_rows, result.slots) }
+  }
+
   var doubts = placements.map(doubt_of), slots = List<Slot>()
   for done, row in order {
     invariant have_distinct_rows(slots) and are_placed(slots, placements)
@@ -88,12 +94,21 @@ pub fn Survey.of<Row>(
 
   // The first step that doesn't tie two rows decides their order. So if that depends on an open
   // choice, these two readings disagree, and the others needn't be tried.
-  for chain in chains {
+  for done, chain in chains {
+    invariant if are_consistent(keys) {
+      every at in 0..done {
+        sure_slots_follow(chains[at].steps, keys, new_rows, slots, doubts)
+      }
+    }
+
     invariant doubts.size == placements.size
       and every row in 0..placements.size { is_doubt_for(doubts[row], placements[row]) }
 
     mark_disputes(usual_reading(chain), keys, new_rows, slots, edit doubts)
     mark_disputes(opposite_reading(chain), keys, new_rows, slots, edit doubts)
+    proof if are_consistent(keys) {
+      adding.two_readings_settle_slots(chain.steps, keys, new_rows, slots, doubts)
+    }
   }
 
   slots.retain(slot => doubts[slot.row] is none)
@@ -200,7 +215,8 @@ fn opposite_reading(chain: Chain) -> Chain { chain.settled(:descending, :first) 
 
 fn precedes<Row>(reading: Chain, keys: [SortKey<Row>], a: Row, b: Row) -> Bool
     fails ContradictoryKey {
-  claim if succeeds { result == (verdict(reading.steps, keys, a, b) == :before) }
+  spec said = verdict(reading.steps, keys, a, b)
+  claim if succeeds { said != :unsettled and result == (said == :before) }
 
   is_before(reading, keys, a, b) catch Unsettled(_) { panic("a reading leaves nothing open") }
 }
@@ -208,7 +224,22 @@ fn precedes<Row>(reading: Chain, keys: [SortKey<Row>], a: Row, b: Row) -> Bool
 // Slots go in the order of their indexes, then in the reading's, and then in the order given.
 fn goes_first<Row>(reading: Chain, keys: [SortKey<Row>], new_rows: [Row], a: Slot, b: Slot) -> Bool
     fails ContradictoryKey {
+  claim if succeeds
+      and are_consistent(keys)
+      and a.row != b.row
+      and max(a.row, b.row) < new_rows.size {
+    if result {
+      is_ahead(reading.steps, keys, new_rows, a, b)
+    } else {
+      is_ahead(reading.steps, keys, new_rows, b, a)
+    }
+  }
+
   if a.index != b.index { return a.index < b.index }
+  proof if are_consistent(keys) and max(a.row, b.row) < new_rows.size {
+    verdict_reverses(reading.steps, keys, new_rows[a.row], new_rows[b.row])
+  }
+
   if a.row < b.row {
     return not precedes(reading, keys, new_rows[b.row], new_rows[a.row])
   }
@@ -225,16 +256,37 @@ fn mark_disputes<Row>(
   slots: [Slot],
   edit doubts: List<Doubt?>,
 ) fails ContradictoryKey {
+  proved require have_distinct_rows(slots) and every slot in slots { slot.row < new_rows.size }
   claim only_adds_disputes(doubts, old doubts, slots)
+  claim if succeeds and are_consistent(keys) {
+    sure_slots_follow(reading.steps, keys, new_rows, slots, doubts)
+  }
 
   if slots.is_empty() { return }
 
   var latest = slots[0]
   for at in 1..slots.size {
+    invariant slots[..at].has(latest)
+    invariant if are_consistent(keys) {
+      sure_slots_follow(reading.steps, keys, new_rows, slots[..at], doubts)
+        and every earlier in 0..at {
+          slots[earlier] == latest
+            or is_ahead(reading.steps, keys, new_rows, slots[earlier], latest)
+        }
+    }
+
     invariant only_adds_disputes(doubts, old doubts, slots)
 
     slot = slots[at]
     if goes_first(reading, keys, new_rows, latest, slot) {
+      prove every earlier in 0..at {
+        if are_consistent(keys) {
+          is_ahead(reading.steps, keys, new_rows, slots[earlier], slot)
+        }
+      } by {
+        adding.ahead_is_transitive(reading.steps, keys, new_rows, slots[earlier], latest, slot)
+      }
+
       latest = slot
     } else {
       doubts[slot.row] = :disputed(slot.index)
@@ -243,6 +295,10 @@ fn mark_disputes<Row>(
 
   var earliest = slots[slots.size - 1]
   for at in reverse 0..slots.size - 1 {
+    invariant if are_consistent(keys) {
+      sure_slots_follow(reading.steps, keys, new_rows, slots, doubts)
+    }
+
     invariant only_adds_disputes(doubts, old doubts, slots)
 
     slot = slots[at]

@@ -1,8 +1,8 @@
 // Where a chain might put a new item, in the terms that the claims use. None of it runs.
 
-import ./chain { Chain, Step, is_open }
+import ./chain { Chain, Direction, End, Step, is_open, settled_steps }
 import ./order {
-  are_consistent, has_no_strays, is_in_order, later_steps_only_break_ties, verdict,
+  are_consistent, has_no_strays, is_in_order, is_run, later_steps_only_break_ties, verdict,
   verdict_is_transitive, verdict_reverses,
 }
 import ./sort_key { SortKey }
@@ -220,12 +220,6 @@ proof fn narrowing_keeps_sides<Row>(
   }
 }
 
-spec fn is_run<Row>(steps: [Step], keys: [SortKey<Row>], rows: [Row]) -> Bool {
-  every pair in 0..rows.size - 1 {
-    is_in_order(verdict(steps, keys, rows[pair], rows[pair + 1]))
-  }
-}
-
 // In a run, an index that's right for both neighbors is right for every row.
 proof fn neighbors_decide_sides<Row>(
   steps: [Step],
@@ -393,5 +387,111 @@ pub proof fn versions_cover_readings<Row>(
   require 0 <= at < chain.steps.size, are_versions(versions, chain.steps[at])
   claim might_put(chain, keys, rows, item, index) == any step in versions {
     might_put(with_step(chain, at, step), keys, rows, item, index)
+  }
+}
+
+// An order that depends on an open choice is reversed when every choice is made the other way.
+pub proof fn two_readings_are_enough<Row>(steps: [Step], keys: [SortKey<Row>], a: Row, b: Row) {
+  spec said = verdict(steps, keys, a, b)
+  spec one = verdict(settled_steps(steps, :ascending, :last), keys, a, b)
+  spec other = verdict(settled_steps(steps, :descending, :first), keys, a, b)
+  claim if said == :unsettled {
+    (one == :before and other == :after) or (one == :after and other == :before)
+  } else {
+    one == said and other == said
+  }
+
+  if steps.size > 0 {
+    last = steps.size - 1
+    two_readings_are_enough(steps[..last], keys, a, b)
+    prove settled_steps(steps, :ascending, :last)[..last]
+      == settled_steps(steps[..last], :ascending, :last)
+    prove settled_steps(steps, :descending, :first)[..last]
+      == settled_steps(steps[..last], :descending, :first)
+  }
+}
+
+// Returns an index up to `limit` that leaves as few rows on the wrong side as any of those.
+spec fn best_cut_up_to(belongs_after: [Bool], limit: Int) -> Int {
+  require 0 <= limit <= belongs_after.size
+  claim 0 <= result <= limit and every other in 0..=limit {
+    misplaced_by(belongs_after, result) <= misplaced_by(belongs_after, other)
+  }
+
+  if limit == 0 { return 0 }
+  best = best_cut_up_to(belongs_after, limit - 1)
+  if misplaced_by(belongs_after, limit) < misplaced_by(belongs_after, best) { limit } else { best }
+}
+
+proof fn cleanest_cut_is_a_turn(belongs_after: [Bool], cut: Int) {
+  require is_cleanest(belongs_after, cut)
+  claim (cut == 0 or not belongs_after[cut - 1])
+    and (cut == belongs_after.size or belongs_after[cut])
+
+  if cut > 0 {
+    prove misplaced_by(belongs_after, cut) <= misplaced_by(belongs_after, cut - 1)
+  }
+
+  if cut < belongs_after.size {
+    prove misplaced_by(belongs_after, cut) <= misplaced_by(belongs_after, cut + 1)
+  }
+}
+
+pub spec fn is_only_place<Row>(
+  chain: Chain,
+  keys: [SortKey<Row>],
+  rows: [Row],
+  item: Row,
+  index: Int,
+) -> Bool {
+  every cut in 0..=rows.size {
+    if might_put(chain, keys, rows, item, cut) { cut == index }
+  }
+}
+
+proof fn only_place_suits_a_reading<Row>(
+  chain: Chain,
+  direction: Direction,
+  missing: End,
+  keys: [SortKey<Row>],
+  rows: [Row],
+  item: Row,
+  index: Int,
+) {
+  require is_only_place(chain, keys, rows, item, index)
+
+  spec steps = settled_steps(chain.steps, direction, missing)
+  claim 0 <= index <= rows.size
+    and (index == 0 or verdict(steps, keys, item, rows[index - 1]) != :before)
+    and (index == rows.size or verdict(steps, keys, item, rows[index]) == :before)
+
+  reading = Chain { steps }
+  belongs_after = later_rows(reading.steps, keys, rows, item)
+  cut = best_cut_up_to(belongs_after, rows.size)
+  prove is_reading(reading.steps, chain.steps) and is_cleanest(belongs_after, cut)
+  prove might_put(chain, keys, rows, item, cut)
+  cleanest_cut_is_a_turn(belongs_after, cut)
+}
+
+// If a chain allows just one index, no open choice is needed to order the item with its neighbors.
+pub proof fn only_place_is_settled<Row>(
+  chain: Chain,
+  keys: [SortKey<Row>],
+  rows: [Row],
+  item: Row,
+  index: Int,
+) {
+  require is_only_place(chain, keys, rows, item, index)
+  claim is_on_its_side(chain.steps, keys, rows, item, index, index - 1)
+    and is_on_its_side(chain.steps, keys, rows, item, index, index)
+
+  only_place_suits_a_reading(chain, :ascending, :last, keys, rows, item, index)
+  only_place_suits_a_reading(chain, :descending, :first, keys, rows, item, index)
+  if index > 0 {
+    two_readings_are_enough(chain.steps, keys, item, rows[index - 1])
+  }
+
+  if index < rows.size {
+    two_readings_are_enough(chain.steps, keys, item, rows[index])
   }
 }

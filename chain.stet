@@ -54,6 +54,8 @@ pub fn Chain.is_exact(self) -> Bool {
 
 // Returns the chain with this direction and this end wherever it leaves one open.
 internal fn Chain.settled(self, direction: Direction, missing: End) -> Chain {
+  claim result.steps == settled_steps(@steps, direction, missing)
+
   Chain {
     steps: @steps.map(step => Step {
       ..step,
@@ -61,6 +63,14 @@ internal fn Chain.settled(self, direction: Direction, missing: End) -> Chain {
       missing: step.missing else missing,
     }),
   }
+}
+
+pub spec fn settled_steps(steps: [Step], direction: Direction, missing: End) -> [Step] {
+  steps.map(step => Step {
+    ..step,
+    direction: step.direction else direction,
+    missing: step.missing else missing,
+  })
 }
 
 Chain is Shown {

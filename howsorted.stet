@@ -2,9 +2,12 @@
 
 pub module
 
-import ./adding { doubted_positions, is_doubt_for, keeps_every_row, without }
+import ./adding {
+  are_in_order, are_only_places, doubted_positions, is_doubt_for, keeps_every_row, makes_no_stray,
+  without,
+}
 import ./batch { Survey, no_keys, order_by, weave }
-import ./belonging { can_search, might_put, suits_neighbors }
+import ./belonging { can_search, is_only_place, might_put, suits_neighbors }
 import ./chain as chains { has_a_say, is_before, is_exact_start, mark_exact_starts }
 import ./fit { fit_explains_rows }
 import ./order { are_consistent, exact_chain_reproduces_rows, explains, has_no_strays, reproduces }
@@ -242,8 +245,33 @@ pub fn Explanation.add<Row: Copy>(self, new_rows: [Row]) -> Addition<Row> fails 
     }
   }
 
+  claim if succeeds and are_consistent(@keys) {
+    every chain in @chains { makes_no_stray(result, chain.steps, @keys) }
+  }
+
   survey = @survey(new_rows)
-  weave(@rows, new_rows, survey.slots, survey.doubts)
+  added = weave(@rows, new_rows, survey.slots, survey.doubts)
+  prove every chain in @chains {
+    every longer in @chains {
+      if are_consistent(@keys)
+          and has_a_say(longer, @chains)
+          and chain.steps.is_prefix_of(longer.steps) {
+        makes_no_stray(added, chain.steps, @keys)
+      }
+    }
+  } by {
+    adding.sure_slots_make_no_stray(
+      added, chain.steps, longer, @keys, @rows, new_rows, survey.slots,
+    )
+  }
+
+  prove every chain in @chains {
+    every longer in @chains {
+      if is_exact_start(chain.steps, longer.steps) { has_a_say(longer, @chains) }
+    }
+  }
+
+  added
 }
 
 // Like `add`, with the same doubts, but it holds nothing back, so a row that has a doubt may be in
@@ -297,8 +325,19 @@ fn Explanation.survey(self, new_rows: [Row]) -> Survey fails ContradictoryKey {
     }
   }
 
+  claim if succeeds and are_consistent(@keys) {
+    every chain in @chains {
+      if has_a_say(chain, @chains) {
+        are_in_order(chain.steps, @keys, new_rows, result.slots)
+          and are_only_places(chain, @keys, @rows, new_rows, result.slots)
+      }
+    }
+  }
+
   var with_a_say = List<Chain>()
   for at, chain in @chains {
+    invariant every done in 0..at { @is_continued[done] or with_a_say.has(@chains[done]) }
+
     if not @is_continued[at] { with_a_say.push(chain) }
   }
 
@@ -309,10 +348,29 @@ fn Explanation.survey(self, new_rows: [Row]) -> Survey fails ContradictoryKey {
       @place(new_rows[order[at]]) returns alone and placements[order[at]] == alone
     }
 
-    placements[row] = @place(new_rows[row])
+    invariant every at in 0..done {
+      if placements[order[at]] is :at(index) { @agree_on(new_rows[order[at]], index) }
+    }
+
+    placed = @place(new_rows[row])
+    prove if placed is :at(index) { @agree_on(new_rows[row], index) }
+    placements[row] = placed
+  }
+
+  prove every row in 0..new_rows.size {
+    if placements[row] is :at(index) { @agree_on(new_rows[row], index) }
   }
 
   Survey.of(with_a_say, @keys, new_rows, placements, order)
+}
+
+// It's the only index that any chain with a say allows for the item.
+spec fn Explanation.agree_on(self, item: Row, index: Int) -> Bool {
+  every chain in @chains {
+    if are_consistent(@keys) and has_a_say(chain, @chains) {
+      is_only_place(chain, @keys, @rows, item, index)
+    }
+  }
 }
 
 // Returns any rows, stably sorted by one of the chains. It doesn't guess at a direction or an end

@@ -99,6 +99,13 @@ pub proof fn later_steps_only_break_ties<Row>(
 
 pub spec fn is_in_order(said: Verdict) -> Bool { said == :before or said == :tied }
 
+// Every pair of neighbors is in order.
+pub spec fn is_run<Row>(steps: [Step], keys: [SortKey<Row>], rows: [Row]) -> Bool {
+  every pair in 0..rows.size - 1 {
+    is_in_order(verdict(steps, keys, rows[pair], rows[pair + 1]))
+  }
+}
+
 spec fn opposite(said: Verdict) -> Verdict {
   match said {
     :before => :after
@@ -156,7 +163,8 @@ proof fn step_is_an_order<Row>(step: Step, keys: [SortKey<Row>], a: Row, b: Row,
   }
 }
 
-// In a list that an exact chain explains, any two rows are in order, and not just neighbors.
+// In a run, such as a list that an exact chain explains, any two rows are in order, and not just
+// neighbors.
 proof fn exact_chain_orders_rows<Row>(
   steps: [Step],
   keys: [SortKey<Row>],
@@ -164,7 +172,7 @@ proof fn exact_chain_orders_rows<Row>(
   low: Int,
   high: Int,
 ) {
-  require are_consistent(keys), explains(steps, keys, rows), has_no_strays(steps)
+  require are_consistent(keys), is_run(steps, keys, rows)
   require 0 <= low <= high < rows.size
   claim is_in_order(verdict(steps, keys, rows[low], rows[high]))
   claim verdict(steps, keys, rows[high], rows[low]) is :after | :tied
@@ -178,7 +186,7 @@ proof fn exact_chain_orders_rows<Row>(
 }
 
 proof fn exact_chain_sorts_rows<Row>(steps: [Step], keys: [SortKey<Row>], rows: [Row]) {
-  require are_consistent(keys), explains(steps, keys, rows), has_no_strays(steps)
+  require are_consistent(keys), is_run(steps, keys, rows)
   claim settles_all(steps, keys, rows)
   claim rows.sorted((a, b) => verdict(steps, keys, a, b) == :before)
 
@@ -219,7 +227,7 @@ proof fn settled_order_is_valid<Row>(steps: [Step], keys: [SortKey<Row>], rows: 
 
 // The rows are a stable sort of themselves, and under a valid order a list has only one.
 pub proof fn exact_chain_reproduces_rows<Row>(steps: [Step], keys: [SortKey<Row>], rows: [Row]) {
-  require are_consistent(keys), explains(steps, keys, rows), has_no_strays(steps)
+  require are_consistent(keys), is_run(steps, keys, rows)
   claim reproduces(steps, keys, rows)
 
   exact_chain_sorts_rows(steps, keys, rows)
