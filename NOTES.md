@@ -32,13 +32,6 @@ None.
 - A key that decides no pair has no say in placing. If every row is in one club, a player from another club is placed by the other keys alone.
 - If strays leave several places equally good for one chain, the answer is ambiguous.
 - A list with fewer than two rows, or whose rows all tie, has no chains. An item's place in it is `:unexplained`, except that in an empty list it's 0.
-- A batch's report has an entry for each new row, in the order given: its position in the new list or that it was held back, and its doubt, if it has one.
-- A new row is unexplained or ambiguous if placing it alone says so, with the same candidates. New rows add no evidence.
-- Two new rows with one index each, the same one, are both disputed if the chains with a say disagree on which goes first, or if that depends on a direction or an end that one of them leaves open. A chain that ties them puts them in the order given.
-- An ambiguous row disputes no other row. A disputed row still does, though it's held back.
-- Adding carefully holds back each row with a doubt. Every other row goes at the index that it gets alone, and those that share one go in the order that the chains agree on.
-- A guess holds nothing back, and reports the same doubts. It follows the first chain, or the one that I name. Naming an exact start means the first chain that continues it.
-- A guess takes an open direction as ascending, an open end as missing last, and the last of several equally good indexes. Rows that share an index go in its chain's order, and ties in the order given.
-- If no chain fits, a guess puts the rows at the end, in the order given. An empty list takes them in that order either way, with no doubts.
-- Naming a position that has no chain fails, even with no new rows. That includes a negative one, and any position if the list is empty.
+- An ambiguous row of a batch disputes no other row. A disputed row still does, though it's held back.
+- A guess fails with `NoSuchChain` for a negative position too, and for any position if the list is empty or no chain fits.
 - Adding 100,000 rows to a million takes a few seconds at most, either way, with a few chains and up to 15 strays, even if they all go at one index.

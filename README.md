@@ -66,7 +66,7 @@ demo/main.stet is a longer program, which shows the evidence, a batch that's add
 | `SortKey.by_optional(name, value_of)` | An optional value, where none is missing too. |
 | `SortKey.new(name, before, is_missing)` | Your own comparator, which is never given a missing value. `is_missing` can be left out. |
 
-The functions are named ones, or calls with a `_` such as `cell(_, 3)`, and not closures. As in any sort, a comparator has to be a consistent order, like `<`. One that's seen to put each of two rows before the other fails with `ContradictoryKey`. Two keys with one name fail with `DuplicateKey`.
+The functions are named ones, or calls with a `_` such as `cell(_, 3)`, and not closures. As in any sort, a comparator has to be a consistent order, like `<`. One that's seen to put each of two rows before the other fails with `ContradictoryKey`, though no call compares every two rows. Two keys with one name fail with `DuplicateKey`.
 
 ## Chains
 `explain(rows, keys, max_strays = 0, max_chains = 10_000)` returns an `Explanation`. Its `chains` are all those that fit, each followed until no key can continue it, along with any exact starts (see below). The best is first: the one that decides the most pairs of neighbors, then has the fewest strays, then the fewest keys.
@@ -122,21 +122,34 @@ These are about the rows and keys that you give `explain`, in calls that return.
 - With any allowance, the exact chains are just those that you get with no strays allowed, with the same evidence.
 - `explain` ends. It fails with `DuplicateKey` just when two keys share a name, never with `TooManyChains` if `max_chains` is none, and never with `ContradictoryKey`.†
 
-**New rows**
+**A batch**
+- Either way, no row is lost, repeated or moved. Each new row is at its reported position or held back, and taking the added rows out gives the old list back.
+- `add` holds back just the rows that have a doubt, and a guess holds back none.
+- A row is `:unexplained` or `:ambiguous` just when `place` says so, with the same candidates. A `:disputed` row has the index that `place` gives it. Which rows are disputed is only tested.
+- `add` makes no new stray: each row that it adds is in order with both of its neighbors by every chain, however the open choices are made. Any stable sort by a chain that was exact gives the new list back.†
+- A guess has the same doubts as `add`, and taking out the rows that have one gives just the list that `add` gives. Where it puts those rows is only tested.
+- A guess fails with `NoSuchChain` just when you name a position that has no chain.
+
+**One new row**
 - The chains that have a say are just those that no key can continue, so the exact starts change no place.
 - `place` offers exactly the indexes where one of those might put the item, and names just those of them that allow each.† A chain might put it wherever the fewest rows are on the wrong side, for some way of choosing what the chain leaves open.
 - It's `:ambiguous` only with two or more indexes, so it's `:at` just when all of those chains agree on one.† It's `:unexplained` just when the list has rows and no chain fits, and `:at(0)` if the list is empty.
 - At an `:at` index, no chain has the item out of order with either neighbor, and that includes the exact starts.
 - `place` ends, and never fails.†
+
+**Sorting**
 - `sorted` never loses or repeats a row.
 
 Stet proves generic code one type at a time. Here that's for rows that are Ints or the demo's players (only Ints for `sorted`, and for comparing two allowances), and for the demo's kinds of key and the float keys in proved.stet. To rely on one of these for your own types, claim what you need on a function of yours that calls the package. Stet then has to prove that your keys' functions can't panic. It isn't proved that no call panics.
 
 ## What's only tested
 These are tested by examples, and against a plain model (tests/model.tests) on generated tables of up to 80 rows and six keys of every kind.
+- Which rows of a batch are disputed, and that `add` puts each other row at the index that it gets alone, with ties in the order given.
+- Which chain a guess follows, and where it puts the rows that have a doubt.
+- That adding a batch doesn't fail if the comparators are consistent.
 - The order that `sorted` gives, that it's stable, and that it fails with `Unsettled` just when the order depends on an open choice. Stability is also tested on 6,000 rows.
 - That chains of equal rank are in the order of your keys.
 
-That the order a table was really sorted in is among the chains, once a few rows have been moved, is tested on generated tables whose keys have two or three values. The default for `max_chains` is tested with 10,000 chains and with 10,001. That `explain`, `place` and `sorted` report a comparator that contradicts itself, and how chains are printed, are tested by examples alone.
+That the order a table was really sorted in is among the chains, once a few rows have been moved, is tested on generated tables whose keys have two or three values. The default for `max_chains` is tested with 10,000 chains and with 10,001. That `explain`, `place`, `sorted` and both ways of adding report a comparator that contradicts itself, and how chains are printed, are tested by examples alone. test/large_batch.stet adds 100,000 rows to a million, and checks the lists and the time.
 
 That a chain given to `sorted` names the explanation's keys is checked on every call, and it panics if not. That your own comparator is transitive isn't checked. If it isn't, as with `<` on floats that may be NaN, a list that's out of order can get an exact chain, so give `SortKey.new` an `is_missing` for those.
