@@ -148,9 +148,6 @@ proof fn without_spares_the_rest<Row>(list: [Row], rest: [Row], positions: [Size
 
   if rest.size > 0 {
     without_spares_the_rest(list, rest[..rest.size - 1], positions)
-    prove identical((list + rest)[..list.size + rest.size - 1], list + rest[..rest.size - 1])
-  } else {
-    prove identical(list + rest, list)
   }
 }
 
@@ -162,10 +159,6 @@ pub proof fn more_rows_go_at_the_end<Row>(
 ) {
   require can_weave(slots, rows.size, new_rows.size)
   claim identical(woven(rows + more, new_rows, slots), woven(rows, new_rows, slots) + more)
-
-  if slots.last() is some(last) {
-    prove identical((rows + more)[..last.index], rows[..last.index])
-  }
 }
 
 // Taking out some of the slots' rows is like never having had those slots. `positions` has an
@@ -193,26 +186,14 @@ proof fn taking_out_undoes_slots<Row>(
     tail = rows[last.index..]
     added = new_rows[last.row..last.row + 1]
     start = woven(head, new_rows, earlier)
-    kept_earlier = earlier.filter(slot => positions.get(slot.row) is some(none))
     taking_out_undoes_slots(head, new_rows, earlier, positions)
     without_spares_the_rest(start + added, tail, positions)
-    prove identical((start + added)[..start.size], start)
     if positions[last.row] is none {
       prove not is_among(start.size, positions)
-      prove kept == kept_earlier + [last]
-      prove kept[..kept.size - 1] == kept_earlier
       prove can_weave(kept, rows.size, new_rows.size)
-      prove identical(without(start + added, positions), without(start, positions) + added)
-    } else {
-      prove is_among(start.size, positions)
-      prove kept == kept_earlier
-      more_rows_go_at_the_end(head, tail, new_rows, kept)
-      prove identical(head + tail, rows)
-      prove identical(without(start + added, positions), without(start, positions))
     }
   } else {
     without_spares_the_rest(rows[..0], rows, positions)
-    prove identical(rows[..0] + rows, rows)
   }
 }
 
@@ -248,7 +229,6 @@ pub proof fn weaving_keeps_every_row<Row>(
 
   positions = added.report.map(entry => entry.position)
   slots_are_in_place(rows, new_rows, slots)
-  filter_none(slots, slot => positions.get(slot.row) is some(none))
   taking_out_rows(added, rows, new_rows, slots, positions, [])
 }
 
@@ -362,20 +342,6 @@ pub proof fn two_readings_settle_slots<Row>(
       }
     }
   } by {
-    prove is_ahead(
-      settled_steps(steps, :ascending, :last),
-      keys,
-      new_rows,
-      slots[earlier],
-      slots[at],
-    )
-    prove is_ahead(
-      settled_steps(steps, :descending, :first),
-      keys,
-      new_rows,
-      slots[earlier],
-      slots[at],
-    )
     belonging.two_readings_are_enough(
       steps,
       keys,
@@ -385,7 +351,8 @@ pub proof fn two_readings_settle_slots<Row>(
   }
 }
 
-// Each slot's row is in order with the old rows beside its index, and with the last slot's there.
+// Each slot's row is in order with the old rows beside its index, and with the slot before it
+// there.
 spec fn slots_fit<Row>(
   steps: [Step],
   keys: [SortKey<Row>],
@@ -460,31 +427,7 @@ proof fn fitting_slots_stay_in_order<Row>(
   if slots.last() is some(last) {
     earlier = slots[..slots.size - 1]
     head = rows[..last.index]
-    item = new_rows[last.row]
-    start = woven(head, new_rows, earlier)
-    prove slots_fit(steps, keys, head, new_rows, earlier)
     fitting_slots_stay_in_order(steps, keys, head, new_rows, earlier)
-    prove fits_at(steps, keys, rows, item, last.index)
-    if earlier.last() is some(previous) {
-      if previous.index == last.index {
-        prove identical(start[start.size - 1], new_rows[previous.row])
-      } else {
-        prove identical(start[start.size - 1], rows[last.index - 1])
-      }
-    }
-
-    prove start.size == 0 or is_in_order(verdict(steps, keys, start[start.size - 1], item))
-    prove every at in 0..start.size { identical(list[at], start[at]) }
-    prove identical(list[start.size], item)
-    prove every at in start.size + 1..list.size { identical(list[at], rows[at - slots.size]) }
-    prove is_in_order_at(steps, keys, list, start.size)
-    prove every at in 0..earlier.size {
-      is_in_order_at(steps, keys, list, slots[at].index + at)
-    } by {
-      prove is_in_order_at(steps, keys, start, earlier[at].index + at)
-    }
-
-    if is_run(steps, keys, rows) { prove is_run(steps, keys, head) }
   }
 }
 
@@ -498,8 +441,6 @@ proof fn start_keeps_order<Row>(
 ) {
   require steps.is_prefix_of(longer)
   claim if is_in_order(verdict(longer, keys, a, b)) { is_in_order(verdict(steps, keys, a, b)) }
-
-  order.later_steps_only_break_ties(longer, steps.size, keys, a, b)
 }
 
 pub proof fn sure_slots_make_no_stray<Row>(
@@ -523,30 +464,8 @@ pub proof fn sure_slots_make_no_stray<Row>(
     if slot.index > 0 {
       start_keeps_order(steps, longer.steps, keys, rows[slot.index - 1], item)
     }
-
-    if slot.index < rows.size {
-      start_keeps_order(steps, longer.steps, keys, item, rows[slot.index])
-    }
-  }
-
-  prove every at in 1..slots.size {
-    if slots[at - 1].index == slots[at].index {
-      is_in_order(verdict(steps, keys, new_rows[slots[at - 1].row], new_rows[slots[at].row]))
-    }
-  } by {
-    prove is_ahead(longer.steps, keys, new_rows, slots[at - 1], slots[at])
-    start_keeps_order(
-      steps,
-      longer.steps,
-      keys,
-      new_rows[slots[at - 1].row],
-      new_rows[slots[at].row],
-    )
   }
 
   fitting_slots_stay_in_order(steps, keys, rows, new_rows, slots)
-  if has_no_strays(steps) {
-    prove is_run(steps, keys, rows)
-    order.exact_chain_reproduces_rows(steps, keys, added.rows)
-  }
+  if has_no_strays(steps) { order.exact_chain_reproduces_rows(steps, keys, added.rows) }
 }

@@ -1,9 +1,9 @@
 // Adds many new rows to a list at once, and leaves the old rows as they are.
 
 import ./adding {
-  are_in_order, are_placed, is_ahead, sure_slots_follow, is_doubt_for, is_order_of,
-  only_adds_disputes, sure_slots, are_positions_of, can_weave, has_slot, have_distinct_rows,
-  is_made_by, keeps_every_row, woven,
+  are_in_order, are_placed, are_positions_of, can_weave, has_slot, have_distinct_rows, is_ahead,
+  is_doubt_for, is_made_by, is_order_of, keeps_every_row, only_adds_disputes, sure_slots,
+  sure_slots_follow, woven,
 }
 import ./chain { Chain, Unsettled, is_before }
 import ./order { are_consistent, verdict, verdict_reverses }
@@ -75,15 +75,8 @@ pub fn Survey.of<Row>(
   for done, row in order {
     invariant have_distinct_rows(slots) and are_placed(slots, placements)
     invariant every slot in slots { order[..done].has(slot.row) }
-    invariant every at in 0..done {
-      if placements[order[at]] is :at(_) { has_slot(slots, order[at]) }
-    }
 
     if placements[row] is :at(index) { slots.push(Slot { row, index }) }
-  }
-
-  prove every row in 0..placements.size {
-    if placements[row] is :at(_) { has_slot(slots, row) }
   }
 
   slots.sort_by_int(slot => slot.index)
@@ -148,18 +141,13 @@ pub fn Survey.guess<Row>(
       order[..done].has(guess.row) and @doubts[guess.row] is not none
     }
 
-    invariant every at in 0..done { @doubts[order[at]] is none or has_slot(guesses, order[at]) }
-
     if @doubts[row] is none { continue }
     indexes = allowed_indexes(reading, keys, rows, new_rows[row])
     guesses.push(Slot { row, index: indexes.max() else panic("a chain allows some index") })
   }
 
   guesses.sort_by_int(slot => slot.index)
-  prove have_distinct_rows(guesses)
   prove every row in 0..new_rows.size { @doubts[row] is none or has_slot(guesses, row) }
-  prove every guess in guesses { guess.row < @doubts.size and @doubts[guess.row] is not none }
-  prove have_distinct_rows(@slots + guesses)
   slots = merge(reading, keys, new_rows, @slots, guesses)
   proof filter_same(slots, slot => @slots.has(slot), slot => @doubts.get(slot.row) is some(none))
   slots
@@ -185,7 +173,6 @@ fn merge<Row>(
 
     while taken < sure.size and goes_first(reading, keys, new_rows, sure[taken], guess) {
       invariant taken <= sure.size and is_permutation(slots, sure[..taken] + guesses[..done])
-      invariant slots.filter(slot => sure.has(slot)) == sure[..taken]
 
       slots.push(sure[taken])
       taken += 1
@@ -198,11 +185,11 @@ fn merge<Row>(
   slots
 }
 
-// Returns each position in the batch, stably sorted by the chain's usual reading. Rows that are
-// close in that order are compared with the same old rows, so it's also the fastest to place them
-// in.
+// Returns each position in the batch, stably sorted by the chain's usual reading. Placing the rows
+// in this order is faster, since each is compared with much the same old rows as the one before.
 pub fn order_by<Row>(chain: Chain, keys: [SortKey<Row>], new_rows: [Row]) -> List<Size>
     fails ContradictoryKey {
+  // The order is only tested, since the prover can't follow a sort whose comparison can fail.
   claim if succeeds { is_order_of(result, new_rows.size) }
 
   reading = usual_reading(chain)
@@ -266,7 +253,6 @@ fn mark_disputes<Row>(
 
   var latest = slots[0]
   for at in 1..slots.size {
-    invariant slots[..at].has(latest)
     invariant if are_consistent(keys) {
       sure_slots_follow(reading.steps, keys, new_rows, slots[..at], doubts)
         and every earlier in 0..at {
@@ -274,8 +260,6 @@ fn mark_disputes<Row>(
             or is_ahead(reading.steps, keys, new_rows, slots[earlier], latest)
         }
     }
-
-    invariant only_adds_disputes(doubts, old doubts, slots)
 
     slot = slots[at]
     if goes_first(reading, keys, new_rows, latest, slot) {
@@ -295,12 +279,6 @@ fn mark_disputes<Row>(
 
   var earliest = slots[slots.size - 1]
   for at in reverse 0..slots.size - 1 {
-    invariant if are_consistent(keys) {
-      sure_slots_follow(reading.steps, keys, new_rows, slots, doubts)
-    }
-
-    invariant only_adds_disputes(doubts, old doubts, slots)
-
     slot = slots[at]
     if goes_first(reading, keys, new_rows, slot, earliest) {
       earliest = slot
@@ -325,22 +303,16 @@ pub fn weave<Row: Copy>(
   var list = List<Row>(), copied: Size = 0
   list.reserve(rows.size + slots.size)
   for done, slot in slots {
-    invariant copied <= rows.size and can_weave(slots[..done], copied, new_rows.size)
     invariant identical(list, woven(rows[..copied], new_rows, slots[..done]))
     invariant report.size == doubts.size and are_positions_of(report, slots[..done])
-    invariant every row in 0..doubts.size { report[row].doubt == doubts[row] }
 
-    between = rows[copied..slot.index]
-    proof adding.more_rows_go_at_the_end(rows[..copied], between, new_rows, slots[..done])
-    prove identical(rows[..copied] + between, rows[..slot.index])
-    list.extend(between)
+    list.extend(rows[copied..slot.index])
     copied = slot.index
     report[slot.row].position = list.size
     list.push(new_rows[slot.row])
   }
 
   proof adding.more_rows_go_at_the_end(rows[..copied], rows[copied..], new_rows, slots)
-  prove identical(rows[..copied] + rows[copied..], rows)
   list.extend(rows[copied..])
   added = Addition { rows: list, report }
   proof adding.weaving_keeps_every_row(added, rows, new_rows, slots)

@@ -302,7 +302,6 @@ pub proof fn one_more_run<Row>(
   claim are_sides(longer, steps, keys, rows, item)
 
   if can_search(steps, keys, rows) {
-    prove is_run(steps, keys, run)
     prove every at in start..longer.size {
       is_on_its_side(steps, keys, rows, item, start + earlier, at)
     } by {
@@ -468,8 +467,6 @@ proof fn only_place_suits_a_reading<Row>(
   reading = Chain { steps }
   belongs_after = later_rows(reading.steps, keys, rows, item)
   cut = best_cut_up_to(belongs_after, rows.size)
-  prove is_reading(reading.steps, chain.steps) and is_cleanest(belongs_after, cut)
-  prove might_put(chain, keys, rows, item, cut)
   cleanest_cut_is_a_turn(belongs_after, cut)
 }
 

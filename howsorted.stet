@@ -265,6 +265,7 @@ pub fn Explanation.add<Row: Copy>(self, new_rows: [Row]) -> Addition<Row> fails 
     )
   }
 
+  // That covers the exact starts too, since a chain that continues one has a say.
   prove every chain in @chains {
     every longer in @chains {
       if is_exact_start(chain.steps, longer.steps) { has_a_say(longer, @chains) }
@@ -346,10 +347,6 @@ fn Explanation.survey(self, new_rows: [Row]) -> Survey fails ContradictoryKey {
   for done, row in order {
     invariant placements.size == new_rows.size and every at in 0..done {
       @place(new_rows[order[at]]) returns alone and placements[order[at]] == alone
-    }
-
-    invariant every at in 0..done {
-      if placements[order[at]] is :at(index) { @agree_on(new_rows[order[at]], index) }
     }
 
     placed = @place(new_rows[row])

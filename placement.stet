@@ -196,15 +196,13 @@ fn best_indexes<Row>(chain: Chain, keys: [SortKey<Row>], rows: [Row], item: Row)
 
   // A stray could lead a binary search far from the right place, so each run is searched by itself.
   runs = search_runs(chain, keys, rows, item)
-  cuts = cleanest_cuts(runs)
-  proof if can_search(chain.steps, keys, rows) {
-    prove sides_of(runs) == later_rows(chain.steps, keys, rows, item)
-    prove every cut: Size { might_put(chain, keys, rows, item, cut) == cuts.has(cut) } by {
-      belonging.readings_agree(chain, keys, rows, item, cut)
-    }
+
+  // The searches learn as much as comparing the item with every row would.
+  prove if can_search(chain.steps, keys, rows) {
+    sides_of(runs) == later_rows(chain.steps, keys, rows, item)
   }
 
-  cuts
+  cleanest_cuts(runs)
 }
 
 fn search_runs<Row>(chain: Chain, keys: [SortKey<Row>], rows: [Row], item: Row) -> List<Run>
@@ -225,13 +223,10 @@ fn search_runs<Row>(chain: Chain, keys: [SortKey<Row>], rows: [Row], item: Row) 
   for done, end in ends {
     invariant runs.size == done and start == if done == 0 { 0 } else { ends[done - 1] }
     invariant start <= rows.size and sides_of(runs).size == start
-    invariant are_sides(sides_of(runs), chain.steps, keys, rows, item)
 
     earlier = binary_search(chain, keys, rows[start..end], item, tries_ends_first: true)
     run = Run { earlier, later: end - start - earlier }
-    prove every pair in start..end - 1 { not is_stray(chain.steps, pair) } by {
-      prove not ends.has(pair + 1)
-    }
+    prove every pair in start..end - 1 { not is_stray(chain.steps, pair) }
 
     proof belonging.one_more_run(
       sides_of(runs),
