@@ -140,7 +140,7 @@ These are about the rows and keys that you give `explain`, in calls that return.
 **Sorting**
 - `sorted` never loses or repeats a row.
 
-Stet proves generic code one type at a time. Here that's for rows that are Ints or the demo's players (only Ints for `sorted`, and for comparing two allowances), and for the demo's kinds of key and the float keys in proved.stet. To rely on one of these for your own types, claim what you need on a function of yours that calls the package. Stet then has to prove that your keys' functions can't panic. It isn't proved that no call panics.
+Stet proves generic code one type at a time. Here that's for rows that are Ints or the demo's players (only Ints for `sorted` and for comparing two allowances, and only the players for adding a batch), and for the demo's kinds of key and the float keys in proved.stet. To rely on one of these for your own types, claim what you need on a function of yours that calls the package. Stet then has to prove that your keys' functions can't panic. It isn't proved that no call panics.
 
 ## What's only tested
 These are tested by examples, and against a plain model (tests/model.tests) on generated tables of up to 80 rows and six keys of every kind.
