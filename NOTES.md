@@ -7,14 +7,16 @@ None.
 1. Stable sorting my list by an exact chain gives the list back unchanged.
 2. A key that decides no neighboring pair is never in a chain.
 3. No chain has more stray neighbors than I allowed, and each stray is reported.
-4. Unless I set another limit or none, I get all of the chains if there are 10,000 or fewer, and `TooManyChains` if there are more. They're every chain that fits, followed as far as it goes, and the exact ones of rule 7.
+4. Unless I set another limit or none, I get all of the chains if there are 10,000 or fewer, and `TooManyChains` if there are more. They're every chain that fits, followed as far as it goes, and the exact ones of rule 7. If I name a first key, only the chains that begin with it fit, here and in rule 5.
 5. If the fitting chains disagree about where my new item belongs, I'm told that it's ambiguous.
 6. Adding an item where I'm told to leaves it in order with its neighbors, by every returned chain.
-7. Every exact chain that I'd get with no strays allowed, I also get with any allowance.
+7. Every exact chain that I'd get with no strays allowed, I also get with any allowance, if I name the same first key or none both times.
 8. An exact chain that another returned chain continues never changes the indexes that `place` offers.
 9. Adding a batch loses, repeats and moves no row: taking the added rows out of the new list gives my old list back, and each new row is either at its reported position or held back.
 10. Adding carefully never makes a new stray, by any returned chain, so a chain that was exact still sorts the new list unchanged.
 11. Taking the rows with doubts out of a guessed list gives just the list that adding carefully gives.
+12. If I name a first key, I get just the chains that begin with it: each one that I'd get without naming it, with the same evidence and in the same order.
+13. Naming a first key is up to me. If I name none, any key may come first.
 
 ## Other rules
 - A key has one direction and one end for missing values, across all the runs of ties that it looks inside.
@@ -35,3 +37,7 @@ None.
 - An ambiguous row of a batch disputes no other row. A disputed row still does, though it's held back.
 - A guess fails with `NoSuchChain` for a negative position too, and for any position if the list is empty or no chain fits.
 - Adding 100,000 rows to a million takes a few seconds at most, either way, with a few chains and up to 15 strays, even if they all go at one index.
+- A named first key that decides no pair, because every row ties on it, gives no chains (rule 2). The search doesn't move on to another key.
+- A first key's name has to match exactly, so an empty name is a name like any other. An unknown one fails whatever the rows are: after `DuplicateKey`, and before any comparator is called.
+- Naming a first key doesn't excuse another key's comparator. One that contradicts itself on two neighbors still fails with `ContradictoryKey`.
+- The chains that begin with other keys cost no time when a first key is named, however many there would be.
