@@ -37,6 +37,13 @@ DuplicateKey is Shown {
   fn text(self) -> Text { "two keys are named \"{@name}\"" }
 }
 
+// The name that was given for the first key isn't the name of any key.
+pub data NoSuchKey { name: Text }
+
+NoSuchKey is Shown {
+  fn text(self) -> Text { "no key is named \"{@name}\"" }
+}
+
 // The chains that fit a list. It borrows the list and the keys that it's about.
 pub type Explanation<Row> {
   rows: [Row],
@@ -62,28 +69,35 @@ pub type Explanation<Row> {
 //
 // Keys that rise together, such as running totals, can fit in any order, so n of them may make n!
 // chains. Finding more than `max_chains` fails early. For no limit, pass none.
+//
+// If `first_key` is the name of one of the keys, only the chains that begin with that key fit.
 pub fn explain<Row>(
   rows: [Row],
   keys: [SortKey<Row>],
   max_strays: Size = 0,
   max_chains: Size? = 10_000,
-) -> Explanation<Row> fails DuplicateKey | ContradictoryKey | TooManyChains {
+  first_key: Str? = none,
+) -> Explanation<Row> fails DuplicateKey | NoSuchKey | ContradictoryKey | TooManyChains {
+  from rows, keys  // The result doesn't borrow `first_key`.
+
   claim if succeeds {
     identical(result.rows, rows) and identical(result.keys, keys)
   }
 
   // So the claims about `whole` cover every call that succeeds.
-  claim if succeeds { Search.of(rows, keys, max_strays, max_chains) succeeds }
+  claim if succeeds {
+    Search.of(rows, keys, max_strays, max_chains, first_key) succeeds
+  }
 
   // The chains are exactly those that fit, within the allowance, and can't be continued, or are
   // exact and can't be continued without a stray.
-  claim if succeeds and Search.of(rows, keys, max_strays, max_chains) returns whole {
+  claim if succeeds and Search.of(rows, keys, max_strays, max_chains, first_key) returns whole {
     every chain: Chain { result.chains.has(chain) == whole.is_answer(chain.steps) }
   }
 
   // Keeping the exact starts changes no place: the chains that have a say are just those that can't
   // be continued at all.
-  claim if succeeds and Search.of(rows, keys, max_strays, max_chains) returns whole {
+  claim if succeeds and Search.of(rows, keys, max_strays, max_chains, first_key) returns whole {
     every chain: Chain {
       (result.chains.has(chain) and has_a_say(chain, result.chains))
         == whole.is_finished(chain.steps)
@@ -102,7 +116,7 @@ pub fn explain<Row>(
 
   // A table is only refused if it really has more chains than the caller's limit.
   claim if fails TooManyChains(refusal)
-      and Search.of(rows, keys, max_strays, max_chains) returns whole {
+      and Search.of(rows, keys, max_strays, max_chains, first_key) returns whole {
     max_chains == refusal.max_chains and whole.has_more_answers_than(refusal.max_chains)
   }
 
@@ -121,7 +135,9 @@ pub fn explain<Row>(
     names.add(key.name)
   }
 
-  finder = Search.of(rows, keys, max_strays, max_chains)
+  if first_key is some(name) and not names.has(name) { fail NoSuchKey { name } }
+
+  finder = Search.of(rows, keys, max_strays, max_chains, first_key)
   found = finder.find_chains()
   prove every chain in found { explains(chain.steps, keys, rows) } by {
     fit_explains_rows(chain.steps, finder.columns, keys, rows)

@@ -21,16 +21,17 @@ pub proof fn exact_chains_are_kept(
   keys: [SortKey<Int>],
   max_strays: Size,
   max_chains: Size?,
+  first_key: Str?,
 ) {
-  claim if explain(rows, keys, 0, none) returns strict
-      and explain(rows, keys, max_strays, max_chains) returns tolerant {
+  claim if explain(rows, keys, 0, none, first_key) returns strict
+      and explain(rows, keys, max_strays, max_chains, first_key) returns tolerant {
     every chain: Chain {
       strict.chains.has(chain) == (tolerant.chains.has(chain) and has_no_strays(chain.steps))
     }
   }
 
-  if Search.of(rows, keys, 0, none) returns strict
-      and Search.of(rows, keys, max_strays, max_chains) returns tolerant {
+  if Search.of(rows, keys, 0, none, first_key) returns strict
+      and Search.of(rows, keys, max_strays, max_chains, first_key) returns tolerant {
     prove strict.columns == tolerant.columns
   }
 }

@@ -44,26 +44,34 @@ TooManyChains is Shown {
   fn text(self) -> Text { "more chains fit than max_chains, which is {@max_chains}" }
 }
 
-pub data Search { columns: List<Column>, pair_count: Size, max_strays: Size, max_chains: Size? }
-  where columns.all(column => column.relations.size == pair_count)
+pub data Search {
+  columns: List<Column>,
+  pair_count: Size,
+  max_strays: Size,
+  max_chains: Size?,
+  // The name of the key that every chain begins with, or none if any key may come first.
+  first_key: Text?,
+} where columns.all(column => column.relations.size == pair_count)
 
 pub fn Search.of<Row>(
   rows: [Row],
   keys: [SortKey<Row>],
   max_strays: Size,
   max_chains: Size?,
+  first_key: Str?,
 ) -> Search fails ContradictoryKey {
   claim if succeeds {
     are_columns_of(result.columns, keys, rows)
       and result.pair_count == max(rows.size - 1, 0)
       and result.max_strays == max_strays
       and result.max_chains == max_chains
+      and result.first_key == first_key
   }
 
   claim if are_consistent(keys) { succeeds }
 
   columns = keys.map(key => Column.of(key, rows))
-  Search { columns, pair_count: max(rows.size - 1, 0), max_strays, max_chains }
+  Search { columns, pair_count: max(rows.size - 1, 0), max_strays, max_chains, first_key }
 }
 
 // Returns every chain that fits and can't be continued, and every exact one that can't be continued
@@ -162,7 +170,14 @@ spec fn is_continued_in(chains: [Chain], steps: [Step]) -> Bool {
 }
 
 spec fn Search.allows(self, steps: [Step]) -> Bool {
-  fits(steps, @columns, @pair_count) and steps.sum(step => step.strays.size) <= @max_strays
+  fits(steps, @columns, @pair_count)
+    and steps.sum(step => step.strays.size) <= @max_strays
+    and begins_with(steps, @first_key)
+}
+
+// If a first key is named, it's the key of the first step.
+pub spec fn begins_with(steps: [Step], first_key: Str?) -> Bool {
+  if first_key is some(name) and steps.size > 0 { steps[0].name == name } else { true }
 }
 
 // Adds each chain that begins with `steps`, which leave the pairs in `tied` undecided. A key that's
@@ -242,7 +257,13 @@ fn Search.explore(self, steps: [Step], tied: [Size], edit chains: List<Chain>) f
       if @continues(wanted, steps) and wanted.steps[steps.size].key < key { chains.has(wanted) }
     }
 
-    next_steps = fitting_steps(key, column, tied, spare_strays)
+    is_ruled_out = steps.is_empty() and @first_key is some(name) and column.name != name
+    next_steps: List<Step> = if is_ruled_out {
+      []
+    } else {
+      fitting_steps(key, column, tied, spare_strays)
+    }
+
     prove every next: Step {
       next_steps.has(next) == (next.key == key and @allows(steps + [next]))
     } by {
@@ -388,7 +409,8 @@ proof fn one_more_step(search: Search, steps: [Step], next: Step) {
   spec spare_strays = search.max_strays - steps.sum(step => step.strays.size)
   claim search.allows(steps + [next])
     == (next.key < search.columns.size
-      and is_sound(next, next.key, search.columns[next.key], tied, spare_strays))
+      and is_sound(next, next.key, search.columns[next.key], tied, spare_strays)
+      and (steps.size > 0 or begins_with([next], search.first_key)))
 }
 
 proof fn next_step_is_allowed(search: Search, chain: Chain, steps: [Step]) {

@@ -7,7 +7,7 @@ pub fn number_keys() -> List<SortKey<Text>> {
   [SortKey.by_optional("x", number(_, 0)), SortKey.by_optional("y", number(_, 1))]
 }
 
-fn number(row: Text, at: Int) -> Int? {
+pub fn number(row: Text, at: Int) -> Int? {
   cell = try row.split(',').get(at)
   cell.trim_chars(letters).to_int()
 }

@@ -1,0 +1,177 @@
+// Naming the key that the list is sorted by first.
+
+import howsorted {
+  Candidate, ContradictoryKey, DuplicateKey, NoSuchChain, NoSuchKey, SortKey, TooManyChains,
+  explain,
+}
+import ./cases { doubts, listed, number, number_keys, positions }
+import ./tables { described, is_at_most, keys_of, rows_of }
+
+const rivals = "1,10 2,20 3,30"
+
+test "the named key's chain is the only one, and places an item alone" {
+  rows = rows_of(rivals)
+  keys = number_keys()
+
+  by_x = explain(rows, keys, first_key: "x")
+  expect described(by_x) == ["x ascending"]
+  expect by_x.place("0,25") == :at(0)
+
+  by_y = explain(rows, keys, first_key: "y")
+  expect described(by_y) == ["y ascending"]
+  expect by_y.place("0,25") == :at(2)
+
+  expect explain(rows, keys).place("0,25")
+    == :ambiguous([Candidate { index: 0, chains: [0] }, Candidate { index: 2, chains: [1] }])
+}
+
+test "adding carefully has no doubts from the other keys' chains" {
+  rows = rows_of(rivals)
+  keys = number_keys()
+  batch = rows_of("5,50 0,25 4,60")
+  expect positions(explain(rows, keys).add(batch)) == [none, none, none]
+
+  added = explain(rows, keys, first_key: "x").add(batch)
+  expect listed(added) == "0,25 1,10 2,20 3,30 4,60 5,50"
+  expect positions(added) == [5, 0, 4]
+  expect doubts(added) == [none, none, none]
+}
+
+test "a guess counts positions among the chains that are returned" {
+  rows = rows_of(rivals)
+  keys = number_keys()
+  batch = rows_of("5,50 0,25 4,60")
+  found = explain(rows, keys, first_key: "y")
+
+  guessed = found.add_guessing(batch, chain: 0)
+  expect listed(guessed) == "1,10 2,20 0,25 3,30 5,50 4,60"
+  expect doubts(guessed) == [none, none, none]
+  expect found.add_guessing(batch, chain: 1) fails NoSuchChain { position: 1, chain_count: 1 }
+}
+
+const tied_rivals = "2,1,9 2,2,8 1,3,7 1,4,6"
+
+fn three_keys() -> List<SortKey<Text>> { number_keys() + [SortKey.by_optional("z", number(_, 2))] }
+
+test "the other keys still break the named key's ties, and may disagree there" {
+  rows = rows_of(tied_rivals)
+  keys = three_keys()
+  found = explain(rows, keys, first_key: "x")
+  expect described(found) == ["x descending, then y ascending", "x descending, then z descending"]
+  expect found.chains.all(chain => chain.steps[0].decided == 1 and chain.steps[0].ties == 2)
+  expect found.place("2,3,10")
+    == :ambiguous([Candidate { index: 0, chains: [1] }, Candidate { index: 2, chains: [0] }])
+}
+
+test "only the named key's chains count toward max_chains" {
+  rows = rows_of(tied_rivals)
+  keys = three_keys()
+  expect explain(rows, keys, max_chains: 2, first_key: "x").chains.size == 2
+  expect explain(rows, keys, max_chains: 1, first_key: "x") fails TooManyChains { max_chains: 1 }
+  expect explain(rows, keys).chains.size == 4
+  expect explain(rows, keys, max_chains: 2) fails TooManyChains { max_chains: 2 }
+}
+
+test "a named key that goes backward too often gives no chains, though another would fit" {
+  rows = rows_of("1,5 2,9 3,7 4,10")
+  keys = number_keys()
+  expect described(explain(rows, keys)) == ["x ascending"]
+
+  strict = explain(rows, keys, first_key: "y")
+  expect strict.chains.is_empty()
+  expect strict.place("5,6") == :unexplained
+
+  tolerant = explain(rows, keys, max_strays: 1, first_key: "y")
+  expect described(tolerant) == ["y ascending"]
+  expect tolerant.chains[0].steps[0].decided == 2 and tolerant.chains[0].steps[0].strays == [1]
+  expect tolerant.place("5,6") == :at(1)
+}
+
+test "so does one that decides no pair" {
+  rows = rows_of(each("7,1 7,2 7,3", "_,1 _,2", "7,1"))
+  keys = number_keys()
+  found = explain(rows, keys, max_strays: each(0, 1), first_key: "x")
+  expect found.chains.is_empty()
+  expect found.place("7,4") == :unexplained
+}
+
+test "an empty list still takes every row, in the order given" {
+  added = explain(rows_of(""), number_keys(), first_key: "x").add(rows_of("2,1 1,2"))
+  expect listed(added) == "2,1 1,2"
+  expect doubts(added) == [none, none]
+}
+
+test "the named key's direction and end are worked out from the list" {
+  rows = rows_of("1,_ 2,7 3,4")
+  keys = number_keys()
+  found = explain(rows, keys, first_key: "y")
+  expect described(found) == ["y descending (missing first)"]
+  expect found.place("9,5") == :at(2)
+  expect found.place("9,_") == :at(1)
+}
+
+test "the named key's exact start is kept" {
+  rows = rows_of("1,10 1,20 1,30 1,15 2,5 2,8")
+  keys = number_keys()
+  found = explain(rows, keys, max_strays: 1, first_key: "x")
+  expect described(found) == ["x ascending, then y ascending", "x ascending"]
+  expect found.chains.map(chain => chain.steps.map(step => step.strays)) == [[[], [2]], [[]]]
+  expect found.place("1,12") == :at(1)
+}
+
+test "the named key's strays leave fewer for the later keys" {
+  rows = rows_of("11 12 13 11 31 21 41")
+  keys = keys_of(2)
+  expect described(explain(rows, keys, max_strays: 1, first_key: "x")) == ["x ascending"]
+  expect explain(rows, keys, max_strays: 2, first_key: "x").chains[0].steps.map(step => step.strays)
+    == [[4], [2]]
+}
+
+fn itself(row: Int) -> Int { row }
+
+fn has_reached(row: Int, milestone: Int) -> Int {
+  if row >= milestone { 1 } else { 0 }
+}
+
+test "the chains that begin with other keys aren't searched for" {
+  // With 30 rows, there would be more than 29! of them.
+  rows = List.filled_by(each(12, 30), row => row)
+  milestones = rows[1..].map(row => SortKey.by("from {row}", has_reached(_, row)))
+  id = [SortKey.by("id", itself)]
+  keys = if each(true, false) { id + milestones } else { milestones + id }
+
+  expect explain(rows, keys) fails TooManyChains { max_chains: 10_000 }
+  found = explain(rows, keys, max_chains: each(none, some(10_000)), first_key: "id")
+  expect found.chains.map(chain => "{chain}") == ["id ascending"]
+}
+
+test "a name that no key has fails, whatever the rows are" {
+  rows = rows_of(each(rivals, "", "1,10", "1,1 3,3 2,2"))
+  name = each("X", "x ", "xy", "")
+  expect explain(rows, number_keys(), first_key: name) fails NoSuchKey { name }
+  expect explain(rows, keys_of(0), first_key: "x") fails NoSuchKey { name: "x" }
+  expect "{NoSuchKey { name: "X" }}" == "no key is named \"X\""
+}
+
+test "two keys with one name fail before that" {
+  expect explain(
+    rows_of(rivals),
+    keys_of(1) + keys_of(1),
+    first_key: each("X", "x"),
+  ) fails DuplicateKey { name: "x" }
+}
+
+test "a comparator that contradicts itself fails after it, even if it isn't the named key's" {
+  keys = [SortKey.by("id", itself), SortKey.new("size", is_at_most)]
+  expect explain([1, 2, 2], keys, first_key: "Id") fails NoSuchKey { name: "Id" }
+  expect explain([1, 2, 2], keys, first_key: "id") fails ContradictoryKey { name: "size" }
+}
+
+test "an explanation can outlive the name that it was given" {
+  rows = rows_of(rivals)
+  keys = number_keys()
+  var name: Text = "y"
+  found = explain(rows, keys, first_key: name)
+  name.clear()
+  expect name.is_empty() and described(found) == ["y ascending"]
+}
