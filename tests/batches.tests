@@ -6,10 +6,15 @@ import random
 import ./cases { doubts, positions }
 import ./large { Table, draw_batch, draw_thinned_table }
 import ./model { Allowance, Sample, Term }
-import ./tables { keys_of, rows_of }
+import ./tables { explain_by, keys_of, rows_of }
 
-fn expect_the_models_addition(drawn: Table, found: Explanation<Text>, new_rows: [Text]) {
-  orders = model.fitting(drawn.rows, drawn.keys.size, drawn.max_strays)
+fn expect_the_models_addition(
+  drawn: Table,
+  found: Explanation<Text>,
+  new_rows: [Text],
+  first_key: Size?,
+) {
+  orders = model.fitting(drawn.rows, drawn.keys.size, drawn.max_strays, first_key)
   alone = new_rows.map(row => found.place(row))
   indexes: List<Int?> = alone.map(placed => if placed is :at(index) { index } else { none })
   expected: List<Doubt?> = List.filled_by(new_rows.size, row => match alone[row] {
@@ -72,9 +77,9 @@ fn expect_only_doubts_added(guessed: Addition<Text>, careful: Addition<Text>) {
   expect without(guessed.rows, doubted) == careful.rows
 }
 
-fn expect_a_sound_batch(drawn: Table, new_rows: [Text]) {
-  found = explain(drawn.rows, drawn.keys, drawn.max_strays)
-  expect_the_models_addition(drawn, found, new_rows)
+fn expect_a_sound_batch(drawn: Table, new_rows: [Text], first_key: Size? = none) {
+  found = explain_by(drawn.rows, drawn.keys, drawn.max_strays, first_key)
+  expect_the_models_addition(drawn, found, new_rows, first_key)
 
   careful = found.add(new_rows)
   expect_every_row(drawn.rows, new_rows, careful)
@@ -98,6 +103,13 @@ test "so is one for a long, wide table" (seed: u64) {
   var rng = random.new(seed)
   drawn = draw_thinned_table(edit rng)
   expect_a_sound_batch(drawn, draw_batch(edit rng, drawn))
+}
+
+test "so is one with each key named as the first" (seed: u64) {
+  var rng = random.new(seed)
+  drawn = draw_thinned_table(edit rng)
+  new_rows = draw_batch(edit rng, drawn)
+  for key in 0..drawn.keys.size { expect_a_sound_batch(drawn, new_rows, key) }
 }
 
 test "the drawn batches often have disputes, and sure rows that share an index" {

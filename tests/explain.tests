@@ -1,8 +1,8 @@
 import howsorted { ContradictoryKey, DuplicateKey, SortKey, Step, TooManyChains, explain }
 import random
-import ./large { draw_table }
+import ./large { draw_table, draw_thinned_table }
 import ./model { Allowance, Sample }
-import ./tables { described, is_at_most, keys_of, rows_of }
+import ./tables { described, explain_by, is_at_most, keys_of, rows_of }
 
 fn chains_of(text: Str) -> List<Text> {
   rows = rows_of(text)
@@ -158,10 +158,15 @@ test "max_chains stops a search that would never finish" {
   expect explain(rows, milestones(30)) fails TooManyChains { max_chains: 10_000 }
 }
 
-fn expect_the_models_chains(rows: [Text], keys: [SortKey<Text>], max_strays: Size) {
-  chains = explain(rows, keys, max_strays).chains
+fn expect_the_models_chains(
+  rows: [Text],
+  keys: [SortKey<Text>],
+  max_strays: Size,
+  first_key: Size? = none,
+) {
+  chains = explain_by(rows, keys, max_strays, first_key).chains
   actual = chains.flat_map(model.readings)
-  expected = model.returned(rows, keys.size, max_strays)
+  expected = model.returned(rows, keys.size, max_strays, first_key)
   expect actual.size == expected.size and Set.of(actual) == Set.of(expected)
   expect chains.map(chain => (-chain.decided(), chain.stray_count(), chain.steps.size)).is_sorted()
   expect actual.map(terms => model.standing(rows, terms)).is_sorted()
@@ -184,6 +189,14 @@ test "they're the model's for long, wide tables" (seed: u64) {
   var rng = random.new(seed)
   drawn = draw_table(edit rng)
   expect_the_models_chains(drawn.rows, drawn.keys, drawn.max_strays)
+}
+
+test "they're the model's with each key named as the first" (seed: u64) {
+  var rng = random.new(seed)
+  drawn = draw_thinned_table(edit rng)
+  for key in 0..drawn.keys.size {
+    expect_the_models_chains(drawn.rows, drawn.keys, drawn.max_strays, key)
+  }
 }
 
 test "they're the model's for every small table" {

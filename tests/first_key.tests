@@ -4,7 +4,10 @@ import howsorted {
   Candidate, ContradictoryKey, DuplicateKey, NoSuchChain, NoSuchKey, SortKey, TooManyChains,
   explain,
 }
+import random
 import ./cases { doubts, listed, number, number_keys, positions }
+import ./large { draw_thinned_table }
+import ./model { Allowance, Sample }
 import ./tables { described, is_at_most, keys_of, rows_of }
 
 const rivals = "1,10 2,20 3,30"
@@ -174,4 +177,46 @@ test "an explanation can outlive the name that it was given" {
   found = explain(rows, keys, first_key: name)
   name.clear()
   expect name.is_empty() and described(found) == ["y ascending"]
+}
+
+fn expect_each_keys_own_chains(rows: [Text], keys: [SortKey<Text>], max_strays: Size) {
+  all_chains = explain(rows, keys, max_strays).chains
+  for at, key in keys {
+    own = all_chains.filter(chain => chain.steps[0].key == at)
+    expect explain(rows, keys, max_strays, max_chains: own.size, first_key: key.name).chains == own
+    if own.is_empty() { continue }
+    expect explain(
+      rows,
+      keys,
+      max_strays,
+      max_chains: own.size - 1,
+      first_key: key.name,
+    ) fails TooManyChains { .. }
+  }
+}
+
+test "naming a key keeps its chains, with their evidence and order, and only they count" (
+  sample: Sample,
+  max_strays: Allowance,
+) {
+  expect_each_keys_own_chains(sample.rows(), keys_of(model.width), max_strays)
+}
+
+test "so it does for long, wide tables" (seed: u64) {
+  var rng = random.new(seed)
+  drawn = draw_thinned_table(edit rng)
+  expect_each_keys_own_chains(drawn.rows, drawn.keys, drawn.max_strays)
+}
+
+test "in the drawn tables, naming a key often keeps several chains and leaves out others" {
+  var rng = random.new(1), count = 0
+  for _ in 0..100 {
+    drawn = draw_thinned_table(edit rng)
+    chains = explain(drawn.rows, drawn.keys, drawn.max_strays).chains
+    if chains.group_by(chain => chain.steps[0].key).any((_, own) => 1 < own.size < chains.size) {
+      count += 1
+    }
+  }
+
+  expect count >= 10
 }

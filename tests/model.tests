@@ -64,18 +64,21 @@ fn only_mends(rival: Evidence, seen: Evidence) -> Bool {
   rival.strays.size < seen.strays.size and rival.strays.all(pair => seen.strays.has(pair))
 }
 
-// Returns every list of terms that begins with `terms`, fits, and can't be continued.
+// Returns every list of terms that begins with `terms`, fits, and can't be continued. If
+// there's a `first_key`, each begins with the key at that position.
 pub fn fitting(
   rows: [Text],
   key_count: Size,
   max_strays: Int,
+  first_key: Size? = none,
   terms: [Term] = [],
 ) -> List<List<Term>> {
   var longer = List<List<Term>>()
   for key in 0..key_count {
+    if terms.is_empty() and first_key is not none and first_key != key { continue }
     for next in terms_for(key) {
       if can_follow(rows, terms, next, max_strays) {
-        longer.append(fitting(rows, key_count, max_strays, terms + [next]))
+        longer.append(fitting(rows, key_count, max_strays, first_key, terms + [next]))
       }
     }
   }
@@ -84,8 +87,14 @@ pub fn fitting(
 }
 
 // Returns what fits with the allowance, and whatever else fits with none.
-pub fn returned(rows: [Text], key_count: Size, max_strays: Int) -> List<List<Term>> {
-  Set.of(fitting(rows, key_count, max_strays) + fitting(rows, key_count, 0)).keys()
+pub fn returned(
+  rows: [Text],
+  key_count: Size,
+  max_strays: Int,
+  first_key: Size?,
+) -> List<List<Term>> {
+  tolerant = fitting(rows, key_count, max_strays, first_key)
+  Set.of(tolerant + fitting(rows, key_count, 0, first_key)).keys()
 }
 
 // Whether the chain is an exact one that another of `chains` continues.

@@ -1,8 +1,8 @@
 import howsorted { Candidate, ContradictoryKey, Placement, SortKey, explain }
 import random
-import ./large { draw_row, draw_table }
+import ./large { draw_row, draw_table, draw_thinned_table }
 import ./model { Allowance, Cell, Sample }
-import ./tables { indexes, is_at_most, keys_of, rows_of }
+import ./tables { explain_by, indexes, is_at_most, keys_of, rows_of }
 
 fn place(item: Str, text: Str, max_strays: Size = 0) -> Placement {
   explain(rows_of(text), keys_of(item.size), max_strays).place(item)
@@ -75,12 +75,18 @@ test "a fourth, fifth or sixth key can decide the place" {
   expect place("111211", rows) == :at(3)
 }
 
-fn expect_the_models_places(rows: [Text], keys: [SortKey<Text>], max_strays: Size, item: Text) {
-  found = explain(rows, keys, max_strays)
+fn expect_the_models_places(
+  rows: [Text],
+  keys: [SortKey<Text>],
+  max_strays: Size,
+  item: Text,
+  first_key: Size? = none,
+) {
+  found = explain_by(rows, keys, max_strays, first_key)
   placement = found.place(item)
 
   // The exact chains that are returned as well as these add no index.
-  expected = model.fitting(rows, keys.size, max_strays)
+  expected = model.fitting(rows, keys.size, max_strays, first_key)
     .flat_map(terms => model.best_indexes(rows, terms, item))
   expect indexes(placement) == Set.of(expected).keys().sorted()
 
@@ -128,6 +134,15 @@ test "in a long, wide table, the places are the model's, and in order" (seed: u6
   item = draw_row(edit rng, drawn.rows, drawn.keys.size)
   expect_the_models_places(drawn.rows, drawn.keys, drawn.max_strays, item)
   expect_order_with_neighbors(drawn.rows, drawn.keys, drawn.max_strays, item)
+}
+
+test "with each key named as the first, the places are the model's" (seed: u64) {
+  var rng = random.new(seed)
+  drawn = draw_thinned_table(edit rng)
+  item = draw_row(edit rng, drawn.rows, drawn.keys.size)
+  for key in 0..drawn.keys.size {
+    expect_the_models_places(drawn.rows, drawn.keys, drawn.max_strays, item, key)
+  }
 }
 
 test "in up to 16 sorted runs, end to end, the places are the model's" (seed: u64) {

@@ -1,7 +1,7 @@
 // Small tables for the tests. In a table such as "1a 2_", each word is a row and each character is
 // a cell, where _ is missing. The keys x, y, z, u, v and w read the cells in that order.
 
-import howsorted { Explanation, Placement, SortKey }
+import howsorted { Explanation, Placement, SortKey, explain }
 
 pub fn rows_of(text: Str) -> List<Text> { text.words().map(word => copy word) }
 
@@ -30,6 +30,17 @@ fn cell_or_nan(row: Text, at: Int) -> F64 {
 
 fn cell(row: Text, at: Int) -> u8? {
   if row[at] == '_' { none } else { row[at] }
+}
+
+// Explains the rows, and names the key at position `first_key` as the first, if there is one.
+pub fn explain_by(
+  rows: [Text],
+  keys: [SortKey<Text>],
+  max_strays: Size,
+  first_key: Size?,
+) -> Explanation<Text> {
+  at = first_key else return explain(rows, keys, max_strays)
+  explain(rows, keys, max_strays, first_key: keys[at].name)
 }
 
 pub fn described(found: Explanation<Text>) -> List<Text> { found.chains.map(chain => "{chain}") }
