@@ -112,6 +112,12 @@ pub fn explain<Row>(
     is_best_first(result.chains) and has_no_repeats(result.chains)
   }
 
+  claim if succeeds and first_key is some(name) {
+    every chain in result.chains {
+      chain.steps.size > 0 and keys[chain.steps[0].key].name == name
+    }
+  }
+
   claim if succeeds and max_chains is some(limit) { result.chains.size <= limit }
 
   // A table is only refused if it really has more chains than the caller's limit.
@@ -123,6 +129,14 @@ pub fn explain<Row>(
   claim if max_chains is none { never fails TooManyChains }
   claim if are_consistent(keys) { never fails ContradictoryKey }
   claim if have_distinct_names(keys) { never fails DuplicateKey } else { fails DuplicateKey }
+  claim if have_distinct_names(keys)
+      and first_key is some(name)
+      and not keys.any(key => key.name == name) {
+    fails NoSuchKey(unknown) and unknown.name == name
+  } else {
+    never fails NoSuchKey
+  }
+
   claim terminates
 
   var names = Set<Text>()

@@ -35,3 +35,24 @@ pub proof fn exact_chains_are_kept(
     prove strict.columns == tolerant.columns
   }
 }
+
+// Naming a first key keeps each chain that begins with it, evidence and all, and adds none.
+pub proof fn first_keys_chains_are_kept(
+  rows: [Int],
+  keys: [SortKey<Int>],
+  max_strays: Size,
+  max_chains: Size?,
+  name: Str,
+) {
+  claim if explain(rows, keys, max_strays, none) returns unnamed
+      and explain(rows, keys, max_strays, max_chains, name) returns named {
+    every chain: Chain {
+      named.chains.has(chain) == (unnamed.chains.has(chain) and chain.steps[0].name == name)
+    }
+  }
+
+  if Search.of(rows, keys, max_strays, none, none) returns unnamed
+      and Search.of(rows, keys, max_strays, max_chains, name) returns named {
+    prove unnamed.columns == named.columns
+  }
+}
