@@ -37,7 +37,5 @@ None.
 - An ambiguous row of a batch disputes no other row. A disputed row still does, though it's held back.
 - A guess fails with `NoSuchChain` for a negative position too, and for any position if the list is empty or no chain fits.
 - Adding 100,000 rows to a million takes a few seconds at most, either way, with a few chains and up to 15 strays, even if they all go at one index.
-- A named first key that decides no pair, because every row ties on it, gives no chains (rule 2). The search doesn't move on to another key.
-- A first key's name has to match exactly, so an empty name is a name like any other. An unknown one fails whatever the rows are: after `DuplicateKey`, and before any comparator is called.
+- An empty name for the first key is a name like any other, and doesn't mean that none is named.
 - Naming a first key doesn't excuse another key's comparator. One that contradicts itself on two neighbors still fails with `ContradictoryKey`.
-- The chains that begin with other keys cost no time when a first key is named, however many there would be.

@@ -69,7 +69,7 @@ demo/main.stet is a longer program, which shows the evidence, a batch that's add
 The functions are named ones, or calls with a `_` such as `cell(_, 3)`, and not closures. As in any sort, a comparator has to be a consistent order, like `<`. One that's seen to put each of two rows before the other fails with `ContradictoryKey`, though no call compares every two rows. Two keys with one name fail with `DuplicateKey`.
 
 ## Chains
-`explain(rows, keys, max_strays = 0, max_chains = 10_000)` returns an `Explanation`. Its `chains` are all those that fit, each followed until no key can continue it, along with any exact starts (see below). The best is first: the one that decides the most pairs of neighbors, then has the fewest strays, then the fewest keys.
+`explain(rows, keys, max_strays = 0, max_chains = 10_000, first_key = none)` returns an `Explanation`. Its `chains` are all those that fit, each followed until no key can continue it, along with any exact starts (see below). The best is first: the one that decides the most pairs of neighbors, then has the fewest strays, then the fewest keys.
 
 Each of a chain's `steps` is one key. Its evidence is about the pairs of neighbors that the earlier keys left tied.
 
@@ -87,9 +87,22 @@ Each of a chain's `steps` is one key. Its evidence is about the pairs of neighbo
 Allowing strays never takes away an exact chain. If a key with strays continues one, as an unrelated key may by chance, you get both the longer chain and that *exact start*. The longer one decides more pairs, so it comes first. For a chain that moves none of the rows, use `found.chains.first_where(chain => chain.is_exact())`. Exact starts count toward `max_chains`.
 
 Keys that rise together, such as running totals, can fit in any order, so n of them may make n! chains. Finding more than `max_chains`, which is 10,000 unless you give it, fails with `TooManyChains`. You get none of the chains then, since those that were left out might disagree with the rest. Catch it, and do one of these:
+- Name the key that the list is sorted by first, as `first_key` (see below). Only its chains count, and the other keys still break its ties.
 - Pass fewer keys. Of those that rise together, keep the one that the list is likeliest to be sorted by.
 - Allow fewer strays.
 - Give a larger `max_chains`, or `max_chains: none` for no limit. Do that only for a table that you know: ten keys that rise together make 3,628,800 chains, which take 3.6 GB.
+
+### Naming the first key
+If you know which key the list is sorted by first, give its name. Other keys that happen to rise with it then start no chains of their own, so they cause doubts only among its ties.
+
+```stet
+found = explain(books, keys, first_key: "shelf")
+```
+
+- You get just the chains that begin with that key, with the evidence and in the order that they have if you name none. Its direction and its end for missing values still come from the list, and its strays count toward `max_strays`.
+- If it goes backward too often, or decides no pair because every row ties on it, there are no chains, even if another key would fit. That isn't an error.
+- Placing, adding and guessing use only those chains, and positions count among them. Only they count toward `max_chains`, and the others aren't searched for.
+- A name that no key has, spelled exactly, fails with `NoSuchKey`, which gives the `name`, whatever the rows are. Only `DuplicateKey` comes before it.
 
 ## One new row
 `found.place(item)` returns one of these. An item goes after the rows that it ties with.
@@ -117,9 +130,11 @@ These are about the rows and keys that you give `explain`, in calls that return.
 - An exact chain can compare any two of the rows, and any stable sort by it gives the list back unchanged.† `sorted` and `place` compare two rows in that same way, but that `sorted` is a stable sort is only tested.
 - Every key in a chain decides at least one pair of neighbors, and its evidence is true.
 - A chain goes backward at just the strays that it lists, and has no more than `max_strays` of them.
-- The chains are exactly those that fit and that no key can continue, and the exact ones that only a key with strays can continue. (NOTES.md says when a key with strays fits.) The best is first, and none is returned twice.
+- The chains are exactly those that fit and that no key can continue, and the exact ones that only a key with strays can continue. (NOTES.md says when a key with strays fits. If you name a first key, a chain only fits if it begins with that key.) The best is first, and none is returned twice.
 - You never get more than `max_chains`, and `TooManyChains` comes only if there are more than that, and says the limit. That the default is 10,000 is only tested.
 - With any allowance, the exact chains are just those that you get with no strays allowed, with the same evidence.
+- Naming a first key gives just the chains that begin with it when you name none, with the same evidence. That those of equal rank keep their order is only tested.
+- `explain` fails with `NoSuchKey` just when the keys' names all differ and you give a first key's name that isn't one of them, and it says that name.
 - `explain` ends. It fails with `DuplicateKey` just when two keys share a name, never with `TooManyChains` if `max_chains` is none, and never with `ContradictoryKey`.†
 
 **A batch**
@@ -140,7 +155,7 @@ These are about the rows and keys that you give `explain`, in calls that return.
 **Sorting**
 - `sorted` never loses or repeats a row.
 
-Stet proves generic code one type at a time. Here that's for rows that are Ints or the demo's players (only Ints for `sorted` and for comparing two allowances, and only the players for adding a batch), and for the demo's kinds of key and the float keys in proved.stet. To rely on one of these for your own types, claim what you need on a function of yours that calls the package. Stet then has to prove that your keys' functions can't panic. It isn't proved that no call panics.
+Stet proves generic code one type at a time. Here that's for rows that are Ints or the demo's players (only Ints for `sorted` and for comparing two calls of `explain`, and only the players for adding a batch), and for the demo's kinds of key and the float keys in proved.stet. To rely on one of these for your own types, claim what you need on a function of yours that calls the package. Stet then has to prove that your keys' functions can't panic. It isn't proved that no call panics.
 
 ## What's only tested
 These are tested by examples, and against a plain model (tests/model.tests) on generated tables of up to 80 rows and six keys of every kind.
@@ -148,8 +163,8 @@ These are tested by examples, and against a plain model (tests/model.tests) on g
 - Which chain a guess follows, and where it puts the rows that have a doubt.
 - That adding a batch doesn't fail if the comparators are consistent.
 - The order that `sorted` gives, that it's stable, and that it fails with `Unsettled` just when the order depends on an open choice. Stability is also tested on 6,000 rows.
-- That chains of equal rank are in the order of your keys.
+- That chains of equal rank are in the order of your keys, and that naming a first key doesn't change their order.
 
-That the order a table was really sorted in is among the chains, once a few rows have been moved, is tested on generated tables whose keys have two or three values. The default for `max_chains` is tested with 10,000 chains and with 10,001. That `explain`, `place`, `sorted` and both ways of adding report a comparator that contradicts itself, and how chains are printed, are tested by examples alone. test/large_batch.sh adds 100,000 rows to a million, and checks the lists and the time.
+That the order a table was really sorted in is among the chains, once a few rows have been moved, is tested on generated tables whose keys have two or three values. The default for `max_chains` is tested with 10,000 chains and with 10,001. That `explain`, `place`, `sorted` and both ways of adding report a comparator that contradicts itself, and how chains are printed, are tested by examples alone. test/large_batch.sh adds 100,000 rows to a million, and checks the lists and the time. test/first_key.sh does so with the first key named, among a dozen that rise together.
 
 That a chain given to `sorted` names the explanation's keys is checked on every call, and it panics if not. That your own comparator is transitive isn't checked. If it isn't, as with `<` on floats that may be NaN, a list that's out of order can get an exact chain, so give `SortKey.new` an `is_missing` for those.
