@@ -4,15 +4,20 @@ import howsorted { SortKey, explain }
 
 const row_count = 1_000_000
 const batch_size = 100_000
-const milestone_count = 11
+const milestone_count = 10
 
-// This leaves room for a busy machine. Searching the other keys' 11! chains would take far longer.
+// This leaves room for a busy machine. Searching the other keys' millions of chains would take far
+// longer.
 const time_limit = 20s
 
-data Order { number: Int, day: Int }
+data Order { number: Int, day: Int? }
 
 fn number(order: Order) -> Int { order.number }
-fn is_after(order: Order, day: Int) -> Bool { order.day > day }
+fn day(order: Order) -> Int? { order.day }
+
+fn is_after(order: Order, milestone: Int) -> Bool {
+  order.day is some(placed) and placed > milestone
+}
 
 fn order_of(at: Int) -> Order { Order { number: at, day: at / 1000 } }
 
@@ -22,7 +27,7 @@ fn check(is_met: Bool, rule: Str) {
 
 fn main() {
   milestones = List.filled_by(milestone_count, at => SortKey.by("after {at}", is_after(_, 80 * at)))
-  keys = milestones + [SortKey.by("number", number)]
+  keys = milestones + [SortKey.by_optional("day", day), SortKey.by("number", number)]
   rows = List.filled_by(row_count, order_of)
 
   // They're given newest first, and one in ten is backdated.
