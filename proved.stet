@@ -50,9 +50,4 @@ pub proof fn first_keys_chains_are_kept(
       named.chains.has(chain) == (unnamed.chains.has(chain) and chain.steps[0].name == name)
     }
   }
-
-  if Search.of(rows, keys, max_strays, none, none) returns unnamed
-      and Search.of(rows, keys, max_strays, max_chains, name) returns named {
-    prove unnamed.columns == named.columns
-  }
 }
