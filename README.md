@@ -121,41 +121,42 @@ An `Explanation` is about the list as it was, so call `explain` again after you 
 A million rows with ten keys and one chain take about 0.4 s to explain, and the time grows with the number of chains. `place` makes a binary search for each chain, and one more for each of its strays. Adding 100,000 rows to a million, with three chains and 15 strays, takes about 0.5 s either way, even if they all go at one index. It takes up to 2 s if the list is 16 sorted runs that all overlap.
 
 ## What's proved
-These are about the rows and keys that you give `explain`, in calls that return. Those marked † need each comparator to be a consistent order.
+These limits apply throughout.
+- Stet proves generic code one type at a time, so **the proofs are for sample types, and not for yours.** The rows are Ints or the demo's players, depending on the rule, and the keys are integers, text and floats. To have a rule proved for your own types, claim it on a function of yours that calls the package. Stet then has to prove that your keys' functions can't panic.
+- It isn't proved that no call panics, or how long a call takes.
+- A rule marked † needs each comparator to be a consistent order, like `<`.
 
 **Keys**
 - `by` and `by_optional` compare your values with `<`, take none and NaN as missing, and are consistent.
 
 **Chains**
-- An exact chain can compare any two of the rows, and any stable sort by it gives the list back unchanged.† `sorted` and `place` compare two rows in that same way, but that `sorted` is a stable sort is only tested.
+- Any stable sort by an exact chain gives your list back unchanged, and needs no choice that the chain leaves open.†
 - Every key in a chain decides at least one pair of neighbors, and its evidence is true.
 - A chain goes backward at just the strays that it lists, and has no more than `max_strays` of them.
-- The chains are exactly those that fit and that no key can continue, and the exact ones that only a key with strays can continue. (NOTES.md says when a key with strays fits. If you name a first key, a chain only fits if it begins with that key.) The best is first, and none is returned twice.
-- You never get more than `max_chains`, and `TooManyChains` comes only if there are more than that, and says the limit. That the default is 10,000 is only tested.
-- With any allowance, the exact chains are just those that you get with no strays allowed, with the same evidence.
-- Naming a first key gives just the chains that begin with it when you name none, with the same evidence. That those of equal rank keep their order is only tested.
-- `explain` fails with `NoSuchKey` just when the keys' names all differ and you give a first key's name that isn't one of them, and it says that name.
-- `explain` ends. It fails with `DuplicateKey` just when two keys share a name, never with `TooManyChains` if `max_chains` is none, and never with `ContradictoryKey`.†
+- You get every chain that fits and that no key can continue, every exact start, and nothing else. (NOTES.md says when a key with strays fits.) The best is first, and none comes twice.
+- Allowing strays doesn't change which exact chains you get, or their evidence.
+- Naming a first key gives just the chains that begin with it, with the evidence that they have if you name none.
+- You never get more than `max_chains`. `TooManyChains` comes only if there are more than that, and gives the limit.
+- `explain` fails with `DuplicateKey` just when two keys share a name. Otherwise, it fails with `NoSuchKey` just when no key has the name that you gave as `first_key`, and gives that name.
+- `explain` ends, and never fails with `ContradictoryKey`.†
 
 **A batch**
-- Either way, no row is lost, repeated or moved. Each new row is at its reported position or held back, and taking the added rows out gives the old list back.
+- Whether you add carefully or guess, no row is lost, repeated or moved. Each new row is at its reported position or held back, and taking the added rows out gives the old list back.
 - `add` holds back just the rows that have a doubt, and a guess holds back none.
-- A row is `:unexplained` or `:ambiguous` just when `place` says so, with the same candidates. A `:disputed` row has the index that `place` gives it. Which rows are disputed is only tested.
-- `add` makes no new stray: each row that it adds is in order with both of its neighbors by every chain, however the open choices are made. Any stable sort by a chain that was exact gives the new list back.†
+- A row is `:unexplained` or `:ambiguous` just when `place` says so, with the same candidates. A `:disputed` row has the index that `place` gives it. Which rows are disputed is only tested, so it isn't proved that `add` takes every row that it should.
+- `add` makes no new stray: each row that it adds is in order with both of its neighbors by every chain, whichever way an open direction or end is taken. Any stable sort by a chain that was exact gives the new list back.†
 - A guess has the same doubts as `add`, and taking out the rows that have one gives just the list that `add` gives. Where it puts those rows is only tested.
 - A guess fails with `NoSuchChain` just when you name a position that has no chain.
 
 **One new row**
-- The chains that have a say are just those that no key can continue, so the exact starts change no place.
-- `place` offers exactly the indexes where one of those might put the item, and names just those of them that allow each.† A chain might put it wherever the fewest rows are on the wrong side, for some way of choosing what the chain leaves open.
-- It's `:ambiguous` only with two or more indexes, so it's `:at` just when all of those chains agree on one.† It's `:unexplained` just when the list has rows and no chain fits, and `:at(0)` if the list is empty.
-- At an `:at` index, no chain has the item out of order with either neighbor, and that includes the exact starts.
+- Every chain has a say, except the exact starts.
+- `place` offers just the indexes that those chains allow, and each candidate names just the chains that allow it.† A chain allows an index if no other leaves fewer rows on the wrong side of the item, for some way of taking its open directions and ends.
+- The answer is `:at` if that makes one index, and `:ambiguous` if it makes more.† It's `:unexplained` just when the list has rows and no chain fits, and `:at(0)` if the list is empty.
+- At an `:at` index, no chain has the item out of order with either neighbor, not even an exact start.
 - `place` ends, and never fails.†
 
 **Sorting**
-- `sorted` never loses or repeats a row.
-
-Stet proves generic code one type at a time. Here that's for rows that are Ints or the demo's players (only Ints for `sorted` and for comparing two calls of `explain`, and only the players for adding a batch), and for the demo's kinds of key and the float keys in proved.stet. To rely on one of these for your own types, claim what you need on a function of yours that calls the package. Stet then has to prove that your keys' functions can't panic. It isn't proved that no call panics.
+- `sorted` never loses or repeats a row. That it puts them in the chain's order, and keeps ties as they were, is only tested.
 
 ## What's only tested
 These are tested by examples, and against a plain model (tests/model.tests) on generated tables of up to 80 rows and six keys of every kind.
