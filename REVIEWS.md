@@ -28,3 +28,42 @@ Each of these follows README.md or NOTES.md, but could hurt a user. The keys are
 3. **A key that's left out of the chains raises no doubt.** With (1,10) (1,20) (1,30) and no key named, (2,15) goes between the first two rows. With (1,10) (1,20) (2,40) (2,30) (3,5), x named and one stray allowed, y has too little evidence to fit, so (1,5) is at 2, after (1,20). Earlier tickets chose both rules.
 4. **A comparator that isn't transitive can give a wrong answer with no warning.** With `SortKey.new` and a plain `<`, the floats 1 5 NaN 2 3 have an exact chain, and 4 is added at the end with no doubt. `SortKey.by` isn't affected.
 5. **The limit on chains doesn't keep a batch cheap.** With 1,000 rows and seven keys that rise together (5,040 chains), adding 10,000 mostly ambiguous rows took 7 s each way, and 890 MB for the two reports.
+
+## 2027-01-09, at bb941d0
+I found no wrong answer and no lost row. I found one new bug: with some ordinary keys, a program that imports the package can't be released. The code hasn't changed since the review above, and I didn't run its two bugs again.
+
+### What I tried
+All of it was through callers in separate projects, made by `stet new DIR tool` and `stet add`.
+- `stet release` of callers with different rows and keys, and a caller's own claims about `add`, which were proved for README.md's books.
+- Rows that are lists of cells, borrowed text and Maps. Keys that are Decimals, Durations, u64s, i128s, F32s, arrays, Boxes, Frozens and text beyond ASCII, with a NaN where one can go. Each answer was right.
+- 300 batches of 33 to 70,000 rows with many ties and missing values, added three in a row to lists with a known order. Each new list was the stable sort by that order, and so were a guess and `sorted`. Reversing the list or the keys gave the chain that it should, and eight tasks that shared an explanation got the answers that they get one at a time.
+- Far more strays and keys than is usual. With 250,000 strays and as many equally good indexes, one `place` took 2 s. 3,000 rows with 3,000 flags were refused in 12 s.
+
+### Bugs
+**1. A program can't be released if it has an ordinary key, such as a row's nth cell, a product or a name in lower case.**
+- Input: this as src/main.stet, and then `stet release`. It has no claim and no `must` line, and README.md suggests a key like `cell(_, 3)`.
+  ```stet
+  import local/howsorted { SortKey, explain }
+
+  fn cell(row: List<Text>, at: Int) -> Str { row[at] }
+
+  fn main() {
+    rows: List<List<Text>> = [["a", "1"], ["b", "0"]]
+    keys = [SortKey.by("name", cell(_, 0))]
+    found = explain(rows, keys)
+    Console.print("{found.add(rows).rows}")
+  }
+  ```
+- Right answer: a release. SPEC.md asks for a package that other programs import, and README.md says that a key has to be proved not to panic only if you claim a rule of your own. A program that sorts by `row[at]`, `price * count` and `unicode.lower` with `sorted_by`, without the package, is released in under a second.
+- What it did: after 37 s, **"The release wasn't built"**, and "8 claims aren't proved", all of them in the package's own files. `stet check` passes, and `stet run` and `stet build` give the right list, so a user may only find out when they ship.
+- With rows of `data Line { name: Text, price: Int, count: Int }`, each of these is refused too:
+  - The key `line.price * line.count`, even if the program only calls `explain`. So is `line.price.checked_mul(line.count) else panic("overflow")`, with `add`.
+  - The key `unicode.lower(line.name)` or `unicode.name_key(line.name)`. Here the message only points to fit.stet, and names nothing in the caller's code but its type of row.
+  - The plain key `line.price`, if the program keeps that product as a `fn(Line) -> Int` in a record of its own, and **never gives it to the package**.
+- These are released: README.md's example, `by_optional` with `row.get(at)` or `checked_mul`, keys that call `lower_ascii`, `to_float` or `Date.parse`, and a lowered name that's kept in the row.
+
+### For the owner to decide
+Each of these follows README.md or NOTES.md, but could hurt a user. The keys are x and y.
+1. **One batch's guess silences the next batch's doubts.** With (1,10) (2,20) (3,30), `add` holds back (4,5). Guess (0,25) into the list first and explain it again, as README.md says to, and y no longer fits. (4,5) then goes last with no doubt, which is wrong if the sender sorts by y.
+2. **The order that new rows arrived in becomes evidence.** With (1,10) (2,5) (3,7), adding (4,1) (4,2) (4,0) leaves them in that order. Adding the first two, explaining again and adding (4,0) puts it before them, with no doubt, by a key that the sender never showed.
+3. **Allowing a stray just in case can move a row, with no doubt either way.** With (1,10) (1,20) (1,30) (1,15) (2,5) (2,8) and x named, (1,12) is added at 4, but at 1 if one stray is allowed. If the list is really by x alone, a key that fits by chance has placed it. An earlier ticket chose this rule.
