@@ -1,4 +1,7 @@
 // Adds many new rows to a list at once, and leaves the old rows as they are.
+//
+// A function that has a `proved require` mustn't be `pub`. Each program that reached it would have
+// to prove it to be released, and with it the package's claims about that program's keys.
 
 import ./adding {
   are_in_order, are_placed, are_positions_of, can_weave, has_slot, have_distinct_rows, is_ahead,
@@ -53,7 +56,7 @@ pub const no_keys = Chain { steps: [] }
 
 // `chains` are those that have a say, and `placements` say where each row would go alone. `order`
 // is the batch's, by the first chain.
-pub fn Survey.of<Row>(
+internal fn Survey.of<Row>(
   chains: [Chain],
   keys: [SortKey<Row>],
   new_rows: [Row],
@@ -118,7 +121,7 @@ fn doubt_of(placed: Placement) -> Doubt? {
 
 // Returns a slot for every new row, in the order that they go in. A row that has a doubt goes where
 // the chain's usual reading puts it.
-pub fn Survey.guess<Row>(
+internal fn Survey.guess<Row>(
   self,
   chain: Chain,
   keys: [SortKey<Row>],
@@ -289,7 +292,7 @@ fn mark_disputes<Row>(
 }
 
 // Puts the slots' rows among the old ones. The slots have to be in the order of their indexes.
-pub fn weave<Row: Copy>(
+internal fn weave<Row: Copy>(
   rows: [Row],
   new_rows: [Row],
   slots: [Slot],
