@@ -17,6 +17,7 @@ None.
 11. Taking the rows with doubts out of a guessed list gives just the list that adding carefully gives.
 12. If I name a first key, I get just the chains that begin with it: each one that I'd get without naming it, with the same evidence and in the same order.
 13. Naming a first key is up to me. If I name none, any key may come first.
+14. If my program claims nothing of its own, it's never refused a release because of the package's claims.
 
 ## Other rules
 - A key has one direction and one end for missing values, across all the runs of ties that it looks inside.

@@ -122,7 +122,7 @@ A million rows with ten keys and one chain take about 0.4 s to explain, and the 
 
 ## What's proved
 These limits apply throughout.
-- Stet proves generic code one type at a time, so **the proofs are for sample types, and not for yours.** The rows are Ints or the demo's players, depending on the rule, and the keys are integers, text and floats. To have a rule proved for your own types, claim it on a function of yours that calls the package. Stet then has to prove that your keys' functions can't panic.
+- Stet proves generic code one type at a time, so **the proofs are for sample types, and not for yours.** The rows are Ints or the demo's players, depending on the rule, and the keys are integers, text and floats. To have a rule proved for your own types, claim it on a function of yours that calls the package. For a rule about keys, or one marked †, Stet then has to prove that your keys' functions can't panic, and nor can any other function of their type that your program stores. A program that claims nothing of its own can be released whatever its keys are.
 - It isn't proved that no call panics, or how long a call takes.
 - A rule marked † needs each comparator to be a consistent order, like `<`.
 
@@ -166,6 +166,6 @@ These are tested by examples, and against a plain model (tests/model.tests) on g
 - The order that `sorted` gives, that it's stable, and that it fails with `Unsettled` just when the order depends on an open choice. Stability is also tested on 6,000 rows.
 - That chains of equal rank are in the order of your keys, and that naming a first key doesn't change their order.
 
-That the order a table was really sorted in is among the chains, once a few rows have been moved, is tested on generated tables whose keys have two or three values. The default for `max_chains` is tested with 10,000 chains and with 10,001. That `explain`, `place`, `sorted` and both ways of adding report a comparator that contradicts itself, and how chains are printed, are tested by examples alone. test/large_batch.sh adds 100,000 rows to a million, and checks the lists and the time. test/first_key.sh does so with the first key named, among a dozen that rise together.
+That the order a table was really sorted in is among the chains, once a few rows have been moved, is tested on generated tables whose keys have two or three values. The default for `max_chains` is tested with 10,000 chains and with 10,001. That `explain`, `place`, `sorted` and both ways of adding report a comparator that contradicts itself, and how chains are printed, are tested by examples alone. test/large_batch.sh adds 100,000 rows to a million, and checks the lists and the time. test/first_key.sh does so with the first key named, among a dozen that rise together. test/release.sh releases programs whose keys may panic, and one that claims a rule for its own rows.
 
 That a chain given to `sorted` names the explanation's keys is checked on every call, and it panics if not. That your own comparator is transitive isn't checked. If it isn't, as with `<` on floats that may be NaN, a list that's out of order can get an exact chain, so give `SortKey.new` an `is_missing` for those.

@@ -74,32 +74,49 @@ spec fn by_value<Value: Ordered>(a: Value?, b: Value?) -> Relation {
 pub spec fn is_consistent<Row>(key: SortKey<Row>) -> Bool {
   every a: Row {
     every b: Row {
-      if not key.is_missing(a) and not key.is_missing(b) and key.before(a, b) {
-        not key.before(b, a)
-          and every c: Row { key.is_missing(c) or key.before(a, c) or key.before(c, b) }
+      if not lacks_value(key, a) and not lacks_value(key, b) and puts_before(key, a, b) {
+        not puts_before(key, b, a) and every c: Row {
+          lacks_value(key, c) or puts_before(key, a, c) or puts_before(key, c, b)
+        }
       }
     }
   }
 }
 
 pub spec fn relation<Row>(key: SortKey<Row>, a: Row, b: Row) -> Relation {
-  if key.is_missing(a) {
-    return if key.is_missing(b) { :tie } else { :missing_first }
+  if lacks_value(key, a) {
+    return if lacks_value(key, b) { :tie } else { :missing_first }
   }
 
-  if key.is_missing(b) { return :missing_last }
-  if key.before(a, b) { :rises } else if key.before(b, a) { :falls } else { :tie }
+  if lacks_value(key, b) { return :missing_last }
+  if puts_before(key, a, b) { :rises } else if puts_before(key, b, a) { :falls } else { :tie }
 }
+
+// Claims only ask a key through these two, which have an answer even if its function panics or
+// never ends. A caller's release may have to prove some of them, whatever its keys are.
+spec fn lacks_value<Row>(key: SortKey<Row>, row: Row) -> Bool {
+  opaque
+  call_is_missing(key, row) returns _ and call_is_missing(key, row)
+}
+
+spec fn puts_before<Row>(key: SortKey<Row>, a: Row, b: Row) -> Bool {
+  opaque
+  call_before(key, a, b) returns _ and call_before(key, a, b)
+}
+
+// A claim can't ask whether a stored function returns, but it can ask that of these.
+fn call_is_missing<Row>(key: SortKey<Row>, row: Row) -> Bool { key.is_missing(row) }
+fn call_before<Row>(key: SortKey<Row>, a: Row, b: Row) -> Bool { key.before(a, b) }
 
 pub fn relate<Row>(key: SortKey<Row>, a: Row, b: Row) -> Relation fails ContradictoryKey {
   claim if succeeds { result == relation(key, a, b) }
   claim if is_consistent(key) { succeeds }
 
-  match (key.is_missing(a), key.is_missing(b)) {
+  match (call_is_missing(key, a), call_is_missing(key, b)) {
     (true, true) => :tie
     (true, false) => :missing_first
     (false, true) => :missing_last
-    (false, false) => match (key.before(a, b), key.before(b, a)) {
+    (false, false) => match (call_before(key, a, b), call_before(key, b, a)) {
       (false, false) => :tie
       (true, false) => :rises
       (false, true) => :falls
@@ -136,5 +153,8 @@ pub proof fn relation_is_an_order<Row>(key: SortKey<Row>, a: Row, b: Row, c: Row
     relation(key, a, c) == if relation(key, a, b) == :tie { relation(key, b, c) } else { :rises }
   }
 
-  prove key.is_missing(a) or key.is_missing(b) or not key.before(a, b) or not key.before(b, a)
+  prove lacks_value(key, a)
+    or lacks_value(key, b)
+    or not puts_before(key, a, b)
+    or not puts_before(key, b, a)
 }

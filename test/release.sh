@@ -146,13 +146,23 @@ fn main() {
 END
 
 # A program can still have a rule proved for its own rows.
-expect_release "Ink Oils Torts" <<'END'
-import local/howsorted { Addition, SortKey, explain }
+expect_release "1: Ink Oils Torts" <<'END'
+import local/howsorted { Addition, ContradictoryKey, SortKey, explain }
 
 data Book { title: Text, year: Int? }
 
 fn title(book: Book) -> Str { book.title }
 fn year(book: Book) -> Int? { book.year }
+
+fn keys() -> List<SortKey<Book>> { [SortKey.by("title", title), SortKey.by_optional("year", year)] }
+
+fn chain_count(books: [Book]) -> Int {
+  // This needs the keys to be consistent.
+  claim never fails ContradictoryKey
+
+  book_keys = keys()
+  explain(books, book_keys).chains.size
+}
 
 fn shelve(books: [Book], batch: [Book]) -> Addition<Book> {
   // Each new book is where the report says that it is.
@@ -164,13 +174,13 @@ fn shelve(books: [Book], batch: [Book]) -> Addition<Book> {
     }
   }
 
-  keys = [SortKey.by("title", title), SortKey.by_optional("year", year)]
-  explain(books, keys).add(batch)
+  book_keys = keys()
+  explain(books, book_keys).add(batch)
 }
 
 fn main() {
   books = [Book { title: "Ink", year: none }, Book { title: "Torts", year: none }]
   added = shelve(books, [Book { title: "Oils", year: 2001 }])
-  Console.print(added.rows.map(book => book.title).join(" "))
+  Console.print("{chain_count(books)}: {added.rows.map(book => book.title).join(" ")}")
 }
 END
