@@ -98,10 +98,51 @@ test "so does one that decides no pair" {
   expect found.place("7,4") == :unexplained
 }
 
-test "an empty list still takes every row, in the order given" {
-  added = explain(rows_of(""), number_keys(), first_key: "x").add(rows_of("2,1 1,2"))
-  expect listed(added) == "2,1 1,2"
-  expect doubts(added) == [none, none]
+test "in an empty list, rows that don't all tie on the named key are disputed" {
+  rows = rows_of("")
+  keys = number_keys()
+  batch = rows_of("2,1 3,1 1,1")
+  found = explain(rows, keys, first_key: "x")
+
+  careful = found.add(batch)
+  expect listed(careful) == ""
+  expect positions(careful) == [none, none, none]
+  expect doubts(careful) == [:disputed(0), :disputed(0), :disputed(0)]
+
+  guessed = found.add_guessing(batch)
+  expect listed(guessed) == "1,1 2,1 3,1"
+  expect positions(guessed) == [1, 2, 0]
+  expect doubts(guessed) == doubts(careful)
+}
+
+test "a guess puts their missing values last, and their ties in the order given" {
+  guessed = explain(rows_of(""), number_keys(), first_key: "x").add_guessing(rows_of("_,1 2,9 2,4"))
+  expect listed(guessed) == "2,9 2,4 _,1"
+  expect positions(guessed) == [2, 0, 1]
+  expect doubts(guessed) == [:disputed(0), :disputed(0), :disputed(0)]
+}
+
+test "if they all tie on it, or no key is named, they're added in the order given" {
+  rows = rows_of("")
+  keys = number_keys()
+  (text, first_key) = each(("2,9 2,4", some("x")), ("_,9 _,4", some("x")), ("2,1 3,1 1,1", none))
+  batch = rows_of(text)
+  found = explain(rows, keys, first_key: first_key)
+  added = if each(true, false) { found.add(batch) } else { found.add_guessing(batch) }
+  expect listed(added) == text
+  expect doubts(added).all(doubt => doubt is none)
+}
+
+test "an empty list still has no chain, and one row's place in it is 0" {
+  rows = rows_of("")
+  keys = number_keys()
+  found = explain(rows, keys, first_key: "x")
+  expect found.chains.is_empty()
+  expect found.place("2,1") == :at(0)
+  expect found.add_guessing(rows_of("2,1"), chain: 0) fails NoSuchChain {
+    position: 0,
+    chain_count: 0,
+  }
 }
 
 test "the named key's direction and end are worked out from the list" {
