@@ -5,7 +5,7 @@ import howsorted { Addition, Doubt, Explanation, SortKey, explain }
 import random
 import ./cases { doubts, positions }
 import ./large { Table, draw_batch, draw_thinned_table }
-import ./model { Allowance, Sample, Term }
+import ./model { Allowance, Sample, SampleTerm, Term }
 import ./tables { explain_by, keys_of, rows_of }
 
 fn expect_the_models_addition(
@@ -14,7 +14,7 @@ fn expect_the_models_addition(
   new_rows: [Text],
   first_key: Size?,
 ) {
-  orders = model.fitting(drawn.rows, drawn.keys.size, drawn.max_strays, first_key)
+  orders = model.rival_orders(drawn.rows, drawn.keys.size, drawn.max_strays, first_key)
   alone = new_rows.map(row => found.place(row))
   indexes: List<Int?> = alone.map(placed => if placed is :at(index) { index } else { none })
   expected: List<Doubt?> = List.filled_by(new_rows.size, row => match alone[row] {
@@ -62,9 +62,20 @@ fn expect_no_new_stray(rows: [Text], found: Explanation<Text>, new_list: [Text])
   }
 }
 
-fn expect_a_sound_guess(rows: [Text], found: Explanation<Text>, new_rows: [Text], chain: Int?) {
+fn expect_a_sound_guess(
+  rows: [Text],
+  found: Explanation<Text>,
+  new_rows: [Text],
+  chain: Int?,
+  first_key: Size?,
+) {
   guessed = found.add_guessing(new_rows, chain)
-  terms = model.followed(found.chains, chain else 0)
+  terms: List<Term> = if rows.is_empty() and first_key is some(key) {
+    [Term { key, is_descending: false, is_missing_last: true }]
+  } else {
+    model.followed(found.chains, chain else 0)
+  }
+
   indexes = new_rows.map(row => model.best_indexes(rows, terms, row).max())
   expect (guessed.rows, positions(guessed)) == model.added(rows, new_rows, indexes, terms)
   expect_every_row(rows, new_rows, guessed)
@@ -85,8 +96,10 @@ fn expect_a_sound_batch(drawn: Table, new_rows: [Text], first_key: Size? = none)
   expect_every_row(drawn.rows, new_rows, careful)
   expect_no_new_stray(drawn.rows, found, careful.rows)
 
-  expect_a_sound_guess(drawn.rows, found, new_rows, none)
-  for chain in 0..found.chains.size { expect_a_sound_guess(drawn.rows, found, new_rows, chain) }
+  expect_a_sound_guess(drawn.rows, found, new_rows, none, first_key)
+  for chain in 0..found.chains.size {
+    expect_a_sound_guess(drawn.rows, found, new_rows, chain, first_key)
+  }
 }
 
 test "a batch is added as in the model, with no row lost and no new stray" (
@@ -110,6 +123,28 @@ test "so is one with each key named as the first" (seed: u64) {
   drawn = draw_thinned_table(edit rng)
   new_rows = draw_batch(edit rng, drawn)
   for key in 0..drawn.keys.size { expect_a_sound_batch(drawn, new_rows, key) }
+}
+
+test "so is one for an empty list, with each key named or none" (seed: u64) {
+  var rng = random.new(seed)
+  drawn = draw_thinned_table(edit rng)
+  new_rows = draw_batch(edit rng, drawn)
+  empty = Table { ..drawn, rows: [] }
+  expect_a_sound_batch(empty, new_rows)
+  for key in 0..drawn.keys.size { expect_a_sound_batch(empty, new_rows, key) }
+}
+
+test "a list that's sorted by the named key, in any way, still is after adding carefully" (
+  sample: Sample,
+  other: Sample,
+  term: SampleTerm,
+) {
+  sorted = sample.rows().sorted_by(row => model.rank(row, [term]))
+  keys = keys_of(model.width)
+  for size in 0..=sorted.size {
+    added = explain_by(sorted[..size], keys, 0, term.key).add(other.rows())
+    expect backward_pairs(added.rows, [term]).is_empty()
+  }
 }
 
 test "the drawn batches often have disputes, and sure rows that share an index" {

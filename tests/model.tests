@@ -97,6 +97,13 @@ pub fn returned(
   Set.of(tolerant + fitting(rows, key_count, 0, first_key)).keys()
 }
 
+// Returns the orders that have a say about a batch. An empty list could be sorted by the named key
+// in any way.
+pub fn rival_orders(rows: [Text], key_count: Size, max_strays: Int, first_key: Size?) -> List<List<Term>> {
+  if rows.is_empty() and first_key is some(key) { return terms_for(key).map(term => [term]) }
+  fitting(rows, key_count, max_strays, first_key)
+}
+
 // Whether the chain is an exact one that another of `chains` continues.
 pub fn is_continued(chain: Chain, chains: [Chain]) -> Bool {
   chain.steps.all(step => step.strays.is_empty())
