@@ -49,14 +49,14 @@ demo/main.stet is a longer program, which shows the evidence, a batch that's add
 - `:ambiguous(candidates)`, if the row has several possible indexes. They're what `place` gives for it alone (see One new row).
 - `:disputed(index)`, if it and another new row both belong at that index of the old list, and the evidence doesn't settle which goes first. Either the chains with a say disagree, or it depends on a direction or an end that one leaves open. A chain that ties the two puts them in the order given. Both rows are disputed.
 
-`add` is careful: **it holds back each row that has a doubt,** so look at the report. Every other row goes at the index that it gets alone, and those that share one go in the order that the chains agree on. All of the evidence is the old list's, and new rows add none. An empty list takes them all in the order given, with no doubts.
+`add` is careful: **it holds back each row that has a doubt,** so look at the report. Every other row goes at the index that it gets alone, and those that share one go in the order that the chains agree on. All of the evidence is the old list's, and new rows add none. An empty list takes them all in the order given, with no doubts, unless you name a first key (see below).
 
 ### Guessing
 `found.add_guessing(new_rows, chain = none)` holds nothing back. **A guess may be wrong.** It reports the same doubts as `add`, so check the rows that have one.
 - It follows one chain: the first, or the one at position `chain`. Naming an exact start means the first chain that continues it.
 - An open direction is taken as ascending, and an open end as missing last. Of several equally good indexes, the last is taken.
 - Rows that share an index go in that chain's order, and its ties in the order given.
-- If no chain fits, the rows go at the end, in the order given.
+- If no chain fits, the rows go at the end, in the order given. The exception is an empty list with a first key named.
 - Naming a position that has no chain fails with `NoSuchChain`, even with no new rows.
 
 ## Keys
@@ -102,6 +102,7 @@ found = explain(books, keys, first_key: "shelf")
 - You get just the chains that begin with that key, with the evidence and in the order that they have if you name none. Its direction and its end for missing values still come from the list, and its strays count toward `max_strays`.
 - If it goes backward too often, or decides no pair because every row ties on it, there are no chains, even if another key would fit. That isn't an error.
 - Placing, adding and guessing use only those chains, and positions count among them. Only they count toward `max_chains`, and the others aren't searched for.
+- An empty list has no chains, and shows no direction and no end for the key. So if any two new rows don't tie on it, every new row is `:disputed(0)`, and `add` holds them all back. A guess puts them in the key's ascending order, with missing values last and ties in the order given. If they all tie, they're added in the order given, with no doubts. One row's place is still 0.
 - A name that no key has, spelled exactly, fails with `NoSuchKey`, which gives the `name`, whatever the rows are. Only `DuplicateKey` comes before it.
 
 ## One new row
@@ -161,6 +162,7 @@ These limits apply throughout.
 ## What's only tested
 These are tested by examples, and against a plain model (tests/model.tests) on generated tables of up to 80 rows and six keys of every kind.
 - Which rows of a batch are disputed, and that `add` puts each other row at the index that it gets alone, with ties in the order given.
+- That a list which is sorted by the first key that you named, even an empty one, still is after `add`.
 - Which chain a guess follows, and where it puts the rows that have a doubt.
 - That adding a batch doesn't fail if the comparators are consistent.
 - The order that `sorted` gives, that it's stable, and that it fails with `Unsettled` just when the order depends on an open choice. Stability is also tested on 6,000 rows.

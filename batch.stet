@@ -51,9 +51,6 @@ pub type Survey {
   claim have_distinct_rows(@slots) and every slot in @slots { slot.row < @doubts.size }
   claim every row in 0..@doubts.size { has_slot(@slots, row) == (@doubts[row] is none) }
 
-// Stands in when no chain fits. It ties all rows, so new ones go at the end, in the order given.
-pub const no_keys = Chain { steps: [] }
-
 // `chains` are those that have a say, and `placements` say where each row would go alone. `order`
 // is the batch's, by the first chain.
 internal fn Survey.of<Row>(

@@ -6,7 +6,7 @@ import ./adding {
   are_in_order, are_only_places, doubted_positions, is_doubt_for, keeps_every_row, makes_no_stray,
   without,
 }
-import ./batch { Survey, no_keys, order_by, weave }
+import ./batch { Survey, order_by, weave }
 import ./belonging { can_search, is_only_place, might_put, suits_neighbors }
 import ./chain as chains { has_a_say, is_before, is_exact_start, mark_exact_starts }
 import ./fit { fit_explains_rows }
@@ -52,6 +52,8 @@ pub type Explanation<Row> {
   pub readonly chains: List<Chain>,
   // For each chain, whether it's an exact one that another continues.
   is_continued: List<Bool>,
+  // The position in `keys` of the one that was named as the first.
+  first_key: Size?,
 } where is_continued.size == chains.size
   claim every at in 0..@chains.size { @is_continued[at] == not has_a_say(@chains[at], @chains) }
   claim every chain in @chains { explains(chain.steps, @keys, @rows) }
@@ -168,7 +170,8 @@ pub fn explain<Row>(
   }
 
   is_continued = mark_exact_starts(found)
-  Explanation { rows, keys, chains: found, is_continued }
+  named = keys.find_where(key => first_key == key.name)
+  Explanation { rows, keys, chains: found, is_continued, first_key: named }
 }
 
 spec fn have_distinct_names<Row>(keys: [SortKey<Row>]) -> Bool {
@@ -339,7 +342,7 @@ pub fn Explanation.add_guessing<Row: Copy>(
 
 // An exact start has no say, so it stands for the first chain that continues it.
 fn Explanation.chain_to_follow(self, named: Int?) -> Chain fails NoSuchChain {
-  if named is none and @chains.is_empty() { return no_keys }
+  if named is none and @chains.is_empty() { return @stand_in() }
 
   position = named else 0
   chain = @chains.get(position) else fail NoSuchChain { position, chain_count: @chains.size }
@@ -347,6 +350,19 @@ fn Explanation.chain_to_follow(self, named: Int?) -> Chain fails NoSuchChain {
 
   @chains.first_where(longer => longer != chain and longer.steps.starts_with(chain.steps))
     else panic("an exact start is continued")
+}
+
+// Orders a batch when there are no chains. An empty list is sorted by the named key, though it
+// shows no direction and no end. Otherwise all rows tie, so new ones go at the end, in the order
+// given.
+fn Explanation.stand_in(self) -> Chain {
+  if @rows.is_empty() and @first_key is some(key) {
+    name = @keys[key].name
+    step = Step { key, name, direction: none, missing: none, decided: 0, strays: [], ties: 0 }
+    return Chain { steps: [step] }
+  }
+
+  Chain { steps: [] }
 }
 
 fn Explanation.survey(self, new_rows: [Row]) -> Survey fails ContradictoryKey {
@@ -372,7 +388,9 @@ fn Explanation.survey(self, new_rows: [Row]) -> Survey fails ContradictoryKey {
     if not @is_continued[at] { with_a_say.push(chain) }
   }
 
-  order = order_by(@chains.first() else no_keys, @keys, new_rows)
+  if @chains.is_empty() { with_a_say.push(@stand_in()) }
+
+  order = order_by(@chains.first() else @stand_in(), @keys, new_rows)
   var placements = List.filled(new_rows.size, Placement.unexplained)
   for done, row in order {
     invariant placements.size == new_rows.size and every at in 0..done {

@@ -99,7 +99,12 @@ pub fn returned(
 
 // Returns the orders that have a say about a batch. An empty list could be sorted by the named key
 // in any way.
-pub fn rival_orders(rows: [Text], key_count: Size, max_strays: Int, first_key: Size?) -> List<List<Term>> {
+pub fn rival_orders(
+  rows: [Text],
+  key_count: Size,
+  max_strays: Int,
+  first_key: Size?,
+) -> List<List<Term>> {
   if rows.is_empty() and first_key is some(key) { return terms_for(key).map(term => [term]) }
   fitting(rows, key_count, max_strays, first_key)
 }
