@@ -59,6 +59,13 @@ demo/main.stet is a longer program, which shows the evidence, a batch that's add
 - If no chain fits, the rows go at the end, in the order given. The exception is an empty list with a first key named.
 - Naming a position that has no chain fails with `NoSuchChain`, even with no new rows.
 
+### Adding more later
+**Keep the list as it arrived, and add all of your new rows so far to it as one batch,** with the same `Explanation`.
+
+Don't explain a list that you've added to. It can't show which rows were yours, so they count as evidence, and that can silence real doubts.
+- A guess can rule out the real chain. In (1,10) (2,20) (3,30), the row (4,5) is ambiguous. Guess (0,25) in and explain again, and only the first key fits, so (4,5) goes last with no doubt. As one batch, both rows are ambiguous.
+- Even after `add`, or after inserting rows by `place`, the order that tied rows were given in can look like another key's.
+
 ## Keys
 | Call | Makes a key from |
 |-|-|
@@ -112,8 +119,6 @@ found = explain(books, keys, first_key: "shelf")
 - `:unexplained`, if no chain fits.
 
 Every chain has a say except an exact start, which offers no index and is named by no candidate. A longer chain only chooses among the rows that its exact start ties the item with, so the two don't disagree.
-
-An `Explanation` is about the list as it was, so call `explain` again after you add rows.
 
 ## Sorting
 `found.sorted(chain, rows)` is a stable sort of any rows by one chain. Unlike `add`, it moves strays, and doesn't say where other chains disagree. It fails with `Unsettled` if it needs a `direction` or a `missing` that's none. To choose one yourself, set it in a copy of the chain.

@@ -1,6 +1,6 @@
 // Adding a batch by a guess.
 
-import howsorted { Addition, ContradictoryKey, NoSuchChain, SortKey, explain }
+import howsorted { Addition, Candidate, ContradictoryKey, NoSuchChain, SortKey, explain }
 import ./cases { between, doubts, listed, number_keys, positions }
 import ./tables { described, is_at_most, keys_of, rows_of }
 
@@ -32,6 +32,19 @@ test "or the one that's named" {
   added = guess(rivals_batch, rivals, chain: 1)
   expect listed(added) == "0,5 1,10 2,20 0,25 3,30 5,50 4,60 6,70"
   expect positions(added) == [5, 3, 6, 7, 0]
+}
+
+test "in one batch, a guess doesn't silence another row's doubt" {
+  added = guess("0,25 4,5", rivals)
+  expect listed(added) == "0,25 1,10 2,20 3,30 4,5"
+  expect doubts(added) == [
+    :ambiguous([Candidate { index: 0, chains: [0] }, Candidate { index: 2, chains: [1] }]),
+    :ambiguous([Candidate { index: 0, chains: [1] }, Candidate { index: 3, chains: [0] }]),
+  ]
+}
+
+test "it does once the guessed list is explained again, as the README warns" {
+  expect doubts(guess("4,5", listed(guess("0,25", rivals)))) == [none]
 }
 
 test "naming a position that has no chain fails, even with no new rows" {
