@@ -14,6 +14,21 @@ fn rare_flag(row: Int, flag: Int) -> Int {
   if row % 500_000 == 100_007 + 10_000 * flag { 1 } else { 0 }
 }
 
+// A value below `count` that has nothing to do with the row's number, or with another column's.
+fn scrambled(row: Int, column: Int, count: Int) -> Int {
+  var bits = u64(row * 64 + column)
+  for _ in 0..2 {
+    bits = bits *% 0x9e37_79b9_7f4a_7c15
+    bits ^= bits >> 32
+  }
+
+  Int(bits >> 1) % count
+}
+
+fn unrelated_keys(count: Size) -> List<SortKey<Int>> {
+  List.filled_by(count, at => SortKey.by("unrelated {at}", scrambled(_, at, 5)))
+}
+
 fn order_keys() -> List<SortKey<Int>> {
   List.filled_by(10, at => SortKey.by("after {at}", is_after(_, 80 * at)))
     + [SortKey.by("day", period(_, 1000)), SortKey.by("number", number)]
@@ -55,4 +70,18 @@ fn main() {
   check(staff.size == 6331, "there are 6,331 chains")
   check("{staff[0]}" == "department ascending, then number ascending", "the plainest is first")
   check(chains_in_time("keys that rise together", order_keys()) is none, "it's refused")
+
+  // Each of these has many chains for another reason: its keys can come in any order, or any of
+  // them can be left out, or any few can use up the strays. Real tables have other columns too.
+  lengths = [2, 3, 5, 7, 11, 13, 17, 19]
+  totals = lengths.map(length => SortKey.by("total {length}", period(_, length)))
+  periods = List.filled_by(13, at => SortKey.by("period {at}", period(_, 2 << at)))
+  for others in [unrelated_keys(0), unrelated_keys(5)] {
+    Console.print("With {others.size} unrelated keys:")
+    _ = chains_in_time("  thirty rare flags", staff_keys(30) + others, 4, "department")
+    _ = chains_in_time("  nested periods", copy periods + others)
+    _ = chains_in_time("  running totals", copy totals + others)
+  }
+
+  _ = chains_in_time("a wide table of orders", order_keys() + unrelated_keys(10))
 }
