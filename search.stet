@@ -5,6 +5,7 @@ import ./fit {
   are_columns_of, backward_pairs, fits, has_true_evidence, is_column_of, is_supported, pairs_with,
   tied_pairs, votes_add_up,
 }
+import ./groups { Grouped, group_pairs }
 import ./order { are_consistent, has_no_strays }
 import ./sort_key { ContradictoryKey, Relation, SortKey, is_consistent, relate }
 
@@ -20,20 +21,6 @@ fn Column.of<Row>(key: SortKey<Row>, rows: [Row]) -> Column fails ContradictoryK
     name: key.name,
     relations: List.filled_by(pair_count, pair => relate(key, rows[pair], rows[pair + 1])),
   }
-}
-
-fn Column.ties_among(self, pairs: [Size]) -> List<Size> {
-  proved require every pair in pairs { pair < @relations.size }
-  claim result == pairs_with(self, pairs, :tie)
-
-  pairs.filter(pair => @relations[pair] == :tie)
-}
-
-fn Column.strays_among(self, pairs: [Size], direction: Direction?, missing: End?) -> List<Size> {
-  proved require every pair in pairs { pair < @relations.size }
-  claim result == backward_pairs(self, pairs, direction, missing)
-
-  pairs.filter(pair => judge(@relations[pair], direction, missing) == :after)
 }
 
 // More chains fit than the caller allowed. None are returned, since those that were left out might
@@ -99,7 +86,8 @@ pub fn Search.find_chains(self) -> List<Chain> fails TooManyChains {
   }
 
   var chains = List<Chain>()
-  @explore([], List.filled_by(@pair_count, pair => Size(pair)), edit chains)
+  all_groups = group_pairs(@columns, @pair_count)
+  @explore([], Grouped.of(all_groups, @pair_count), edit chains)
   sort_best_first(edit chains)
   chains
 }
@@ -182,9 +170,10 @@ pub spec fn begins_with(steps: [Step], first_key: Str?) -> Bool {
 
 // Adds each chain that begins with `steps`, which leave the pairs in `tied` undecided. A key that's
 // already in `steps` ties all of those, so it can't be chosen twice.
-fn Search.explore(self, steps: [Step], tied: [Size], edit chains: List<Chain>) fails TooManyChains {
-  proved require @allows(steps) and tied == tied_pairs(steps, @columns, @pair_count)
-  proved require every pair in tied { pair < @pair_count }
+fn Search.explore(self, steps: [Step], tied: Grouped, edit chains: List<Chain>)
+    fails TooManyChains {
+  proved require @allows(steps) and tied.pairs == tied_pairs(steps, @columns, @pair_count)
+  proved require every column in @columns { tied.suits(column) }
   proved require every chain in chains { @is_answer(chain.steps) }
   proved require if @max_chains is some(limit) { chains.size <= limit }
   proved require @are_followed_up(chains)
@@ -218,7 +207,7 @@ fn Search.explore(self, steps: [Step], tied: [Size], edit chains: List<Chain>) f
   }
 
   claim terminates
-  decreases tied.size
+  decreases tied_pairs(steps, @columns, @pair_count).size
 
   stray_count = steps.sum(step => step.strays.size)
   spare_strays = @max_strays - stray_count
@@ -326,7 +315,7 @@ fn Search.explore(self, steps: [Step], tied: [Size], edit chains: List<Chain>) f
 
       // A step with strays may fit by chance, so it doesn't take the place of an exact chain.
       if stray_count > 0 or step.strays.is_empty() { is_answer = false }
-      still_tied = column.ties_among(tied)
+      still_tied = tied.ties(column)
 
       // allow(deep-input): Each level uses up one of the caller's keys.
       @explore(steps + [step], still_tied, edit chains)
@@ -429,23 +418,29 @@ proof fn start_is_allowed(search: Search, steps: [Step], count: Int) {
 
 // Returns the ways that a key can come next. There's more than one only if the pairs show both
 // directions or both ends, and there are enough spare strays for either.
-fn fitting_steps(key: Size, column: Column, tied: [Size], spare_strays: Size) -> List<Step> {
-  proved require every pair in tied { pair < column.relations.size }
+fn fitting_steps(key: Size, column: Column, tied: Grouped, spare_strays: Size) -> List<Step> {
+  proved require tied.suits(column)
   claim every step: Step {
-    result.has(step) == is_sound(step, key, column, tied, spare_strays)
+    result.has(step) == is_sound(step, key, column, tied.pairs, spare_strays)
   }
 
   claim result.all_distinct(step => step)
 
-  by_value = count_votes(column, tied, :rises, :falls)
-  by_missing = count_votes(column, tied, :missing_first, :missing_last)
-  ties = tied.size - by_value.total() - by_missing.total()
+  [ties, rises, falls, firsts, lasts] = tied.counts(column)
+  prove ties == pairs_with(column, tied.pairs, :tie).size
+  prove rises == pairs_with(column, tied.pairs, :rises).size
+  prove falls == pairs_with(column, tied.pairs, :falls).size
+  prove firsts == pairs_with(column, tied.pairs, :missing_first).size
+  prove lasts == pairs_with(column, tied.pairs, :missing_last).size
+  by_value = Votes { one: rises, other: falls }
+  by_missing = Votes { one: firsts, other: lasts }
+  pair_count = ties + by_value.total() + by_missing.total()
   directions = by_value.choices(Direction.ascending, Direction.descending)
   ends = by_missing.choices(End.first, End.last)
 
   var steps = List<Step>()
   for directions_done, direction in directions {
-    invariant every step in steps { is_sound(step, key, column, tied, spare_strays) }
+    invariant every step in steps { is_sound(step, key, column, tied.pairs, spare_strays) }
 
     for ends_done, missing in ends {
       invariant steps.all_distinct(step => step)
@@ -455,22 +450,22 @@ fn fitting_steps(key: Size, column: Column, tied: [Size], spare_strays: Size) ->
       }
 
       invariant every wanted: Step {
-        if is_sound(wanted, key, column, tied, spare_strays)
+        if is_sound(wanted, key, column, tied.pairs, spare_strays)
             and (directions[..directions_done].has(wanted.direction)
               or (wanted.direction == direction and ends[..ends_done].has(wanted.missing))) {
           steps.has(wanted)
         }
       }
 
-      proof votes_add_up(column, tied, direction, missing)
+      proof votes_add_up(column, tied.pairs, direction, missing)
       decided = by_value.support(direction == :ascending) + by_missing.support(missing == :first)
-      stray_count = tied.size - ties - decided
+      stray_count = pair_count - ties - decided
       if decided == 0 or stray_count > spare_strays { continue }
 
       // Strays have to be the exception, or any key would fit the last few ties.
-      if 2 * stray_count >= tied.size { continue }
+      if 2 * stray_count >= pair_count { continue }
 
-      strays = column.strays_among(tied, direction, missing)
+      strays = tied.strays(column, direction, missing)
       steps.push(Step { key, name: column.name, direction, missing, decided, strays, ties })
     }
   }
@@ -487,17 +482,6 @@ spec fn is_sound(step: Step, key: Int, column: Column, tied: [Int], spare_strays
 
 // How many pairs support each of two opposite choices.
 type Votes { one: Size, other: Size }
-
-fn count_votes(column: Column, pairs: [Size], one: Relation, other: Relation) -> Votes {
-  proved require every pair in pairs { pair < column.relations.size }
-  claim result.one == pairs_with(column, pairs, one).size
-  claim result.other == pairs_with(column, pairs, other).size
-
-  Votes {
-    one: pairs.count(pair => column.relations[pair] == one),
-    other: pairs.count(pair => column.relations[pair] == other),
-  }
-}
 
 fn Votes.total(self) -> Int { @one + @other }
 

@@ -5,33 +5,38 @@ import howsorted { Chain, SortKey, TooManyChains, explain }
 const row_count = 1_000_000
 const time_limit = 10s
 
+// With these bounds, no key can panic.
+type Count = Int where it > 0
+type Column = Int where 0 <= it < 64
+
 // Each row is just its number, from which the keys work out their values.
 fn number(row: Int) -> Int { row }
-fn period(row: Int, length: Int) -> Int { row / length }
-fn is_after(row: Int, day: Int) -> Bool { row / 1000 > day }
+fn period(row: Int, length: Count) -> Int { row / length }
+fn day(row: Int) -> Int? { row / 1000 }
+fn is_after(row: Int, milestone: Int) -> Bool { row / 1000 > milestone }
 
-fn rare_flag(row: Int, flag: Int) -> Int {
+fn rare_flag(row: Int, flag: Column) -> Int {
   if row % 500_000 == 100_007 + 10_000 * flag { 1 } else { 0 }
 }
 
-// A value below `count` that has nothing to do with the row's number, or with another column's.
-fn scrambled(row: Int, column: Int, count: Int) -> Int {
-  var bits = u64(row * 64 + column)
+// One of five values, which has nothing to do with the row's number, or with another column's.
+fn scrambled(row: Int, column: Column) -> Int {
+  var bits = u64.wrap(row) *% 64 +% u64(column)
   for _ in 0..2 {
     bits = bits *% 0x9e37_79b9_7f4a_7c15
     bits ^= bits >> 32
   }
 
-  Int(bits >> 1) % count
+  Int(bits % 5)
 }
 
 fn unrelated_keys(count: Size) -> List<SortKey<Int>> {
-  List.filled_by(count, at => SortKey.by("unrelated {at}", scrambled(_, at, 5)))
+  List.filled_by(count, at => SortKey.by("unrelated {at}", scrambled(_, at)))
 }
 
 fn order_keys() -> List<SortKey<Int>> {
   List.filled_by(10, at => SortKey.by("after {at}", is_after(_, 80 * at)))
-    + [SortKey.by("day", period(_, 1000)), SortKey.by("number", number)]
+    + [SortKey.by_optional("day", day), SortKey.by("number", number)]
 }
 
 fn staff_keys(flag_count: Size) -> List<SortKey<Int>> {
