@@ -124,7 +124,11 @@ Every chain has a say except an exact start, which offers no index and is named 
 `found.sorted(chain, rows)` is a stable sort of any rows by one chain. Unlike `add`, it moves strays, and doesn't say where other chains disagree. It fails with `Unsettled` if it needs a `direction` or a `missing` that's none. To choose one yourself, set it in a copy of the chain.
 
 ## Speed
-A million rows with ten keys and one chain take about 0.4 s to explain, and the time grows with the number of chains. `place` makes a binary search for each chain, and one more for each of its strays. Adding 100,000 rows to a million, with three chains and 15 strays, takes about 0.5 s either way, even if they all go at one index. It takes up to 2 s if the list is 16 sorted runs that all overlap.
+A million rows with ten keys and one chain take about 0.4 s to explain. With thousands of chains, or too many, they usually take a second or less.
+
+**A wide table with many chains can still be slow.** If ten or more keys have nothing to do with the order, almost every pair of neighbors is different, and they're all read again for each set of keys that starts a chain. A million orders with twelve keys that rise together are refused in 0.1 s, in 1 s with ten unrelated keys as well, and in 20 s with twenty. Thirteen nested periods, such as year, quarter and month, make 4,096 different sets, which take two minutes with ten unrelated keys. Leave out the keys that the list can't be sorted by.
+
+`place` makes a binary search for each chain, and one more for each of its strays. Adding 100,000 rows to a million, with three chains and 15 strays, takes about 0.5 s either way, even if they all go at one index. It takes up to 2 s if the list is 16 sorted runs that all overlap.
 
 ## What's proved
 These limits apply throughout.
@@ -173,6 +177,6 @@ These are tested by examples, and against a plain model (tests/model.tests) on g
 - The order that `sorted` gives, that it's stable, and that it fails with `Unsettled` just when the order depends on an open choice. Stability is also tested on 6,000 rows.
 - That chains of equal rank are in the order of your keys, and that naming a first key doesn't change their order.
 
-That the order a table was really sorted in is among the chains, once a few rows have been moved, is tested on generated tables whose keys have two or three values. The default for `max_chains` is tested with 10,000 chains and with 10,001. That `explain`, `place`, `sorted` and both ways of adding report a comparator that contradicts itself, and how chains are printed, are tested by examples alone. test/large_batch.sh adds 100,000 rows to a million, and checks the lists and the time. test/first_key.sh does so with the first key named, among a dozen that rise together. test/release.sh releases programs whose keys may panic, and one that claims a rule for its own rows.
+That the order a table was really sorted in is among the chains, once a few rows have been moved, is tested on generated tables whose keys have two or three values. The default for `max_chains` is tested with 10,000 chains and with 10,001. That `explain`, `place`, `sorted` and both ways of adding report a comparator that contradicts itself, and how chains are printed, are tested by examples alone. test/large_batch.sh adds 100,000 rows to a million, and checks the lists and the time. test/first_key.sh does so with the first key named, among a dozen that rise together. test/many_chains.sh times tables of a million rows that have thousands of chains. test/release.sh releases programs whose keys may panic, and one that claims a rule for its own rows.
 
 That a chain given to `sorted` names the explanation's keys is checked on every call, and it panics if not. That your own comparator is transitive isn't checked. If it isn't, as with `<` on floats that may be NaN, a list that's out of order can get an exact chain, so give `SortKey.new` an `is_missing` for those.

@@ -35,6 +35,50 @@ pub spec fn tied_pairs(steps: [Step], columns: [Column], pair_count: Int) -> [In
   pairs_with(columns[last.key], tied_pairs(steps[..steps.size - 1], columns, pair_count), :tie)
 }
 
+pub spec fn pairs_tied_by(keys: [Size], columns: [Column], pair_count: Int) -> [Int] {
+  range_list(0, pair_count).filter(pair => every key in keys { ties_pair(key, columns, pair) })
+}
+
+spec fn ties_pair(key: Size, columns: [Column], pair: Int) -> Bool {
+  key < columns.size and columns[key].relations.get(pair) == :tie
+}
+
+// Which pairs are left tied depends on which keys the steps have, and not on their order.
+pub proof fn key_order_is_ignored(
+  steps: [Step],
+  keys: [Size],
+  columns: [Column],
+  pair_count: Size,
+) {
+  require is_permutation(keys, steps.map(step => step.key))
+  claim pairs_tied_by(keys, columns, pair_count) == tied_pairs(steps, columns, pair_count)
+
+  every_step_ties_them(steps, columns, pair_count)
+  prove every pair: Int {
+    pairs_tied_by(keys, columns, pair_count).has(pair)
+      == tied_pairs(steps, columns, pair_count).has(pair)
+  }
+
+  same_members_sorted(
+    pairs_tied_by(keys, columns, pair_count),
+    tied_pairs(steps, columns, pair_count),
+    (a, b) => a < b,
+  )
+}
+
+proof fn every_step_ties_them(steps: [Step], columns: [Column], pair_count: Size) {
+  spec tied = tied_pairs(steps, columns, pair_count)
+  claim tied.strictly_sorted((a, b) => a < b)
+  claim every pair in tied { 0 <= pair < pair_count }
+  claim every pair in 0..pair_count {
+    tied.has(pair) == every step in steps { ties_pair(step.key, columns, pair) }
+  }
+
+  if steps.size > 0 {
+    every_step_ties_them(steps[..steps.size - 1], columns, pair_count)
+  }
+}
+
 // The step decides at least one of the pairs, and each of the others is a tie or a listed stray.
 pub spec fn has_true_evidence(step: Step, column: Column, pairs: [Int]) -> Bool {
   step.name == column.name

@@ -86,20 +86,17 @@ internal fn Grouped.of(groups: Groups, pair_count: Size) -> Grouped {
   }
 }
 
-// Returns those of the pairs that the column ties.
-internal fn Grouped.ties(self, column: Column) -> Grouped {
-  from self
+// Keeps just the pairs that the column ties.
+internal fn Grouped.keep_ties(edit self, column: Column) {
   proved require @suits(column)
-  claim result.pairs == pairs_with(column, @pairs, :tie)
+  claim @pairs == pairs_with(column, (old self).pairs, :tie)
   claim every other: Column {
-    if @suits(other) { result.suits(other) }
+    if (old self).suits(other) { @suits(other) }
   }
 
   proof first_pairs_stand_for_all(self, column, relation => relation == :tie)
-  Grouped {
-    groups: @groups.filter(group => column.relations[group[0]] == :tie),
-    pairs: proof_only(pairs_with(column, @pairs, :tie)),
-  }
+  @groups.retain(group => column.relations[group[0]] == :tie)
+  @pairs = proof_only(pairs_with(column, @pairs, :tie))
 }
 
 internal fn Grouped.strays(

@@ -2,8 +2,8 @@
 
 import ./chain { Chain, Direction, End, Step, has_a_say, is_exact_start, judge }
 import ./fit {
-  are_columns_of, backward_pairs, fits, has_true_evidence, is_column_of, is_supported, pairs_with,
-  tied_pairs, votes_add_up,
+  are_columns_of, backward_pairs, fits, has_true_evidence, is_column_of, is_supported,
+  pairs_tied_by, pairs_with, tied_pairs, votes_add_up,
 }
 import ./groups { Grouped, group_pairs }
 import ./order { are_consistent, has_no_strays }
@@ -87,7 +87,9 @@ pub fn Search.find_chains(self) -> List<Chain> fails TooManyChains {
 
   var chains = List<Chain>()
   all_groups = group_pairs(@columns, @pair_count)
-  @explore([], Grouped.of(all_groups, @pair_count), edit chains)
+  ties = Ties { step_count: 0, grouped: Grouped.of(all_groups, @pair_count) }
+  var known = KnownSteps()
+  @explore([], ties, edit known, edit chains)
   sort_best_first(edit chains)
   chains
 }
@@ -168,17 +170,106 @@ pub spec fn begins_with(steps: [Step], first_key: Str?) -> Bool {
   if first_key is some(name) and steps.size > 0 { steps[0].name == name } else { true }
 }
 
-// Adds each chain that begins with `steps`, which leave the pairs in `tied` undecided. A key that's
-// already in `steps` ties all of those, so it can't be chosen twice.
-fn Search.explore(self, steps: [Step], tied: Grouped, edit chains: List<Chain>)
-    fails TooManyChains {
-  proved require @allows(steps) and tied.pairs == tied_pairs(steps, @columns, @pair_count)
+// All that a chain's next step depends on. The order of its keys so far doesn't matter, so the n!
+// chains of keys that rise together only go through 2^n stages.
+data Stage { keys: List<Size>, spare_strays: Size }
+
+// The steps that can come next, at each stage that the search has been to.
+type KnownSteps = Map<Stage, List<Step>>
+
+spec fn Search.are_right(self, known: KnownSteps) -> Bool {
+  every stage, next_steps in known { @are_next_steps(next_steps, stage) }
+}
+
+spec fn Search.are_next_steps(self, next_steps: [Step], stage: Stage) -> Bool {
+  opaque
+  next_steps.all_distinct(step => step)
+    and every next: Step { next_steps.has(next) == @can_follow(stage, next) }
+}
+
+spec fn Search.can_follow(self, stage: Stage, next: Step) -> Bool {
+  tied = pairs_tied_by(stage.keys, @columns, @pair_count)
+  next.key < @columns.size
+    and is_sound(next, next.key, @columns[next.key], tied, stage.spare_strays)
+    and (stage.keys.size > 0 or begins_with([next], @first_key))
+}
+
+fn Search.stage_after(self, steps: [Step]) -> Stage {
+  proved require @allows(steps)
+  claim pairs_tied_by(result.keys, @columns, @pair_count)
+    == tied_pairs(steps, @columns, @pair_count)
+  claim every next: Step { @can_follow(result, next) == @allows(steps + [next]) }
+
+  stage = Stage {
+    keys: steps.map(step => step.key).sorted(),
+    spare_strays: @max_strays - steps.sum(step => step.strays.size),
+  }
+
+  proof fit.key_order_is_ignored(steps, stage.keys, @columns, @pair_count)
+  prove every next: Step { @can_follow(stage, next) == @allows(steps + [next]) } by {
+    one_more_step(self, steps, next)
+  }
+
+  stage
+}
+
+// The pairs that the first few of a chain's steps leave tied.
+data Ties { step_count: Size, grouped: Grouped }
+
+spec fn Search.are_ties_of(self, ties: Ties, steps: [Step]) -> Bool {
+  ties.step_count <= steps.size
+    and ties.grouped.pairs == tied_pairs(steps[..ties.step_count], @columns, @pair_count)
+    and every column in @columns { ties.grouped.suits(column) }
+}
+
+// Returns the pairs that all of the steps leave tied.
+fn Search.narrow(self, ties: Ties, steps: [Step]) -> Ties {
+  from ties
+  proved require @allows(steps) and @are_ties_of(ties, steps)
+  claim @are_ties_of(result, steps) and result.step_count == steps.size
+
+  var grouped = copy ties.grouped
+  for at in ties.step_count..steps.size {
+    invariant grouped.pairs == tied_pairs(steps[..at], @columns, @pair_count)
+    invariant every column in @columns { grouped.suits(column) }
+
+    proof start_is_allowed(self, steps, at + 1)
+    grouped.keep_ties(@columns[steps[at].key])
+  }
+
+  Ties { step_count: steps.size, grouped }
+}
+
+// A key that's already in the chain ties all of `tied`, so it can't be chosen twice.
+fn Search.next_steps(self, stage: Stage, tied: Grouped) -> List<Step> {
+  proved require tied.pairs == pairs_tied_by(stage.keys, @columns, @pair_count)
   proved require every column in @columns { tied.suits(column) }
+  claim @are_next_steps(result, stage)
+
+  var steps = List<Step>()
+  for key, column in @columns {
+    invariant steps.all_distinct(step => step)
+    invariant every next: Step {
+      steps.has(next) == (next.key < key and @can_follow(stage, next))
+    }
+
+    if stage.keys.is_empty() and @first_key is some(name) and column.name != name { continue }
+    steps.append(fitting_steps(key, column, tied, stage.spare_strays))
+  }
+
+  steps
+}
+
+// Adds each chain that begins with `steps`.
+fn Search.explore(self, steps: [Step], ties: Ties, edit known: KnownSteps, edit chains: List<Chain>)
+    fails TooManyChains {
+  proved require @allows(steps) and @are_ties_of(ties, steps) and @are_right(known)
   proved require every chain in chains { @is_answer(chain.steps) }
   proved require if @max_chains is some(limit) { chains.size <= limit }
   proved require @are_followed_up(chains)
   proved require has_no_repeats(chains)
   proved require every chain in chains { not steps.is_prefix_of(chain.steps) }
+  claim @are_right(known)
   claim has_no_repeats(chains)
   claim every chain in chains { (old chains).has(chain) or steps.is_prefix_of(chain.steps) }
   claim if fails TooManyChains(refusal) {
@@ -209,132 +300,59 @@ fn Search.explore(self, steps: [Step], tied: Grouped, edit chains: List<Chain>)
   claim terminates
   decreases tied_pairs(steps, @columns, @pair_count).size
 
+  // Narrowing the ties means reading them all, so it's put off until a stage that's new.
+  stage = @stage_after(steps)
+  narrowed: Ties? = if known.has(stage) { none } else { @narrow(ties, steps) }
+  if narrowed is some(tied) { known[stage] = @next_steps(stage, tied.grouped) }
+  next_steps = known[stage]
+  prove @are_next_steps(next_steps, stage)
+  prove next_steps.all_distinct(step => step)
+  prove every next: Step { next_steps.has(next) == @allows(steps + [next]) }
+
   stray_count = steps.sum(step => step.strays.size)
-  spare_strays = @max_strays - stray_count
   var is_answer = true
-  spec var is_followed = false
-  for key, column in @columns {
+  for at, step in next_steps {
+    invariant @are_right(known)
     invariant has_no_repeats(chains)
     invariant every chain in chains {
-      (old chains).has(chain) or (@continues(chain, steps) and chain.steps[steps.size].key < key)
+      (old chains).has(chain)
+        or (@continues(chain, steps) and next_steps[..at].has(chain.steps[steps.size]))
     }
 
     invariant @are_followed_up(chains)
-    invariant is_answer or is_followed
-    invariant if is_followed {
-      is_continued_in(chains, steps)
-    } else {
-      every next: Step {
-        if next.key < key { not @allows(steps + [next]) }
-      }
-    }
-
+    invariant at == 0 or is_continued_in(chains, steps)
     invariant every chain in chains { @is_answer(chain.steps) }
     invariant if @max_chains is some(limit) { chains.size <= limit }
     invariant every wanted: Chain {
       if (old chains).has(wanted) { chains.has(wanted) }
     }
 
-    invariant is_answer or not @is_answer(steps)
-    invariant every next: Step {
-      if is_answer and next.key < key and @allows(steps + [next]) {
-        has_no_strays(steps) and next.strays.size > 0
-      }
-    }
+    invariant is_answer
+      == every next in next_steps[..at] { has_no_strays(steps) and next.strays.size > 0 }
 
     invariant every wanted: Chain {
-      if @continues(wanted, steps) and wanted.steps[steps.size].key < key { chains.has(wanted) }
+      if @continues(wanted, steps) and next_steps[..at].has(wanted.steps[steps.size]) {
+        chains.has(wanted)
+      }
     }
 
-    is_ruled_out = steps.is_empty() and @first_key is some(name) and column.name != name
-    next_steps: List<Step> = if is_ruled_out {
-      []
-    } else {
-      fitting_steps(key, column, tied, spare_strays)
-    }
-
-    prove every next: Step {
-      next_steps.has(next) == (next.key == key and @allows(steps + [next]))
-    } by {
-      one_more_step(self, steps, next)
-    }
-
-    for at, step in next_steps {
-      invariant has_no_repeats(chains)
-      invariant every chain in chains {
-        (old chains).has(chain)
-          or (@continues(chain, steps)
-            and (chain.steps[steps.size].key < key
-              or next_steps[..at].has(chain.steps[steps.size])))
-      }
-
-      invariant @are_followed_up(chains)
-      invariant is_answer or is_followed
-      invariant if is_followed {
-        is_continued_in(chains, steps)
-      } else {
-        at == 0 and every next: Step {
-          if next.key < key { not @allows(steps + [next]) }
-        }
-      }
-
-      invariant every chain in chains { @is_answer(chain.steps) }
-      invariant if @max_chains is some(limit) { chains.size <= limit }
-      invariant every wanted: Chain {
-        if (old chains).has(wanted) { chains.has(wanted) }
-      }
-
-      invariant is_answer or not @is_answer(steps)
-      invariant every next: Step {
-        if is_answer
-            and (next.key < key or next_steps[..at].has(next))
-            and @allows(steps + [next]) {
-          has_no_strays(steps) and next.strays.size > 0
-        }
-      }
-
-      invariant every wanted: Chain {
-        if @continues(wanted, steps)
-            and (wanted.steps[steps.size].key < key
-              or next_steps[..at].has(wanted.steps[steps.size])) {
-          chains.has(wanted)
-        }
-      }
-
-      prove next_steps.has(step)
-      proof one_more_step(self, steps, step)
-      prove @allows(steps + [step])
-      prove every wanted: Chain {
-        if @continues(wanted, steps) and wanted.steps[steps.size] == step {
-          (steps + [step]).is_prefix_of(wanted.steps)
-        }
-      }
-
-      prove not next_steps[..at].has(step)
-      prove every chain in chains { not (steps + [step]).is_prefix_of(chain.steps) }
-
-      // A step with strays may fit by chance, so it doesn't take the place of an exact chain.
-      if stray_count > 0 or step.strays.is_empty() { is_answer = false }
-      still_tied = tied.ties(column)
-
-      // allow(deep-input): Each level uses up one of the caller's keys.
-      @explore(steps + [step], still_tied, edit chains)
-      spec is_followed = true
-    }
-
+    prove next_steps.has(step)
+    proof one_more_step(self, steps, step)
+    prove @allows(steps + [step])
     prove every wanted: Chain {
-      if @continues(wanted, steps) and wanted.steps[steps.size].key == key {
-        next_steps.has(wanted.steps[steps.size])
+      if @continues(wanted, steps) and wanted.steps[steps.size] == step {
+        (steps + [step]).is_prefix_of(wanted.steps)
       }
-    } by {
-      next_step_is_allowed(self, wanted, steps)
     }
-  }
 
-  prove every next: Step {
-    if @allows(steps + [next]) { next.key < @columns.size }
-  } by {
-    one_more_step(self, steps, next)
+    prove not next_steps[..at].has(step)
+    prove every chain in chains { not (steps + [step]).is_prefix_of(chain.steps) }
+
+    // A step with strays may fit by chance, so it doesn't take the place of an exact chain.
+    if stray_count > 0 or step.strays.is_empty() { is_answer = false }
+
+    // allow(deep-input): Each level uses up one of the caller's keys.
+    @explore(steps + [step], narrowed else ties, edit known, edit chains)
   }
 
   prove every wanted: Chain {
