@@ -1,5 +1,5 @@
 // Small tables for the tests. In a table such as "1a 2_", each word is a row and each character is
-// a cell, where _ is missing. The keys x, y, z, u, v and w read the cells in that order.
+// a cell, where _ is missing. The keys x, y, z, u, v, w, a, b and so on read the cells in order.
 
 import howsorted { Explanation, Placement, SortKey, explain }
 
@@ -13,7 +13,7 @@ pub type KeyMaker = by | by_optional | comparator
 
 // However it's made, the key orders the cells in the same way.
 pub fn key_of(at: Int, maker: KeyMaker) -> SortKey<Text> {
-  name = "xyzuvw"[at..at + 1]
+  name = "xyzuvwabcdefghijklmnopqrst"[at..at + 1]
   match maker {
     :by => SortKey.by(name, cell_or_nan(_, at))
     :by_optional => SortKey.by_optional(name, cell(_, at))
