@@ -422,7 +422,7 @@ spec fn best_cut_up_to(belongs_after: [Bool], limit: Int) -> Int {
   if misplaced_by(belongs_after, limit) < misplaced_by(belongs_after, best) { limit } else { best }
 }
 
-proof fn cleanest_cut_is_a_turn(belongs_after: [Bool], cut: Int) {
+pub proof fn cleanest_cut_is_a_turn(belongs_after: [Bool], cut: Int) {
   require is_cleanest(belongs_after, cut)
   claim (cut == 0 or not belongs_after[cut - 1])
     and (cut == belongs_after.size or belongs_after[cut])

@@ -15,6 +15,11 @@ type Column = Int where 0 <= it < key_count
 
 fn cell(row: Row, column: Column) -> u8? { row.cells[column] }
 
+// The first key is made the other way, since a program's proofs need a key of each kind.
+fn first_cell(row: Row) -> F64 {
+  if row.cells[0] is some(value) { F64(value) } else { 0.0 / 0.0 }
+}
+
 fn row_with(first: u8, number: Int = 0) -> Row {
   var row = Row { cells: [none; key_count], number }
   row.cells[0] = first
@@ -44,7 +49,8 @@ fn check(is_met: Bool, rule: Str) {
 }
 
 fn main() {
-  keys = List.filled_by(key_count, at => SortKey.by_optional("k{at}", cell(_, at)))
+  keys = [SortKey.by("k0", first_cell)]
+    + List.filled_by(key_count - 1, at => SortKey.by_optional("k{at + 1}", cell(_, at + 1)))
   batch = List.filled_by(batch_size, at => row_with(0, 1 + at))
   doubt =
     Doubt.ambiguous([Candidate { index: 0, chains: [0] }, Candidate { index: 3, chains: [0] }])

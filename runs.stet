@@ -1,0 +1,129 @@
+// Finds the cuts that could leave the fewest rows on the wrong side of an item, from where it falls
+// in each sorted run. It only works with positions, and never compares a row.
+
+import ./belonging { is_cleanest }
+import ./cutting { Reversals, are_tiles, can_cut, is_hopeful, left_debt, right_debt }
+
+// A direction or an end that a chain leaves open, by the position of its step.
+pub type Choice = direction(Size) | end(Size)
+
+// The rows from `start` to `end` are in order, and the item goes among them at `usual`. If that
+// depends on a choice, `usual` is for ascending or missing last, and `opposite` for the other way.
+pub data Run { start: Size, end: Size, usual: Size, opposite: Size, choice: Choice? }
+  where start <= usual <= end
+    and start <= opposite <= end
+    and (choice is none) == (usual == opposite)
+
+pub fn Run.low(self) -> Size { min(@usual, @opposite) }
+pub fn Run.high(self) -> Size { max(@usual, @opposite) }
+
+// Returns each cut that's among the cleanest, for some way to make the choices.
+internal fn possible_cuts(runs: [Run]) -> List<Size> {
+  proved require are_tiles(runs)
+  claim every cut: Size { result.has(cut) == can_cut(runs, cut) }
+
+  search_cuts(runs, [])
+}
+
+// Adds the possible cuts to those that are `found`. It only has to try both ways of a choice that
+// several runs depend on, and stops once that could find nothing new.
+fn search_cuts(runs: [Run], take found: List<Size>) -> List<Size> {
+  proved require are_tiles(runs)
+  claim every cut: Size {
+    result.has(cut) == ((old found).has(cut) or can_cut(runs, cut))
+  }
+
+  claim terminates
+  decreases runs.count(run => run.choice is not none)
+
+  hopeful = hopeful_cuts(runs)
+  prove every cut: Size {
+    if can_cut(runs, cut) { hopeful.has(cut) }
+  } by {
+    cutting.possible_cut_is_hopeful(runs, cut)
+  }
+
+  if hopeful.all(cut => found.has(cut)) { return found }
+  choice = shared_choice(runs) else {
+    prove every cut: Size {
+      if hopeful.has(cut) { can_cut(runs, cut) }
+    } by {
+      cutting.hopeful_cut_is_possible(runs, cut)
+    }
+
+    return hopeful + found
+  }
+
+  usual = runs.map(run => run.settled(choice, is_reversed: false))
+  opposite = runs.map(run => run.settled(choice, is_reversed: true))
+  prove every cut: Size {
+    can_cut(runs, cut) == (can_cut(usual, cut) or can_cut(opposite, cut))
+  } by {
+    cutting.both_ways_cover_a_choice(runs, usual, opposite, choice, cut)
+  }
+
+  // allow(deep-input): Each level settles a direction or an end of one of the caller's keys.
+  search_cuts(opposite, search_cuts(usual, found))
+}
+
+pub fn Run.settled(self, choice: Choice, is_reversed: Bool) -> Run {
+  if @choice != choice { return self }
+  index = if is_reversed { @opposite } else { @usual }
+  Run { ..self, usual: index, opposite: index, choice: none }
+}
+
+fn shared_choice(runs: [Run]) -> Choice? {
+  claim if result is none {
+    cutting.share_no_choice(runs)
+  } else {
+    any run in runs { run.choice == result }
+  }
+
+  var seen = List<Choice>()
+  for done, run in runs {
+    invariant cutting.share_no_choice(runs[..done])
+    invariant every at in 0..done {
+      if runs[at].choice is some(choice) { seen.has(choice) }
+    }
+
+    choice = run.choice else continue
+    if seen.has(choice) { return choice }
+    seen.push(choice)
+  }
+
+  none
+}
+
+// Returns the cuts that would be among the cleanest if each run made its own choice, in their
+// favor. A run's debts are the most that moving the cut out past its start or its end could gain.
+fn hopeful_cuts(runs: [Run]) -> List<Size> {
+  claim every cut: Size {
+    result.has(cut) == any at in 0..runs.size { is_hopeful(runs, at, cut) }
+  }
+
+  var right_debts = List.filled(runs.size, 0), debt = 0
+  for at, run in reverse runs {
+    invariant debt == right_debt(runs, at) and right_debts.size == runs.size
+    invariant every later in at..runs.size { right_debts[later] == right_debt(runs, later + 1) }
+
+    right_debts[at] = debt
+    debt = max(debt - (run.end - run.low()), 0) + (run.low() - run.start)
+  }
+
+  var cuts = List<Size>()
+  debt = 0
+  for at, run in runs {
+    invariant debt == left_debt(runs, at)
+    invariant every cut: Size {
+      cuts.has(cut) == any done in 0..at { is_hopeful(runs, done, cut) }
+    }
+
+    first = run.start + debt
+    last = run.end - right_debts[at]
+    if first <= run.usual <= last { cuts.push(run.usual) }
+    if run.choice is not none and first <= run.opposite <= last { cuts.push(run.opposite) }
+    debt = max(debt - (run.high() - run.start), 0) + (run.end - run.high())
+  }
+
+  cuts
+}
