@@ -1,6 +1,6 @@
 // A chain of keys that explains a list's order, with the evidence for each key.
 
-import ./order { are_consistent, has_no_strays, later_steps_only_break_ties, verdict }
+import ./order { are_consistent, has_no_strays, later_steps_only_break_ties, step_verdict, verdict }
 import ./sort_key { ContradictoryKey, Relation, SortKey, relate }
 
 pub type Direction = ascending | descending
@@ -145,7 +145,11 @@ pub fn is_before<Row>(chain: Chain, keys: [SortKey<Row>], a: Row, b: Row) -> Boo
   spec said = verdict(chain.steps, keys, a, b)
   claim if succeeds { said != :unsettled and result == (said == :before) }
   claim if fails Unsettled(open) {
-    said == :unsettled and open.step < chain.steps.size and is_open(chain.steps[open.step])
+    said == :unsettled
+      and open.step < chain.steps.size
+      and is_open(chain.steps[open.step])
+      and verdict(chain.steps[..open.step], keys, a, b) == :tied
+      and step_verdict(chain.steps[open.step], keys, a, b) == :unsettled
   }
 
   claim if are_consistent(keys) { never fails ContradictoryKey }

@@ -63,6 +63,19 @@ pub spec fn run_with(runs: [Run], row: Int) -> Int {
   }
 }
 
+// Returns a cut that's possible, so there always is one.
+pub spec fn usual_cut(runs: [Run]) -> Int {
+  require are_tiles(runs)
+  claim can_cut(runs, result) and 0 <= result <= runs[runs.size - 1].end
+
+  usual = Reversals { choices: [] }
+  proof sides_of_run(runs, usual, 0)
+  sides = sides_of(runs, usual)
+  cut = belonging.best_cut_up_to(sides, sides.size)
+  prove is_cleanest(sides, cut)
+  cut
+}
+
 // The most that moving the cut to the left could gain.
 spec fn left_gain(sides: [Bool], cut: Int) -> Int {
   require 0 <= cut <= sides.size

@@ -165,7 +165,7 @@ proof fn step_is_an_order<Row>(step: Step, keys: [SortKey<Row>], a: Row, b: Row,
 
 // In a run, such as a list that an exact chain explains, any two rows are in order, and not just
 // neighbors.
-proof fn exact_chain_orders_rows<Row>(
+pub proof fn exact_chain_orders_rows<Row>(
   steps: [Step],
   keys: [SortKey<Row>],
   rows: [Row],

@@ -1,0 +1,348 @@
+// Why a binary search or two in each run finds every place for an item. None of it runs.
+
+import ./belonging {
+  can_search, is_cleanest, is_reading, is_stray, later_rows, might_put, suits_neighbors,
+}
+import ./chain { Chain, Step, judge }
+import ./cutting { Reversals, are_tiles, can_cut, index_in, run_with, sides_of, sides_of_run }
+import ./order {
+  are_consistent, is_in_order, later_steps_only_break_ties, step_verdict, verdict,
+  verdict_is_transitive, verdict_reverses,
+}
+import ./runs { Choice, Run }
+import ./sort_key { Relation, SortKey, relation }
+
+spec fn step_of(choice: Choice) -> Int {
+  match choice {
+    :direction(at) | :end(at) => at
+  }
+}
+
+spec fn relation_for(choice: Choice, is_usually_before: Bool) -> Relation {
+  match choice {
+    :direction(_) => if is_usually_before { :rises } else { :falls }
+    :end(_) => if is_usually_before { :missing_last } else { :missing_first }
+  }
+}
+
+// The first step that doesn't tie the rows needs this choice, which it leaves open.
+pub spec fn hinges_on<Row>(
+  steps: [Step],
+  keys: [SortKey<Row>],
+  a: Row,
+  b: Row,
+  choice: Choice,
+  is_usually_before: Bool,
+) -> Bool {
+  at = step_of(choice)
+  at < steps.size
+    and steps[at].key < keys.size
+    and verdict(steps[..at], keys, a, b) == :tied
+    and step_verdict(steps[at], keys, a, b) == :unsettled
+    and relation(keys[steps[at].key], a, b) == relation_for(choice, is_usually_before)
+}
+
+// What the searches saw of the rows beside the run's two indexes. It holds for any comparators.
+pub spec fn is_found_in<Row>(
+  run: Run,
+  steps: [Step],
+  keys: [SortKey<Row>],
+  rows: [Row],
+  item: Row,
+) -> Bool {
+  run.end <= rows.size
+    and (run.low() == run.start
+      or verdict(steps, keys, item, rows[run.low() - 1]) is :after | :tied)
+    and (run.high() == run.end or verdict(steps, keys, item, rows[run.high()]) == :before)
+    and match run.choice {
+      none => true
+      some(choice) => verdict(steps, keys, item, rows[run.high() - 1]) != :before
+        and verdict(steps, keys, item, rows[run.low()]) == :unsettled
+        and hinges_on(steps, keys, item, rows[run.low()], choice, run.usual < run.opposite)
+    }
+}
+
+pub spec fn has_no_stray(run: Run, steps: [Step]) -> Bool {
+  every pair in run.start..run.end - 1 { not is_stray(steps, pair) }
+}
+
+pub spec fn are_runs_of<Row>(
+  runs: [Run],
+  chain: Chain,
+  keys: [SortKey<Row>],
+  rows: [Row],
+  item: Row,
+) -> Bool {
+  are_tiles(runs) and runs[runs.size - 1].end == rows.size and every run in runs {
+    is_found_in(run, chain.steps, keys, rows, item) and has_no_stray(run, chain.steps)
+  }
+}
+
+// A cleanest cut is at some run's index, so the rows beside it are ones that were compared.
+pub proof fn cut_suits_neighbors<Row>(
+  runs: [Run],
+  chain: Chain,
+  keys: [SortKey<Row>],
+  rows: [Row],
+  item: Row,
+  cut: Int,
+) {
+  require are_runs_of(runs, chain, keys, rows, item), can_cut(runs, cut)
+  claim suits_neighbors(chain.steps, keys, rows, item, cut)
+
+  prove every reversals: Reversals {
+    if is_cleanest(sides_of(runs, reversals), cut) {
+      suits_neighbors(chain.steps, keys, rows, item, cut)
+    }
+  } by {
+    sides_of_run(runs, reversals, 0)
+    belonging.cleanest_cut_is_a_turn(sides_of(runs, reversals), cut)
+    if cut > 0 {
+      left = run_with(runs, cut - 1)
+      sides_of_run(runs, reversals, left)
+      prove index_in(runs[left], reversals) == cut
+    }
+
+    if cut < rows.size {
+      right = run_with(runs, cut)
+      sides_of_run(runs, reversals, right)
+      prove index_in(runs[right], reversals) == cut
+    }
+  }
+}
+
+// Two rows that are in order can't need different choices, or they'd need one between themselves.
+proof fn next_row_needs_same_choice<Row>(
+  steps: [Step],
+  keys: [SortKey<Row>],
+  item: Row,
+  a: Row,
+  b: Row,
+  choice: Choice,
+  is_usually_before: Bool,
+) {
+  require are_consistent(keys), is_in_order(verdict(steps, keys, a, b))
+  require hinges_on(steps, keys, item, a, choice, is_usually_before),
+    verdict(steps, keys, item, b) != :before
+  claim hinges_on(steps, keys, item, b, choice, is_usually_before)
+
+  at = step_of(choice)
+  later_steps_only_break_ties(steps, at, keys, a, b)
+  later_steps_only_break_ties(steps, at, keys, item, b)
+  verdict_is_transitive(steps[..at], keys, item, a, b)
+  prove verdict(steps[..at], keys, item, b) == :tied and verdict(steps[..at], keys, a, b) == :tied
+  later_steps_only_break_ties(steps, at + 1, keys, a, b)
+  later_steps_only_break_ties(steps, at + 1, keys, item, b)
+  prove is_in_order(step_verdict(steps[at], keys, a, b))
+    and step_verdict(steps[at], keys, item, b) != :before
+  key = keys[steps[at].key]
+  sort_key.relation_is_an_order(key, item, a, b)
+  sort_key.relation_is_an_order(key, b, a, item)
+  sort_key.relation_is_an_order(key, a, item, b)
+  sort_key.relation_is_an_order(key, item, b, a)
+}
+
+proof fn run_is_in_order<Row>(
+  run: Run,
+  steps: [Step],
+  keys: [SortKey<Row>],
+  rows: [Row],
+  low: Int,
+  high: Int,
+) {
+  require can_search(steps, keys, rows), has_no_stray(run, steps)
+  require run.start <= low <= high < run.end <= rows.size
+  claim is_in_order(verdict(steps, keys, rows[low], rows[high]))
+
+  order.exact_chain_orders_rows(
+    steps,
+    keys,
+    rows[run.start..run.end],
+    low - run.start,
+    high - run.start,
+  )
+}
+
+// In a run, what's true of the rows beside an index is true of all those beyond them.
+proof fn neighbors_decide_sides<Row>(
+  run: Run,
+  steps: [Step],
+  keys: [SortKey<Row>],
+  rows: [Row],
+  item: Row,
+  at: Int,
+) {
+  require can_search(steps, keys, rows),
+    has_no_stray(run, steps),
+    is_found_in(run, steps, keys, rows, item)
+  require run.start <= at < run.end
+  claim if at < run.low() { verdict(steps, keys, item, rows[at]) is :after | :tied }
+  claim if at >= run.high() { verdict(steps, keys, item, rows[at]) == :before }
+  claim if run.low() <= at < run.high() and run.choice is some(choice) {
+    hinges_on(steps, keys, item, rows[at], choice, run.usual < run.opposite)
+  }
+
+  if at < run.low() {
+    run_is_in_order(run, steps, keys, rows, at, run.low() - 1)
+    verdict_reverses(steps, keys, item, rows[run.low() - 1])
+    verdict_is_transitive(steps, keys, rows[at], rows[run.low() - 1], item)
+    verdict_reverses(steps, keys, rows[at], item)
+  }
+
+  if at >= run.high() {
+    run_is_in_order(run, steps, keys, rows, run.high(), at)
+    verdict_is_transitive(steps, keys, item, rows[run.high()], rows[at])
+  }
+
+  if run.low() <= at < run.high() and run.choice is some(choice) {
+    run_is_in_order(run, steps, keys, rows, at, run.high() - 1)
+    verdict_is_transitive(steps, keys, item, rows[at], rows[run.high() - 1])
+    run_is_in_order(run, steps, keys, rows, run.low(), at)
+    next_row_needs_same_choice(
+      steps,
+      keys,
+      item,
+      rows[run.low()],
+      rows[at],
+      choice,
+      run.usual < run.opposite,
+    )
+  }
+}
+
+// The reading makes this choice the opposite way.
+spec fn reverses(reading: [Step], choice: Choice?) -> Bool {
+  match choice {
+    some(:direction(at)) => at < reading.size and reading[at].direction == :descending
+    some(:end(at)) => at < reading.size and reading[at].missing == :first
+    none => false
+  }
+}
+
+proof fn reading_makes_the_choice<Row>(
+  reading: [Step],
+  steps: [Step],
+  keys: [SortKey<Row>],
+  a: Row,
+  b: Row,
+  choice: Choice,
+  is_usually_before: Bool,
+) {
+  require is_reading(reading, steps), hinges_on(steps, keys, a, b, choice, is_usually_before)
+  claim (verdict(reading, keys, a, b) == :before)
+    == (is_usually_before != reverses(reading, choice))
+
+  at = step_of(choice)
+  belonging.narrowing_keeps_verdict(reading[..at], steps[..at], keys, a, b)
+  prove verdict(reading[..at + 1], keys, a, b)
+    == judge(relation_for(choice, is_usually_before), reading[at].direction, reading[at].missing)
+  later_steps_only_break_ties(reading, at + 1, keys, a, b)
+}
+
+// The two make each of the runs' choices in the same way.
+spec fn are_alike(reading: [Step], reversals: Reversals, runs: [Run]) -> Bool {
+  every run in runs {
+    run.choice is none or reversals.choices.has(run.choice) == reverses(reading, run.choice)
+  }
+}
+
+proof fn run_gives_the_readings_side<Row>(
+  run: Run,
+  reading: [Step],
+  steps: [Step],
+  keys: [SortKey<Row>],
+  rows: [Row],
+  item: Row,
+  at: Int,
+) {
+  require can_search(steps, keys, rows),
+    has_no_stray(run, steps),
+    is_found_in(run, steps, keys, rows, item)
+  require is_reading(reading, steps), run.start <= at < run.end
+  claim (verdict(reading, keys, item, rows[at]) == :before)
+    == (at >= if reverses(reading, run.choice) { run.opposite } else { run.usual })
+
+  neighbors_decide_sides(run, steps, keys, rows, item, at)
+  belonging.narrowing_keeps_verdict(reading, steps, keys, item, rows[at])
+  if run.low() <= at < run.high() and run.choice is some(choice) {
+    reading_makes_the_choice(reading, steps, keys, item, rows[at], choice, run.usual < run.opposite)
+  }
+}
+
+proof fn runs_give_the_readings_sides<Row>(
+  runs: [Run],
+  reversals: Reversals,
+  reading: Chain,
+  chain: Chain,
+  keys: [SortKey<Row>],
+  rows: [Row],
+  item: Row,
+) {
+  require can_search(chain.steps, keys, rows), are_runs_of(runs, chain, keys, rows, item)
+  require is_reading(reading.steps, chain.steps), are_alike(reading.steps, reversals, runs)
+  claim sides_of(runs, reversals) == later_rows(reading.steps, keys, rows, item)
+
+  sides_of_run(runs, reversals, 0)
+  prove every at in 0..rows.size {
+    sides_of(runs, reversals)[at] == (verdict(reading.steps, keys, item, rows[at]) == :before)
+  } by {
+    sides_of_run(runs, reversals, run_with(runs, at))
+    run_gives_the_readings_side(
+      runs[run_with(runs, at)],
+      reading.steps,
+      chain.steps,
+      keys,
+      rows,
+      item,
+      at,
+    )
+  }
+}
+
+spec fn reading_for(chain: Chain, reversals: Reversals) -> Chain {
+  claim is_reading(result.steps, chain.steps)
+
+  Chain {
+    steps: range_list(0, chain.steps.size).map(at => Step {
+      ..chain.steps[at],
+      direction: chain.steps[at].direction
+        else if reversals.choices.has(Choice.direction(at)) { :descending } else { :ascending },
+      missing: chain.steps[at].missing
+        else if reversals.choices.has(Choice.end(at)) { :first } else { :last },
+    }),
+  }
+}
+
+pub proof fn cuts_are_places<Row>(
+  runs: [Run],
+  chain: Chain,
+  keys: [SortKey<Row>],
+  rows: [Row],
+  item: Row,
+  cut: Int,
+) {
+  require can_search(chain.steps, keys, rows), are_runs_of(runs, chain, keys, rows, item)
+  claim can_cut(runs, cut) == might_put(chain, keys, rows, item, cut)
+
+  prove every reversals: Reversals {
+    if is_cleanest(sides_of(runs, reversals), cut) { might_put(chain, keys, rows, item, cut) }
+  } by {
+    reading = reading_for(chain, reversals)
+    prove are_alike(reading.steps, reversals, runs)
+    runs_give_the_readings_sides(runs, reversals, reading, chain, keys, rows, item)
+  }
+
+  prove every reading: Chain {
+    if is_reading(reading.steps, chain.steps)
+        and is_cleanest(later_rows(reading.steps, keys, rows, item), cut) {
+      can_cut(runs, cut)
+    }
+  } by {
+    reversals = Reversals {
+      choices: runs.map(run => run.choice).filter(choice => reverses(reading.steps, choice)),
+    }
+
+    prove are_alike(reading.steps, reversals, runs)
+    runs_give_the_readings_sides(runs, reversals, reading, chain, keys, rows, item)
+  }
+}
