@@ -112,6 +112,8 @@ pub fn relate<Row>(key: SortKey<Row>, a: Row, b: Row) -> Relation fails Contradi
   claim if succeeds { result == relation(key, a, b) }
   claim if is_consistent(key) { succeeds }
 
+  // A caller's release needs this step if its comparator may panic, though our own proofs don't.
+  proof if is_consistent(key) { never_contradicts(key, a, b) }
   match (call_is_missing(key, a), call_is_missing(key, b)) {
     (true, true) => :tie
     (true, false) => :missing_first
@@ -146,6 +148,14 @@ fn has_none<Row, Value: Ordered>(row: Row, value_of: fn(Row) -> Value?) -> Bool 
 // Under `<`, a NaN would tie with everything, and 2, NaN, 1 would seem to be in order.
 fn is_nan<Value: Equal>(value: Value) -> Bool { value != value }
 
+proof fn never_contradicts<Row>(key: SortKey<Row>, a: Row, b: Row) {
+  require is_consistent(key)
+  claim lacks_value(key, a)
+    or lacks_value(key, b)
+    or not puts_before(key, a, b)
+    or not puts_before(key, b, a)
+}
+
 pub proof fn relation_is_an_order<Row>(key: SortKey<Row>, a: Row, b: Row, c: Row) {
   require is_consistent(key)
   claim (relation(key, a, b) == :rises) == (relation(key, b, a) == :falls)
@@ -153,8 +163,5 @@ pub proof fn relation_is_an_order<Row>(key: SortKey<Row>, a: Row, b: Row, c: Row
     relation(key, a, c) == if relation(key, a, b) == :tie { relation(key, b, c) } else { :rises }
   }
 
-  prove lacks_value(key, a)
-    or lacks_value(key, b)
-    or not puts_before(key, a, b)
-    or not puts_before(key, b, a)
+  never_contradicts(key, a, b)
 }

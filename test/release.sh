@@ -145,6 +145,19 @@ fn main() {
 }
 END
 
+# Its only key is a comparator that may panic, and that isn't a consistent order.
+expect_release "at 2" <<'END'
+import local/howsorted { SortKey, explain }
+
+fn is_smaller(a: Int, b: Int) -> Bool { a / b <= 0 }
+
+fn main() {
+  rows = [1, 2]
+  keys = [SortKey.new("size", is_smaller)]
+  if explain(rows, keys).place(3) is :at(index) { Console.print("at {index}") }
+}
+END
+
 # A program can still have a rule proved for its own rows.
 expect_release "1: Ink Oils Torts" <<'END'
 import local/howsorted { Addition, ContradictoryKey, SortKey, explain }
