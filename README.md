@@ -128,7 +128,11 @@ A million rows with ten keys and one chain take about 0.4 s to explain. With tho
 
 **A wide table with many chains can still be slow.** If ten or more keys have nothing to do with the order, almost every pair of neighbors is different, and they're all read again for each set of keys that starts a chain. A million orders with twelve keys that rise together are refused in 0.1 s, in 1 s with ten unrelated keys as well, and in 20 s with twenty. Thirteen nested periods, such as year, quarter and month, make 4,096 different sets, which take two minutes with ten unrelated keys. Leave out the keys that the list can't be sorted by.
 
-`place` makes a binary search for each chain, and one more for each of its strays. Adding 100,000 rows to a million, with three chains and 15 strays, takes about 0.5 s either way, even if they all go at one index. It takes up to 2 s if the list is 16 sorted runs that all overlap.
+`place` makes a binary search for each chain, and one more for each of its strays. Adding 100,000 rows to a million, with three chains and 15 strays, takes about 0.5 s either way, even if they all go at one index or have many missing values. It takes up to 2 s if the list is 16 sorted runs that all overlap.
+
+**A batch's time, and the size of its report, grow with the number of chains,** since each chain places each row, and an ambiguous row lists the chains that allow each index. With 5,040 chains, 10,000 ambiguous rows take several seconds and about 450 MB.
+
+**Far more than 15 strays can also be slow, if many keys leave a direction or an end open.** The strays break the list into sorted runs, and each open choice that a new row needs in two or more of them can double that row's time. With 15 strays there can be eight such choices, and 100,000 rows then take up to 3 s for each chain.
 
 ## What's proved
 These limits apply throughout.
@@ -177,6 +181,6 @@ These are tested by examples, and against a plain model (tests/model.tests) on g
 - The order that `sorted` gives, that it's stable, and that it fails with `Unsettled` just when the order depends on an open choice. Stability is also tested on 6,000 rows.
 - That chains of equal rank are in the order of your keys, and that naming a first key doesn't change their order.
 
-That the order a table was really sorted in is among the chains, once a few rows have been moved, is tested on generated tables whose keys have two or three values. The default for `max_chains` is tested with 10,000 chains and with 10,001. That `explain`, `place`, `sorted` and both ways of adding report a comparator that contradicts itself, and how chains are printed, are tested by examples alone. test/large_batch.sh adds 100,000 rows to a million, and checks the lists and the time. test/first_key.sh does so with the first key named, among a dozen that rise together. test/many_chains.sh times tables of a million rows that have thousands of chains. test/release.sh releases programs whose keys may panic, and one that claims a rule for its own rows.
+That the order a table was really sorted in is among the chains, once a few rows have been moved, is tested on generated tables whose keys have two or three values. The default for `max_chains` is tested with 10,000 chains and with 10,001. That `explain`, `place`, `sorted` and both ways of adding report a comparator that contradicts itself, and how chains are printed, are tested by examples alone. test/large_batch.sh adds 100,000 rows to a million, and checks the lists and the time. test/first_key.sh does so with the first key named, among a dozen that rise together. test/many_chains.sh times tables of a million rows that have thousands of chains, and test/open_choices.sh a batch that has many missing values. That a program can be released whatever its keys are is tested by test/release.sh, on keys that may panic or never end. It also releases one that claims a rule for its own rows.
 
 That a chain given to `sorted` names the explanation's keys is checked on every call, and it panics if not. That your own comparator is transitive isn't checked. If it isn't, as with `<` on floats that may be NaN, a list that's out of order can get an exact chain, so give `SortKey.new` an `is_missing` for those.
