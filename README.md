@@ -130,7 +130,7 @@ A million rows with ten keys and one chain take about 0.4 s to explain. With tho
 
 `place` makes a binary search for each chain, and one more for each of its strays. Adding 100,000 rows to a million, with three chains and 15 strays, takes about 0.5 s either way, even if they all go at one index or have many missing values. It takes up to 2 s if the list is 16 sorted runs that all overlap.
 
-**A batch's time, and the size of its report, grow with the number of chains,** since each chain places each row, and an ambiguous row lists the chains that allow each index. With 5,040 chains, 10,000 ambiguous rows take several seconds and about 450 MB.
+**A batch's time, and the size of its report, grow with the number of chains,** since each chain places each row, and an ambiguous row lists the chains that allow each index. With 5,040 chains, 10,000 ambiguous rows take about 4 s and up to 1 GB.
 
 **Far more than 15 strays can also be slow, if many keys leave a direction or an end open.** The strays break the list into sorted runs, and each open choice that a new row needs in two or more of them can double that row's time. With 15 strays there can be eight such choices, and 100,000 rows then take up to 3 s for each chain.
 

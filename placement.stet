@@ -148,6 +148,8 @@ fn search_runs<Row>(chain: Chain, keys: [SortKey<Row>], rows: [Row], item: Row) 
   claim if succeeds { are_runs_of(result, chain, keys, rows, item) }
   claim if are_consistent(keys) { succeeds }
 
+  if chain.is_exact() { return [search_run(chain, keys, rows, item, 0, rows.size)] }
+
   var runs = List<Run>(), start: Size = 0
   ends = run_ends(chain, rows.size)
   for done, end in ends {

@@ -22,6 +22,19 @@ internal fn possible_cuts(runs: [Run]) -> List<Size> {
   proved require are_tiles(runs)
   claim every cut: Size { result.has(cut) == can_cut(runs, cut) }
 
+  // This is the usual case, and there may be thousands of chains for each row.
+  if runs is [run] {
+    prove every cut: Size {
+      can_cut(runs, cut) == (cut == run.usual or cut == run.opposite)
+    } by {
+      cutting.possible_cut_is_hopeful(runs, cut)
+      cutting.hopeful_cut_is_possible(runs, cut)
+      prove is_hopeful(runs, 0, cut) == (cut == run.usual or cut == run.opposite)
+    }
+
+    return if run.choice is none { [run.usual] } else { [run.usual, run.opposite] }
+  }
+
   search_cuts(runs, [])
 }
 
