@@ -94,6 +94,7 @@ internal fn Survey.of<Row>(
       }
     }
 
+    // Marking disputes leaves every other doubt as it was.
     invariant doubts.size == placements.size
       and every row in 0..placements.size { is_doubt_for(doubts[row], placements[row]) }
 
@@ -312,6 +313,7 @@ internal fn weave<Row: Copy>(
     list.push(new_rows[slot.row])
   }
 
+  // The rest of the old rows come after every slot.
   proof adding.more_rows_go_at_the_end(rows[..copied], rows[copied..], new_rows, slots)
   list.extend(rows[copied..])
   added = Addition { rows: list, report }

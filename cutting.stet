@@ -158,13 +158,6 @@ spec fn are_split(sides: [Bool], runs: [Run], reversals: Reversals) -> Bool {
 proof fn sides_are_split(runs: [Run], reversals: Reversals) {
   require are_tiles(runs)
   claim are_split(sides_of(runs, reversals), runs, reversals)
-
-  sides_of_run(runs, reversals, 0)
-  prove every at in 0..runs.size {
-    is_split_at(sides_of(runs, reversals), runs[at], index_in(runs[at], reversals))
-  } by {
-    sides_of_run(runs, reversals, at)
-  }
 }
 
 proof fn left_debt_is_least(sides: [Bool], runs: [Run], reversals: Reversals, at: Int) {
@@ -206,8 +199,6 @@ proof fn cleanest_index_covers_gains(sides: [Bool], run: Run, index: Int) {
 
   left_gain_in_run(sides, run, index, index)
   right_gain_in_run(sides, run, index, index)
-  prove is_cleanest(sides, index)
-    == (left_gain(sides, index) == 0 and right_gain(sides, index) == 0)
 }
 
 proof fn cleanest_cut_is_hopeful(sides: [Bool], runs: [Run], reversals: Reversals, cut: Int) {
@@ -216,11 +207,9 @@ proof fn cleanest_cut_is_hopeful(sides: [Bool], runs: [Run], reversals: Reversal
 
   at = if cut < sides.size { run_with(runs, cut) } else { runs.size - 1 }
   belonging.cleanest_cut_is_a_turn(sides, cut)
-  prove index_in(runs[at], reversals) == cut
   cleanest_index_covers_gains(sides, runs[at], cut)
   left_debt_is_least(sides, runs, reversals, at)
   right_debt_is_least(sides, runs, reversals, at)
-  prove is_hopeful(runs, at, cut)
 }
 
 pub proof fn possible_cut_is_hopeful(runs: [Run], cut: Int) {
@@ -262,18 +251,10 @@ proof fn choices_can_favor_a_cut(runs: [Run], at: Int, cut: Int) {
 
   prove every other in 0..runs.size {
     index_in(runs[other], reversals) == nearest(runs[other], cut)
-  } by {
-    prove reversals.choices.has(reversals.choices[other])
   }
 
   prove every earlier in 0..at { index_in(runs[earlier], reversals) == runs[earlier].high() } by {
     runs_are_in_order(runs, earlier, at)
-  }
-
-  prove every later in at + 1..runs.size {
-    index_in(runs[later], reversals) == runs[later].low()
-  } by {
-    runs_are_in_order(runs, at, later)
   }
 
   sides = sides_of(runs, reversals)
@@ -281,7 +262,6 @@ proof fn choices_can_favor_a_cut(runs: [Run], at: Int, cut: Int) {
   cleanest_index_covers_gains(sides, runs[at], cut)
   left_debt_is_least(sides, runs, reversals, at)
   right_debt_is_least(sides, runs, reversals, at)
-  prove is_cleanest(sides, cut)
 }
 
 pub proof fn hopeful_cut_is_possible(runs: [Run], cut: Int) {

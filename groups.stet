@@ -128,9 +128,11 @@ internal fn Grouped.strays(
 // Returns how many of the pairs have each relation, in the order of its cases.
 internal fn Grouped.counts(self, column: Column) -> [Size; 5] {
   proved require @suits(column)
-  claim every relation: Relation {
-    result[Int(relation)] == pairs_with(column, @pairs, relation).size
-  }
+  claim result[0] == pairs_with(column, @pairs, :tie).size
+  claim result[1] == pairs_with(column, @pairs, :rises).size
+  claim result[2] == pairs_with(column, @pairs, :falls).size
+  claim result[3] == pairs_with(column, @pairs, :missing_first).size
+  claim result[4] == pairs_with(column, @pairs, :missing_last).size
 
   var counts: [Size; 5] = [0; 5]
   for done, group in @groups {
@@ -170,11 +172,6 @@ proof fn first_pairs_stand_for_all(
   )
 
   filter_keeps_whole_groups(grouped.groups, pair => has_relation(column, pair, is_wanted))
-  permutation_filter(
-    joined(grouped.groups),
-    grouped.pairs,
-    pair => has_relation(column, pair, is_wanted),
-  )
 }
 
 proof fn filter_keeps_whole_groups(groups: [[Size]], is_kept: fn(Int) -> Bool) {
@@ -187,11 +184,7 @@ proof fn filter_keeps_whole_groups(groups: [[Size]], is_kept: fn(Int) -> Bool) {
 
   if groups.last() is some(last) {
     filter_keeps_whole_groups(groups[..groups.size - 1], is_kept)
-    if is_kept(last[0]) {
-      filter_all(last, pair => is_kept(pair))
-    } else {
-      filter_none(last, pair => is_kept(pair))
-    }
+    if is_kept(last[0]) { filter_all(last, pair => is_kept(pair)) }
   }
 }
 

@@ -398,6 +398,8 @@ fn Explanation.survey(self, new_rows: [Row]) -> Survey fails ContradictoryKey {
     }
 
     placed = @place(new_rows[row])
+
+    // A row only gets one index if no chain with a say allows another.
     prove if placed is :at(index) { @agree_on(new_rows[row], index) }
     placements[row] = placed
   }

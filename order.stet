@@ -125,6 +125,8 @@ pub proof fn verdict_reverses<Row>(steps: [Step], keys: [SortKey<Row>], a: Row, 
 
   if steps.last() is some(last) {
     verdict_reverses(steps[..steps.size - 1], keys, a, b)
+
+    // If the earlier steps tie the rows, the last one reverses by itself.
     step_is_an_order(last, keys, a, b, b)
   }
 }

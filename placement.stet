@@ -160,7 +160,6 @@ fn search_runs<Row>(chain: Chain, keys: [SortKey<Row>], rows: [Row], item: Row) 
       is_found_in(run, chain.steps, keys, rows, item) and has_no_stray(run, chain.steps)
     }
 
-    prove every pair in start..end - 1 { not is_stray(chain.steps, pair) }
     runs.push(search_run(chain, keys, rows, item, start, end))
     start = end
   }

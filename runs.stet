@@ -93,12 +93,7 @@ fn shared_choice(runs: [Run]) -> Choice? {
   }
 
   var seen = List<Choice>()
-  for done, run in runs {
-    invariant cutting.share_no_choice(runs[..done])
-    invariant every at in 0..done {
-      if runs[at].choice is some(choice) { seen.has(choice) }
-    }
-
+  for run in runs {
     choice = run.choice else continue
     if seen.has(choice) { return choice }
     seen.push(choice)

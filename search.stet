@@ -206,9 +206,6 @@ fn Search.stage_after(self, steps: [Step]) -> Stage {
   }
 
   proof fit.key_order_is_ignored(steps, stage.keys, @columns, @pair_count)
-  prove every next: Step { @can_follow(stage, next) == @allows(steps + [next]) } by {
-    one_more_step(self, steps, next)
-  }
 
   stage
 }
@@ -230,10 +227,8 @@ fn Search.narrow(self, ties: Ties, steps: [Step]) -> Ties {
 
   var grouped = copy ties.grouped
   for at in ties.step_count..steps.size {
-    invariant grouped.pairs == tied_pairs(steps[..at], @columns, @pair_count)
     invariant every column in @columns { grouped.suits(column) }
 
-    proof start_is_allowed(self, steps, at + 1)
     grouped.keep_ties(@columns[steps[at].key])
   }
 
@@ -305,27 +300,18 @@ fn Search.explore(self, steps: [Step], ties: Ties, edit known: KnownSteps, edit 
   narrowed: Ties? = if known.has(stage) { none } else { @narrow(ties, steps) }
   if narrowed is some(tied) { known[stage] = @next_steps(stage, tied.grouped) }
   next_steps = known[stage]
-  prove @are_next_steps(next_steps, stage)
   prove next_steps.all_distinct(step => step)
   prove every next: Step { next_steps.has(next) == @allows(steps + [next]) }
 
   stray_count = steps.sum(step => step.strays.size)
   var is_answer = true
   for at, step in next_steps {
-    invariant @are_right(known)
-    invariant has_no_repeats(chains)
     invariant every chain in chains {
       (old chains).has(chain)
         or (@continues(chain, steps) and next_steps[..at].has(chain.steps[steps.size]))
     }
 
-    invariant @are_followed_up(chains)
     invariant at == 0 or is_continued_in(chains, steps)
-    invariant every chain in chains { @is_answer(chain.steps) }
-    invariant if @max_chains is some(limit) { chains.size <= limit }
-    invariant every wanted: Chain {
-      if (old chains).has(wanted) { chains.has(wanted) }
-    }
 
     invariant is_answer
       == every next in next_steps[..at] { has_no_strays(steps) and next.strays.size > 0 }
@@ -335,18 +321,6 @@ fn Search.explore(self, steps: [Step], ties: Ties, edit known: KnownSteps, edit 
         chains.has(wanted)
       }
     }
-
-    prove next_steps.has(step)
-    proof one_more_step(self, steps, step)
-    prove @allows(steps + [step])
-    prove every wanted: Chain {
-      if @continues(wanted, steps) and wanted.steps[steps.size] == step {
-        (steps + [step]).is_prefix_of(wanted.steps)
-      }
-    }
-
-    prove not next_steps[..at].has(step)
-    prove every chain in chains { not (steps + [step]).is_prefix_of(chain.steps) }
 
     // A step with strays may fit by chance, so it doesn't take the place of an exact chain.
     if stray_count > 0 or step.strays.is_empty() { is_answer = false }
@@ -361,16 +335,9 @@ fn Search.explore(self, steps: [Step], ties: Ties, edit known: KnownSteps, edit 
     next_step_is_allowed(self, wanted, steps)
   }
 
-  prove every wanted: Chain {
-    if @is_answer(wanted.steps) and steps.is_prefix_of(wanted.steps) {
-      @continues(wanted, steps) or wanted.steps == steps
-    }
-  }
-
   if not is_answer or steps.is_empty() { return }
   prove @is_answer(steps) and not chains.has(Chain { steps })
   if @max_chains is some(max_chains) and chains.size >= max_chains {
-    proof one_too_many(self, chains, Chain { steps })
     fail TooManyChains { max_chains }
   }
 
@@ -389,12 +356,6 @@ proof fn one_more_chain(search: Search, chains: [Chain], chain: Chain) {
   claim search.are_followed_up(chains + [chain])
 }
 
-proof fn one_too_many(search: Search, chains: List<Chain>, extra: Chain) {
-  require has_no_repeats(chains), every chain in chains { search.is_answer(chain.steps) }
-  require search.is_answer(extra.steps), not chains.has(extra)
-  claim search.has_more_answers_than(chains.size)
-}
-
 pub proof fn finished_chains_have_a_say(search: Search, chains: [Chain], chain: Chain) {
   require search.are_followed_up(chains), chains.has(chain)
   require every other in chains { search.is_answer(other.steps) }
@@ -407,17 +368,6 @@ pub proof fn finished_chains_have_a_say(search: Search, chains: [Chain], chain: 
   } by {
     next_step_is_allowed(search, longer, chain.steps)
   }
-}
-
-proof fn one_more_step(search: Search, steps: [Step], next: Step) {
-  require search.allows(steps)
-
-  spec tied = tied_pairs(steps, search.columns, search.pair_count)
-  spec spare_strays = search.max_strays - steps.sum(step => step.strays.size)
-  claim search.allows(steps + [next])
-    == (next.key < search.columns.size
-      and is_sound(next, next.key, search.columns[next.key], tied, spare_strays)
-      and (steps.size > 0 or begins_with([next], search.first_key)))
 }
 
 proof fn next_step_is_allowed(search: Search, chain: Chain, steps: [Step]) {
@@ -445,11 +395,6 @@ fn fitting_steps(key: Size, column: Column, tied: Grouped, spare_strays: Size) -
   claim result.all_distinct(step => step)
 
   [ties, rises, falls, firsts, lasts] = tied.counts(column)
-  prove ties == pairs_with(column, tied.pairs, :tie).size
-  prove rises == pairs_with(column, tied.pairs, :rises).size
-  prove falls == pairs_with(column, tied.pairs, :falls).size
-  prove firsts == pairs_with(column, tied.pairs, :missing_first).size
-  prove lasts == pairs_with(column, tied.pairs, :missing_last).size
   by_value = Votes { one: rises, other: falls }
   by_missing = Votes { one: firsts, other: lasts }
   pair_count = ties + by_value.total() + by_missing.total()

@@ -100,13 +100,11 @@ pub proof fn cut_suits_neighbors<Row>(
     if cut > 0 {
       left = run_with(runs, cut - 1)
       sides_of_run(runs, reversals, left)
-      prove index_in(runs[left], reversals) == cut
     }
 
     if cut < rows.size {
       right = run_with(runs, cut)
       sides_of_run(runs, reversals, right)
-      prove index_in(runs[right], reversals) == cut
     }
   }
 }
@@ -127,19 +125,9 @@ proof fn next_row_needs_same_choice<Row>(
   claim hinges_on(steps, keys, item, b, choice, is_usually_before)
 
   at = step_of(choice)
-  later_steps_only_break_ties(steps, at, keys, a, b)
-  later_steps_only_break_ties(steps, at, keys, item, b)
   verdict_is_transitive(steps[..at], keys, item, a, b)
-  prove verdict(steps[..at], keys, item, b) == :tied and verdict(steps[..at], keys, a, b) == :tied
   later_steps_only_break_ties(steps, at + 1, keys, a, b)
   later_steps_only_break_ties(steps, at + 1, keys, item, b)
-  prove is_in_order(step_verdict(steps[at], keys, a, b))
-    and step_verdict(steps[at], keys, item, b) != :before
-  key = keys[steps[at].key]
-  sort_key.relation_is_an_order(key, item, a, b)
-  sort_key.relation_is_an_order(key, b, a, item)
-  sort_key.relation_is_an_order(key, a, item, b)
-  sort_key.relation_is_an_order(key, item, b, a)
 }
 
 proof fn run_is_in_order<Row>(
@@ -186,7 +174,6 @@ proof fn neighbors_decide_sides<Row>(
     run_is_in_order(run, steps, keys, rows, at, run.low() - 1)
     verdict_reverses(steps, keys, item, rows[run.low() - 1])
     verdict_is_transitive(steps, keys, rows[at], rows[run.low() - 1], item)
-    verdict_reverses(steps, keys, rows[at], item)
   }
 
   if at >= run.high() {
@@ -236,7 +223,6 @@ proof fn reading_makes_the_choice<Row>(
   belonging.narrowing_keeps_verdict(reading[..at], steps[..at], keys, a, b)
   prove verdict(reading[..at + 1], keys, a, b)
     == judge(relation_for(choice, is_usually_before), reading[at].direction, reading[at].missing)
-  later_steps_only_break_ties(reading, at + 1, keys, a, b)
 }
 
 // The two make each of the runs' choices in the same way.
@@ -263,7 +249,6 @@ proof fn run_gives_the_readings_side<Row>(
     == (at >= if reverses(reading, run.choice) { run.opposite } else { run.usual })
 
   neighbors_decide_sides(run, steps, keys, rows, item, at)
-  belonging.narrowing_keeps_verdict(reading, steps, keys, item, rows[at])
   if run.low() <= at < run.high() and run.choice is some(choice) {
     reading_makes_the_choice(reading, steps, keys, item, rows[at], choice, run.usual < run.opposite)
   }
@@ -328,7 +313,6 @@ pub proof fn cuts_are_places<Row>(
     if is_cleanest(sides_of(runs, reversals), cut) { might_put(chain, keys, rows, item, cut) }
   } by {
     reading = reading_for(chain, reversals)
-    prove are_alike(reading.steps, reversals, runs)
     runs_give_the_readings_sides(runs, reversals, reading, chain, keys, rows, item)
   }
 
@@ -342,7 +326,6 @@ pub proof fn cuts_are_places<Row>(
       choices: runs.map(run => run.choice).filter(choice => reverses(reading.steps, choice)),
     }
 
-    prove are_alike(reading.steps, reversals, runs)
     runs_give_the_readings_sides(runs, reversals, reading, chain, keys, rows, item)
   }
 }

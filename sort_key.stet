@@ -163,5 +163,6 @@ pub proof fn relation_is_an_order<Row>(key: SortKey<Row>, a: Row, b: Row, c: Row
     relation(key, a, c) == if relation(key, a, b) == :tie { relation(key, b, c) } else { :rises }
   }
 
+  // So a value can't both rise and fall.
   never_contradicts(key, a, b)
 }
