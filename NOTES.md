@@ -37,7 +37,7 @@ None.
 - A list with fewer than two rows, or whose rows all tie, has no chains. An item's place in it is `:unexplained`, except that in an empty list it's 0.
 - An ambiguous row of a batch disputes no other row. A disputed row still does, though it's held back.
 - A guess fails with `NoSuchChain` for a negative position too, and for any position if the list is empty or no chain fits.
-- Explaining a million rows, or refusing them for too many chains, takes under ten seconds with the default limit. The exception is a table that has both many chains and about ten or more keys that are unrelated to its order, which can take minutes.
+- Explaining a million rows, or refusing them for too many chains, takes under ten seconds with the default limit, a few dozen keys and up to 15 strays. The exception is a table that has both many chains and more than about five keys that are unrelated to its order, which can take minutes.
 - Adding 100,000 rows to a million takes a few seconds at most, either way, with a few chains and up to 15 strays, even if they all go at one index or have many missing values. With far more strays, each open direction or end that a new row needs in several of the sorted runs between them can double its time.
 - A batch's time, and the size of its report, grow with the number of chains.
 - An empty name for the first key is a name like any other, and doesn't mean that none is named.

@@ -126,9 +126,9 @@ Every chain has a say except an exact start, which offers no index and is named 
 ## Speed
 A million rows with ten keys and one chain take about 0.4 s to explain. With thousands of chains, or too many, they usually take a second or less.
 
-**A wide table with many chains can still be slow.** If ten or more keys have nothing to do with the order, almost every pair of neighbors is different, and they're all read again for each set of keys that starts a chain. A million orders with twelve keys that rise together are refused in 0.1 s, in 1 s with ten unrelated keys as well, and in 20 s with twenty. Thirteen nested periods, such as year, quarter and month, make 4,096 different sets, which take two minutes with ten unrelated keys. Leave out the keys that the list can't be sorted by.
+**A wide table with many chains can still be slow.** Pairs of neighbors that no key tells apart are read as one. If more than about five keys have nothing to do with the order, there are many kinds of pair, and they're all read again for each set of keys that starts a chain. A million orders with twelve keys that rise together are refused in 0.1 s, in 1 s with ten unrelated keys as well, and in 20 s with twenty. Thirteen nested periods, such as year, quarter and month, make 4,096 chains with different sets of keys, which take 0.1 s alone and two minutes with ten unrelated keys. Leave out the keys that the list can't be sorted by.
 
-`place` makes a binary search for each chain, and one more for each of its strays. Adding 100,000 rows to a million, with three chains and 15 strays, takes about 0.5 s either way, even if they all go at one index or have many missing values. It takes up to 2 s if the list is 16 sorted runs that all overlap.
+`place` makes a binary search for each chain, and one more for each of its strays. Adding 100,000 rows to a million, with three chains and 15 strays, takes about 0.5 s either way, even if they all go at one index. So does adding rows that have 15 missing values, with one chain. It takes up to 2 s if the list is 16 sorted runs that all overlap.
 
 **A batch's time, and the size of its report, grow with the number of chains,** since each chain places each row, and an ambiguous row lists the chains that allow each index. With 5,040 chains, 10,000 ambiguous rows take about 4 s and up to 1 GB.
 

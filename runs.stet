@@ -1,8 +1,7 @@
 // Finds the cuts that could leave the fewest rows on the wrong side of an item, from where it falls
 // in each sorted run. It only works with positions, and never compares a row.
 
-import ./belonging { is_cleanest }
-import ./cutting { Reversals, are_tiles, can_cut, is_hopeful, left_debt, right_debt }
+import ./cutting { are_tiles, can_cut, is_hopeful, left_debt, right_debt }
 
 // A direction or an end that a chain leaves open, by the position of its step.
 pub type Choice = direction(Size) | end(Size)

@@ -1,9 +1,9 @@
 // Finds the chains that fit. It reads the rows once, to see how each key relates their neighbors.
 
-import ./chain { Chain, Direction, End, Step, has_a_say, is_exact_start, judge }
+import ./chain { Chain, Direction, End, Step, has_a_say, is_exact_start }
 import ./fit {
-  are_columns_of, backward_pairs, fits, has_true_evidence, is_column_of, is_supported,
-  pairs_tied_by, pairs_with, tied_pairs, votes_add_up,
+  are_columns_of, fits, has_true_evidence, is_column_of, is_supported, pairs_tied_by, tied_pairs,
+  votes_add_up,
 }
 import ./groups { Grouped, group_pairs }
 import ./order { are_consistent, has_no_strays }

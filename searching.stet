@@ -4,7 +4,7 @@ import ./belonging {
   can_search, is_cleanest, is_reading, is_stray, later_rows, might_put, suits_neighbors,
 }
 import ./chain { Chain, Step, judge }
-import ./cutting { Reversals, are_tiles, can_cut, index_in, run_with, sides_of, sides_of_run }
+import ./cutting { Reversals, are_tiles, can_cut, run_with, sides_of, sides_of_run }
 import ./order {
   are_consistent, is_in_order, later_steps_only_break_ties, step_verdict, verdict,
   verdict_is_transitive, verdict_reverses,
