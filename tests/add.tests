@@ -1,16 +1,16 @@
 // Adding a batch carefully.
 
 import howsorted { Addition, Candidate, ContradictoryKey, SortKey, explain }
-import ./cases { between, doubts, listed, number_keys, positions }
-import ./tables { is_at_most, rows_of }
+import ./cases { between, doubts, listed, positions }
+import ./tables { Row, is_at_most, keys_of, rows_of }
 
-fn add(new_rows: Str, text: Str, max_strays: Size = 0) -> Addition<Text> {
-  explain(rows_of(text), number_keys(), max_strays).add(rows_of(new_rows))
+fn add(new_rows: Str, text: Str, max_strays: Size = 0) -> Addition<Row> {
+  explain(rows_of(text), keys_of(2), max_strays).add(rows_of(new_rows))
 }
 
 test "rows that share an index go in the chain's order, and its ties in the order given" {
-  added = add("25 20b 5 22 20c", "10 20a 30")
-  expect listed(added) == "5 10 20a 20b 20c 22 25 30"
+  added = add("25 20#b 5 22 20#c", "10 20#a 30")
+  expect listed(added) == "5 10 20#a 20#b 20#c 22 25 30"
   expect positions(added) == [6, 3, 0, 5, 4]
   expect doubts(added).all(doubt => doubt is none)
 }

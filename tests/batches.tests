@@ -6,12 +6,12 @@ import random
 import ./cases { doubts, positions }
 import ./large { Table, draw_batch, draw_thinned_table }
 import ./model { Allowance, Sample, SampleTerm, Term }
-import ./tables { explain_by, keys_of, rows_of }
+import ./tables { Row, explain_by, keys_of, rows_of }
 
 fn expect_the_models_addition(
   drawn: Table,
-  found: Explanation<Text>,
-  new_rows: [Text],
+  found: Explanation<Row>,
+  new_rows: [Row],
   first_key: Size?,
 ) {
   orders = model.rival_orders(drawn.rows, drawn.keys.size, drawn.max_strays, first_key)
@@ -35,11 +35,11 @@ fn expect_the_models_addition(
 }
 
 // Returns the rows that aren't at any of the positions.
-fn without(rows: [Text], taken: [Size?]) -> List<Text> {
+fn without(rows: [Row], taken: [Size?]) -> List<Row> {
   List.filled_by(rows.size, at => at).filter(at => not taken.has(at)).map(at => rows[at])
 }
 
-fn expect_every_row(rows: [Text], new_rows: [Text], added: Addition<Text>) {
+fn expect_every_row(rows: [Row], new_rows: [Row], added: Addition<Row>) {
   expect without(added.rows, positions(added)) == rows
   expect added.rows.size == rows.size + positions(added).count(position => position is not none)
   expect added.report.size == new_rows.size
@@ -48,12 +48,12 @@ fn expect_every_row(rows: [Text], new_rows: [Text], added: Addition<Text>) {
   }
 }
 
-fn backward_pairs(rows: [Text], terms: [Term]) -> List<(Text, Text)> {
+fn backward_pairs(rows: [Row], terms: [Term]) -> List<(Row, Row)> {
   pairs = List.filled_by(max(rows.size - 1, 0), at => (copy rows[at], copy rows[at + 1]))
   pairs.filter(((a, b)) => model.rank(a, terms) > model.rank(b, terms))
 }
 
-fn expect_no_new_stray(rows: [Text], found: Explanation<Text>, new_list: [Text]) {
+fn expect_no_new_stray(rows: [Row], found: Explanation<Row>, new_list: [Row]) {
   for chain in found.chains {
     if chain.is_exact() { expect found.sorted(chain, new_list) == new_list }
     for terms in model.readings(chain) {
@@ -63,9 +63,9 @@ fn expect_no_new_stray(rows: [Text], found: Explanation<Text>, new_list: [Text])
 }
 
 fn expect_a_sound_guess(
-  rows: [Text],
-  found: Explanation<Text>,
-  new_rows: [Text],
+  rows: [Row],
+  found: Explanation<Row>,
+  new_rows: [Row],
   chain: Int?,
   first_key: Size?,
 ) {
@@ -82,13 +82,13 @@ fn expect_a_sound_guess(
   expect_only_doubts_added(guessed, found.add(new_rows))
 }
 
-fn expect_only_doubts_added(guessed: Addition<Text>, careful: Addition<Text>) {
+fn expect_only_doubts_added(guessed: Addition<Row>, careful: Addition<Row>) {
   doubted = guessed.report.filter(entry => entry.doubt is not none).map(entry => entry.position)
   expect doubts(guessed) == doubts(careful)
   expect without(guessed.rows, doubted) == careful.rows
 }
 
-fn expect_a_sound_batch(drawn: Table, new_rows: [Text], first_key: Size? = none) {
+fn expect_a_sound_batch(drawn: Table, new_rows: [Row], first_key: Size? = none) {
   found = explain_by(drawn.rows, drawn.keys, drawn.max_strays, first_key)
   expect_the_models_addition(drawn, found, new_rows, first_key)
 
@@ -109,7 +109,10 @@ test "a batch is added as in the model, with no row lost and no new stray" (
 ) {
   drawn = Table { rows: sample.rows(), keys: keys_of(model.width), max_strays }
   untagged = other.rows()
-  expect_a_sound_batch(drawn, List.filled_by(untagged.size, at => "{untagged[at]}+{at}"))
+  expect_a_sound_batch(drawn, List.filled_by(untagged.size, at => Row {
+    ..untagged[at],
+    tag: "new{at}",
+  }))
 }
 
 test "so is one for a long, wide table" (seed: u64) {
@@ -161,16 +164,19 @@ test "the drawn batches often have disputes, and sure rows that share an index" 
 }
 
 // This is like `<` on floats that may be NaN, where _ ties with everything. It isn't transitive.
-fn is_loosely_less(a: Text, b: Text) -> Bool { a[0] != '_' and b[0] != '_' and a[0] < b[0] }
+fn is_loosely_less(a: Row, b: Row) -> Bool {
+  a.cell(0) is some(left) and b.cell(0) is some(right) and left < right
+}
 
 fn expect_no_harm_from_a_loose_key(seed: u64) {
   var rng = random.new(seed)
   rows = rows_of("1 4 8 3 7")
   keys = [SortKey.new("x", is_loosely_less)]
   found = explain(rows, keys, max_strays: 1)
-  new_rows = List.filled_by(rng.below(80), number => {
-    cell = rng.below(10)
-    "{"_012356789"[cell..cell + 1]}+{number}"
+  choices = rows_of("_ 0 1 2 3 5 6 7 8 9")
+  new_rows = List.filled_by(rng.below(80), number => Row {
+    ..choices[rng.below(choices.size)],
+    tag: "new{number}",
   })
 
   careful = found.add(new_rows)

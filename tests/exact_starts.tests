@@ -4,55 +4,54 @@ import howsorted { Candidate, Explanation, SortKey, TooManyChains, explain }
 import random
 import ./large { draw_table }
 import ./model { Allowance, Sample }
-import ./tables { described, keys_of, rows_of }
-
-fn first(row: (Int, Int)) -> Int { row.0 }
-fn second(row: (Int, Int)) -> Int { row.1 }
-
-fn pair_keys() -> List<SortKey<(Int, Int)>> { [SortKey.by("x", first), SortKey.by("y", second)] }
+import ./tables { Row, described, keys_of, row_of, rows_of }
 
 // These are sorted by x, and y continues that with one stray.
-const pairs: List<(Int, Int)> = [(1, 10), (1, 20), (1, 30), (1, 15), (2, 5), (2, 8)]
+const continued = "1,10 1,20 1,30 1,15 2,5 2,8"
 
-fn strays_of(found: Explanation<Text>) -> List<List<List<Size>>> {
+fn strays_of(found: Explanation<Row>) -> List<List<List<Size>>> {
   found.chains.map(chain => chain.steps.map(step => step.strays))
 }
 
 test "an exact chain is returned after the chain with strays that continues it" {
-  keys = pair_keys()
-  found = explain(pairs, keys, max_strays: 1)
-  expect found.chains.map(chain => "{chain}") == ["x ascending, then y ascending", "x ascending"]
+  rows = rows_of(continued)
+  keys = keys_of(2)
+  found = explain(rows, keys, max_strays: 1)
+  expect described(found) == ["x ascending, then y ascending", "x ascending"]
   expect found.chains[0].steps.map(step => step.strays) == [[], [2]]
 
   exact = found.chains[1]
   expect exact.is_exact() and exact.steps[0].decided == 1 and exact.steps[0].ties == 4
-  expect found.sorted(exact, pairs) == pairs
+  expect found.sorted(exact, rows) == rows
 }
 
 test "it makes no place ambiguous, and no candidate names it" {
-  keys = pair_keys()
-  found = explain(pairs, keys, max_strays: 1)
-  expect found.place((1, 12)) == :at(1)
-  expect found.place((2, 6)) == :at(5)
-  expect found.place((1, 25))
+  rows = rows_of(continued)
+  keys = keys_of(2)
+  found = explain(rows, keys, max_strays: 1)
+  expect found.place(row_of("1,12")) == :at(1)
+  expect found.place(row_of("2,6")) == :at(5)
+  expect found.place(row_of("1,25"))
     == :ambiguous([Candidate { index: 2, chains: [0] }, Candidate { index: 4, chains: [0] }])
 }
 
 test "it places the item itself when no strays are allowed" {
-  keys = pair_keys()
-  found = explain(pairs, keys)
-  expect found.chains.map(chain => "{chain}") == ["x ascending"]
-  expect found.place((1, 12)) == :at(4)
+  rows = rows_of(continued)
+  keys = keys_of(2)
+  found = explain(rows, keys)
+  expect described(found) == ["x ascending"]
+  expect found.place(row_of("1,12")) == :at(4)
 }
 
 test "it counts toward max_chains" {
-  keys = pair_keys()
-  expect explain(pairs, keys, max_strays: 1, max_chains: 1) fails TooManyChains { max_chains: 1 }
-  expect explain(pairs, keys, max_strays: 1, max_chains: 2).chains.size == 2
+  rows = rows_of(continued)
+  keys = keys_of(2)
+  expect explain(rows, keys, max_strays: 1, max_chains: 1) fails TooManyChains { max_chains: 1 }
+  expect explain(rows, keys, max_strays: 1, max_chains: 2).chains.size == 2
 }
 
 test "its shorter starts aren't returned" {
-  rows = rows_of("115 121 122 123 121 210")
+  rows = rows_of("1,1,5 1,2,1 1,2,2 1,2,3 1,2,1 2,1,0")
   keys = keys_of(3)
   found = explain(rows, keys, max_strays: 1)
   expect described(found) == [
@@ -66,12 +65,12 @@ test "its shorter starts aren't returned" {
 }
 
 test "an exact chain that nothing continues is returned once, and has its say" {
-  rows = rows_of("11 23 32 44")
+  rows = rows_of("1,1 2,3 3,2 4,4")
   keys = keys_of(2)
   found = explain(rows, keys, max_strays: 1)
   expect described(found) == ["x ascending", "y ascending"]
   expect strays_of(found) == [[[]], [[1]]]
-  expect found.place("50")
+  expect found.place(row_of("5,0"))
     == :ambiguous([Candidate { index: 0, chains: [1] }, Candidate { index: 4, chains: [0] }])
 }
 
@@ -83,7 +82,7 @@ test "a list that isn't exactly sorted gains no chain" {
   expect strays_of(found) == [[[2]]]
 }
 
-fn expect_the_same_exact_chains(rows: [Text], keys: [SortKey<Text>], max_strays: Size) {
+fn expect_the_same_exact_chains(rows: [Row], keys: [SortKey<Row>], max_strays: Size) {
   exact = explain(rows, keys, max_strays).chains.filter(chain => chain.is_exact())
   expect exact == explain(rows, keys).chains
 }

@@ -2,11 +2,11 @@ import howsorted { ContradictoryKey, DuplicateKey, SortKey, Step, TooManyChains,
 import random
 import ./large { draw_table, draw_thinned_table }
 import ./model { Allowance, Sample }
-import ./tables { described, explain_by, is_at_most, keys_of, rows_of }
+import ./tables { Row, described, explain_by, is_at_most, keys_of, rows_of }
 
 fn chains_of(text: Str) -> List<Text> {
   rows = rows_of(text)
-  described(explain(rows, keys_of(rows[0].size)))
+  described(explain(rows, keys_of(rows[0].cells.size)))
 }
 
 test "both directions are tried" {
@@ -26,17 +26,17 @@ test "a direction that the rows don't show isn't guessed" {
 }
 
 test "the next key is found inside the ties" {
-  expect chains_of("1b7 1a5 1a6 2c1 2_3 2_4")
+  expect chains_of("1,2,7 1,1,5 1,1,6 2,3,1 2,_,3 2,_,4")
     == ["x ascending, then y descending (missing last), then z ascending"]
 }
 
 test "a key has to run the same way in every run of ties" {
-  expect chains_of("1a 1b 2b 2a") == ["x ascending"]
-  expect chains_of("1a 1_ 2_ 2a") == ["x ascending"]
+  expect chains_of("1,1 1,2 2,2 2,1") == ["x ascending"]
+  expect chains_of("1,1 1,_ 2,_ 2,1") == ["x ascending"]
 }
 
 test "each step has its evidence" {
-  chains = explain(rows_of("b1 a1 a1 c2 b2"), keys_of(2)).chains
+  chains = explain(rows_of("2,1 1,1 1,1 3,2 2,2"), keys_of(2)).chains
   expect chains.size == 1
   expect chains[0].steps == [
     Step {
@@ -61,14 +61,14 @@ test "each step has its evidence" {
 }
 
 test "a key that decides no pair is left out" {
-  expect chains_of("71 72 73") == ["y ascending"]
-  expect chains_of("_1 _2") == ["y ascending"]
-  expect chains_of("1b 1b 2a 3c") == ["x ascending"]
+  expect chains_of("7,1 7,2 7,3") == ["y ascending"]
+  expect chains_of("_,1 _,2") == ["y ascending"]
+  expect chains_of("1,2 1,2 2,1 3,3") == ["x ascending"]
 }
 
 test "every chain that fits is returned, with the shortest first" {
-  expect chains_of("a1 a2 b3") == ["y ascending", "x ascending, then y ascending"]
-  expect chains_of("1b 2a") == ["x ascending", "y descending"]
+  expect chains_of("1,1 1,2 2,3") == ["y ascending", "x ascending, then y ascending"]
+  expect chains_of("1,2 2,1") == ["x ascending", "y descending"]
 }
 
 test "there's no chain if every key goes backward or ties" {
@@ -79,7 +79,7 @@ test "there's no chain if every key goes backward or ties" {
 
 test "two keys can't share a name" {
   expect explain(rows_of("1 2"), keys_of(1) + keys_of(1)) fails DuplicateKey { name: "x" }
-  expect explain(rows_of("11 22"), keys_of(2) + keys_of(2)[1..]) fails DuplicateKey { name: "y" }
+  expect explain(rows_of("1,1 2,2"), keys_of(2) + keys_of(2)[1..]) fails DuplicateKey { name: "y" }
 }
 
 test "a comparator that contradicts itself is reported" {
@@ -127,15 +127,13 @@ test "the caller can give a larger limit, or none" {
   expect explain(rows, milestones(8), max_chains: none).chains.size == 40_320
 }
 
-fn digit(row: Text, at: Int) -> u8 { row[at] }
-
-fn copies_of_key(at: Int, count: Size) -> List<SortKey<Text>> {
-  List.filled_by(count, number => SortKey.by("digit {at}, copy {number}", digit(_, at)))
+fn copies_of_key(at: Int, count: Size) -> List<SortKey<Row>> {
+  List.filled_by(count, number => SortKey.by_optional("cell {at}, copy {number}", Row.cell(_, at)))
 }
 
 test "the default allows 10,000 chains, and not 10,001" {
-  // A chain is any copy of the first digit's key, and then any copy of the second's.
-  rows = rows_of("11 12 21 22")
+  // A chain is any copy of the first cell's key, and then any copy of the second's.
+  rows = rows_of("1,1 1,2 2,1 2,2")
   expect explain(rows, copies_of_key(0, 100) + copies_of_key(1, 100)).chains.size == 10_000
   expect explain(rows, copies_of_key(0, 73) + copies_of_key(1, 137)) fails TooManyChains {
     max_chains: 10_000,
@@ -159,8 +157,8 @@ test "max_chains stops a search that would never finish" {
 }
 
 fn expect_the_models_chains(
-  rows: [Text],
-  keys: [SortKey<Text>],
+  rows: [Row],
+  keys: [SortKey<Row>],
   max_strays: Size,
   first_key: Size? = none,
 ) {
@@ -200,7 +198,7 @@ test "they're the model's with each key named as the first" (seed: u64) {
 }
 
 test "they're the model's for every small table" {
-  choices = rows_of("__0 _10 _20 1_0 110 120 2_0 210 220")
+  choices = rows_of("_,_,0 _,1,0 _,2,0 1,_,0 1,1,0 1,2,0 2,_,0 2,1,0 2,2,0")
   keys = keys_of(3)
   for a in choices {
     for b in choices {

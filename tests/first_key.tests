@@ -5,32 +5,32 @@ import howsorted {
   explain,
 }
 import random
-import ./cases { doubts, listed, number, number_keys, positions }
+import ./cases { doubts, listed, positions }
 import ./large { draw_thinned_table }
 import ./model { Allowance, Sample }
-import ./tables { described, is_at_most, keys_of, rows_of }
+import ./tables { Row, described, is_at_most, keys_of, row_of, rows_of }
 
 const rivals = "1,10 2,20 3,30"
 
 test "the named key's chain is the only one, and places an item alone" {
   rows = rows_of(rivals)
-  keys = number_keys()
+  keys = keys_of(2)
 
   by_x = explain(rows, keys, first_key: "x")
   expect described(by_x) == ["x ascending"]
-  expect by_x.place("0,25") == :at(0)
+  expect by_x.place(row_of("0,25")) == :at(0)
 
   by_y = explain(rows, keys, first_key: "y")
   expect described(by_y) == ["y ascending"]
-  expect by_y.place("0,25") == :at(2)
+  expect by_y.place(row_of("0,25")) == :at(2)
 
-  expect explain(rows, keys).place("0,25")
+  expect explain(rows, keys).place(row_of("0,25"))
     == :ambiguous([Candidate { index: 0, chains: [0] }, Candidate { index: 2, chains: [1] }])
 }
 
 test "adding carefully has no doubts from the other keys' chains" {
   rows = rows_of(rivals)
-  keys = number_keys()
+  keys = keys_of(2)
   batch = rows_of("5,50 0,25 4,60")
   expect positions(explain(rows, keys).add(batch)) == [none, none, none]
 
@@ -42,7 +42,7 @@ test "adding carefully has no doubts from the other keys' chains" {
 
 test "a guess counts positions among the chains that are returned" {
   rows = rows_of(rivals)
-  keys = number_keys()
+  keys = keys_of(2)
   batch = rows_of("5,50 0,25 4,60")
   found = explain(rows, keys, first_key: "y")
 
@@ -54,21 +54,19 @@ test "a guess counts positions among the chains that are returned" {
 
 const tied_rivals = "2,1,9 2,2,8 1,3,7 1,4,6"
 
-fn three_keys() -> List<SortKey<Text>> { number_keys() + [SortKey.by_optional("z", number(_, 2))] }
-
 test "the other keys still break the named key's ties, and may disagree there" {
   rows = rows_of(tied_rivals)
-  keys = three_keys()
+  keys = keys_of(3)
   found = explain(rows, keys, first_key: "x")
   expect described(found) == ["x descending, then y ascending", "x descending, then z descending"]
   expect found.chains.all(chain => chain.steps[0].decided == 1 and chain.steps[0].ties == 2)
-  expect found.place("2,3,10")
+  expect found.place(row_of("2,3,10"))
     == :ambiguous([Candidate { index: 0, chains: [1] }, Candidate { index: 2, chains: [0] }])
 }
 
 test "only the named key's chains count toward max_chains" {
   rows = rows_of(tied_rivals)
-  keys = three_keys()
+  keys = keys_of(3)
   expect explain(rows, keys, max_chains: 2, first_key: "x").chains.size == 2
   expect explain(rows, keys, max_chains: 1, first_key: "x") fails TooManyChains { max_chains: 1 }
   expect explain(rows, keys).chains.size == 4
@@ -77,30 +75,30 @@ test "only the named key's chains count toward max_chains" {
 
 test "a named key that goes backward too often gives no chains, though another would fit" {
   rows = rows_of("1,5 2,9 3,7 4,10")
-  keys = number_keys()
+  keys = keys_of(2)
   expect described(explain(rows, keys)) == ["x ascending"]
 
   strict = explain(rows, keys, first_key: "y")
   expect strict.chains.is_empty()
-  expect strict.place("5,6") == :unexplained
+  expect strict.place(row_of("5,6")) == :unexplained
 
   tolerant = explain(rows, keys, max_strays: 1, first_key: "y")
   expect described(tolerant) == ["y ascending"]
   expect tolerant.chains[0].steps[0].decided == 2 and tolerant.chains[0].steps[0].strays == [1]
-  expect tolerant.place("5,6") == :at(1)
+  expect tolerant.place(row_of("5,6")) == :at(1)
 }
 
 test "so does one that decides no pair" {
   rows = rows_of(each("7,1 7,2 7,3", "_,1 _,2", "7,1"))
-  keys = number_keys()
+  keys = keys_of(2)
   found = explain(rows, keys, max_strays: each(0, 1), first_key: "x")
   expect found.chains.is_empty()
-  expect found.place("7,4") == :unexplained
+  expect found.place(row_of("7,4")) == :unexplained
 }
 
 test "in an empty list, rows that don't all tie on the named key are disputed" {
   rows = rows_of("")
-  keys = number_keys()
+  keys = keys_of(2)
   batch = rows_of("2,1 3,1 1,1")
   found = explain(rows, keys, first_key: "x")
 
@@ -116,7 +114,7 @@ test "in an empty list, rows that don't all tie on the named key are disputed" {
 }
 
 test "a guess puts their missing values last, and their ties in the order given" {
-  guessed = explain(rows_of(""), number_keys(), first_key: "x").add_guessing(rows_of("_,1 2,9 2,4"))
+  guessed = explain(rows_of(""), keys_of(2), first_key: "x").add_guessing(rows_of("_,1 2,9 2,4"))
   expect listed(guessed) == "2,9 2,4 _,1"
   expect positions(guessed) == [2, 0, 1]
   expect doubts(guessed) == [:disputed(0), :disputed(0), :disputed(0)]
@@ -124,7 +122,7 @@ test "a guess puts their missing values last, and their ties in the order given"
 
 test "if they all tie on it, or no key is named, they're added in the order given" {
   rows = rows_of("")
-  keys = number_keys()
+  keys = keys_of(2)
   (text, first_key) = each(("2,9 2,4", some("x")), ("_,9 _,4", some("x")), ("2,1 3,1 1,1", none))
   batch = rows_of(text)
   found = explain(rows, keys, first_key: first_key)
@@ -135,10 +133,10 @@ test "if they all tie on it, or no key is named, they're added in the order give
 
 test "an empty list still has no chain, and one row's place in it is 0" {
   rows = rows_of("")
-  keys = number_keys()
+  keys = keys_of(2)
   found = explain(rows, keys, first_key: "x")
   expect found.chains.is_empty()
-  expect found.place("2,1") == :at(0)
+  expect found.place(row_of("2,1")) == :at(0)
   expect found.add_guessing(rows_of("2,1"), chain: 0) fails NoSuchChain {
     position: 0,
     chain_count: 0,
@@ -147,24 +145,24 @@ test "an empty list still has no chain, and one row's place in it is 0" {
 
 test "the named key's direction and end are worked out from the list" {
   rows = rows_of("1,_ 2,7 3,4")
-  keys = number_keys()
+  keys = keys_of(2)
   found = explain(rows, keys, first_key: "y")
   expect described(found) == ["y descending (missing first)"]
-  expect found.place("9,5") == :at(2)
-  expect found.place("9,_") == :at(1)
+  expect found.place(row_of("9,5")) == :at(2)
+  expect found.place(row_of("9,_")) == :at(1)
 }
 
 test "the named key's exact start is kept" {
   rows = rows_of("1,10 1,20 1,30 1,15 2,5 2,8")
-  keys = number_keys()
+  keys = keys_of(2)
   found = explain(rows, keys, max_strays: 1, first_key: "x")
   expect described(found) == ["x ascending, then y ascending", "x ascending"]
   expect found.chains.map(chain => chain.steps.map(step => step.strays)) == [[[], [2]], [[]]]
-  expect found.place("1,12") == :at(1)
+  expect found.place(row_of("1,12")) == :at(1)
 }
 
 test "the named key's strays leave fewer for the later keys" {
-  rows = rows_of("11 12 13 11 31 21 41")
+  rows = rows_of("1,1 1,2 1,3 1,1 3,1 2,1 4,1")
   keys = keys_of(2)
   expect described(explain(rows, keys, max_strays: 1, first_key: "x")) == ["x ascending"]
   expect explain(rows, keys, max_strays: 2, first_key: "x").chains[0].steps.map(step => step.strays)
@@ -192,7 +190,7 @@ test "the chains that begin with other keys aren't searched for" {
 test "a name that no key has fails, whatever the rows are" {
   rows = rows_of(each(rivals, "", "1,10", "1,1 3,3 2,2"))
   name = each("X", "x ", "xy", "")
-  expect explain(rows, number_keys(), first_key: name) fails NoSuchKey { name }
+  expect explain(rows, keys_of(2), first_key: name) fails NoSuchKey { name }
   expect explain(rows, keys_of(0), first_key: "x") fails NoSuchKey { name: "x" }
   expect "{NoSuchKey { name: "X" }}" == "no key is named \"X\""
 }
@@ -213,14 +211,14 @@ test "a comparator that contradicts itself fails after it, even if it isn't the 
 
 test "an explanation can outlive the name that it was given" {
   rows = rows_of(rivals)
-  keys = number_keys()
+  keys = keys_of(2)
   var name: Text = "y"
   found = explain(rows, keys, first_key: name)
   name.clear()
   expect name.is_empty() and described(found) == ["y ascending"]
 }
 
-fn expect_each_keys_own_chains(rows: [Text], keys: [SortKey<Text>], max_strays: Size) {
+fn expect_each_keys_own_chains(rows: [Row], keys: [SortKey<Row>], max_strays: Size) {
   all_chains = explain(rows, keys, max_strays).chains
   for at, key in keys {
     own = all_chains.filter(chain => chain.steps[0].key == at)

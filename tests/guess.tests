@@ -1,12 +1,12 @@
 // Adding a batch by a guess.
 
 import howsorted { Addition, Candidate, ContradictoryKey, NoSuchChain, SortKey, explain }
-import ./cases { between, doubts, listed, number_keys, positions }
-import ./tables { described, is_at_most, keys_of, rows_of }
+import ./cases { between, doubts, listed, positions }
+import ./tables { Row, described, is_at_most, keys_of, rows_of }
 
-fn guess(new_rows: Str, text: Str, max_strays: Size = 0, chain: Int? = none) -> Addition<Text> {
+fn guess(new_rows: Str, text: Str, max_strays: Size = 0, chain: Int? = none) -> Addition<Row> {
   rows = rows_of(text)
-  keys = number_keys()
+  keys = keys_of(2)
   found = explain(rows, keys, max_strays)
   guessed = found.add_guessing(rows_of(new_rows), chain)
   expect doubts(guessed) == doubts(found.add(rows_of(new_rows)))
@@ -14,8 +14,8 @@ fn guess(new_rows: Str, text: Str, max_strays: Size = 0, chain: Int? = none) -> 
 }
 
 test "with no doubts, a guess is the same as adding carefully" {
-  added = guess("25 20b 5 22 20c", "10 20a 30")
-  expect listed(added) == "5 10 20a 20b 20c 22 25 30"
+  added = guess("25 20#b 5 22 20#c", "10 20#a 30")
+  expect listed(added) == "5 10 20#a 20#b 20#c 22 25 30"
   expect positions(added) == [6, 3, 0, 5, 4]
 }
 
@@ -81,7 +81,7 @@ test "naming an exact start means the chain that continues it" {
 }
 
 test "if several continue it, that's the first of them" {
-  rows = rows_of("115 124 133 119 200")
+  rows = rows_of("1,1,5 1,2,4 1,3,3 1,1,9 2,0,0")
   keys = keys_of(3)
   found = explain(rows, keys, max_strays: 1)
   expect described(found) == [
@@ -91,7 +91,7 @@ test "if several continue it, that's the first of them" {
     "x ascending",
   ]
 
-  guessed = [0, 1, 2, 3].map(chain => found.add_guessing(rows_of("211"), chain))
+  guessed = [0, 1, 2, 3].map(chain => found.add_guessing(rows_of("2,1,1"), chain))
   expect guessed.flat_map(positions) == [4, 5, 4, 5]
 }
 

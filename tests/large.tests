@@ -3,19 +3,19 @@
 import howsorted { SortKey, explain }
 import random { Rng }
 import ./model { Term }
-import ./tables { KeyMaker, key_of }
+import ./tables { KeyMaker, Row, key_of }
 
 const max_width = 6
 const max_rows = 80
 
-// Each row ends in a tag that no key reads, so that rows which tie can be told apart.
-pub data Table { rows: List<Text>, keys: List<SortKey<Text>>, max_strays: Size }
+// Each row has its own tag, so that rows which tie can be told apart.
+pub data Table { rows: List<Row>, keys: List<SortKey<Row>>, max_strays: Size }
 
 // Draws a table that someone sorted, and may then have moved a row or two in.
 pub fn draw_table(edit rng: Rng) -> Table {
   width = 1 + max(rng.below(max_width), rng.below(max_width))
-  var rows: List<Text> = ["1".repeat(width)]
-  for _ in 0..rng.below(max_rows) { rows.push(draw_row(edit rng, rows, width)) }
+  var rows: List<Row> = [Row { cells: List.filled(width, some(1)) }]
+  for _ in 0..rng.below(max_rows) { rows.push(draw_row(edit rng, rows)) }
 
   var terms = List.filled_by(width, key => Term {
     key,
@@ -38,11 +38,16 @@ pub fn draw_table(edit rng: Rng) -> Table {
 }
 
 // Draws one of `rows` with a cell changed, so that it often takes a late key to place it.
-pub fn draw_row(edit rng: Rng, rows: [Text], width: Int) -> Text {
+pub fn draw_row(edit rng: Rng, rows: [Row]) -> Row {
   like = rows[rng.below(rows.size)]
-  at = rng.below(width)
-  cell = rng.below(4)
-  "{like[..at]}{"_123"[cell..cell + 1]}{like[at + 1..width]}#{rows.size}"
+  change_a_cell(edit rng, like, [none, 1, 2, 3], "old{rows.size}")
+}
+
+fn change_a_cell(edit rng: Rng, like: Row, values: [Int?], take tag: Text) -> Row {
+  var cells = copy like.cells
+  at = rng.below(cells.size)
+  cells[at] = values[rng.below(values.size)]
+  Row { cells, tag }
 }
 
 // Like `draw_table`, but it often keeps just a few of the rows, which leave more in doubt.
@@ -57,9 +62,8 @@ pub fn draw_thinned_table(edit rng: Rng) -> Table {
 
 // Draws new rows for a table. Some have a value that it doesn't, and some are like an earlier new
 // row, so that several often share an index. Each has its own tag.
-pub fn draw_batch(edit rng: Rng, drawn: Table) -> List<Text> {
-  width = drawn.keys.size
-  var batch = List<Text>()
+pub fn draw_batch(edit rng: Rng, drawn: Table) -> List<Row> {
+  var batch = List<Row>()
   for number in 0..rng.below(20) {
     like = if number > 0 and rng.below(3) > 0 {
       batch[rng.below(number)]
@@ -67,9 +71,7 @@ pub fn draw_batch(edit rng: Rng, drawn: Table) -> List<Text> {
       drawn.rows[rng.below(drawn.rows.size)]
     }
 
-    at = rng.below(width)
-    cell = rng.below(6)
-    batch.push("{like[..at]}{"_01234"[cell..cell + 1]}{like[at + 1..width]}+{number}")
+    batch.push(change_a_cell(edit rng, like, [none, 0, 1, 2, 3, 4], "new{number}"))
   }
 
   batch

@@ -1,7 +1,8 @@
 // A slow, plain version of the rules, which shares no code with the package, and generated tables
-// to compare the two on. Rows are as in tables.tests.
+// to compare the two on.
 
 import howsorted { Chain }
+import ./tables { Row }
 
 // A key with both of its choices made.
 pub data Term { key: Size, is_descending: Bool, is_missing_last: Bool }
@@ -15,17 +16,17 @@ fn terms_for(key: Size) -> List<Term> {
 }
 
 // Returns numbers that put rows in the terms' order.
-pub fn rank(row: Str, terms: [Term]) -> List<Int> {
-  terms.map(term => match row[term.key] {
-    '_' => if term.is_missing_last { 1000 } else { -1000 }
-    else => if term.is_descending { -Int(row[term.key]) } else { Int(row[term.key]) }
+pub fn rank(row: Row, terms: [Term]) -> List<Int> {
+  terms.map(term => match row.cell(term.key) {
+    none => if term.is_missing_last { 1000 } else { -1000 }
+    some(value) => if term.is_descending { -value } else { value }
   })
 }
 
 pub data Evidence { decided: Int = 0, strays: List<Size> = [], ties: Int = 0 }
 
 // Returns what the last term says about the neighbors that the others tie.
-pub fn evidence(rows: [Text], terms: [Term]) -> Evidence {
+pub fn evidence(rows: [Row], terms: [Term]) -> Evidence {
   earlier = terms[..terms.size - 1]
   var seen = Evidence {}
   for at in 1..rows.size {
@@ -44,7 +45,7 @@ pub fn evidence(rows: [Text], terms: [Term]) -> Evidence {
   seen
 }
 
-fn can_follow(rows: [Text], terms: [Term], next: Term, max_strays: Int) -> Bool {
+fn can_follow(rows: [Row], terms: [Term], next: Term, max_strays: Int) -> Bool {
   longer = terms + [next]
   seen = evidence(rows, longer)
   var backward = 0
@@ -67,7 +68,7 @@ fn only_mends(rival: Evidence, seen: Evidence) -> Bool {
 // Returns every list of terms that begins with `terms`, fits, and can't be continued. If
 // there's a `first_key`, each begins with the key at that position.
 pub fn fitting(
-  rows: [Text],
+  rows: [Row],
   key_count: Size,
   max_strays: Int,
   first_key: Size? = none,
@@ -88,7 +89,7 @@ pub fn fitting(
 
 // Returns what fits with the allowance, and whatever else fits with none.
 pub fn returned(
-  rows: [Text],
+  rows: [Row],
   key_count: Size,
   max_strays: Int,
   first_key: Size?,
@@ -100,7 +101,7 @@ pub fn returned(
 // Returns the orders that have a say about a batch. An empty list could be sorted by the named key
 // in any way.
 pub fn rival_orders(
-  rows: [Text],
+  rows: [Row],
   key_count: Size,
   max_strays: Int,
   first_key: Size?,
@@ -119,7 +120,7 @@ pub fn is_continued(chain: Chain, chains: [Chain]) -> Bool {
 
 // The lower this is, the earlier a chain comes: by the pairs that it decides, its strays, its
 // length, and then the order of the caller's keys.
-pub fn standing(rows: [Text], terms: [Term]) -> (Int, Int, Int, List<Size>) {
+pub fn standing(rows: [Row], terms: [Term]) -> (Int, Int, Int, List<Size>) {
   var forward = 0, backward = 0
   for at in 1..rows.size {
     a = rank(rows[at - 1], terms)
@@ -158,7 +159,7 @@ pub fn followed(chains: [Chain], position: Int) -> List<Term> {
 }
 
 // Returns the indexes where the fewest rows would be on the wrong side of the item.
-pub fn best_indexes(rows: [Text], terms: [Term], item: Str) -> List<Int> {
+pub fn best_indexes(rows: [Row], terms: [Term], item: Row) -> List<Int> {
   is_later = rows.map(row => rank(row, terms) > rank(item, terms))
   wrong = List.filled_by(rows.size + 1, index => {
     is_later[..index].count(later => later) + is_later[index..].count(later => not later)
@@ -169,13 +170,13 @@ pub fn best_indexes(rows: [Text], terms: [Term], item: Str) -> List<Int> {
 }
 
 // Whether the terms put the new row at `a` before the one at `b`. Ties stay in the order given.
-fn goes_first(new_rows: [Text], terms: [Term], a: Int, b: Int) -> Bool {
+fn goes_first(new_rows: [Row], terms: [Term], a: Int, b: Int) -> Bool {
   (rank(new_rows[a], terms), a) < (rank(new_rows[b], terms), b)
 }
 
 // Whether any two of the orders disagree about this new row and another that has the same index.
 // `indexes` has none for a row that has no one index.
-pub fn is_disputed(new_rows: [Text], indexes: [Int?], orders: [List<Term>], row: Int) -> Bool {
+pub fn is_disputed(new_rows: [Row], indexes: [Int?], orders: [List<Term>], row: Int) -> Bool {
   for other in 0..new_rows.size {
     if indexes[row] is none or indexes[other] != indexes[row] { continue }
     votes = orders.count(terms => goes_first(new_rows, terms, row, other))
@@ -187,13 +188,13 @@ pub fn is_disputed(new_rows: [Text], indexes: [Int?], orders: [List<Term>], row:
 
 // Returns the new list, and where each new row is in it. A row with no index is left out.
 pub fn added(
-  rows: [Text],
-  new_rows: [Text],
+  rows: [Row],
+  new_rows: [Row],
   indexes: [Int?],
   terms: [Term],
-) -> (List<Text>, List<Size?>) {
+) -> (List<Row>, List<Size?>) {
   in_order = List.filled_by(new_rows.size, row => row).sorted_by(row => rank(new_rows[row], terms))
-  var list = List<Text>(), positions: List<Size?> = new_rows.map(_ => none)
+  var list = List<Row>(), positions: List<Size?> = new_rows.map(_ => none)
   for index in 0..=rows.size {
     for row in in_order.filter(row => indexes[row] == index) {
       positions[row] = list.size
@@ -211,18 +212,20 @@ pub const width = 3
 
 pub type SampleTerm = Term where it.key < width
 
-// With so few values, ties are common.
+// With so few values, ties are common. A 0 stands for a missing value.
 pub type Cell = Int where 0 <= it <= 3
 pub type Allowance = Int where 0 <= it <= 3
 
-pub fn row_of(cells: [Cell; width]) -> Text { cells.map(cell => "_123"[cell..cell + 1]).join("") }
+pub fn sample_row(cells: [Cell; width]) -> Row {
+  Row { cells: cells.map(cell => if cell == 0 { none } else { some(Int(cell)) }) }
+}
 
 // A table that someone sorted, and then moved a row or two in.
 pub data Sample { cells: List<[Cell; width]>, sorted_by: List<SampleTerm>, moves: List<(u8, u8)> }
   where cells.size <= 12 and sorted_by.size <= width and moves.size <= 2
 
-pub fn Sample.rows(self) -> List<Text> {
-  var rows = @cells.map(row_of).sorted_by(row => rank(row, @sorted_by))
+pub fn Sample.rows(self) -> List<Row> {
+  var rows = @cells.map(sample_row).sorted_by(row => rank(row, @sorted_by))
   if rows.is_empty() { return rows }
   for (source, target) in @moves {
     row = rows.remove(Int(source) % rows.size)

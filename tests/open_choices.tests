@@ -4,45 +4,46 @@
 import howsorted { explain }
 import random { Rng }
 import ./model { Term }
-import ./tables { indexes, keys_of }
+import ./tables { Row, indexes, keys_of }
 
-data Puzzle { rows: List<Text>, item: Text, max_strays: Size }
+data Puzzle { rows: List<Row>, item: Row, max_strays: Size }
 
 // What the list shows of a key, by two cells that are in order. `rivals` are the cells whose order
 // with the item's that leaves open.
-data Showing { low: Text, high: Text, item: Text, rivals: Text }
+data Showing { low: Int?, high: Int?, item: Int?, rivals: List<Int?> }
 
 const showings = [
-  Showing { low: "1", high: "3", item: "_", rivals: "13" },
-  Showing { low: "1", high: "3", item: "2", rivals: "_" },
-  Showing { low: "2", high: "_", item: "2", rivals: "13" },
-  Showing { low: "_", high: "2", item: "2", rivals: "13" },
+  Showing { low: 1, high: 3, item: none, rivals: [1, 3] },
+  Showing { low: 1, high: 3, item: 2, rivals: [none] },
+  Showing { low: 2, high: none, item: 2, rivals: [1, 3] },
+  Showing { low: none, high: 2, item: 2, rivals: [1, 3] },
 ]
+
+fn with_cell(take row: Row, at: Int, cell: Int?) -> Row {
+  row.cells[at] = cell
+  row
+}
 
 // The list has a sorted run for each of `run_keys`, in which that key is the first to tell some
 // rows from the item. Every key but the first leaves a choice open.
 fn draw_puzzle(edit rng: Rng, width: Size, run_keys: [Int]) -> Puzzle {
   shown = List.filled_by(width, _ => showings[rng.below(showings.size)])
-  item = "2{shown[1..].map(showing => showing.item).join("")}"
+  item = with_cell(Row { cells: shown.map(showing => showing.item) }, 0, 2)
 
-  var rows = List<Text>()
+  var rows = List<Row>()
   for key in run_keys {
-    rival = rng.below(shown[key].rivals.size)
-    earlier = rng.below(3)
-    rows.grow_by(earlier, "1{item[1..]}")
-    rows.grow_by(
-      rng.below(5),
-      "{item[..key]}{shown[key].rivals[rival..rival + 1]}{item[key + 1..]}",
-    )
-    rows.grow_by(1 + rng.below(2), "3{item[1..]}")
+    rival = shown[key].rivals[rng.below(shown[key].rivals.size)]
+    rows.grow_by(rng.below(3), with_cell(item, 0, 1))
+    rows.grow_by(rng.below(5), with_cell(item, key, rival))
+    rows.grow_by(1 + rng.below(2), with_cell(item, 0, 3))
   }
 
   // The later keys go backward in each key's pair, so the keys only fit in their own order.
   for key in 1..width {
-    start = "{Char(u8('A' + key))}{item[1..key]}"
+    start = [some(3 + key)] + item.cells[1..key]
     later = shown[key + 1..]
-    rows.push("{start}{shown[key].low}{later.map(showing => showing.high).join("")}")
-    rows.push("{start}{shown[key].high}{later.map(showing => showing.low).join("")}")
+    rows.push(Row { cells: copy start + [shown[key].low] + later.map(showing => showing.high) })
+    rows.push(Row { cells: copy start + [shown[key].high] + later.map(showing => showing.low) })
   }
 
   strays =

@@ -2,10 +2,11 @@ import howsorted { Candidate, ContradictoryKey, Placement, SortKey, explain }
 import random
 import ./large { draw_row, draw_table, draw_thinned_table }
 import ./model { Allowance, Cell, Sample }
-import ./tables { explain_by, indexes, is_at_most, keys_of, rows_of }
+import ./tables { Row, explain_by, indexes, is_at_most, keys_of, row_of, rows_of }
 
 fn place(item: Str, text: Str, max_strays: Size = 0) -> Placement {
-  explain(rows_of(text), keys_of(item.size), max_strays).place(item)
+  row = row_of(item)
+  explain(rows_of(text), keys_of(row.cells.size), max_strays).place(row)
 }
 
 test "an item goes where the chain puts it, after any that it ties with" {
@@ -13,12 +14,12 @@ test "an item goes where the chain puts it, after any that it ties with" {
   expect place("5", "7 5 5 3 _") == :at(3)
   expect place("1", "7 5 5 3 _") == :at(4)
   expect place("_", "7 5 5 3 _") == :at(5)
-  expect place("1b", "1a 1c 2a") == :at(1)
+  expect place("1,2", "1,1 1,3 2,1") == :at(1)
 }
 
 test "it's ambiguous only if the chains disagree about this item" {
-  expect place("2b", "1a 3c 5e") == :at(1)
-  expect place("2z", "1a 3c 5e")
+  expect place("2,2", "1,1 3,3 5,5") == :at(1)
+  expect place("2,26", "1,1 3,3 5,5")
     == :ambiguous([Candidate { index: 1, chains: [0] }, Candidate { index: 3, chains: [1] }])
 }
 
@@ -26,11 +27,11 @@ test "a missing value could go at either end if the list has none" {
   expect place("_", "1 2 3")
     == :ambiguous([Candidate { index: 0, chains: [0] }, Candidate { index: 3, chains: [0] }])
 
-  expect indexes(place("2_", "1b 1c 2a 2b 3a")) == [2, 4]
+  expect indexes(place("2,_", "1,2 1,3 2,1 2,2 3,1")) == [2, 4]
 }
 
 test "an open choice doesn't matter if an earlier key decides" {
-  expect place("2_", "1b 1c 3a") == :at(2)
+  expect place("2,_", "1,2 1,3 3,1") == :at(2)
 }
 
 test "a new value could go either way if the list shows no direction" {
@@ -53,7 +54,7 @@ test "each of several sorted runs may offer a place" {
 }
 
 test "strays in a key with few values don't hide the item's real place" {
-  expect indexes(place("2c", "1a 1c 1e 1g 2b 2d 2f 1h", max_strays: 1)) == [0, 2, 5]
+  expect indexes(place("2,3", "1,1 1,3 1,5 1,7 2,2 2,4 2,6 1,8", max_strays: 1)) == [0, 2, 5]
   expect indexes(place("3", "2 1 1 1 1 2 2 2 2 1", max_strays: 2)) == [0, 10]
 }
 
@@ -69,17 +70,17 @@ test "a comparator that contradicts itself on the item is reported" {
 }
 
 test "a fourth, fifth or sixth key can decide the place" {
-  rows = "111113 111111 111133 111311 113111 131111 311111"
-  expect place("111112", rows) == :at(1)
-  expect place("111121", rows) == :at(2)
-  expect place("111211", rows) == :at(3)
+  rows = "1,1,1,1,1,3 1,1,1,1,1,1 1,1,1,1,3,3 1,1,1,3,1,1 1,1,3,1,1,1 1,3,1,1,1,1 3,1,1,1,1,1"
+  expect place("1,1,1,1,1,2", rows) == :at(1)
+  expect place("1,1,1,1,2,1", rows) == :at(2)
+  expect place("1,1,1,2,1,1", rows) == :at(3)
 }
 
 fn expect_the_models_places(
-  rows: [Text],
-  keys: [SortKey<Text>],
+  rows: [Row],
+  keys: [SortKey<Row>],
   max_strays: Size,
-  item: Text,
+  item: Row,
   first_key: Size? = none,
 ) {
   found = explain_by(rows, keys, max_strays, first_key)
@@ -108,10 +109,10 @@ test "the places are the model's" (
 ) {
   rows = sample.rows()
   if rows.is_empty() { return }
-  expect_the_models_places(rows, keys_of(model.width), max_strays, model.row_of(cells))
+  expect_the_models_places(rows, keys_of(model.width), max_strays, model.sample_row(cells))
 }
 
-fn expect_order_with_neighbors(rows: [Text], keys: [SortKey<Text>], max_strays: Size, item: Text) {
+fn expect_order_with_neighbors(rows: [Row], keys: [SortKey<Row>], max_strays: Size, item: Row) {
   found = explain(rows, keys, max_strays)
   :at(index) = found.place(item) else return
   trio = rows[..index].last_items(1) + [item] + rows[index..].first_items(1)
@@ -125,13 +126,18 @@ test "an item that's added where it belongs is in order with its neighbors" (
   cells: [Cell; model.width],
   max_strays: Allowance,
 ) {
-  expect_order_with_neighbors(sample.rows(), keys_of(model.width), max_strays, model.row_of(cells))
+  expect_order_with_neighbors(
+    sample.rows(),
+    keys_of(model.width),
+    max_strays,
+    model.sample_row(cells),
+  )
 }
 
 test "in a long, wide table, the places are the model's, and in order" (seed: u64) {
   var rng = random.new(seed)
   drawn = draw_table(edit rng)
-  item = draw_row(edit rng, drawn.rows, drawn.keys.size)
+  item = draw_row(edit rng, drawn.rows)
   expect_the_models_places(drawn.rows, drawn.keys, drawn.max_strays, item)
   expect_order_with_neighbors(drawn.rows, drawn.keys, drawn.max_strays, item)
 }
@@ -139,17 +145,18 @@ test "in a long, wide table, the places are the model's, and in order" (seed: u6
 test "with each key named as the first, the places are the model's" (seed: u64) {
   var rng = random.new(seed)
   drawn = draw_thinned_table(edit rng)
-  item = draw_row(edit rng, drawn.rows, drawn.keys.size)
+  item = draw_row(edit rng, drawn.rows)
   for key in 0..drawn.keys.size {
     expect_the_models_places(drawn.rows, drawn.keys, drawn.max_strays, item, key)
   }
 }
 
 test "in up to 16 sorted runs, end to end, the places are the model's" (seed: u64) {
-  var rng = random.new(seed), rows = List<Text>()
+  var rng = random.new(seed), rows = List<Row>()
   for _ in 0..=rng.below(16) {
-    rows.append(List.filled_by(1 + rng.below(6), _ => "{rng.below(3)}{rng.below(3)}").sorted())
+    run = List.filled_by(1 + rng.below(6), _ => "{rng.below(3)},{rng.below(3)}").sorted()
+    rows.append(run.map(word => row_of(word)))
   }
 
-  expect_the_models_places(rows, keys_of(2), 15, draw_row(edit rng, rows, 2))
+  expect_the_models_places(rows, keys_of(2), 15, draw_row(edit rng, rows))
 }

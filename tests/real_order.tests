@@ -3,25 +3,25 @@
 import howsorted { explain }
 import random { Rng }
 import ./model { Term }
-import ./tables { indexes, keys_of }
+import ./tables { Row, indexes, keys_of }
 
 // Keys with so few values decide very few pairs, which gives a stray the most weight.
-const alphabets: List<Text> = ["12", "1_", "123"]
+const value_sets: List<List<Int?>> = [[1, 2], [1, none], [1, 2, 3]]
 
 // Returns a few copies of each row that two such keys can make.
-fn draw_rows(edit rng: Rng) -> List<Text> {
-  firsts = alphabets[rng.below(alphabets.size)]
-  seconds = alphabets[rng.below(alphabets.size)]
-  var rows = List<Text>()
-  for x in firsts.chars {
-    for y in seconds.chars { rows.grow_by(4 + rng.below(3), "{x}{y}") }
+fn draw_rows(edit rng: Rng) -> List<Row> {
+  firsts = value_sets[rng.below(value_sets.size)]
+  seconds = value_sets[rng.below(value_sets.size)]
+  var rows = List<Row>()
+  for x in firsts {
+    for y in seconds { rows.grow_by(4 + rng.below(3), Row { cells: [x, y] }) }
   }
 
   rows
 }
 
 // People add rows at the top and the bottom most often.
-fn move_a_row(edit rng: Rng, edit rows: List<Text>) {
+fn move_a_row(edit rng: Rng, edit rows: List<Row>) {
   row = rows.remove(rng.below(rows.size))
   targets = [0, rows.size, rng.below(rows.size)]
   rows.insert(targets[rng.below(targets.size)], row)

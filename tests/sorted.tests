@@ -4,20 +4,20 @@ import sim
 import tasks
 import ./large { draw_row, draw_table }
 import ./model { Allowance, Sample }
-import ./tables { is_at_most, keys_of, rows_of }
+import ./tables { Row, is_at_most, keys_of, row_of, rows_of }
 
 test "an exact chain reproduces the list, even the rows that it leaves tied" {
-  rows = rows_of("2_z 2_a 2ab 2bz 2ba 2bm 1ac")
+  rows = rows_of("2,_,26 2,_,1 2,1,2 2,2,26 2,2,1 2,2,13 1,1,3")
   found = explain(rows, keys_of(3))
   expect found.chains.size == 1
   expect found.sorted(found.chains[0], rows) == rows
 }
 
 test "new rows are sorted in the same spirit" {
-  rows = rows_of("3a 3b 1a _a")
+  rows = rows_of("3,1 3,2 1,1 _,1")
   found = explain(rows, keys_of(2))
-  expect found.sorted(found.chains[0], rows + rows_of("_b 2z 3c 4a"))
-    == rows_of("4a 3a 3b 3c 2z 1a _a _b")
+  expect found.sorted(found.chains[0], rows + rows_of("_,2 2,26 3,3 4,1"))
+    == rows_of("4,1 3,1 3,2 3,3 2,26 1,1 _,1 _,2")
 }
 
 test "a sort doesn't guess at what the list didn't show, but the caller can choose" {
@@ -51,18 +51,18 @@ test "nor does it change a long, wide table" (seed: u64) {
 }
 
 test "the sort is stable on thousands of rows" {
-  mixed = List.filled_by(6000, at => "{at * at % 7}#{at * 31 % 6007}")
-  in_order = ["4", "2", "1", "0"].flat_map(digit => mixed.filter(row => row.starts_with(digit)))
+  mixed = List.filled_by(6000, at => row_of("{at * at % 7}#{at * 31 % 6007}"))
+  in_order = [4, 2, 1, 0].flat_map(value => mixed.filter(row => row.cell(0) == value))
   found = explain(in_order, keys_of(1))
   expect found.sorted(found.chains[0], in_order) == in_order
   expect found.sorted(found.chains[0], mixed) == in_order
 }
 
 test "a chain with strays moves them to where they belong" {
-  rows = rows_of("1a 1b 1d 1c 3a 2a 4a")
+  rows = rows_of("1,1 1,2 1,4 1,3 3,1 2,1 4,1")
   found = explain(rows, keys_of(2), max_strays: 2)
   expect "{found.chains[0]}" == "x ascending, then y ascending"
-  expect found.sorted(found.chains[0], rows) == rows_of("1a 1b 1c 1d 2a 3a 4a")
+  expect found.sorted(found.chains[0], rows) == rows_of("1,1 1,2 1,3 1,4 2,1 3,1 4,1")
 }
 
 test "a comparator that contradicts itself on the new rows is reported" {
@@ -72,14 +72,14 @@ test "a comparator that contradicts itself on the new rows is reported" {
   expect found.sorted(found.chains[0], [3, 1, 3]) fails ContradictoryKey { name: "size" }
 }
 
-fn sort_with_other_keys(chain: Chain, keys: [SortKey<Text>]) -> List<Text> {
-  rows = rows_of("1b 2a")
+fn sort_with_other_keys(chain: Chain, keys: [SortKey<Row>]) -> List<Row> {
+  rows = rows_of("1,2 2,1")
   explain(rows, keys).sorted(chain, rows)
 }
 
 test "a chain that was found with other keys is refused, and doesn't sort by the wrong one" {
   sim.allow_panics(1)
-  chain = explain(rows_of("1b 2a"), keys_of(2)).chains[0]
+  chain = explain(rows_of("1,2 2,1"), keys_of(2)).chains[0]
   expect tasks.isolated(() => sort_with_other_keys(chain, keys_of(2))) succeeds
   expect tasks.isolated(
     () => sort_with_other_keys(chain, keys_of(2).reversed())
@@ -87,7 +87,7 @@ test "a chain that was found with other keys is refused, and doesn't sort by the
 }
 
 // A sort has to fail if two ways to make the chain's open choices give different orders.
-fn expect_the_models_order(found: Explanation<Text>, chain: Chain, rows: [Text]) {
+fn expect_the_models_order(found: Explanation<Row>, chain: Chain, rows: [Row]) {
   readings = model.readings(chain)
   orders = readings.map(terms => rows.sorted_by(row => model.rank(row, terms)))
   in_order = found.sorted(chain, rows) catch Unsettled(open) {
@@ -119,7 +119,7 @@ test "so do rows that are added to a long, wide table" (seed: u64) {
   var rng = random.new(seed)
   drawn = draw_table(edit rng)
   var rows = copy drawn.rows
-  for _ in 0..rng.below(8) { rows.push(draw_row(edit rng, rows, drawn.keys.size)) }
+  for _ in 0..rng.below(8) { rows.push(draw_row(edit rng, rows)) }
   if rng.below(2) == 0 { rng.shuffle(edit rows) }
 
   found = explain(drawn.rows, drawn.keys, drawn.max_strays)

@@ -3,7 +3,7 @@ import ./tables { described, keys_of, rows_of }
 
 fn chains_of(text: Str, max_strays: Size) -> List<Text> {
   rows = rows_of(text)
-  described(explain(rows, keys_of(rows[0].size), max_strays))
+  described(explain(rows, keys_of(rows[0].cells.size), max_strays))
 }
 
 test "a stray is tolerated only if asked, and is reported" {
@@ -18,7 +18,7 @@ test "a stray is tolerated only if asked, and is reported" {
 }
 
 test "the allowance is for the whole chain" {
-  table_text = "1a 1b 1d 1c 3a 2a 4a"
+  table_text = "1,1 1,2 1,4 1,3 3,1 2,1 4,1"
   expect chains_of(table_text, 1) == ["x ascending"]
   expect chains_of(table_text, 2).has("x ascending, then y ascending")
 }
@@ -44,11 +44,11 @@ test "a direction or an end that no pair supports isn't offered" {
 }
 
 test "a chain that explains more of the list comes first, even with a stray" {
-  expect chains_of("a2 a1 b3 b4", 1) == ["y ascending", "x ascending"]
+  expect chains_of("1,2 1,1 2,3 2,4", 1) == ["y ascending", "x ascending"]
 }
 
 test "chains that begin with a draw are still in the order of the caller's keys" {
-  expect chains_of("__1 ___ __1 111 __2", 1) == [
+  expect chains_of("_,_,1 _,_,_ _,_,1 1,1,1 _,_,2", 1) == [
     "z ascending (missing first), then x (missing first)",
     "z ascending (missing last), then x (missing first)",
     "z ascending (missing first), then y (missing first)",
@@ -62,7 +62,7 @@ test "chains that begin with a draw are still in the order of the caller's keys"
 
 test "a key with two values still fits when a row is added at the end" {
   expect chains_of("1 1 1 2 2 2 1", 1) == ["x ascending", "x descending"]
-  expect chains_of("1a 1c 1e 1g 2b 2d 2f 1h", 1).has("x ascending, then y ascending")
+  expect chains_of("1,1 1,3 1,5 1,7 2,2 2,4 2,6 1,8", 1).has("x ascending, then y ascending")
 }
 
 test "a direction or an end that strays outvote still fits, if that many are allowed" {
