@@ -1,8 +1,8 @@
 // Adding a batch carefully.
 
 import howsorted { Addition, Candidate, ContradictoryKey, SortKey, explain }
-import ./cases { between, doubts, listed, positions }
-import ./tables { Row, is_at_most, keys_of, rows_of }
+import ./additions { between, doubts, listed, positions }
+import ./tables { Row, continued, is_at_most, keys_of, rivals, rows_of }
 
 fn add(new_rows: Str, text: Str, max_strays: Size = 0) -> Addition<Row> {
   explain(rows_of(text), keys_of(2), max_strays).add(rows_of(new_rows))
@@ -16,23 +16,23 @@ test "rows that share an index go in the chain's order, and its ties in the orde
 }
 
 test "rows that the chains disagree about are held back" {
-  added = add("5,50 0,25 4,60 6,70 0,5", "1,10 2,20 3,30")
+  added = add("5,50 0,25 4,60 6,70 0,5", rivals)
   expect listed(added) == "0,5 1,10 2,20 3,30 6,70"
   expect positions(added) == [none, none, none, 4, 0]
 
-  rivals: List<Candidate> = [
+  candidates: List<Candidate> = [
     Candidate { index: 0, chains: [0] },
     Candidate { index: 2, chains: [1] },
   ]
-  expect doubts(added) == [:disputed(3), :ambiguous(rivals), :disputed(3), none, none]
+  expect doubts(added) == [:disputed(3), :ambiguous(candidates), :disputed(3), none, none]
 }
 
 test "a chain that ties two rows agrees with another only if they're given in that one's order" {
-  agreed = add("5,45 4,40 5,50", "1,10 2,20 3,30")
+  agreed = add("5,45 4,40 5,50", rivals)
   expect positions(agreed) == [4, 3, 5]
   expect doubts(agreed) == [none, none, none]
 
-  disputed = add("5,50 4,40 5,45", "1,10 2,20 3,30")
+  disputed = add("5,50 4,40 5,45", rivals)
   expect positions(disputed) == [none, 3, none]
   expect doubts(disputed) == [:disputed(3), none, :disputed(3)]
 }
@@ -50,7 +50,7 @@ test "or on an open direction" {
 }
 
 test "a row is disputed even if the one that it's disputed with isn't beside it" {
-  added = add("4,70 5,50 6,60 7,80", "1,10 2,20 3,30")
+  added = add("4,70 5,50 6,60 7,80", rivals)
   expect doubts(added) == [:disputed(3), :disputed(3), :disputed(3), none]
 }
 
@@ -60,8 +60,6 @@ test "an old stray isn't moved" {
   expect positions(added) == [8, none, 1, 3]
   expect doubts(added) == [none, between(2, 4), none, none]
 }
-
-const continued = "1,10 1,20 1,30 1,15 2,5 2,8"
 
 test "an exact start adds no doubt" {
   expect doubts(add("1,25 1,12 2,6", continued, max_strays: 1)) == [between(2, 4), none, none]

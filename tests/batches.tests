@@ -3,8 +3,8 @@
 
 import howsorted { Addition, Doubt, Explanation, SortKey, explain }
 import random
-import ./cases { doubts, positions }
-import ./large { Table, draw_batch, draw_thinned_table }
+import ./additions { doubts, positions }
+import ./drawn_tables { Table, draw_batch, draw_thinned_table }
 import ./model { Allowance, Sample, SampleTerm, Term }
 import ./tables { Row, explain_by, keys_of, rows_of }
 
@@ -70,12 +70,7 @@ fn expect_a_sound_guess(
   first_key: Size?,
 ) {
   guessed = found.add_guessing(new_rows, chain)
-  terms: List<Term> = if rows.is_empty() and first_key is some(key) {
-    [Term { key, is_descending: false, is_missing_last: true }]
-  } else {
-    model.followed(found.chains, chain else 0)
-  }
-
+  terms = model.followed(rows, found.chains, chain else 0, first_key)
   indexes = new_rows.map(row => model.best_indexes(rows, terms, row).max())
   expect (guessed.rows, positions(guessed)) == model.added(rows, new_rows, indexes, terms)
   expect_every_row(rows, new_rows, guessed)

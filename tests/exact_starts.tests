@@ -2,12 +2,9 @@
 
 import howsorted { Candidate, Explanation, SortKey, TooManyChains, explain }
 import random
-import ./large { draw_table }
+import ./drawn_tables { draw_table }
 import ./model { Allowance, Sample }
-import ./tables { Row, described, keys_of, row_of, rows_of }
-
-// These are sorted by x, and y continues that with one stray.
-const continued = "1,10 1,20 1,30 1,15 2,5 2,8"
+import ./tables { Row, continued, described, keys_of, row_of, rows_of }
 
 fn strays_of(found: Explanation<Row>) -> List<List<List<Size>>> {
   found.chains.map(chain => chain.steps.map(step => step.strays))

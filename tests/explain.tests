@@ -1,13 +1,8 @@
 import howsorted { ContradictoryKey, DuplicateKey, SortKey, Step, TooManyChains, explain }
 import random
-import ./large { draw_table, draw_thinned_table }
+import ./drawn_tables { draw_table, draw_thinned_table }
 import ./model { Allowance, Sample }
-import ./tables { Row, described, explain_by, is_at_most, keys_of, rows_of }
-
-fn chains_of(text: Str) -> List<Text> {
-  rows = rows_of(text)
-  described(explain(rows, keys_of(rows[0].cells.size)))
-}
+import ./tables { Row, chains_of, explain_by, is_at_most, keys_of, milestones, rows_of }
 
 test "both directions are tried" {
   expect chains_of("1 2 2 3") == ["x ascending"]
@@ -86,13 +81,6 @@ test "a comparator that contradicts itself is reported" {
   expect explain([1, 2, 2], [SortKey.new("size", is_at_most)]) fails ContradictoryKey {
     name: "size",
   }
-}
-
-fn has_reached(row: Int, milestone: Int) -> Bool { row > milestone }
-
-// Over the rows 0 to count, each of these decides one pair, so they fit in any order.
-fn milestones(count: Size) -> List<SortKey<Int>> {
-  List.filled_by(count, at => SortKey.by("past {at}", has_reached(_, at)))
 }
 
 test "many chains of equal rank stay in the order of the caller's keys" {

@@ -5,12 +5,12 @@ import howsorted {
   explain,
 }
 import random
-import ./cases { doubts, listed, positions }
-import ./large { draw_thinned_table }
+import ./additions { doubts, listed, positions }
+import ./drawn_tables { draw_thinned_table }
 import ./model { Allowance, Sample }
-import ./tables { Row, described, is_at_most, keys_of, row_of, rows_of }
-
-const rivals = "1,10 2,20 3,30"
+import ./tables {
+  Row, continued, described, is_at_most, keys_of, milestones, rivals, row_of, rows_of,
+}
 
 test "the named key's chain is the only one, and places an item alone" {
   rows = rows_of(rivals)
@@ -153,7 +153,7 @@ test "the named key's direction and end are worked out from the list" {
 }
 
 test "the named key's exact start is kept" {
-  rows = rows_of("1,10 1,20 1,30 1,15 2,5 2,8")
+  rows = rows_of(continued)
   keys = keys_of(2)
   found = explain(rows, keys, max_strays: 1, first_key: "x")
   expect described(found) == ["x ascending, then y ascending", "x ascending"]
@@ -171,16 +171,12 @@ test "the named key's strays leave fewer for the later keys" {
 
 fn itself(row: Int) -> Int { row }
 
-fn has_reached(row: Int, milestone: Int) -> Int {
-  if row >= milestone { 1 } else { 0 }
-}
-
 test "the chains that begin with other keys aren't searched for" {
   // With 30 rows, there would be more than 29! of them.
   rows = List.filled_by(each(12, 30), row => row)
-  milestones = rows[1..].map(row => SortKey.by("from {row}", has_reached(_, row)))
+  others = milestones(rows.size - 1)
   id = [SortKey.by("id", itself)]
-  keys = if each(true, false) { id + milestones } else { milestones + id }
+  keys = if each(true, false) { id + others } else { others + id }
 
   expect explain(rows, keys) fails TooManyChains { max_chains: 10_000 }
   found = explain(rows, keys, max_chains: each(none, some(10_000)), first_key: "id")

@@ -1,8 +1,8 @@
 // Adding a batch by a guess.
 
 import howsorted { Addition, Candidate, ContradictoryKey, NoSuchChain, SortKey, explain }
-import ./cases { between, doubts, listed, positions }
-import ./tables { Row, described, is_at_most, keys_of, rows_of }
+import ./additions { between, doubts, listed, positions }
+import ./tables { Row, continued, described, is_at_most, keys_of, rivals, rows_of }
 
 fn guess(new_rows: Str, text: Str, max_strays: Size = 0, chain: Int? = none) -> Addition<Row> {
   rows = rows_of(text)
@@ -19,7 +19,6 @@ test "with no doubts, a guess is the same as adding carefully" {
   expect positions(added) == [6, 3, 0, 5, 4]
 }
 
-const rivals = "1,10 2,20 3,30"
 const rivals_batch = "5,50 0,25 4,60 6,70 0,5"
 
 test "a guess follows the first chain" {
@@ -74,7 +73,7 @@ test "of several equally good indexes the last is taken, and no stray is moved" 
 }
 
 test "naming an exact start means the chain that continues it" {
-  added = guess("1,25 1,12 2,6", "1,10 1,20 1,30 1,15 2,5 2,8", max_strays: 1, chain: each(0, 1))
+  added = guess("1,25 1,12 2,6", continued, max_strays: 1, chain: each(0, 1))
   expect listed(added) == "1,10 1,12 1,20 1,30 1,15 1,25 2,5 2,6 2,8"
   expect positions(added) == [5, 1, 7]
   expect doubts(added) == [between(2, 4), none, none]

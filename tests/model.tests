@@ -147,8 +147,13 @@ pub fn readings(chain: Chain) -> List<List<Term>> {
   all
 }
 
-// Returns the terms that a guess follows, if it's told to use the chain at `position`.
-pub fn followed(chains: [Chain], position: Int) -> List<Term> {
+// Returns the terms that a guess follows, if it's told to use the chain at `position`. In an
+// empty list, it follows the named key, ascending and with missing values last.
+pub fn followed(rows: [Row], chains: [Chain], position: Int, first_key: Size?) -> List<Term> {
+  if rows.is_empty() and first_key is some(key) {
+    return [Term { key, is_descending: false, is_missing_last: true }]
+  }
+
   named = chains.get(position) else return []
   longer = chains.first_where(other => is_continued(named, [other]))
   (longer else named).steps.map(step => Term {

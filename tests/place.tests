@@ -1,6 +1,6 @@
 import howsorted { Candidate, ContradictoryKey, Placement, SortKey, explain }
 import random
-import ./large { draw_row, draw_table, draw_thinned_table }
+import ./drawn_tables { draw_row, draw_table, draw_thinned_table }
 import ./model { Allowance, Cell, Sample }
 import ./tables { Row, explain_by, indexes, is_at_most, keys_of, row_of, rows_of }
 

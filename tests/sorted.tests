@@ -2,7 +2,7 @@ import howsorted { Chain, ContradictoryKey, Explanation, SortKey, Unsettled, exp
 import random
 import sim
 import tasks
-import ./large { draw_row, draw_table }
+import ./drawn_tables { draw_row, draw_table }
 import ./model { Allowance, Sample }
 import ./tables { Row, is_at_most, keys_of, row_of, rows_of }
 

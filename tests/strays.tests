@@ -1,10 +1,5 @@
 import howsorted { explain }
-import ./tables { described, keys_of, rows_of }
-
-fn chains_of(text: Str, max_strays: Size) -> List<Text> {
-  rows = rows_of(text)
-  described(explain(rows, keys_of(rows[0].cells.size), max_strays))
-}
+import ./tables { chains_of, described, keys_of, rows_of }
 
 test "a stray is tolerated only if asked, and is reported" {
   rows = rows_of("1 2 8 3 4 4")

@@ -28,6 +28,12 @@ fn cell_of(text: Str) -> Int? {
 
 pub fn rows_of(text: Str) -> List<Row> { text.words().map(row_of) }
 
+// Both x and y explain these rows, so their two chains can disagree about a new one.
+pub const rivals = "1,10 2,20 3,30"
+
+// These are sorted by x, and y continues that with one stray.
+pub const continued = "1,10 1,20 1,30 1,15 2,5 2,8"
+
 pub fn keys_of(width: Size) -> List<SortKey<Row>> {
   List.filled_by(width, at => key_of(at, :by_optional))
 }
@@ -67,6 +73,12 @@ pub fn explain_by(
 
 pub fn described(found: Explanation<Row>) -> List<Text> { found.chains.map(chain => "{chain}") }
 
+// Describes the chains of a table, with a key for each cell of its first row.
+pub fn chains_of(text: Str, max_strays: Size = 0) -> List<Text> {
+  rows = rows_of(text)
+  described(explain(rows, keys_of(rows[0].cells.size), max_strays))
+}
+
 pub fn indexes(placement: Placement) -> List<Int> {
   match placement {
     :at(index) => [index]
@@ -74,6 +86,13 @@ pub fn indexes(placement: Placement) -> List<Int> {
     :unexplained => []
   }
 }
+
+// Over the rows 0 to count, each of these decides one pair, so they fit in any order.
+pub fn milestones(count: Size) -> List<SortKey<Int>> {
+  List.filled_by(count, at => SortKey.by("past {at}", is_past(_, at)))
+}
+
+fn is_past(row: Int, milestone: Int) -> Bool { row > milestone }
 
 // A faulty comparator, which puts each of two equal numbers before the other.
 pub fn is_at_most(a: Int, b: Int) -> Bool { a <= b }
