@@ -28,7 +28,7 @@ test "a NaN is missing" {
 
 fn label_and_kilos(parcel: Parcel) -> (Str, F64) { (parcel.label, parcel.kilos) }
 
-test "so is a value that holds a NaN" {
+test "a value that holds a NaN is missing" {
   key = SortKey.by("label and kilos", label_and_kilos)
   unknown = Parcel { label: "a", kilos: 0.0 / 0.0 }
   expect relate(key, unknown, Parcel { label: "b" }) == :missing_first

@@ -43,7 +43,7 @@ test "two rows are disputed if their order depends on an open end" {
   expect doubts(added) == [:disputed(4), :disputed(4), between(0, 2), none]
 }
 
-test "or on an open direction" {
+test "two rows are disputed if their order depends on an open direction" {
   added = add("3,4 3,6 4,1 3,_", "1,5 1,_ 2,7 2,_")
   expect listed(added) == "1,5 1,_ 2,7 2,_ 3,_ 4,1"
   expect doubts(added) == [:disputed(4), :disputed(4), none, none]
@@ -54,7 +54,7 @@ test "a row is disputed even if the one that it's disputed with isn't beside it"
   expect doubts(added) == [:disputed(3), :disputed(3), :disputed(3), none]
 }
 
-test "an old stray isn't moved" {
+test "adding carefully moves no old stray" {
   added = add("95 35 15 25", "10 20 90 30 40 50", max_strays: 1)
   expect listed(added) == "10 15 20 25 90 30 40 50 95"
   expect positions(added) == [8, none, 1, 3]
@@ -75,7 +75,7 @@ test "if no chain fits, every row is held back" {
   expect doubts(added) == [:unexplained, :unexplained]
 }
 
-test "an empty list takes the rows in the order given" {
+test "with no key named, an empty list takes the rows in the order given" {
   added = add("5 0", "")
   expect listed(added) == "5 0"
   expect positions(added) == [0, 1]
@@ -88,7 +88,7 @@ test "adding no rows gives the list back" {
   expect added.report.is_empty()
 }
 
-test "a comparator that contradicts itself, on an old row or between new ones, is reported" {
+test "add reports a comparator that contradicts itself, on an old row or between new ones" {
   rows = [1, 2, 3, each(4, 0)]
   keys = [SortKey.new("size", is_at_most)]
   found = explain(rows, keys, max_strays: 1)

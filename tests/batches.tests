@@ -110,20 +110,20 @@ test "a batch is added as in the model, with no row lost and no new stray" (
   }))
 }
 
-test "so is one for a long, wide table" (seed: u64) {
+test "a batch for a long, wide table is added as in the model" (seed: u64) {
   var rng = random.new(seed)
   drawn = draw_thinned_table(edit rng)
   expect_a_sound_batch(drawn, draw_batch(edit rng, drawn))
 }
 
-test "so is one with each key named as the first" (seed: u64) {
+test "with each key named as the first, a batch is added as in the model" (seed: u64) {
   var rng = random.new(seed)
   drawn = draw_thinned_table(edit rng)
   new_rows = draw_batch(edit rng, drawn)
   for key in 0..drawn.keys.size { expect_a_sound_batch(drawn, new_rows, key) }
 }
 
-test "so is one for an empty list, with each key named or none" (seed: u64) {
+test "a batch for an empty list is added as in the model, with each key named or none" (seed: u64) {
   var rng = random.new(seed)
   drawn = draw_thinned_table(edit rng)
   new_rows = draw_batch(edit rng, drawn)
@@ -187,6 +187,6 @@ test "an intransitive comparator loses no row, and a guess still only adds those
   expect_no_harm_from_a_loose_key(seed)
 }
 
-test "nor does it put the slots out of the order of their indexes" {
+test "an intransitive comparator doesn't put new rows out of the order of their indexes" {
   expect_no_harm_from_a_loose_key(549151881293)
 }

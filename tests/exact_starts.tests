@@ -22,7 +22,7 @@ test "an exact chain is returned after the chain with strays that continues it" 
   expect found.sorted(exact, rows) == rows
 }
 
-test "it makes no place ambiguous, and no candidate names it" {
+test "an exact start makes no place ambiguous, and no candidate names it" {
   rows = rows_of(continued)
   keys = keys_of(2)
   found = explain(rows, keys, max_strays: 1)
@@ -32,7 +32,7 @@ test "it makes no place ambiguous, and no candidate names it" {
     == :ambiguous([Candidate { index: 2, chains: [0] }, Candidate { index: 4, chains: [0] }])
 }
 
-test "it places the item itself when no strays are allowed" {
+test "with no strays allowed, nothing continues an exact chain, so it places the item" {
   rows = rows_of(continued)
   keys = keys_of(2)
   found = explain(rows, keys)
@@ -40,14 +40,14 @@ test "it places the item itself when no strays are allowed" {
   expect found.place(row_of("1,12")) == :at(4)
 }
 
-test "it counts toward max_chains" {
+test "an exact start counts toward max_chains" {
   rows = rows_of(continued)
   keys = keys_of(2)
   expect explain(rows, keys, max_strays: 1, max_chains: 1) fails TooManyChains { max_chains: 1 }
   expect explain(rows, keys, max_strays: 1, max_chains: 2).chains.size == 2
 }
 
-test "its shorter starts aren't returned" {
+test "the shorter starts of an exact start aren't returned" {
   rows = rows_of("1,1,5 1,2,1 1,2,2 1,2,3 1,2,1 2,1,0")
   keys = keys_of(3)
   found = explain(rows, keys, max_strays: 1)
@@ -71,7 +71,7 @@ test "an exact chain that nothing continues is returned once, and has its say" {
     == :ambiguous([Candidate { index: 0, chains: [1] }, Candidate { index: 4, chains: [0] }])
 }
 
-test "a list that isn't exactly sorted gains no chain" {
+test "a list that isn't exactly sorted has no exact start" {
   rows = rows_of("1 2 4 3 5")
   keys = keys_of(1)
   found = explain(rows, keys, max_strays: 1)
@@ -88,7 +88,7 @@ test "the exact chains are the same with any allowance" (sample: Sample, max_str
   expect_the_same_exact_chains(sample.rows(), keys_of(model.width), max_strays)
 }
 
-test "they're the same for long, wide tables" (seed: u64) {
+test "a long, wide table's exact chains are the same with any allowance" (seed: u64) {
   var rng = random.new(seed)
   drawn = draw_table(edit rng)
   expect_the_same_exact_chains(drawn.rows, drawn.keys, drawn.max_strays)

@@ -77,7 +77,7 @@ test "two keys can't share a name" {
   expect explain(rows_of("1,1 2,2"), keys_of(2) + keys_of(2)[1..]) fails DuplicateKey { name: "y" }
 }
 
-test "a comparator that contradicts itself is reported" {
+test "explain reports a comparator that contradicts itself" {
   expect explain([1, 2, 2], [SortKey.new("size", is_at_most)]) fails ContradictoryKey {
     name: "size",
   }
@@ -97,7 +97,7 @@ test "max_chains allows exactly that many" {
   expect explain(rows, milestones(4), max_chains: 23) fails TooManyChains { max_chains: 23 }
 }
 
-test "so does a limit in the thousands" {
+test "a max_chains in the thousands allows exactly that many" {
   rows = [0, 1, 2, 3, 4, 5, 6, 7]
   expect explain(rows, milestones(7), max_chains: 5040).chains.size == 5040
   expect explain(rows, milestones(7), max_chains: 5039) fails TooManyChains { max_chains: 5039 }
@@ -109,7 +109,7 @@ test "with no limit given, seven keys that rise together fit, and eight are too 
   expect explain(rows, milestones(8)) fails TooManyChains { max_chains: 10_000 }
 }
 
-test "the caller can give a larger limit, or none" {
+test "max_chains can be larger than the default, or none" {
   rows = [0, 1, 2, 3, 4, 5, 6, 7, 8]
   expect explain(rows, milestones(8), max_chains: 50_000).chains.size == 40_320
   expect explain(rows, milestones(8), max_chains: none).chains.size == 40_320
@@ -119,7 +119,7 @@ fn copies_of_key(at: Int, count: Size) -> List<SortKey<Row>> {
   List.filled_by(count, number => SortKey.by_optional("cell {at}, copy {number}", Row.cell(_, at)))
 }
 
-test "the default allows 10,000 chains, and not 10,001" {
+test "the default max_chains allows 10,000 chains, and not 10,001" {
   // A chain is any copy of the first cell's key, and then any copy of the second's.
   rows = rows_of("1,1 1,2 2,1 2,2")
   expect explain(rows, copies_of_key(0, 100) + copies_of_key(1, 100)).chains.size == 10_000
@@ -171,13 +171,13 @@ test "the chains and their evidence are the model's" (sample: Sample, max_strays
   expect_the_models_chains(sample.rows(), keys_of(model.width), max_strays)
 }
 
-test "they're the model's for long, wide tables" (seed: u64) {
+test "a long, wide table's chains and evidence are the model's" (seed: u64) {
   var rng = random.new(seed)
   drawn = draw_table(edit rng)
   expect_the_models_chains(drawn.rows, drawn.keys, drawn.max_strays)
 }
 
-test "they're the model's with each key named as the first" (seed: u64) {
+test "with each key named as the first, the chains and evidence are the model's" (seed: u64) {
   var rng = random.new(seed)
   drawn = draw_thinned_table(edit rng)
   for key in 0..drawn.keys.size {
@@ -185,7 +185,7 @@ test "they're the model's with each key named as the first" (seed: u64) {
   }
 }
 
-test "they're the model's for every small table" {
+test "every small table's chains and evidence are the model's" {
   choices = rows_of("_,_,0 _,1,0 _,2,0 1,_,0 1,1,0 1,2,0 2,_,0 2,1,0 2,2,0")
   keys = keys_of(3)
   for a in choices {

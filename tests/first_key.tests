@@ -28,7 +28,7 @@ test "the named key's chain is the only one, and places an item alone" {
     == :ambiguous([Candidate { index: 0, chains: [0] }, Candidate { index: 2, chains: [1] }])
 }
 
-test "adding carefully has no doubts from the other keys' chains" {
+test "with a key named, adding carefully has no doubts from the other keys' chains" {
   rows = rows_of(rivals)
   keys = keys_of(2)
   batch = rows_of("5,50 0,25 4,60")
@@ -40,7 +40,7 @@ test "adding carefully has no doubts from the other keys' chains" {
   expect doubts(added) == [none, none, none]
 }
 
-test "a guess counts positions among the chains that are returned" {
+test "with a key named, a guess counts positions among that key's chains" {
   rows = rows_of(rivals)
   keys = keys_of(2)
   batch = rows_of("5,50 0,25 4,60")
@@ -88,7 +88,7 @@ test "a named key that goes backward too often gives no chains, though another w
   expect tolerant.place(row_of("5,6")) == :at(1)
 }
 
-test "so does one that decides no pair" {
+test "a named key that decides no pair gives no chains" {
   rows = rows_of(each("7,1 7,2 7,3", "_,1 _,2", "7,1"))
   keys = keys_of(2)
   found = explain(rows, keys, max_strays: each(0, 1), first_key: "x")
@@ -113,14 +113,14 @@ test "in an empty list, rows that don't all tie on the named key are disputed" {
   expect doubts(guessed) == doubts(careful)
 }
 
-test "a guess puts their missing values last, and their ties in the order given" {
+test "a guess for an empty list puts the named key's missing values last, and keeps its ties" {
   guessed = explain(rows_of(""), keys_of(2), first_key: "x").add_guessing(rows_of("_,1 2,9 2,4"))
   expect listed(guessed) == "2,9 2,4 _,1"
   expect positions(guessed) == [2, 0, 1]
   expect doubts(guessed) == [:disputed(0), :disputed(0), :disputed(0)]
 }
 
-test "if they all tie on it, or no key is named, they're added in the order given" {
+test "an empty list takes rows as given if they all tie on the named key, or none is named" {
   rows = rows_of("")
   keys = keys_of(2)
   (text, first_key) = each(("2,9 2,4", some("x")), ("_,9 _,4", some("x")), ("2,1 3,1 1,1", none))
@@ -131,7 +131,7 @@ test "if they all tie on it, or no key is named, they're added in the order give
   expect doubts(added).all(doubt => doubt is none)
 }
 
-test "an empty list still has no chain, and one row's place in it is 0" {
+test "with a key named, an empty list still has no chain, and one row's place in it is 0" {
   rows = rows_of("")
   keys = keys_of(2)
   found = explain(rows, keys, first_key: "x")
@@ -171,7 +171,7 @@ test "the named key's strays leave fewer for the later keys" {
 
 fn itself(row: Int) -> Int { row }
 
-test "the chains that begin with other keys aren't searched for" {
+test "with a key named, the chains that begin with other keys aren't searched for" {
   // With 30 rows, there would be more than 29! of them.
   rows = List.filled_by(each(12, 30), row => row)
   others = milestones(rows.size - 1)
@@ -191,7 +191,7 @@ test "a name that no key has fails, whatever the rows are" {
   expect "{NoSuchKey { name: "X" }}" == "no key is named \"X\""
 }
 
-test "two keys with one name fail before that" {
+test "DuplicateKey comes before NoSuchKey" {
   expect explain(
     rows_of(rivals),
     keys_of(1) + keys_of(1),
@@ -199,7 +199,7 @@ test "two keys with one name fail before that" {
   ) fails DuplicateKey { name: "x" }
 }
 
-test "a comparator that contradicts itself fails after it, even if it isn't the named key's" {
+test "ContradictoryKey comes after NoSuchKey, even for a key that isn't the named one" {
   keys = [SortKey.by("id", itself), SortKey.new("size", is_at_most)]
   expect explain([1, 2, 2], keys, first_key: "Id") fails NoSuchKey { name: "Id" }
   expect explain([1, 2, 2], keys, first_key: "id") fails ContradictoryKey { name: "size" }
@@ -237,7 +237,7 @@ test "naming a key keeps its chains, with their evidence and order, and only the
   expect_each_keys_own_chains(sample.rows(), keys_of(model.width), max_strays)
 }
 
-test "so it does for long, wide tables" (seed: u64) {
+test "in a long, wide table, naming a key keeps its chains, and only they count" (seed: u64) {
   var rng = random.new(seed)
   drawn = draw_thinned_table(edit rng)
   expect_each_keys_own_chains(drawn.rows, drawn.keys, drawn.max_strays)

@@ -27,7 +27,7 @@ test "a guess follows the first chain" {
   expect positions(added) == [6, 0, 5, 7, 1]
 }
 
-test "or the one that's named" {
+test "a guess follows the chain that's named" {
   added = guess(rivals_batch, rivals, chain: 1)
   expect listed(added) == "0,5 1,10 2,20 0,25 3,30 5,50 4,60 6,70"
   expect positions(added) == [5, 3, 6, 7, 0]
@@ -42,7 +42,7 @@ test "in one batch, a guess doesn't silence another row's doubt" {
   ]
 }
 
-test "it does once the guessed list is explained again, as the README warns" {
+test "explaining a guessed list again can silence a doubt, as the README warns" {
   expect doubts(guess("4,5", listed(guess("0,25", rivals)))) == [none]
 }
 
@@ -56,17 +56,17 @@ test "naming a position that has no chain fails, even with no new rows" {
 expect "{NoSuchChain { position: 2, chain_count: 2 }}"
   == "there's no chain 2 to follow: the list has 2, counted from 0"
 
-test "an open end is taken as missing last" {
+test "a guess takes an open end as missing last" {
   added = guess("3,4 3,_ 1,_ 2,5", "1,9 1,5 2,7 2,3")
   expect listed(added) == "1,9 1,5 1,_ 2,7 2,5 2,3 3,4 3,_"
   expect positions(added) == [6, 7, 2, 4]
 }
 
-test "an open direction is taken as ascending" {
+test "a guess takes an open direction as ascending" {
   expect listed(guess("7 3 6", "5 5 _")) == "3 5 5 6 7 _"
 }
 
-test "of several equally good indexes the last is taken, and no stray is moved" {
+test "a guess takes the last of several equally good indexes, and moves no stray" {
   added = guess("95 35 15 25", "10 20 90 30 40 50", max_strays: 1)
   expect listed(added) == "10 15 20 25 90 30 35 40 50 95"
   expect positions(added) == [9, 6, 1, 3]
@@ -79,7 +79,7 @@ test "naming an exact start means the chain that continues it" {
   expect doubts(added) == [between(2, 4), none, none]
 }
 
-test "if several continue it, that's the first of them" {
+test "naming an exact start that several chains continue means the first of them" {
   rows = rows_of("1,1,5 1,2,4 1,3,3 1,1,9 2,0,0")
   keys = keys_of(3)
   found = explain(rows, keys, max_strays: 1)
@@ -94,7 +94,7 @@ test "if several continue it, that's the first of them" {
   expect guessed.flat_map(positions) == [4, 5, 4, 5]
 }
 
-test "if no chain fits, the rows go at the end" {
+test "if no chain fits, a guess puts the rows at the end" {
   added = guess("5 0", "1 3 2")
   expect listed(added) == "1 3 2 5 0"
   expect positions(added) == [3, 4]

@@ -17,7 +17,7 @@ test "an item goes where the chain puts it, after any that it ties with" {
   expect place("1,2", "1,1 1,3 2,1") == :at(1)
 }
 
-test "it's ambiguous only if the chains disagree about this item" {
+test "a place is ambiguous only if the chains disagree about this item" {
   expect place("2,2", "1,1 3,3 5,5") == :at(1)
   expect place("2,26", "1,1 3,3 5,5")
     == :ambiguous([Candidate { index: 1, chains: [0] }, Candidate { index: 3, chains: [1] }])

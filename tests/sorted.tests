@@ -41,7 +41,7 @@ test "a stable sort by any exact chain changes nothing" (sample: Sample) {
   }
 }
 
-test "nor does it change a long, wide table" (seed: u64) {
+test "a stable sort by an exact chain doesn't change a long, wide table" (seed: u64) {
   var rng = random.new(seed)
   drawn = draw_table(edit rng)
   found = explain(drawn.rows, drawn.keys, drawn.max_strays)
@@ -65,7 +65,7 @@ test "a chain with strays moves them to where they belong" {
   expect found.sorted(found.chains[0], rows) == rows_of("1,1 1,2 1,3 1,4 2,1 3,1 4,1")
 }
 
-test "a comparator that contradicts itself on the new rows is reported" {
+test "sorted reports a comparator that contradicts itself on the new rows" {
   rows = [1, 2]
   keys = [SortKey.new("size", is_at_most)]
   found = explain(rows, keys)
@@ -105,7 +105,7 @@ fn expect_the_models_order(found: Explanation<Row>, chain: Chain, rows: [Row]) {
   for order in orders { expect in_order == order }
 }
 
-test "other rows get the model's order, or Unsettled if it has several" (
+test "sorted gives other rows the model's order, or Unsettled if it has several" (
   sample: Sample,
   other: Sample,
   max_strays: Allowance,
@@ -115,7 +115,7 @@ test "other rows get the model's order, or Unsettled if it has several" (
   for chain in found.chains { expect_the_models_order(found, chain, other.rows()) }
 }
 
-test "so do rows that are added to a long, wide table" (seed: u64) {
+test "a long, wide table with new rows is sorted as in the model, or is Unsettled" (seed: u64) {
   var rng = random.new(seed)
   drawn = draw_table(edit rng)
   var rows = copy drawn.rows

@@ -12,7 +12,7 @@ test "a stray is tolerated only if asked, and is reported" {
   expect step.decided == 3 and step.strays == [2] and step.ties == 1
 }
 
-test "the allowance is for the whole chain" {
+test "max_strays is for the whole chain" {
   table_text = "1,1 1,2 1,4 1,3 3,1 2,1 4,1"
   expect chains_of(table_text, 1) == ["x ascending"]
   expect chains_of(table_text, 2).has("x ascending, then y ascending")
