@@ -97,6 +97,16 @@ test "max_chains allows exactly that many" {
   expect explain(rows, milestones(4), max_chains: 23) fails TooManyChains { max_chains: 23 }
 }
 
+test "a max_chains of 0 only refuses a list that has a chain, and DuplicateKey comes first" {
+  expect explain(rows_of("1 3 2"), keys_of(1), max_chains: 0).chains.is_empty()
+
+  rows = rows_of("1 2 3")
+  expect explain(rows, keys_of(1), max_chains: 0) fails TooManyChains { max_chains: 0 }
+  expect "{TooManyChains { max_chains: 0 }}" == "more chains fit than max_chains, which is 0"
+  expect explain(rows, keys_of(1) + keys_of(1), max_chains: 0) fails DuplicateKey { name: "x" }
+  expect "{DuplicateKey { name: "x" }}" == `two keys are named "x"`
+}
+
 test "a max_chains in the thousands allows exactly that many" {
   rows = [0, 1, 2, 3, 4, 5, 6, 7]
   expect explain(rows, milestones(7), max_chains: 5040).chains.size == 5040

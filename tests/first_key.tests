@@ -5,7 +5,7 @@ import howsorted {
   explain,
 }
 import random
-import ./additions { doubts, listed, positions }
+import ./additions { between, doubts, listed, positions }
 import ./drawn_tables { draw_thinned_table }
 import ./model { Allowance, Sample }
 import ./tables {
@@ -143,6 +143,56 @@ test "with a key named, an empty list still has no chain, and one row's place in
   }
 }
 
+test "an empty list is sorted by the named key, even if that isn't the first of the keys" {
+  rows = rows_of("")
+  keys = keys_of(2)
+  batch = rows_of("1,3 2,_ 3,1 4,3")
+  found = explain(rows, keys, first_key: "y")
+
+  careful = found.add(batch)
+  expect listed(careful) == ""
+  expect doubts(careful) == [:disputed(0), :disputed(0), :disputed(0), :disputed(0)]
+
+  guessed = found.add_guessing(batch)
+  expect listed(guessed) == "3,1 1,3 4,3 2,_"
+  expect positions(guessed) == [1, 3, 0, 2]
+  expect doubts(guessed) == doubts(careful)
+
+  for added in [found.add(rows_of("2,_")), found.add_guessing(rows_of("2,_"))] {
+    expect listed(added) == "2,_"
+    expect positions(added) == [0] and doubts(added) == [none]
+  }
+}
+
+test "a list of one row is unexplained, so the named key doesn't order its batch" {
+  rows = rows_of("5,1")
+  keys = keys_of(2)
+  batch = rows_of("7,1 3,1")
+  found = explain(rows, keys, first_key: "x")
+
+  careful = found.add(batch)
+  expect listed(careful) == "5,1"
+  expect doubts(careful) == [:unexplained, :unexplained]
+
+  guessed = found.add_guessing(batch)
+  expect listed(guessed) == "5,1 7,1 3,1"
+  expect positions(guessed) == [1, 2]
+  expect doubts(guessed) == doubts(careful)
+}
+
+test "a batch for an empty list only meets a contradictory comparator if its key is named" {
+  rows = List<Int>()
+  keys = [SortKey.new("size", is_at_most)]
+  expect explain(rows, keys).add([2, 2]).rows == [2, 2]
+  expect explain(rows, keys).add_guessing([2, 2]).rows == [2, 2]
+
+  found = explain(rows, keys, first_key: "size")
+  expect found.add([2, 2]) fails ContradictoryKey { name: "size" }
+  expect found.add_guessing([2, 2]) fails ContradictoryKey { name: "size" }
+  expect "{ContradictoryKey { name: "size" }}"
+    == `the key "size" puts each of two rows before the other: compare with <, and not <=`
+}
+
 test "the named key's direction and end are worked out from the list" {
   rows = rows_of("1,_ 2,7 3,4")
   keys = keys_of(2)
@@ -167,6 +217,28 @@ test "the named key's strays leave fewer for the later keys" {
   expect described(explain(rows, keys, max_strays: 1, first_key: "x")) == ["x ascending"]
   expect explain(rows, keys, max_strays: 2, first_key: "x").chains[0].steps.map(step => step.strays)
     == [[4], [2]]
+}
+
+test "past the named key's stray, an open end still makes a row ambiguous" {
+  rows = rows_of("1,1 1,2 1,3 2,1 1,4 1,5 1,6 2,2")
+  keys = keys_of(2)
+  batch = rows_of("1,_ 2,5")
+  found = explain(rows, keys, max_strays: 1, first_key: "x")
+  expect described(found) == ["x ascending, then y ascending"]
+  expect found.chains[0].steps.flat_map(step => step.strays) == [3]
+
+  careful = found.add(batch)
+  expect doubts(careful) == [between(0, 7), none]
+  expect positions(careful) == [none, 8]
+  expect positions(found.add_guessing(batch)) == [7, 9]
+}
+
+test "a key whose name is empty can be named as the first" {
+  rows = rows_of(rivals)
+  keys = [SortKey.by_optional("y", Row.cell(_, 1)), SortKey.by_optional("", Row.cell(_, 0))]
+  found = explain(rows, keys, first_key: "")
+  expect found.chains.map(chain => chain.steps.map(step => step.key)) == [[1]]
+  expect found.place(row_of("0,25")) == :at(0)
 }
 
 fn itself(row: Int) -> Int { row }

@@ -76,6 +76,19 @@ test "a fourth, fifth or sixth key can decide the place" {
   expect place("1,1,1,2,1,1", rows) == :at(3)
 }
 
+fn itself(row: F64) -> F64 { row }
+
+test "among floats, the two zeros tie, the infinities are values, and a NaN is missing" {
+  nan = 0.0 / 0.0
+  rows = [-F64.infinity(), 0.0, -0.0, 0.0, F64.infinity(), nan]
+  keys = [SortKey.by("x", itself)]
+  found = explain(rows, keys)
+  expect found.chains.map(chain => "{chain}") == ["x ascending (missing last)"]
+  expect found.chains[0].steps[0].decided == 3 and found.chains[0].steps[0].ties == 2
+  expect found.place(-0.0) == :at(4)
+  expect found.place(nan) == :at(6)
+}
+
 fn expect_the_models_places(
   rows: [Row],
   keys: [SortKey<Row>],

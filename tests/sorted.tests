@@ -30,6 +30,16 @@ test "a sort doesn't guess at what the list didn't show, but the caller can choo
   expect found.sorted(chain, rows_of("2 _ 1")) == rows_of("_ 1 2")
 }
 
+test "a chain with an open direction only sorts rows that don't need it" {
+  rows = rows_of("5 5 _")
+  keys = keys_of(1)
+  found = explain(rows, keys)
+  expect found.sorted(found.chains[0], rows_of("_ 7 7")) == rows_of("7 7 _")
+  expect found.sorted(found.chains[0], rows_of("7 3")) fails Unsettled { step: 0, name: "x" }
+  expect "{Unsettled { step: 0, name: "x" }}"
+    == `the list doesn't show how the key "x" orders these rows`
+}
+
 test "a stable sort by any exact chain changes nothing" (sample: Sample) {
   rows = sample.rows()
   found = explain(rows, keys_of(model.width))
