@@ -181,6 +181,6 @@ These are tested by examples, and against a plain model (tests/model.tests) on g
 - The order that `sorted` gives, that it's stable, and that it fails with `Unsettled` just when the order depends on an open choice. Stability is also tested on 6,000 rows.
 - That chains of equal rank are in the order of your keys, and that naming a first key doesn't change their order.
 
-That the order a table was really sorted in is among the chains, once a few rows have been moved, is tested on generated tables whose keys have two or three values. The default for `max_chains` is tested with 10,000 chains and with 10,001. That `explain`, `place`, `sorted` and both ways of adding report a comparator that contradicts itself, and how chains are printed, are tested by examples alone. test/large_batch.sh adds 100,000 rows to a million, and checks the lists and the time. test/first_key.sh does so with the first key named, among a dozen that rise together. test/many_chains.sh times tables of a million rows that have thousands of chains, and test/open_choices.sh a batch that has many missing values. That a program can be released whatever its keys are is tested by test/release.sh, on keys that may panic or never end. It also releases one that claims a rule for its own rows.
+That the order a table was really sorted in is among the chains, once a few rows have been moved, is tested on generated tables whose keys have two or three values. The default for `max_chains` is tested with 10,000 chains and with 10,001. That `explain`, `place`, `sorted` and both ways of adding report a comparator that contradicts itself, and how chains are printed, are tested by examples alone. test/timing.sh runs the programs in bench/, which check the answers and the times for a million rows: with a batch of 100,000, a first key named, thousands of chains, or many missing values. That a program can be released whatever its keys are is tested by test/release.sh, on keys that may panic or never end. It also releases one that claims a rule for its own rows.
 
 That a chain given to `sorted` names the explanation's keys is checked on every call, and it panics if not. That your own comparator is transitive isn't checked. If it isn't, as with `<` on floats that may be NaN, a list that's out of order can get an exact chain, so give `SortKey.new` an `is_missing` for those.

@@ -1,33 +1,18 @@
 // Names the first of a dozen keys that rise together over a million orders, and adds 100,000 more.
 
-import howsorted { SortKey, explain }
+import howsorted { explain }
+import ./common/checks { check }
+import ./common/orders { Order, order_keys, order_of }
 
 const row_count = 1_000_000
 const batch_size = 100_000
-const milestone_count = 10
 
 // This leaves room for a busy machine. Searching the other keys' millions of chains would take far
 // longer.
 const time_limit = 20s
 
-data Order { number: Int, day: Int? }
-
-fn number(order: Order) -> Int { order.number }
-fn day(order: Order) -> Int? { order.day }
-
-fn is_after(order: Order, milestone: Int) -> Bool {
-  order.day is some(placed) and placed > milestone
-}
-
-fn order_of(at: Int) -> Order { Order { number: at, day: at / 1000 } }
-
-fn check(is_met: Bool, rule: Str) {
-  if not is_met { panic("expected that {rule}") }
-}
-
 fn main() {
-  milestones = List.filled_by(milestone_count, at => SortKey.by("after {at}", is_after(_, 80 * at)))
-  keys = milestones + [SortKey.by_optional("day", day), SortKey.by("number", number)]
+  keys = order_keys()
   rows = List.filled_by(row_count, order_of)
 
   // They're given newest first, and one in ten is backdated.

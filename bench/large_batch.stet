@@ -2,12 +2,13 @@
 
 import howsorted { Addition, SortKey, explain }
 import random
+import ./common/checks { check }
 
 const row_count = 1_000_000
 const batch_size = 100_000
 const max_strays = 15
 
-// The ticket allows a few seconds. This leaves room for a busy machine, and still stops a search
+// NOTES.md allows a few seconds. This leaves room for a busy machine, and still stops a search
 // that reads every row, or a comparison of every two new rows, which take minutes.
 const time_limit = 20s
 
@@ -71,10 +72,6 @@ fn stray_count(rows: [Row]) -> Int {
   }
 
   count
-}
-
-fn check(is_met: Bool, rule: Str) {
-  if not is_met { panic("expected that {rule}") }
 }
 
 fn main() {

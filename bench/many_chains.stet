@@ -1,6 +1,8 @@
 // Explains tables of a million rows that have thousands of chains, and checks how long each takes.
 
 import howsorted { Chain, SortKey, TooManyChains, explain }
+import ./common/checks { check }
+import ./common/orders { Order, order_keys, order_of }
 
 const row_count = 1_000_000
 const time_limit = 10s
@@ -9,11 +11,10 @@ const time_limit = 10s
 type Count = Int where it > 0
 type Column = Int where 0 <= it < 64
 
-// Each row is just its number, from which the keys work out their values.
+// Except in the table of orders, each row is just its number, from which the keys work out their
+// values.
 fn number(row: Int) -> Int { row }
 fn period(row: Int, length: Count) -> Int { row / length }
-fn day(row: Int) -> Int? { row / 1000 }
-fn is_after(row: Int, milestone: Int) -> Bool { row / 1000 > milestone }
 
 fn rare_flag(row: Int, flag: Column) -> Int {
   if row % 500_000 == 100_007 + 10_000 * flag { 1 } else { 0 }
@@ -34,9 +35,10 @@ fn unrelated_keys(count: Size) -> List<SortKey<Int>> {
   List.filled_by(count, at => SortKey.by("unrelated {at}", scrambled(_, at)))
 }
 
-fn order_keys() -> List<SortKey<Int>> {
-  List.filled_by(10, at => SortKey.by("after {at}", is_after(_, 80 * at)))
-    + [SortKey.by_optional("day", day), SortKey.by("number", number)]
+fn scrambled_order(order: Order, column: Column) -> Int { scrambled(order.number, column) }
+
+fn unrelated_order_keys(count: Size) -> List<SortKey<Order>> {
+  List.filled_by(count, at => SortKey.by("unrelated {at}", scrambled_order(_, at)))
 }
 
 fn staff_keys(flag_count: Size) -> List<SortKey<Int>> {
@@ -44,18 +46,14 @@ fn staff_keys(flag_count: Size) -> List<SortKey<Int>> {
     + List.filled_by(flag_count, at => SortKey.by("flag {at}", rare_flag(_, at)))
 }
 
-fn check(is_met: Bool, rule: Str) {
-  if not is_met { panic("expected that {rule}") }
-}
-
 // Returns none if there are too many chains.
-fn chains_in_time(
+fn chains_in_time<Row>(
   shape: Str,
-  keys: [SortKey<Int>],
+  rows: [Row],
+  keys: [SortKey<Row>],
   max_strays: Size = 0,
   first_key: Str? = none,
 ) -> List<Chain>? {
-  rows = List.filled_by(row_count, at => Int(at))
   start = Clock.monotonic()
   chains: List<Chain>? = some(
     explain(rows, keys, max_strays, first_key: first_key).chains
@@ -71,10 +69,13 @@ fn chains_in_time(
 }
 
 fn main() {
-  staff = chains_in_time("five rare flags", staff_keys(5), 10, "department") else []
+  numbers = List.filled_by(row_count, at => Int(at))
+  orders = List.filled_by(row_count, order_of)
+
+  staff = chains_in_time("five rare flags", numbers, staff_keys(5), 10, "department") else []
   check(staff.size == 6331, "there are 6,331 chains")
   check("{staff[0]}" == "department ascending, then number ascending", "the plainest is first")
-  check(chains_in_time("keys that rise together", order_keys()) is none, "it's refused")
+  check(chains_in_time("keys that rise together", orders, order_keys()) is none, "it's refused")
 
   // Each of these has many chains for another reason: its keys can come in any order, or any of
   // them can be left out, or any few can use up the strays. Real tables have other columns too.
@@ -83,10 +84,10 @@ fn main() {
   periods = List.filled_by(13, at => SortKey.by("period {at}", period(_, 2 << at)))
   for others in [unrelated_keys(0), unrelated_keys(5)] {
     Console.print("With {others.size} unrelated keys:")
-    _ = chains_in_time("  thirty rare flags", staff_keys(30) + others, 4, "department")
-    _ = chains_in_time("  nested periods", copy periods + others)
-    _ = chains_in_time("  running totals", copy totals + others)
+    _ = chains_in_time("  thirty rare flags", numbers, staff_keys(30) + others, 4, "department")
+    _ = chains_in_time("  nested periods", numbers, copy periods + others)
+    _ = chains_in_time("  running totals", numbers, copy totals + others)
   }
 
-  _ = chains_in_time("a wide table of orders", order_keys() + unrelated_keys(10))
+  _ = chains_in_time("a wide table of orders", orders, order_keys() + unrelated_order_keys(10))
 }

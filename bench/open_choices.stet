@@ -1,11 +1,12 @@
 // Adds 100,000 rows whose place depends on many open choices, and checks the lists and the time.
 
 import howsorted { Candidate, Doubt, SortKey, explain }
+import ./common/checks { check }
 
 const key_count = 16
 const batch_size = 100_000
 
-// The ticket allows a few seconds. This leaves room for a busy machine, and still stops a search
+// NOTES.md allows a few seconds. This leaves room for a busy machine, and still stops a search
 // that tries every way to make the choices, which takes an hour.
 const time_limit = 20s
 
@@ -15,7 +16,8 @@ type Column = Int where 0 <= it < key_count
 
 fn cell(row: Row, column: Column) -> u8? { row.cells[column] }
 
-// The first key is made the other way, since a program's proofs need a key of each kind.
+// The first key is made the other way, since `stet prove` fails for a program in this project that
+// doesn't use both `by` and `by_optional`.
 fn first_cell(row: Row) -> F64 {
   if row.cells[0] is some(value) { F64(value) } else { 0.0 / 0.0 }
 }
@@ -42,10 +44,6 @@ fn old_rows(gap: Size) -> List<Row> {
   }
 
   rows
-}
-
-fn check(is_met: Bool, rule: Str) {
-  if not is_met { panic("expected that {rule}") }
 }
 
 fn main() {
