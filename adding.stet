@@ -467,5 +467,5 @@ pub proof fn sure_slots_make_no_stray<Row>(
   }
 
   fitting_slots_stay_in_order(steps, keys, rows, new_rows, slots)
-  if has_no_strays(steps) { order.exact_chain_reproduces_rows(steps, keys, added.rows) }
+  if has_no_strays(steps) { order.run_is_reproduced(steps, keys, added.rows) }
 }

@@ -23,7 +23,7 @@ pub spec fn is_reading(steps: [Step], original: [Step]) -> Bool {
   narrows(steps, original) and every step in steps { not is_open(step) }
 }
 
-pub spec fn narrows(steps: [Step], original: [Step]) -> Bool {
+spec fn narrows(steps: [Step], original: [Step]) -> Bool {
   steps.size == original.size
     and every at in 0..steps.size { keeps_choices(steps[at], original[at]) }
 }

@@ -21,12 +21,12 @@ pub spec fn Grouped.suits(self, column: Column) -> Bool {
 
   is_permutation(joined(@groups), @pairs)
     and @pairs.strictly_sorted((a, b) => a < b)
-    and every group in @groups { is_alike(group, column) }
+    and every group in @groups { has_one_relation(group, column) }
 }
 
 spec fn joined(groups: [[Size]]) -> [Int] { groups.flat_map(group => group) }
 
-spec fn is_alike(group: [Size], column: Column) -> Bool {
+spec fn has_one_relation(group: [Size], column: Column) -> Bool {
   group.size > 0 and every pair in group {
     pair < column.relations.size and column.relations.get(pair) == column.relations.get(group[0])
   }
@@ -39,7 +39,7 @@ internal fn group_pairs(columns: [Column], pair_count: Size) -> Groups {
   proved require every column in columns { column.relations.size == pair_count }
   claim is_permutation(result.values().flat_map(group => group), range_list(0, pair_count))
   claim every column in columns {
-    every _, group in result { is_alike(group, column) }
+    every _, group in result { has_one_relation(group, column) }
   }
 
   var groups = Groups()
@@ -77,7 +77,7 @@ internal fn Grouped.of(groups: Groups, pair_count: Size) -> Grouped {
   proved require is_permutation(groups.values().flat_map(group => group), range_list(0, pair_count))
   claim result.pairs == range_list(0, pair_count)
   claim every column: Column {
-    if (every _, group in groups { is_alike(group, column) }) { result.suits(column) }
+    if (every _, group in groups { has_one_relation(group, column) }) { result.suits(column) }
   }
 
   Grouped {

@@ -10,7 +10,7 @@ import ./batch { Survey, order_by, weave }
 import ./belonging { can_search, is_only_place, might_put, suits_neighbors }
 import ./chain as chains { has_a_say, is_before, is_exact_start, mark_exact_starts }
 import ./fit { fit_explains_rows }
-import ./order { are_consistent, exact_chain_reproduces_rows, explains, has_no_strays, reproduces }
+import ./order { are_consistent, run_is_reproduced, explains, has_no_strays, reproduces }
 import ./placement { agree, allowed_indexes, are_places_for, are_rivals, offers }
 import ./search { Search, has_no_repeats, is_best_first }
 import ./sort_key
@@ -53,7 +53,7 @@ pub type Explanation<Row> {
   // For each chain, whether it's an exact one that another continues.
   is_continued: List<Bool>,
   // The position in `keys` of the one that was named as the first.
-  first_key: Size?,
+  first_key_position: Size?,
 } where is_continued.size == chains.size
   claim every at in 0..@chains.size { @is_continued[at] == not has_a_say(@chains[at], @chains) }
   claim every chain in @chains { explains(chain.steps, @keys, @rows) }
@@ -162,7 +162,7 @@ pub fn explain<Row>(
   prove every chain in found {
     if are_consistent(keys) and has_no_strays(chain.steps) { reproduces(chain.steps, keys, rows) }
   } by {
-    exact_chain_reproduces_rows(chain.steps, keys, rows)
+    run_is_reproduced(chain.steps, keys, rows)
   }
 
   prove every chain in found { has_a_say(chain, found) == finder.is_finished(chain.steps) } by {
@@ -170,8 +170,8 @@ pub fn explain<Row>(
   }
 
   is_continued = mark_exact_starts(found)
-  named = keys.find_where(key => first_key == key.name)
-  Explanation { rows, keys, chains: found, is_continued, first_key: named }
+  first_key_position = keys.find_where(key => first_key == key.name)
+  Explanation { rows, keys, chains: found, is_continued, first_key_position }
 }
 
 spec fn have_distinct_names<Row>(keys: [SortKey<Row>]) -> Bool {
@@ -356,7 +356,7 @@ fn Explanation.chain_to_follow(self, named: Int?) -> Chain fails NoSuchChain {
 // shows no direction and no end. Otherwise all rows tie, so new ones go at the end, in the order
 // given.
 fn Explanation.stand_in(self) -> Chain {
-  if @rows.is_empty() and @first_key is some(key) {
+  if @rows.is_empty() and @first_key_position is some(key) {
     name = @keys[key].name
     step = Step { key, name, direction: none, missing: none, decided: 0, strays: [], ties: 0 }
     return Chain { steps: [step] }

@@ -167,7 +167,7 @@ proof fn step_is_an_order<Row>(step: Step, keys: [SortKey<Row>], a: Row, b: Row,
 
 // In a run, such as a list that an exact chain explains, any two rows are in order, and not just
 // neighbors.
-pub proof fn exact_chain_orders_rows<Row>(
+pub proof fn run_orders_any_two_rows<Row>(
   steps: [Step],
   keys: [SortKey<Row>],
   rows: [Row],
@@ -182,12 +182,12 @@ pub proof fn exact_chain_orders_rows<Row>(
   verdict_reverses(steps, keys, rows[low], rows[high])
   if low < high {
     pair = high - 1
-    exact_chain_orders_rows(steps, keys, rows, low, pair)
+    run_orders_any_two_rows(steps, keys, rows, low, pair)
     verdict_is_transitive(steps, keys, rows[low], rows[pair], rows[high])
   }
 }
 
-proof fn exact_chain_sorts_rows<Row>(steps: [Step], keys: [SortKey<Row>], rows: [Row]) {
+proof fn run_is_sorted<Row>(steps: [Step], keys: [SortKey<Row>], rows: [Row]) {
   require are_consistent(keys), is_run(steps, keys, rows)
   claim settles_all(steps, keys, rows)
   claim rows.sorted((a, b) => verdict(steps, keys, a, b) == :before)
@@ -198,7 +198,7 @@ proof fn exact_chain_sorts_rows<Row>(steps: [Step], keys: [SortKey<Row>], rows: 
         and (i < j or verdict(steps, keys, rows[i], rows[j]) != :before)
     }
   } by {
-    exact_chain_orders_rows(steps, keys, rows, min(i, j), max(i, j))
+    run_orders_any_two_rows(steps, keys, rows, min(i, j), max(i, j))
   }
 }
 
@@ -227,11 +227,11 @@ proof fn settled_order_is_valid<Row>(steps: [Step], keys: [SortKey<Row>], rows: 
   }
 }
 
-// The rows are a stable sort of themselves, and under a valid order a list has only one.
-pub proof fn exact_chain_reproduces_rows<Row>(steps: [Step], keys: [SortKey<Row>], rows: [Row]) {
+// A run is a stable sort of itself, and under a valid order a list has only one.
+pub proof fn run_is_reproduced<Row>(steps: [Step], keys: [SortKey<Row>], rows: [Row]) {
   require are_consistent(keys), is_run(steps, keys, rows)
   claim reproduces(steps, keys, rows)
 
-  exact_chain_sorts_rows(steps, keys, rows)
+  run_is_sorted(steps, keys, rows)
   settled_order_is_valid(steps, keys, rows)
 }

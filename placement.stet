@@ -5,7 +5,7 @@ import ./chain { Chain, Unsettled, Verdict, is_before }
 import ./cutting { are_tiles }
 import ./order { are_consistent, verdict }
 import ./runs { Choice, Run, possible_cuts }
-import ./searching { are_runs_of, has_no_stray, hinges_on, is_found_in }
+import ./searching { are_runs_of, is_between_strays, hinges_on, is_found_in }
 import ./sort_key { ContradictoryKey, SortKey, relate }
 
 // An index says where to insert the item, so it runs from 0 to the list's size.
@@ -157,7 +157,7 @@ fn search_runs<Row>(chain: Chain, keys: [SortKey<Row>], rows: [Row], item: Row) 
     invariant start <= rows.size
       and (done == 0 or (are_tiles(runs) and runs[done - 1].end == start))
     invariant every run in runs {
-      is_found_in(run, chain.steps, keys, rows, item) and has_no_stray(run, chain.steps)
+      is_found_in(run, chain.steps, keys, rows, item) and is_between_strays(run, chain.steps)
     }
 
     runs.push(search_run(chain, keys, rows, item, start, end))

@@ -4,14 +4,14 @@ import ./howsorted { Chain, SortKey, explain }
 import ./order { has_no_strays }
 import ./search { Search }
 
-pub data Reading { sure: F64, maybe: F64? }
+pub data FloatRow { sure: F64, maybe: F64? }
 
-fn sure(reading: Reading) -> F64 { reading.sure }
-fn maybe(reading: Reading) -> F64? { reading.maybe }
+fn sure(row: FloatRow) -> F64 { row.sure }
+fn maybe(row: FloatRow) -> F64? { row.maybe }
 
 // A generic function is proved for the types that the package gives it. The demo has keys that are
 // integers and text, and these add floats, which may be NaN.
-pub fn float_keys() -> List<SortKey<Reading>> {
+pub fn float_keys() -> List<SortKey<FloatRow>> {
   [SortKey.by("sure", sure), SortKey.by_optional("maybe", maybe)]
 }
 

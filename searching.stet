@@ -62,7 +62,8 @@ pub spec fn is_found_in<Row>(
     }
 }
 
-pub spec fn has_no_stray(run: Run, steps: [Step]) -> Bool {
+// None of the run's pairs of neighbors is a stray.
+pub spec fn is_between_strays(run: Run, steps: [Step]) -> Bool {
   every pair in run.start..run.end - 1 { not is_stray(steps, pair) }
 }
 
@@ -74,7 +75,7 @@ pub spec fn are_runs_of<Row>(
   item: Row,
 ) -> Bool {
   are_tiles(runs) and runs[runs.size - 1].end == rows.size and every run in runs {
-    is_found_in(run, chain.steps, keys, rows, item) and has_no_stray(run, chain.steps)
+    is_found_in(run, chain.steps, keys, rows, item) and is_between_strays(run, chain.steps)
   }
 }
 
@@ -138,11 +139,11 @@ proof fn run_is_in_order<Row>(
   low: Int,
   high: Int,
 ) {
-  require can_search(steps, keys, rows), has_no_stray(run, steps)
+  require can_search(steps, keys, rows), is_between_strays(run, steps)
   require run.start <= low <= high < run.end <= rows.size
   claim is_in_order(verdict(steps, keys, rows[low], rows[high]))
 
-  order.exact_chain_orders_rows(
+  order.run_orders_any_two_rows(
     steps,
     keys,
     rows[run.start..run.end],
@@ -161,7 +162,7 @@ proof fn neighbors_decide_sides<Row>(
   at: Int,
 ) {
   require can_search(steps, keys, rows),
-    has_no_stray(run, steps),
+    is_between_strays(run, steps),
     is_found_in(run, steps, keys, rows, item)
   require run.start <= at < run.end
   claim if at < run.low() { verdict(steps, keys, item, rows[at]) is :after | :tied }
@@ -225,8 +226,8 @@ proof fn reading_makes_the_choice<Row>(
     == judge(relation_for(choice, is_usually_before), reading[at].direction, reading[at].missing)
 }
 
-// The two make each of the runs' choices in the same way.
-spec fn are_alike(reading: [Step], reversals: Reversals, runs: [Run]) -> Bool {
+// The reading and the reversals make each of the runs' choices in the same way.
+spec fn make_same_choices(reading: [Step], reversals: Reversals, runs: [Run]) -> Bool {
   every run in runs {
     run.choice is none or reversals.choices.has(run.choice) == reverses(reading, run.choice)
   }
@@ -242,7 +243,7 @@ proof fn run_gives_the_readings_side<Row>(
   at: Int,
 ) {
   require can_search(steps, keys, rows),
-    has_no_stray(run, steps),
+    is_between_strays(run, steps),
     is_found_in(run, steps, keys, rows, item)
   require is_reading(reading, steps), run.start <= at < run.end
   claim (verdict(reading, keys, item, rows[at]) == :before)
@@ -264,7 +265,7 @@ proof fn runs_give_the_readings_sides<Row>(
   item: Row,
 ) {
   require can_search(chain.steps, keys, rows), are_runs_of(runs, chain, keys, rows, item)
-  require is_reading(reading.steps, chain.steps), are_alike(reading.steps, reversals, runs)
+  require is_reading(reading.steps, chain.steps), make_same_choices(reading.steps, reversals, runs)
   claim sides_of(runs, reversals) == later_rows(reading.steps, keys, rows, item)
 
   sides_of_run(runs, reversals, 0)
