@@ -3,13 +3,13 @@
 // A function that has a `proved require` mustn't be `pub`. Each program that reached it would have
 // to prove it to be released, and with it the package's claims about that program's keys.
 
-import ./adding {
+import ./batch_spec {
   are_in_order, are_placed, are_positions_of, can_weave, has_slot, have_distinct_rows, is_ahead,
   is_doubt_for, is_made_by, is_order_of, keeps_every_row, only_adds_disputes, sure_slots,
   sure_slots_follow, woven,
 }
 import ./chain { Chain, Unsettled, is_before }
-import ./order { are_consistent, verdict, verdict_reverses }
+import ./order_spec { are_consistent, verdict, verdict_reverses }
 import ./placement { Candidate, Placement, allowed_indexes }
 import ./sort_key { ContradictoryKey, SortKey }
 
@@ -101,7 +101,7 @@ internal fn Survey.of<Row>(
     mark_disputes(usual_reading(chain), keys, new_rows, slots, edit doubts)
     mark_disputes(opposite_reading(chain), keys, new_rows, slots, edit doubts)
     proof if are_consistent(keys) {
-      adding.two_readings_settle_slots(chain.steps, keys, new_rows, slots, doubts)
+      batch_spec.two_readings_settle_slots(chain.steps, keys, new_rows, slots, doubts)
     }
   }
 
@@ -269,7 +269,7 @@ fn mark_disputes<Row>(
           is_ahead(reading.steps, keys, new_rows, slots[earlier], slot)
         }
       } by {
-        adding.ahead_is_transitive(reading.steps, keys, new_rows, slots[earlier], latest, slot)
+        batch_spec.ahead_is_transitive(reading.steps, keys, new_rows, slots[earlier], latest, slot)
       }
 
       latest = slot
@@ -314,9 +314,9 @@ internal fn weave<Row: Copy>(
   }
 
   // The rest of the old rows come after every slot.
-  proof adding.more_rows_go_at_the_end(rows[..copied], rows[copied..], new_rows, slots)
+  proof batch_spec.more_rows_go_at_the_end(rows[..copied], rows[copied..], new_rows, slots)
   list.extend(rows[copied..])
   added = Addition { rows: list, report }
-  proof adding.weaving_keeps_every_row(added, rows, new_rows, slots)
+  proof batch_spec.weaving_keeps_every_row(added, rows, new_rows, slots)
   added
 }

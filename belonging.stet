@@ -1,7 +1,7 @@
 // Where a chain might put a new item, in the terms that the claims use. None of it runs.
 
 import ./chain { Chain, Direction, End, Step, is_open, settled_steps }
-import ./order { are_consistent, is_in_order, later_steps_only_break_ties, verdict }
+import ./order_spec { are_consistent, is_in_order, later_steps_only_break_ties, verdict }
 import ./sort_key { SortKey }
 
 // For some way to make the chain's open choices, no index leaves fewer rows on the wrong side.

@@ -1,6 +1,8 @@
 // A chain of keys that explains a list's order, with the evidence for each key.
 
-import ./order { are_consistent, has_no_strays, later_steps_only_break_ties, step_verdict, verdict }
+import ./order_spec {
+  are_consistent, has_no_strays, later_steps_only_break_ties, step_verdict, verdict,
+}
 import ./sort_key { ContradictoryKey, Relation, SortKey, relate }
 
 pub type Direction = ascending | descending

@@ -2,17 +2,17 @@
 
 pub module
 
-import ./adding {
+import ./batch { Survey, order_by, weave }
+import ./batch_spec {
   are_in_order, are_only_places, doubted_positions, is_doubt_for, keeps_every_row, makes_no_stray,
   without,
 }
-import ./batch { Survey, order_by, weave }
 import ./belonging { can_search, is_only_place, might_put, suits_neighbors }
 import ./chain as chains { has_a_say, is_before, is_exact_start, mark_exact_starts }
-import ./fit { fit_explains_rows }
-import ./order { are_consistent, run_is_reproduced, explains, has_no_strays, reproduces }
+import ./finding/fit_spec { fit_explains_rows }
+import ./finding/search { Search, has_no_repeats, is_best_first }
+import ./order_spec { are_consistent, explains, has_no_strays, reproduces, run_is_reproduced }
 import ./placement { agree, allowed_indexes, are_places_for, are_rivals, offers }
-import ./search { Search, has_no_repeats, is_best_first }
 import ./sort_key
 
 pub type SortKey<Row> = sort_key.SortKey<Row>
@@ -293,7 +293,7 @@ pub fn Explanation.add<Row: Copy>(self, new_rows: [Row]) -> Addition<Row> fails 
       }
     }
   } by {
-    adding.sure_slots_make_no_stray(
+    batch_spec.sure_slots_make_no_stray(
       added, chain.steps, longer, @keys, @rows, new_rows, survey.slots,
     )
   }
@@ -336,7 +336,7 @@ pub fn Explanation.add_guessing<Row: Copy>(
   survey = @survey(new_rows)
   slots = survey.guess(followed, @keys, @rows, new_rows)
   guessed = weave(@rows, new_rows, slots, survey.doubts)
-  proof adding.taking_out_doubts(guessed, @rows, new_rows, slots, survey.doubts)
+  proof batch_spec.taking_out_doubts(guessed, @rows, new_rows, slots, survey.doubts)
   guessed
 }
 

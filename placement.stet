@@ -3,9 +3,9 @@
 import ./belonging { can_search, is_stray, might_put, suits_neighbors }
 import ./chain { Chain, Unsettled, Verdict, is_before }
 import ./cutting { are_tiles }
-import ./order { are_consistent, verdict }
+import ./order_spec { are_consistent, verdict }
 import ./runs { Choice, Run, possible_cuts }
-import ./searching { are_runs_of, is_between_strays, hinges_on, is_found_in }
+import ./searching { are_runs_of, hinges_on, is_between_strays, is_found_in }
 import ./sort_key { ContradictoryKey, SortKey, relate }
 
 // An index says where to insert the item, so it runs from 0 to the list's size.

@@ -1,8 +1,8 @@
 // What's proved about the package from a caller's side.
 
+import ./finding/search { Search }
 import ./howsorted { Chain, SortKey, explain }
-import ./order { has_no_strays }
-import ./search { Search }
+import ./order_spec { has_no_strays }
 
 pub data FloatRow { sure: F64, maybe: F64? }
 

@@ -5,7 +5,7 @@ import ./belonging {
 }
 import ./chain { Chain, Step, judge }
 import ./cutting { Reversals, are_tiles, can_cut, run_with, sides_of, sides_of_run }
-import ./order {
+import ./order_spec {
   are_consistent, is_in_order, later_steps_only_break_ties, step_verdict, verdict,
   verdict_is_transitive, verdict_reverses,
 }
@@ -143,7 +143,7 @@ proof fn run_is_in_order<Row>(
   require run.start <= low <= high < run.end <= rows.size
   claim is_in_order(verdict(steps, keys, rows[low], rows[high]))
 
-  order.run_orders_any_two_rows(
+  order_spec.run_orders_any_two_rows(
     steps,
     keys,
     rows[run.start..run.end],

@@ -1,13 +1,13 @@
 // Finds the chains that fit. It reads the rows once, to see how each key relates their neighbors.
 
-import ./chain { Chain, Direction, End, Step, has_a_say, is_exact_start }
-import ./fit {
+import ../chain { Chain, Direction, End, Step, has_a_say, is_exact_start }
+import ../order_spec { are_consistent, has_no_strays }
+import ../sort_key { ContradictoryKey, Relation, SortKey, is_consistent, relate }
+import ./fit_spec {
   are_columns_of, fits, has_true_evidence, is_column_of, is_supported, pairs_tied_by, tied_pairs,
   votes_add_up,
 }
 import ./groups { Grouped, group_pairs }
-import ./order { are_consistent, has_no_strays }
-import ./sort_key { ContradictoryKey, Relation, SortKey, is_consistent, relate }
 
 // What one key says about each pair of neighbors. Pair n is rows n and n + 1.
 pub data Column { name: Text, relations: List<Relation> }
@@ -205,7 +205,7 @@ fn Search.stage_after(self, steps: [Step]) -> Stage {
     spare_strays: @max_strays - steps.sum(step => step.strays.size),
   }
 
-  proof fit.key_order_is_ignored(steps, stage.keys, @columns, @pair_count)
+  proof fit_spec.key_order_is_ignored(steps, stage.keys, @columns, @pair_count)
 
   stage
 }

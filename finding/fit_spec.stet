@@ -1,9 +1,9 @@
 // What it means for a chain to fit, in the terms that the search's claims use. None of it runs.
 
-import ./chain { Direction, End, Step, judge }
-import ./order { explains, is_reported, verdict }
+import ../chain { Direction, End, Step, judge }
+import ../order_spec { explains, is_reported, verdict }
+import ../sort_key { Relation, SortKey, relation }
 import ./search { Column }
-import ./sort_key { Relation, SortKey, relation }
 
 pub spec fn are_columns_of<Row>(columns: [Column], keys: [SortKey<Row>], rows: [Row]) -> Bool {
   columns.size == keys.size

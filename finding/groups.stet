@@ -1,10 +1,10 @@
 // Groups the pairs of neighbors that no key tells apart, so that the search can look at one pair of
 // each group. A table whose keys rise together has few groups, however many rows it has.
 
-import ./chain { Direction, End, judge }
-import ./fit { backward_pairs, pairs_with }
+import ../chain { Direction, End, judge }
+import ../sort_key { Relation }
+import ./fit_spec { backward_pairs, pairs_with }
 import ./search { Column }
-import ./sort_key { Relation }
 
 // Some of the pairs. The search reads their groups, and its claims read the plain list.
 pub data Grouped { groups: List<[Size]>, pairs: ProofOnly<List<Int>> }

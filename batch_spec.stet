@@ -3,7 +3,9 @@
 import ./batch { Addition, Doubt, Entry, Slot }
 import ./belonging { is_only_place }
 import ./chain { Chain, Step, settled_steps }
-import ./order { are_consistent, explains, has_no_strays, is_in_order, is_run, reproduces, verdict }
+import ./order_spec {
+  are_consistent, explains, has_no_strays, is_in_order, is_run, reproduces, verdict,
+}
 import ./placement { Placement }
 import ./sort_key { SortKey }
 
@@ -314,7 +316,7 @@ pub proof fn ahead_is_transitive<Row>(
   }
 
   if a.row < new_rows.size and b.row < new_rows.size and c.row < new_rows.size {
-    order.verdict_is_transitive(steps, keys, new_rows[a.row], new_rows[b.row], new_rows[c.row])
+    order_spec.verdict_is_transitive(steps, keys, new_rows[a.row], new_rows[b.row], new_rows[c.row])
   }
 }
 
@@ -406,7 +408,7 @@ proof fn only_place_fits<Row>(
 
   belonging.only_place_is_settled(chain, keys, rows, item, index)
   if 0 < index <= rows.size {
-    order.verdict_reverses(chain.steps, keys, item, rows[index - 1])
+    order_spec.verdict_reverses(chain.steps, keys, item, rows[index - 1])
   }
 }
 
@@ -467,5 +469,5 @@ pub proof fn sure_slots_make_no_stray<Row>(
   }
 
   fitting_slots_stay_in_order(steps, keys, rows, new_rows, slots)
-  if has_no_strays(steps) { order.run_is_reproduced(steps, keys, added.rows) }
+  if has_no_strays(steps) { order_spec.run_is_reproduced(steps, keys, added.rows) }
 }
