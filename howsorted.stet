@@ -10,7 +10,8 @@ import ./batch_spec {
 import ./belonging { can_search, is_only_place, might_put, suits_neighbors }
 import ./chain as chains { has_a_say, is_before, is_exact_start, mark_exact_starts }
 import ./finding/fit_spec { fit_explains_rows }
-import ./finding/search { Search, has_no_repeats, is_best_first }
+import ./finding/ranking_spec { is_best_first }
+import ./finding/search { Search, has_no_repeats }
 import ./order_spec { are_consistent, explains, has_no_strays, reproduces, run_is_reproduced }
 import ./placement { agree, allowed_indexes, are_places_for, are_rivals, offers }
 import ./sort_key

@@ -3,7 +3,7 @@
 import ../chain { Direction, End, Step, judge }
 import ../order_spec { explains, is_reported, verdict }
 import ../sort_key { Relation, SortKey, relation }
-import ./search { Column }
+import ./columns { Column }
 
 pub spec fn are_columns_of<Row>(columns: [Column], keys: [SortKey<Row>], rows: [Row]) -> Bool {
   columns.size == keys.size
@@ -79,8 +79,16 @@ proof fn every_step_ties_them(steps: [Step], columns: [Column], pair_count: Size
   }
 }
 
+// The step is one way that this key can follow the steps that leave `tied` tied.
+pub spec fn is_sound(step: Step, key: Int, column: Column, tied: [Int], spare_strays: Int) -> Bool {
+  step.key == key
+    and step.strays.size <= spare_strays
+    and has_true_evidence(step, column, tied)
+    and is_supported(step, column, tied)
+}
+
 // The step decides at least one of the pairs, and each of the others is a tie or a listed stray.
-pub spec fn has_true_evidence(step: Step, column: Column, pairs: [Int]) -> Bool {
+spec fn has_true_evidence(step: Step, column: Column, pairs: [Int]) -> Bool {
   step.name == column.name
     and step.decided > 0
     and step.decided == forward_pairs(column, pairs, step.direction, step.missing).size
@@ -91,7 +99,7 @@ pub spec fn has_true_evidence(step: Step, column: Column, pairs: [Int]) -> Bool 
 
 // Most of the pairs are in order, as ties are. The step makes each choice that any of them shows,
 // and in a way that at least one supports.
-pub spec fn is_supported(step: Step, column: Column, pairs: [Int]) -> Bool {
+spec fn is_supported(step: Step, column: Column, pairs: [Int]) -> Bool {
   rises = pairs_with(column, pairs, :rises).size
   falls = pairs_with(column, pairs, :falls).size
   firsts = pairs_with(column, pairs, :missing_first).size

@@ -3,8 +3,8 @@
 
 import ../chain { Direction, End, judge }
 import ../sort_key { Relation }
+import ./columns { Column }
 import ./fit_spec { backward_pairs, pairs_with }
-import ./search { Column }
 
 // Some of the pairs. The search reads their groups, and its claims read the plain list.
 pub data Grouped { groups: List<[Size]>, pairs: ProofOnly<List<Int>> }

@@ -1,27 +1,20 @@
-// Finds the chains that fit. It reads the rows once, to see how each key relates their neighbors.
+// Finds the chains that fit, by trying each step that can come next, and following it in turn.
+//
+// It reads the rows into columns (columns.stet), and groups the pairs of neighbors that those don't
+// tell apart (groups.stet). At each stage, it asks what steps each key can make among the pairs
+// that are still tied (steps.stet). Last, it ranks the chains (ranking.stet).
 
-import ../chain { Chain, Direction, End, Step, has_a_say, is_exact_start }
+part search_spec
+
+import ../chain { Chain, Step, has_a_say, is_exact_start }
 import ../order_spec { are_consistent, has_no_strays }
-import ../sort_key { ContradictoryKey, Relation, SortKey, is_consistent, relate }
-import ./fit_spec {
-  are_columns_of, fits, has_true_evidence, is_column_of, is_supported, pairs_tied_by, tied_pairs,
-  votes_add_up,
-}
+import ../sort_key { ContradictoryKey, SortKey }
+import ./columns { Column }
+import ./fit_spec { are_columns_of, fits, is_sound, pairs_tied_by, tied_pairs }
 import ./groups { Grouped, group_pairs }
-
-// What one key says about each pair of neighbors. Pair n is rows n and n + 1.
-pub data Column { name: Text, relations: List<Relation> }
-
-fn Column.of<Row>(key: SortKey<Row>, rows: [Row]) -> Column fails ContradictoryKey {
-  claim if succeeds { is_column_of(result, key, rows) }
-  claim if is_consistent(key) { succeeds }
-
-  pair_count = max(rows.size - 1, 0)
-  Column {
-    name: key.name,
-    relations: List.filled_by(pair_count, pair => relate(key, rows[pair], rows[pair + 1])),
-  }
-}
+import ./ranking { sort_best_first }
+import ./ranking_spec { is_best_first }
+import ./steps { fitting_steps }
 
 // More chains fit than the caller allowed. None are returned, since those that were left out might
 // disagree with the rest.
@@ -94,105 +87,12 @@ pub fn Search.find_chains(self) -> List<Chain> fails TooManyChains {
   chains
 }
 
-fn sort_best_first(edit chains: List<Chain>) {
-  claim is_best_first(chains) and is_permutation(chains, old chains)
-
-  // They aren't found in the order of their keys, since each of a key's choices is followed in
-  // turn.
-  chains.sort_by(chain => {
-    (-chain.decided(), chain.stray_count(), chain.steps.size, chain.steps.map(step => step.key))
-  })
-}
-
-pub spec fn is_best_first(chains: [Chain]) -> Bool {
-  every at in 0..chains.size {
-    every earlier in 0..at { not outranks(chains[at].steps, chains[earlier].steps) }
-  }
-}
-
-pub spec fn has_no_repeats(chains: [Chain]) -> Bool { chains.all_distinct(chain => chain) }
-
-// There are that many different answers, and at least one more.
-pub spec fn Search.has_more_answers_than(self, count: Int) -> Bool {
-  any chains: List<Chain> {
-    any extra: Chain {
-      chains.size == count
-        and has_no_repeats(chains)
-        and (every chain in chains { @is_answer(chain.steps) })
-        and @is_answer(extra.steps)
-        and not chains.has(extra)
-    }
-  }
-}
-
-// `a` decides more pairs than `b`, or else has fewer strays, or else has fewer keys.
-spec fn outranks(a: [Step], b: [Step]) -> Bool {
-  more_decided = a.sum(step => step.decided) - b.sum(step => step.decided)
-  more_strays = a.sum(step => step.strays.size) - b.sum(step => step.strays.size)
-  if more_decided != 0 { return more_decided > 0 }
-  if more_strays != 0 { more_strays < 0 } else { a.size < b.size }
-}
-
-// The steps fit, and no step could follow them. If they're exact, a step with strays doesn't count.
-pub spec fn Search.is_answer(self, steps: [Step]) -> Bool {
-  steps.size > 0 and @allows(steps) and every next: Step {
-    if @allows(steps + [next]) { has_no_strays(steps) and next.strays.size > 0 }
-  }
-}
-
-// The steps fit, and no step at all could follow them.
-pub spec fn Search.is_finished(self, steps: [Step]) -> Bool {
-  steps.size > 0 and @allows(steps) and every next: Step { not @allows(steps + [next]) }
-}
-
-// Each of the chains is finished, or another of them continues it.
-pub spec fn Search.are_followed_up(self, chains: [Chain]) -> Bool {
-  opaque
-  every chain in chains {
-    @is_finished(chain.steps) or is_continued_in(chains, chain.steps)
-  }
-}
-
-spec fn is_continued_in(chains: [Chain], steps: [Step]) -> Bool {
-  any longer in chains {
-    steps.is_prefix_of(longer.steps) and steps.size < longer.steps.size
-  }
-}
-
-spec fn Search.allows(self, steps: [Step]) -> Bool {
-  fits(steps, @columns, @pair_count)
-    and steps.sum(step => step.strays.size) <= @max_strays
-    and begins_with(steps, @first_key)
-}
-
-// If a first key is named, it's the key of the first step.
-pub spec fn begins_with(steps: [Step], first_key: Str?) -> Bool {
-  if first_key is some(name) and steps.size > 0 { steps[0].name == name } else { true }
-}
-
 // All that a chain's next step depends on. The order of its keys so far doesn't matter, so the n!
 // chains of keys that rise together only go through 2^n stages.
 data Stage { keys: List<Size>, spare_strays: Size }
 
 // The steps that can come next, at each stage that the search has been to.
 type KnownSteps = Map<Stage, List<Step>>
-
-spec fn Search.are_right(self, known: KnownSteps) -> Bool {
-  every stage, next_steps in known { @are_next_steps(next_steps, stage) }
-}
-
-spec fn Search.are_next_steps(self, next_steps: [Step], stage: Stage) -> Bool {
-  opaque
-  next_steps.all_distinct(step => step)
-    and every next: Step { next_steps.has(next) == @can_follow(stage, next) }
-}
-
-spec fn Search.can_follow(self, stage: Stage, next: Step) -> Bool {
-  tied = pairs_tied_by(stage.keys, @columns, @pair_count)
-  next.key < @columns.size
-    and is_sound(next, next.key, @columns[next.key], tied, stage.spare_strays)
-    and (stage.keys.size > 0 or begins_with([next], @first_key))
-}
 
 fn Search.stage_after(self, steps: [Step]) -> Stage {
   proved require @allows(steps)
@@ -212,12 +112,6 @@ fn Search.stage_after(self, steps: [Step]) -> Stage {
 
 // The pairs that the first few of a chain's steps leave tied.
 data Ties { step_count: Size, grouped: Grouped }
-
-spec fn Search.are_ties_of(self, ties: Ties, steps: [Step]) -> Bool {
-  ties.step_count <= steps.size
-    and ties.grouped.pairs == tied_pairs(steps[..ties.step_count], @columns, @pair_count)
-    and every column in @columns { ties.grouped.suits(column) }
-}
 
 // Returns the pairs that all of the steps leave tied.
 fn Search.narrow(self, ties: Ties, steps: [Step]) -> Ties {
@@ -343,141 +237,4 @@ fn Search.explore(self, steps: [Step], ties: Ties, edit known: KnownSteps, edit 
 
   proof one_more_chain(self, chains, Chain { steps })
   chains.push(Chain { steps })
-}
-
-// The chain is an answer that begins with `steps`, and has more.
-spec fn Search.continues(self, chain: Chain, steps: [Step]) -> Bool {
-  @is_answer(chain.steps) and steps.is_prefix_of(chain.steps) and steps.size < chain.steps.size
-}
-
-proof fn one_more_chain(search: Search, chains: [Chain], chain: Chain) {
-  require search.are_followed_up(chains)
-  require search.is_finished(chain.steps) or is_continued_in(chains, chain.steps)
-  claim search.are_followed_up(chains + [chain])
-}
-
-pub proof fn finished_chains_have_a_say(search: Search, chains: [Chain], chain: Chain) {
-  require search.are_followed_up(chains), chains.has(chain)
-  require every other in chains { search.is_answer(other.steps) }
-  claim has_a_say(chain, chains) == search.is_finished(chain.steps)
-
-  prove every longer in chains {
-    if search.continues(longer, chain.steps) {
-      is_exact_start(chain.steps, longer.steps) and not search.is_finished(chain.steps)
-    }
-  } by {
-    next_step_is_allowed(search, longer, chain.steps)
-  }
-}
-
-proof fn next_step_is_allowed(search: Search, chain: Chain, steps: [Step]) {
-  require search.continues(chain, steps)
-  claim search.allows(steps + [chain.steps[steps.size]])
-
-  start_is_allowed(search, chain.steps, steps.size + 1)
-}
-
-proof fn start_is_allowed(search: Search, steps: [Step], count: Int) {
-  require search.allows(steps), 0 <= count <= steps.size
-  claim search.allows(steps[..count])
-
-  if count < steps.size { start_is_allowed(search, steps[..steps.size - 1], count) }
-}
-
-// Returns the ways that a key can come next. There's more than one only if the pairs show both
-// directions or both ends, and there are enough spare strays for either.
-fn fitting_steps(key: Size, column: Column, tied: Grouped, spare_strays: Size) -> List<Step> {
-  proved require tied.suits(column)
-  claim every step: Step {
-    result.has(step) == is_sound(step, key, column, tied.pairs, spare_strays)
-  }
-
-  claim result.all_distinct(step => step)
-
-  [ties, rises, falls, firsts, lasts] = tied.counts(column)
-  by_value = Votes { one: rises, other: falls }
-  by_missing = Votes { one: firsts, other: lasts }
-  pair_count = ties + by_value.total() + by_missing.total()
-  directions = by_value.choices(Direction.ascending, Direction.descending)
-  ends = by_missing.choices(End.first, End.last)
-
-  var steps = List<Step>()
-  for directions_done, direction in directions {
-    invariant every step in steps { is_sound(step, key, column, tied.pairs, spare_strays) }
-
-    for ends_done, missing in ends {
-      invariant steps.all_distinct(step => step)
-      invariant every step in steps {
-        directions[..directions_done].has(step.direction)
-          or (step.direction == direction and ends[..ends_done].has(step.missing))
-      }
-
-      invariant every wanted: Step {
-        if is_sound(wanted, key, column, tied.pairs, spare_strays)
-            and (directions[..directions_done].has(wanted.direction)
-              or (wanted.direction == direction and ends[..ends_done].has(wanted.missing))) {
-          steps.has(wanted)
-        }
-      }
-
-      proof votes_add_up(column, tied.pairs, direction, missing)
-      decided = by_value.support(direction == :ascending) + by_missing.support(missing == :first)
-      stray_count = pair_count - ties - decided
-      if decided == 0 or stray_count > spare_strays { continue }
-
-      // Strays have to be the exception, or any key would fit the last few ties.
-      if 2 * stray_count >= pair_count { continue }
-
-      strays = tied.strays(column, direction, missing)
-      steps.push(Step { key, name: column.name, direction, missing, decided, strays, ties })
-    }
-  }
-
-  steps
-}
-
-spec fn is_sound(step: Step, key: Int, column: Column, tied: [Int], spare_strays: Int) -> Bool {
-  step.key == key
-    and step.strays.size <= spare_strays
-    and has_true_evidence(step, column, tied)
-    and is_supported(step, column, tied)
-}
-
-// How many pairs support each of two opposite choices.
-type Votes { one: Size, other: Size }
-
-fn Votes.total(self) -> Int { @one + @other }
-
-fn Votes.support(self, is_one: Bool) -> Size {
-  if is_one { @one } else { @other }
-}
-
-// Returns each choice that some pair supports, or just none if neither has any. The one with fewer
-// votes may be the real one, since a key with two values decides one pair, however long the list.
-fn Votes.choices<Choice: Plain>(self, one: Choice, other: Choice) -> List<Choice?> {
-  claim every choice in result {
-    (choice is none and @one == 0 and @other == 0)
-      or (identical(choice, some(one)) and @one > 0)
-      or (identical(choice, some(other)) and @other > 0)
-  }
-
-  claim if not identical(one, other) { result.all_distinct(choice => choice) }
-  claim if @one == 0 and @other == 0 {
-    any choice in result { choice is none }
-  }
-
-  claim if @one > 0 {
-    any choice in result { identical(choice, some(one)) }
-  }
-
-  claim if @other > 0 {
-    any choice in result { identical(choice, some(other)) }
-  }
-
-  match (@one > 0, @other > 0) {
-    (true, true) => [one, other]
-    (true, false) => [one]
-    (false, true) => [other]
-    (false, false) => [none]
-  }
 }
