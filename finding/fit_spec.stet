@@ -146,8 +146,8 @@ pub spec fn backward_pairs(
   })
 }
 
-// Each pair is a tie or a vote, and the two choices say which votes go forward or backward.
-pub proof fn votes_add_up(column: Column, pairs: [Int], direction: Direction?, missing: End?) {
+// Each pair has one of the five relations, and the two choices say which go forward or backward.
+pub proof fn relations_add_up(column: Column, pairs: [Int], direction: Direction?, missing: End?) {
   require every pair in pairs { 0 <= pair < column.relations.size }
 
   spec rises = pairs_with(column, pairs, :rises).size
@@ -180,7 +180,7 @@ pub proof fn votes_add_up(column: Column, pairs: [Int], direction: Direction?, m
       })
 
   if pairs.size > 0 {
-    votes_add_up(column, pairs[..pairs.size - 1], direction, missing)
+    relations_add_up(column, pairs[..pairs.size - 1], direction, missing)
   }
 }
 

@@ -6,11 +6,12 @@ import ../sort_key { Relation }
 import ./columns { Column }
 import ./fit_spec { backward_pairs, pairs_with }
 
-// Some of the pairs. The search reads their groups, and its claims read the plain list.
-pub data Grouped { groups: List<[Size]>, pairs: ProofOnly<List<Int>> }
+// The pairs that some keys leave tied. The search reads their groups, which it borrows from a
+// `PairsByRelations`, and its claims read the plain list.
+pub data TiedPairs { groups: List<[Size]>, pairs: ProofOnly<List<Int>> }
 
 // The groups have each of the pairs once, and the column says one thing about a whole group.
-pub spec fn Grouped.suits(self, column: Column) -> Bool {
+pub spec fn TiedPairs.suits(self, column: Column) -> Bool {
   opaque
 
   claim if result {
@@ -32,17 +33,18 @@ spec fn has_one_relation(group: [Size], column: Column) -> Bool {
   }
 }
 
-pub type Groups = Map<List<Relation>, List<Size>>
+// Every pair of the list, grouped by what all of the keys say about it.
+pub type PairsByRelations = Map<List<Relation>, List<Size>>
 
 // Returns the pairs that have each list of relations, with one relation for each column.
-internal fn group_pairs(columns: [Column], pair_count: Size) -> Groups {
+internal fn group_pairs(columns: [Column], pair_count: Size) -> PairsByRelations {
   proved require every column in columns { column.relations.size == pair_count }
   claim is_permutation(result.values().flat_map(group => group), range_list(0, pair_count))
   claim every column in columns {
     every _, group in result { has_one_relation(group, column) }
   }
 
-  var groups = Groups()
+  var groups = PairsByRelations()
   for pair in 0..pair_count {
     invariant every other: Size {
       groups.values().sum(group => group.count_of(other)) == if other < pair { 1 } else { 0 }
@@ -73,21 +75,22 @@ spec fn are_relations_of(relations: [Relation], pair: Int, columns: [Column]) ->
     and every key in 0..columns.size { columns[key].relations.get(pair) == relations[key] }
 }
 
-internal fn Grouped.of(groups: Groups, pair_count: Size) -> Grouped {
+// Before any key is used, every pair is tied.
+internal fn TiedPairs.of(groups: PairsByRelations, pair_count: Size) -> TiedPairs {
   proved require is_permutation(groups.values().flat_map(group => group), range_list(0, pair_count))
   claim result.pairs == range_list(0, pair_count)
   claim every column: Column {
     if (every _, group in groups { has_one_relation(group, column) }) { result.suits(column) }
   }
 
-  Grouped {
+  TiedPairs {
     groups: groups.map((_, group) => group[..]),
     pairs: proof_only(range_list(0, pair_count)),
   }
 }
 
 // Keeps just the pairs that the column ties.
-internal fn Grouped.keep_ties(edit self, column: Column) {
+internal fn TiedPairs.keep_ties(edit self, column: Column) {
   proved require @suits(column)
   claim @pairs == pairs_with(column, (old self).pairs, :tie)
   claim every other: Column {
@@ -99,7 +102,7 @@ internal fn Grouped.keep_ties(edit self, column: Column) {
   @pairs = proof_only(pairs_with(column, @pairs, :tie))
 }
 
-internal fn Grouped.strays(
+internal fn TiedPairs.strays(
   self,
   column: Column,
   direction: Direction?,
@@ -125,14 +128,22 @@ internal fn Grouped.strays(
   strays
 }
 
-// Returns how many of the pairs have each relation, in the order of its cases.
-internal fn Grouped.counts(self, column: Column) -> [Size; 5] {
+// How many pairs have each relation.
+pub data RelationCounts {
+  ties: Size,
+  rises: Size,
+  falls: Size,
+  missing_first: Size,
+  missing_last: Size,
+}
+
+internal fn TiedPairs.counts(self, column: Column) -> RelationCounts {
   proved require @suits(column)
-  claim result[0] == pairs_with(column, @pairs, :tie).size
-  claim result[1] == pairs_with(column, @pairs, :rises).size
-  claim result[2] == pairs_with(column, @pairs, :falls).size
-  claim result[3] == pairs_with(column, @pairs, :missing_first).size
-  claim result[4] == pairs_with(column, @pairs, :missing_last).size
+  claim result.ties == pairs_with(column, @pairs, :tie).size
+  claim result.rises == pairs_with(column, @pairs, :rises).size
+  claim result.falls == pairs_with(column, @pairs, :falls).size
+  claim result.missing_first == pairs_with(column, @pairs, :missing_first).size
+  claim result.missing_last == pairs_with(column, @pairs, :missing_last).size
 
   var counts: [Size; 5] = [0; 5]
   for done, group in @groups {
@@ -153,7 +164,13 @@ internal fn Grouped.counts(self, column: Column) -> [Size; 5] {
     )
   }
 
-  counts
+  RelationCounts {
+    ties: counts[Int(Relation.tie)],
+    rises: counts[Int(Relation.rises)],
+    falls: counts[Int(Relation.falls)],
+    missing_first: counts[Int(Relation.missing_first)],
+    missing_last: counts[Int(Relation.missing_last)],
+  }
 }
 
 spec fn has_relation(column: Column, pair: Int, is_wanted: fn(Relation) -> Bool) -> Bool {
@@ -161,17 +178,17 @@ spec fn has_relation(column: Column, pair: Int, is_wanted: fn(Relation) -> Bool)
 }
 
 proof fn first_pairs_stand_for_all(
-  grouped: Grouped,
+  tied: TiedPairs,
   column: Column,
   is_wanted: fn(Relation) -> Bool,
 ) {
-  require grouped.suits(column)
+  require tied.suits(column)
   claim is_permutation(
-    joined(grouped.groups.filter(group => has_relation(column, group[0], is_wanted))),
-    grouped.pairs.filter(pair => has_relation(column, pair, is_wanted)),
+    joined(tied.groups.filter(group => has_relation(column, group[0], is_wanted))),
+    tied.pairs.filter(pair => has_relation(column, pair, is_wanted)),
   )
 
-  filter_keeps_whole_groups(grouped.groups, pair => has_relation(column, pair, is_wanted))
+  filter_keeps_whole_groups(tied.groups, pair => has_relation(column, pair, is_wanted))
 }
 
 proof fn filter_keeps_whole_groups(groups: [[Size]], is_kept: fn(Int) -> Bool) {

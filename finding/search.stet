@@ -11,7 +11,7 @@ import ../order_spec { are_consistent, has_no_strays }
 import ../sort_key { ContradictoryKey, SortKey }
 import ./columns { Column }
 import ./fit_spec { are_columns_of, fits, is_sound, pairs_tied_by, tied_pairs }
-import ./groups { Grouped, group_pairs }
+import ./groups { TiedPairs, group_pairs }
 import ./ranking { sort_best_first }
 import ./ranking_spec { is_best_first }
 import ./steps { fitting_steps }
@@ -80,9 +80,9 @@ pub fn Search.find_chains(self) -> List<Chain> fails TooManyChains {
 
   var chains = List<Chain>()
   all_groups = group_pairs(@columns, @pair_count)
-  ties = Ties { step_count: 0, grouped: Grouped.of(all_groups, @pair_count) }
+  start = Checkpoint { step_count: 0, tied: TiedPairs.of(all_groups, @pair_count) }
   var known = KnownSteps()
-  @explore([], ties, edit known, edit chains)
+  @explore([], start, edit known, edit chains)
   sort_best_first(edit chains)
   chains
 }
@@ -110,27 +110,28 @@ fn Search.stage_after(self, steps: [Step]) -> Stage {
   stage
 }
 
-// The pairs that the first few of a chain's steps leave tied.
-data Ties { step_count: Size, grouped: Grouped }
+// The pairs that the first few of a chain's steps leave tied. The search goes on from the latest
+// one, when it next has to read the ties.
+data Checkpoint { step_count: Size, tied: TiedPairs }
 
-// Returns the pairs that all of the steps leave tied.
-fn Search.narrow(self, ties: Ties, steps: [Step]) -> Ties {
-  from ties
-  proved require @allows(steps) and @are_ties_of(ties, steps)
-  claim @are_ties_of(result, steps) and result.step_count == steps.size
+// Returns the checkpoint that comes after all of the steps.
+fn Search.advance(self, checkpoint: Checkpoint, steps: [Step]) -> Checkpoint {
+  from checkpoint
+  proved require @allows(steps) and @is_checkpoint_of(checkpoint, steps)
+  claim @is_checkpoint_of(result, steps) and result.step_count == steps.size
 
-  var grouped = copy ties.grouped
-  for at in ties.step_count..steps.size {
-    invariant every column in @columns { grouped.suits(column) }
+  var tied = copy checkpoint.tied
+  for at in checkpoint.step_count..steps.size {
+    invariant every column in @columns { tied.suits(column) }
 
-    grouped.keep_ties(@columns[steps[at].key])
+    tied.keep_ties(@columns[steps[at].key])
   }
 
-  Ties { step_count: steps.size, grouped }
+  Checkpoint { step_count: steps.size, tied }
 }
 
 // A key that's already in the chain ties all of `tied`, so it can't be chosen twice.
-fn Search.next_steps(self, stage: Stage, tied: Grouped) -> List<Step> {
+fn Search.next_steps(self, stage: Stage, tied: TiedPairs) -> List<Step> {
   proved require tied.pairs == pairs_tied_by(stage.keys, @columns, @pair_count)
   proved require every column in @columns { tied.suits(column) }
   claim @are_next_steps(result, stage)
@@ -150,9 +151,14 @@ fn Search.next_steps(self, stage: Stage, tied: Grouped) -> List<Step> {
 }
 
 // Adds each chain that begins with `steps`.
-fn Search.explore(self, steps: [Step], ties: Ties, edit known: KnownSteps, edit chains: List<Chain>)
-    fails TooManyChains {
-  proved require @allows(steps) and @are_ties_of(ties, steps) and @are_right(known)
+fn Search.explore(
+  self,
+  steps: [Step],
+  checkpoint: Checkpoint,
+  edit known: KnownSteps,
+  edit chains: List<Chain>,
+) fails TooManyChains {
+  proved require @allows(steps) and @is_checkpoint_of(checkpoint, steps) and @are_right(known)
   proved require every chain in chains { @is_answer(chain.steps) }
   proved require if @max_chains is some(limit) { chains.size <= limit }
   proved require @are_followed_up(chains)
@@ -191,8 +197,8 @@ fn Search.explore(self, steps: [Step], ties: Ties, edit known: KnownSteps, edit 
 
   // Narrowing the ties means reading them all, so it's put off until a stage that's new.
   stage = @stage_after(steps)
-  narrowed: Ties? = if known.has(stage) { none } else { @narrow(ties, steps) }
-  if narrowed is some(tied) { known[stage] = @next_steps(stage, tied.grouped) }
+  advanced: Checkpoint? = if known.has(stage) { none } else { @advance(checkpoint, steps) }
+  if advanced is some(here) { known[stage] = @next_steps(stage, here.tied) }
   next_steps = known[stage]
   prove next_steps.all_distinct(step => step)
   prove every next: Step { next_steps.has(next) == @allows(steps + [next]) }
@@ -220,7 +226,7 @@ fn Search.explore(self, steps: [Step], ties: Ties, edit known: KnownSteps, edit 
     if stray_count > 0 or step.strays.is_empty() { is_answer = false }
 
     // allow(deep-input): Each level uses up one of the caller's keys.
-    @explore(steps + [step], narrowed else ties, edit known, edit chains)
+    @explore(steps + [step], advanced else checkpoint, edit known, edit chains)
   }
 
   prove every wanted: Chain {

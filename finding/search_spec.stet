@@ -72,10 +72,10 @@ spec fn Search.can_follow(self, stage: Stage, next: Step) -> Bool {
     and (stage.keys.size > 0 or begins_with([next], @first_key))
 }
 
-spec fn Search.are_ties_of(self, ties: Ties, steps: [Step]) -> Bool {
-  ties.step_count <= steps.size
-    and ties.grouped.pairs == tied_pairs(steps[..ties.step_count], @columns, @pair_count)
-    and every column in @columns { ties.grouped.suits(column) }
+spec fn Search.is_checkpoint_of(self, checkpoint: Checkpoint, steps: [Step]) -> Bool {
+  checkpoint.step_count <= steps.size
+    and checkpoint.tied.pairs == tied_pairs(steps[..checkpoint.step_count], @columns, @pair_count)
+    and every column in @columns { checkpoint.tied.suits(column) }
 }
 
 // The chain is an answer that begins with `steps`, and has more.

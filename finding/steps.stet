@@ -2,15 +2,15 @@
 
 import ../chain { Direction, End, Step }
 import ./columns { Column }
-import ./fit_spec { is_sound, votes_add_up }
-import ./groups { Grouped }
+import ./fit_spec { is_sound, relations_add_up }
+import ./groups { TiedPairs }
 
 // Returns the ways that a key can come next. There's more than one only if the pairs show both
 // directions or both ends, and there are enough spare strays for either.
 internal fn fitting_steps(
   key: Size,
   column: Column,
-  tied: Grouped,
+  tied: TiedPairs,
   spare_strays: Size,
 ) -> List<Step> {
   proved require tied.suits(column)
@@ -20,12 +20,11 @@ internal fn fitting_steps(
 
   claim result.all_distinct(step => step)
 
-  [ties, rises, falls, firsts, lasts] = tied.counts(column)
-  by_value = Votes { one: rises, other: falls }
-  by_missing = Votes { one: firsts, other: lasts }
-  pair_count = ties + by_value.total() + by_missing.total()
-  directions = by_value.choices(Direction.ascending, Direction.descending)
-  ends = by_missing.choices(End.first, End.last)
+  counts = tied.counts(column)
+  ties = counts.ties
+  pair_count = ties + counts.rises + counts.falls + counts.missing_first + counts.missing_last
+  directions = supported_choices(Direction.ascending, counts.rises, :descending, counts.falls)
+  ends = supported_choices(End.first, counts.missing_first, :last, counts.missing_last)
 
   var steps = List<Step>()
   for directions_done, direction in directions {
@@ -46,8 +45,10 @@ internal fn fitting_steps(
         }
       }
 
-      proof votes_add_up(column, tied.pairs, direction, missing)
-      decided = by_value.support(direction == :ascending) + by_missing.support(missing == :first)
+      proof relations_add_up(column, tied.pairs, direction, missing)
+      by_value = if direction == :ascending { counts.rises } else { counts.falls }
+      by_missing = if missing == :first { counts.missing_first } else { counts.missing_last }
+      decided = by_value + by_missing
       stray_count = pair_count - ties - decided
       if decided == 0 or stray_count > spare_strays { continue }
 
@@ -62,38 +63,35 @@ internal fn fitting_steps(
   steps
 }
 
-// How many pairs support each of two opposite choices.
-type Votes { one: Size, other: Size }
-
-fn Votes.total(self) -> Int { @one + @other }
-
-fn Votes.support(self, is_one: Bool) -> Size {
-  if is_one { @one } else { @other }
-}
-
-// Returns each choice that some pair supports, or just none if neither has any. The one with fewer
-// votes may be the real one, since a key with two values decides one pair, however long the list.
-fn Votes.choices<Choice: Plain>(self, one: Choice, other: Choice) -> List<Choice?> {
+// Returns each of two opposite choices that some pair supports, or just none if neither has any.
+// The one with less support may be the real one, since a key with two values decides one pair,
+// however long the list.
+fn supported_choices<Choice: Plain>(
+  one: Choice,
+  for_one: Size,
+  other: Choice,
+  for_other: Size,
+) -> List<Choice?> {
   claim every choice in result {
-    (choice is none and @one == 0 and @other == 0)
-      or (identical(choice, some(one)) and @one > 0)
-      or (identical(choice, some(other)) and @other > 0)
+    (choice is none and for_one == 0 and for_other == 0)
+      or (identical(choice, some(one)) and for_one > 0)
+      or (identical(choice, some(other)) and for_other > 0)
   }
 
   claim if not identical(one, other) { result.all_distinct(choice => choice) }
-  claim if @one == 0 and @other == 0 {
+  claim if for_one == 0 and for_other == 0 {
     any choice in result { choice is none }
   }
 
-  claim if @one > 0 {
+  claim if for_one > 0 {
     any choice in result { identical(choice, some(one)) }
   }
 
-  claim if @other > 0 {
+  claim if for_other > 0 {
     any choice in result { identical(choice, some(other)) }
   }
 
-  match (@one > 0, @other > 0) {
+  match (for_one > 0, for_other > 0) {
     (true, true) => [one, other]
     (true, false) => [one]
     (false, true) => [other]
