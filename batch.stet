@@ -10,7 +10,7 @@ import ./batch_spec {
 }
 import ./chain { Chain, Unsettled, is_before }
 import ./order_spec { are_consistent, verdict, verdict_reverses }
-import ./placement { Candidate, Placement, allowed_indexes }
+import ./placing/placement { Candidate, Placement, allowed_indexes }
 import ./sort_key { ContradictoryKey, SortKey }
 
 // The new list, and an entry for each new row, in the order that they were given.

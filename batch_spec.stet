@@ -1,12 +1,12 @@
 // What it means to add a batch, in the terms that the claims use. None of it runs.
 
 import ./batch { Addition, Doubt, Entry, Slot }
-import ./belonging { is_only_place }
 import ./chain { Chain, Step, settled_steps }
 import ./order_spec {
   are_consistent, explains, has_no_strays, is_in_order, is_run, reproduces, verdict,
 }
-import ./placement { Placement }
+import ./placing/placement { Placement }
+import ./placing/placement_spec { is_only_place }
 import ./sort_key { SortKey }
 
 // Each new row is at its reported position or held back, no two have one position, and taking them
@@ -344,7 +344,7 @@ pub proof fn two_readings_settle_slots<Row>(
       }
     }
   } by {
-    belonging.two_readings_are_enough(
+    placement_spec.two_readings_are_enough(
       steps,
       keys,
       new_rows[slots[earlier].row],
@@ -406,7 +406,7 @@ proof fn only_place_fits<Row>(
   require are_consistent(keys), is_only_place(chain, keys, rows, item, index)
   claim fits_at(chain.steps, keys, rows, item, index)
 
-  belonging.only_place_is_settled(chain, keys, rows, item, index)
+  placement_spec.only_place_is_settled(chain, keys, rows, item, index)
   if 0 < index <= rows.size {
     order_spec.verdict_reverses(chain.steps, keys, item, rows[index - 1])
   }

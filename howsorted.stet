@@ -7,13 +7,15 @@ import ./batch_spec {
   are_in_order, are_only_places, doubted_positions, is_doubt_for, keeps_every_row, makes_no_stray,
   without,
 }
-import ./belonging { can_search, is_only_place, might_put, suits_neighbors }
 import ./chain as chains { has_a_say, is_before, is_exact_start, mark_exact_starts }
 import ./finding/fit_spec { fit_explains_rows }
 import ./finding/ranking_spec { is_best_first }
 import ./finding/search { Search, has_no_repeats }
 import ./order_spec { are_consistent, explains, has_no_strays, reproduces, run_is_reproduced }
-import ./placement { agree, allowed_indexes, are_places_for, are_rivals, offers }
+import ./placing/placement { agree, allowed_indexes }
+import ./placing/placement_spec {
+  are_places_for, are_rivals, can_search, is_only_place, might_put, offers, suits_neighbors,
+}
 import ./sort_key
 
 pub type SortKey<Row> = sort_key.SortKey<Row>
@@ -258,7 +260,7 @@ pub fn Explanation.place(self, item: Row) -> Placement fails ContradictoryKey {
         }
       }
     } by {
-      belonging.start_suits_neighbors(chain.steps, longer.steps, @keys, @rows, item, index)
+      placement_spec.start_suits_neighbors(chain.steps, longer.steps, @keys, @rows, item, index)
     }
   }
 

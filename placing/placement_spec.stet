@@ -1,8 +1,41 @@
 // Where a chain might put a new item, in the terms that the claims use. None of it runs.
 
-import ./chain { Chain, Direction, End, Step, is_open, settled_steps }
-import ./order_spec { are_consistent, is_in_order, later_steps_only_break_ties, verdict }
-import ./sort_key { SortKey }
+import ../chain { Chain, Direction, End, Step, is_open, settled_steps }
+import ../order_spec { are_consistent, is_in_order, later_steps_only_break_ties, verdict }
+import ../sort_key { SortKey }
+import ./placement { Candidate, Placement }
+
+pub spec fn offers(placement: Placement, index: Int) -> Bool {
+  match placement {
+    :at(agreed) => index == agreed
+    :ambiguous(candidates) => any candidate in candidates { candidate.index == index }
+    :unexplained => false
+  }
+}
+
+// There are two or more, in rising order.
+pub spec fn are_rivals(candidates: [Candidate]) -> Bool {
+  candidates.size >= 2
+    and every at in 1..candidates.size { candidates[at - 1].index < candidates[at].index }
+}
+
+// There's at least one index, each suits its neighbors, and they're just those where the chain
+// might put the item.
+pub spec fn are_places_for<Row>(
+  indexes: [Size],
+  chain: Chain,
+  keys: [SortKey<Row>],
+  rows: [Row],
+  item: Row,
+) -> Bool {
+  indexes.size > 0
+    and (every index in indexes { suits_neighbors(chain.steps, keys, rows, item, index) })
+    and every index: Size {
+      if can_search(chain.steps, keys, rows) {
+        indexes.has(index) == might_put(chain, keys, rows, item, index)
+      }
+    }
+}
 
 // For some way to make the chain's open choices, no index leaves fewer rows on the wrong side.
 pub spec fn might_put<Row>(

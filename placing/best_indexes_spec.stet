@@ -1,6 +1,6 @@
 // What it means to cut a list of runs, in the terms that the claims use. None of it runs.
 
-import ./belonging { is_cleanest, misplaced_by }
+import ./placement_spec { is_cleanest, misplaced_by }
 import ./runs { Choice, Run }
 
 // The runs lie end to end, from the start of the list.
@@ -71,7 +71,7 @@ pub spec fn usual_cut(runs: [Run]) -> Int {
   usual = Reversals { choices: [] }
   proof sides_of_run(runs, usual, 0)
   sides = sides_of(runs, usual)
-  cut = belonging.best_cut_up_to(sides, sides.size)
+  cut = placement_spec.best_cut_up_to(sides, sides.size)
   prove is_cleanest(sides, cut)
   cut
 }
@@ -206,7 +206,7 @@ proof fn cleanest_cut_is_hopeful(sides: [Bool], runs: [Run], reversals: Reversal
   claim any at in 0..runs.size { is_hopeful(runs, at, cut) }
 
   at = if cut < sides.size { run_with(runs, cut) } else { runs.size - 1 }
-  belonging.cleanest_cut_is_a_turn(sides, cut)
+  placement_spec.cleanest_cut_is_a_turn(sides, cut)
   cleanest_index_covers_gains(sides, runs[at], cut)
   left_debt_is_least(sides, runs, reversals, at)
   right_debt_is_least(sides, runs, reversals, at)

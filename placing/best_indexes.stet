@@ -1,20 +1,8 @@
 // Finds the cuts that could leave the fewest rows on the wrong side of an item, from where it falls
 // in each sorted run. It only works with positions, and never compares a row.
 
-import ./cutting { are_tiles, can_cut, is_hopeful, left_debt, right_debt }
-
-// A direction or an end that a chain leaves open, by the position of its step.
-pub type Choice = direction(Size) | end(Size)
-
-// The rows from `start` to `end` are in order, and the item goes among them at `usual`. If that
-// depends on a choice, `usual` is for ascending or missing last, and `opposite` for the other way.
-pub data Run { start: Size, end: Size, usual: Size, opposite: Size, choice: Choice? }
-  where start <= usual <= end
-    and start <= opposite <= end
-    and (choice is none) == (usual == opposite)
-
-pub fn Run.low(self) -> Size { min(@usual, @opposite) }
-pub fn Run.high(self) -> Size { max(@usual, @opposite) }
+import ./best_indexes_spec { are_tiles, can_cut, is_hopeful, left_debt, right_debt }
+import ./runs { Choice, Run }
 
 // Returns each cut that's among the cleanest, for some way to make the choices.
 internal fn possible_cuts(runs: [Run]) -> List<Size> {
@@ -26,8 +14,8 @@ internal fn possible_cuts(runs: [Run]) -> List<Size> {
     prove every cut: Size {
       can_cut(runs, cut) == (cut == run.usual or cut == run.opposite)
     } by {
-      cutting.possible_cut_is_hopeful(runs, cut)
-      cutting.hopeful_cut_is_possible(runs, cut)
+      best_indexes_spec.possible_cut_is_hopeful(runs, cut)
+      best_indexes_spec.hopeful_cut_is_possible(runs, cut)
       prove is_hopeful(runs, 0, cut) == (cut == run.usual or cut == run.opposite)
     }
 
@@ -52,7 +40,7 @@ fn search_cuts(runs: [Run], take found: List<Size>) -> List<Size> {
   prove every cut: Size {
     if can_cut(runs, cut) { hopeful.has(cut) }
   } by {
-    cutting.possible_cut_is_hopeful(runs, cut)
+    best_indexes_spec.possible_cut_is_hopeful(runs, cut)
   }
 
   if hopeful.all(cut => found.has(cut)) { return found }
@@ -60,7 +48,7 @@ fn search_cuts(runs: [Run], take found: List<Size>) -> List<Size> {
     prove every cut: Size {
       if hopeful.has(cut) { can_cut(runs, cut) }
     } by {
-      cutting.hopeful_cut_is_possible(runs, cut)
+      best_indexes_spec.hopeful_cut_is_possible(runs, cut)
     }
 
     return hopeful + found
@@ -71,22 +59,16 @@ fn search_cuts(runs: [Run], take found: List<Size>) -> List<Size> {
   prove every cut: Size {
     can_cut(runs, cut) == (can_cut(usual, cut) or can_cut(opposite, cut))
   } by {
-    cutting.both_ways_cover_a_choice(runs, usual, opposite, choice, cut)
+    best_indexes_spec.both_ways_cover_a_choice(runs, usual, opposite, choice, cut)
   }
 
   // allow(deep-input): Each level settles a direction or an end of one of the caller's keys.
   search_cuts(opposite, search_cuts(usual, found))
 }
 
-pub fn Run.settled(self, choice: Choice, is_reversed: Bool) -> Run {
-  if @choice != choice { return self }
-  index = if is_reversed { @opposite } else { @usual }
-  Run { ..self, usual: index, opposite: index, choice: none }
-}
-
 fn shared_choice(runs: [Run]) -> Choice? {
   claim if result is none {
-    cutting.share_no_choice(runs)
+    best_indexes_spec.share_no_choice(runs)
   } else {
     any run in runs { run.choice == result }
   }

@@ -1,16 +1,20 @@
 // Why a binary search or two in each run finds every place for an item. None of it runs.
 
-import ./belonging {
-  can_search, is_cleanest, is_reading, is_stray, later_rows, might_put, suits_neighbors,
-}
-import ./chain { Chain, Step, judge }
-import ./cutting { Reversals, are_tiles, can_cut, run_with, sides_of, sides_of_run }
-import ./order_spec {
+import ../chain { Chain, Step, Verdict, judge }
+import ../order_spec {
   are_consistent, is_in_order, later_steps_only_break_ties, step_verdict, verdict,
   verdict_is_transitive, verdict_reverses,
 }
+import ../sort_key { Relation, SortKey, relation }
+import ./best_indexes_spec { Reversals, are_tiles, can_cut, run_with, sides_of, sides_of_run }
+import ./placement_spec {
+  can_search, is_cleanest, is_reading, is_stray, later_rows, might_put, suits_neighbors,
+}
 import ./runs { Choice, Run }
-import ./sort_key { Relation, SortKey, relation }
+
+pub spec fn counts_as_before(said: Verdict, if_unsettled: Bool) -> Bool {
+  said == :before or (said == :unsettled and if_unsettled)
+}
 
 spec fn step_of(choice: Choice) -> Int {
   match choice {
@@ -97,7 +101,7 @@ pub proof fn cut_suits_neighbors<Row>(
     }
   } by {
     sides_of_run(runs, reversals, 0)
-    belonging.cleanest_cut_is_a_turn(sides_of(runs, reversals), cut)
+    placement_spec.cleanest_cut_is_a_turn(sides_of(runs, reversals), cut)
     if cut > 0 {
       left = run_with(runs, cut - 1)
       sides_of_run(runs, reversals, left)
@@ -221,7 +225,7 @@ proof fn reading_makes_the_choice<Row>(
     == (is_usually_before != reverses(reading, choice))
 
   at = step_of(choice)
-  belonging.narrowing_keeps_verdict(reading[..at], steps[..at], keys, a, b)
+  placement_spec.narrowing_keeps_verdict(reading[..at], steps[..at], keys, a, b)
   prove verdict(reading[..at + 1], keys, a, b)
     == judge(relation_for(choice, is_usually_before), reading[at].direction, reading[at].missing)
 }
