@@ -98,8 +98,8 @@ internal fn Survey.of<Row>(
     invariant doubts.size == placements.size
       and every row in 0..placements.size { is_doubt_for(doubts[row], placements[row]) }
 
-    mark_disputes(usual_reading(chain), keys, new_rows, slots, edit doubts)
-    mark_disputes(opposite_reading(chain), keys, new_rows, slots, edit doubts)
+    mark_disputes(chain.reading(:usual), keys, new_rows, slots, edit doubts)
+    mark_disputes(chain.reading(:opposite), keys, new_rows, slots, edit doubts)
     proof if are_consistent(keys) {
       batch_spec.two_readings_settle_slots(chain.steps, keys, new_rows, slots, doubts)
     }
@@ -133,7 +133,7 @@ internal fn Survey.guess<Row>(
       and sure_slots(result, @doubts) == @slots
   }
 
-  reading = usual_reading(chain)
+  reading = chain.reading(:usual)
   order = order_by(chain, keys, new_rows)
   var guesses = List<Slot>()
   for done, row in order {
@@ -193,13 +193,9 @@ pub fn order_by<Row>(chain: Chain, keys: [SortKey<Row>], new_rows: [Row]) -> Lis
   // The order is only tested, since the prover can't follow a sort whose comparison can fail.
   claim if succeeds { is_order_of(result, new_rows.size) }
 
-  reading = usual_reading(chain)
+  reading = chain.reading(:usual)
   new_rows.sorted_indexes((a, b) => precedes(reading, keys, a, b)).map(row => Size(row))
 }
-
-// A reading is a chain that leaves nothing open. The usual one is what a guess follows.
-fn usual_reading(chain: Chain) -> Chain { chain.settled(:ascending, :last) }
-fn opposite_reading(chain: Chain) -> Chain { chain.settled(:descending, :first) }
 
 fn precedes<Row>(reading: Chain, keys: [SortKey<Row>], a: Row, b: Row) -> Bool
     fails ContradictoryKey {

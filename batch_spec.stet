@@ -1,7 +1,7 @@
 // What it means to add a batch, in the terms that the claims use. None of it runs.
 
 import ./batch { Addition, Doubt, Entry, Slot }
-import ./chain { Chain, Step, settled_steps }
+import ./chain { Chain, Step, reading_steps }
 import ./order_spec {
   are_consistent, explains, has_no_strays, is_in_order, is_run, reproduces, verdict,
 }
@@ -327,14 +327,8 @@ pub proof fn two_readings_settle_slots<Row>(
   slots: [Slot],
   doubts: [Doubt?],
 ) {
-  require sure_slots_follow(settled_steps(steps, :ascending, :last), keys, new_rows, slots, doubts)
-  require sure_slots_follow(
-    settled_steps(steps, :descending, :first),
-    keys,
-    new_rows,
-    slots,
-    doubts,
-  )
+  require sure_slots_follow(reading_steps(steps, :usual), keys, new_rows, slots, doubts)
+  require sure_slots_follow(reading_steps(steps, :opposite), keys, new_rows, slots, doubts)
   claim sure_slots_follow(steps, keys, new_rows, slots, doubts)
 
   prove every at in 0..slots.size {

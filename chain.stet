@@ -54,24 +54,30 @@ pub fn Chain.is_exact(self) -> Bool {
   @stray_count() == 0
 }
 
-// Returns the chain with this direction and this end wherever it leaves one open.
-internal fn Chain.settled(self, direction: Direction, missing: End) -> Chain {
-  claim result.steps == settled_steps(@steps, direction, missing)
+// Two ways to make all of a chain's open choices at once. A guess makes them the usual way.
+pub table Way | direction: Direction | missing: End {
+  usual       | :ascending           | :last
+  opposite    | :descending          | :first
+}
+
+// A reading is a chain with each of its open choices made. This one makes them all one way.
+internal fn Chain.reading(self, way: Way) -> Chain {
+  claim result.steps == reading_steps(@steps, way)
 
   Chain {
     steps: @steps.map(step => Step {
       ..step,
-      direction: step.direction else direction,
-      missing: step.missing else missing,
+      direction: step.direction else way.direction,
+      missing: step.missing else way.missing,
     }),
   }
 }
 
-pub spec fn settled_steps(steps: [Step], direction: Direction, missing: End) -> [Step] {
+pub spec fn reading_steps(steps: [Step], way: Way) -> [Step] {
   steps.map(step => Step {
     ..step,
-    direction: step.direction else direction,
-    missing: step.missing else missing,
+    direction: step.direction else way.direction,
+    missing: step.missing else way.missing,
   })
 }
 

@@ -54,8 +54,8 @@ fn search_cuts(runs: [Run], take found: List<Size>) -> List<Size> {
     return hopeful + found
   }
 
-  usual = runs.map(run => run.settled(choice, is_reversed: false))
-  opposite = runs.map(run => run.settled(choice, is_reversed: true))
+  usual = runs.map(run => run.settled(choice, :usual))
+  opposite = runs.map(run => run.settled(choice, :opposite))
   prove every cut: Size {
     can_cut(runs, cut) == (can_cut(usual, cut) or can_cut(opposite, cut))
   } by {

@@ -1,5 +1,6 @@
 // What it means to cut a list of runs, in the terms that the claims use. None of it runs.
 
+import ../chain { Way }
 import ./placement_spec { is_cleanest, misplaced_by }
 import ./runs { Choice, Run }
 
@@ -290,25 +291,24 @@ proof fn same_indexes_give_same_sides(a: [Run], by_a: Reversals, b: [Run], by_b:
   }
 }
 
-spec fn is_settling(settled: [Run], runs: [Run], choice: Choice, is_reversed: Bool) -> Bool {
+spec fn is_settling(settled: [Run], runs: [Run], choice: Choice, way: Way) -> Bool {
   settled.size == runs.size
-    and every at in 0..runs.size { settled[at] == runs[at].settled(choice, is_reversed) }
+    and every at in 0..runs.size { settled[at] == runs[at].settled(choice, way) }
 }
 
 proof fn settling_adds_no_cut(
   runs: [Run],
   settled: [Run],
   choice: Choice,
-  is_reversed: Bool,
+  way: Way,
   reversals: Reversals,
   cut: Int,
 ) {
-  require is_settling(settled, runs, choice, is_reversed),
-    is_cleanest(sides_of(settled, reversals), cut)
+  require is_settling(settled, runs, choice, way), is_cleanest(sides_of(settled, reversals), cut)
   claim can_cut(runs, cut)
 
   others = reversals.choices.filter(other => other != choice)
-  made = Reversals { choices: if is_reversed { others + [some(choice)] } else { others } }
+  made = Reversals { choices: if way == :opposite { others + [some(choice)] } else { others } }
   same_indexes_give_same_sides(runs, made, settled, reversals)
 }
 
@@ -319,7 +319,7 @@ pub proof fn both_ways_cover_a_choice(
   choice: Choice,
   cut: Int,
 ) {
-  require is_settling(usual, runs, choice, false), is_settling(opposite, runs, choice, true)
+  require is_settling(usual, runs, choice, :usual), is_settling(opposite, runs, choice, :opposite)
   claim can_cut(runs, cut) == (can_cut(usual, cut) or can_cut(opposite, cut))
 
   prove every reversals: Reversals {
@@ -335,12 +335,12 @@ pub proof fn both_ways_cover_a_choice(
   prove every reversals: Reversals {
     if is_cleanest(sides_of(usual, reversals), cut) { can_cut(runs, cut) }
   } by {
-    settling_adds_no_cut(runs, usual, choice, false, reversals, cut)
+    settling_adds_no_cut(runs, usual, choice, :usual, reversals, cut)
   }
 
   prove every reversals: Reversals {
     if is_cleanest(sides_of(opposite, reversals), cut) { can_cut(runs, cut) }
   } by {
-    settling_adds_no_cut(runs, opposite, choice, true, reversals, cut)
+    settling_adds_no_cut(runs, opposite, choice, :opposite, reversals, cut)
   }
 }

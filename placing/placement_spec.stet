@@ -1,6 +1,6 @@
 // Where a chain might put a new item, in the terms that the claims use. None of it runs.
 
-import ../chain { Chain, Direction, End, Step, is_open, settled_steps }
+import ../chain { Chain, Step, Way, is_open, reading_steps }
 import ../order_spec { are_consistent, is_in_order, later_steps_only_break_ties, verdict }
 import ../sort_key { SortKey }
 import ./placement { Candidate, Placement }
@@ -166,21 +166,19 @@ pub proof fn narrowing_keeps_verdict<Row>(
 // An order that depends on an open choice is reversed when every choice is made the other way.
 pub proof fn two_readings_are_enough<Row>(steps: [Step], keys: [SortKey<Row>], a: Row, b: Row) {
   spec said = verdict(steps, keys, a, b)
-  spec one = verdict(settled_steps(steps, :ascending, :last), keys, a, b)
-  spec other = verdict(settled_steps(steps, :descending, :first), keys, a, b)
+  spec usual = verdict(reading_steps(steps, :usual), keys, a, b)
+  spec opposite = verdict(reading_steps(steps, :opposite), keys, a, b)
   claim if said == :unsettled {
-    (one == :before and other == :after) or (one == :after and other == :before)
+    (usual == :before and opposite == :after) or (usual == :after and opposite == :before)
   } else {
-    one == said and other == said
+    usual == said and opposite == said
   }
 
   if steps.size > 0 {
     last = steps.size - 1
     two_readings_are_enough(steps[..last], keys, a, b)
-    prove settled_steps(steps, :ascending, :last)[..last]
-      == settled_steps(steps[..last], :ascending, :last)
-    prove settled_steps(steps, :descending, :first)[..last]
-      == settled_steps(steps[..last], :descending, :first)
+    prove reading_steps(steps, :usual)[..last] == reading_steps(steps[..last], :usual)
+    prove reading_steps(steps, :opposite)[..last] == reading_steps(steps[..last], :opposite)
   }
 }
 
@@ -224,8 +222,7 @@ pub spec fn is_only_place<Row>(
 
 proof fn only_place_suits_a_reading<Row>(
   chain: Chain,
-  direction: Direction,
-  missing: End,
+  way: Way,
   keys: [SortKey<Row>],
   rows: [Row],
   item: Row,
@@ -233,7 +230,7 @@ proof fn only_place_suits_a_reading<Row>(
 ) {
   require is_only_place(chain, keys, rows, item, index)
 
-  spec steps = settled_steps(chain.steps, direction, missing)
+  spec steps = reading_steps(chain.steps, way)
   claim 0 <= index <= rows.size
     and (index == 0 or verdict(steps, keys, item, rows[index - 1]) != :before)
     and (index == rows.size or verdict(steps, keys, item, rows[index]) == :before)
@@ -256,8 +253,8 @@ pub proof fn only_place_is_settled<Row>(
   claim is_on_its_side(chain.steps, keys, rows, item, index, index - 1)
     and is_on_its_side(chain.steps, keys, rows, item, index, index)
 
-  only_place_suits_a_reading(chain, :ascending, :last, keys, rows, item, index)
-  only_place_suits_a_reading(chain, :descending, :first, keys, rows, item, index)
+  only_place_suits_a_reading(chain, :usual, keys, rows, item, index)
+  only_place_suits_a_reading(chain, :opposite, keys, rows, item, index)
   if index > 0 {
     two_readings_are_enough(chain.steps, keys, item, rows[index - 1])
   }

@@ -1,6 +1,6 @@
 // Finds where an item falls in each sorted run of the list, by binary search.
 
-import ../chain { Chain, Unsettled, is_before }
+import ../chain { Chain, Unsettled, Way, is_before }
 import ../order_spec { are_consistent, verdict }
 import ../sort_key { ContradictoryKey, SortKey, relate }
 import ./best_indexes_spec { are_tiles }
@@ -11,7 +11,7 @@ import ./runs_spec { are_runs_of, counts_as_before, hinges_on, is_between_strays
 pub type Choice = direction(Size) | end(Size)
 
 // The rows from `start` to `end` are in order, and the item goes among them at `usual`. If that
-// depends on a choice, `usual` is for ascending or missing last, and `opposite` for the other way.
+// depends on a choice, it goes at `usual` or at `opposite`, by the way that the choice is made.
 pub data Run { start: Size, end: Size, usual: Size, opposite: Size, choice: Choice? }
   where start <= usual <= end
     and start <= opposite <= end
@@ -20,9 +20,10 @@ pub data Run { start: Size, end: Size, usual: Size, opposite: Size, choice: Choi
 pub fn Run.low(self) -> Size { min(@usual, @opposite) }
 pub fn Run.high(self) -> Size { max(@usual, @opposite) }
 
-pub fn Run.settled(self, choice: Choice, is_reversed: Bool) -> Run {
+// Returns the run with this choice made.
+pub fn Run.settled(self, choice: Choice, way: Way) -> Run {
   if @choice != choice { return self }
-  index = if is_reversed { @opposite } else { @usual }
+  index = if way == :usual { @usual } else { @opposite }
   Run { ..self, usual: index, opposite: index, choice: none }
 }
 

@@ -1,6 +1,6 @@
 // Why a binary search or two in each run finds every place for an item. None of it runs.
 
-import ../chain { Chain, Step, Verdict, judge }
+import ../chain { Chain, Step, Verdict, Way, judge }
 import ../order_spec {
   are_consistent, is_in_order, later_steps_only_break_ties, step_verdict, verdict,
   verdict_is_transitive, verdict_reverses,
@@ -205,8 +205,8 @@ proof fn neighbors_decide_sides<Row>(
 // The reading makes this choice the opposite way.
 spec fn reverses(reading: [Step], choice: Choice?) -> Bool {
   match choice {
-    some(:direction(at)) => at < reading.size and reading[at].direction == :descending
-    some(:end(at)) => at < reading.size and reading[at].missing == :first
+    some(:direction(at)) => at < reading.size and reading[at].direction == Way.opposite.direction
+    some(:end(at)) => at < reading.size and reading[at].missing == Way.opposite.missing
     none => false
   }
 }
@@ -289,16 +289,18 @@ proof fn runs_give_the_readings_sides<Row>(
   }
 }
 
+spec fn way_of(choice: Choice, reversals: Reversals) -> Way {
+  if reversals.choices.has(choice) { :opposite } else { :usual }
+}
+
 spec fn reading_for(chain: Chain, reversals: Reversals) -> Chain {
   claim is_reading(result.steps, chain.steps)
 
   Chain {
     steps: range_list(0, chain.steps.size).map(at => Step {
       ..chain.steps[at],
-      direction: chain.steps[at].direction
-        else if reversals.choices.has(Choice.direction(at)) { :descending } else { :ascending },
-      missing: chain.steps[at].missing
-        else if reversals.choices.has(Choice.end(at)) { :first } else { :last },
+      direction: chain.steps[at].direction else way_of(Choice.direction(at), reversals).direction,
+      missing: chain.steps[at].missing else way_of(Choice.end(at), reversals).missing,
     }),
   }
 }
