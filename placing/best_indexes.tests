@@ -19,28 +19,31 @@ fn runs_of(shapes: [Shape]) -> List<Run> {
 }
 
 // Each bit of `reversed` is for one step's choice.
-fn cleanest_cuts(runs: [Run], reversed: Int) -> List<Size> {
+fn best_indexes_by(runs: [Run], reversed: Int) -> List<Size> {
   is_later = runs.flat_map(run => {
     is_reversed = run.choice is some(:end(step)) and (reversed >> step) % 2 == 1
-    index = if is_reversed { run.opposite } else { run.usual }
-    List.filled_by(run.end - run.start, at => run.start + at >= index)
+    split = if is_reversed { run.opposite } else { run.usual }
+    List.filled_by(run.end - run.start, at => run.start + at >= split)
   })
 
-  wrong = List.filled_by(is_later.size + 1, cut => {
-    is_later[..cut].count(later => later) + is_later[cut..].count(later => not later)
+  wrong = List.filled_by(is_later.size + 1, index => {
+    is_later[..index].count(later => later) + is_later[index..].count(later => not later)
   })
 
-  List.filled_by(wrong.size, cut => Size(cut)).filter(cut => wrong[cut] == wrong.min())
+  List.filled_by(wrong.size, index => Size(index)).filter(index => wrong[index] == wrong.min())
 }
 
-test "the cuts are those that trying every way finds" (shapes: Shapes) {
+test "the possible indexes are those that trying every way to make the choices finds" (
+  shapes: Shapes,
+) {
   runs = runs_of(shapes)
-  expected = List.filled_by(16, reversed => cleanest_cuts(runs, reversed)).flat_map(cuts => cuts)
-  expect Set.of(possible_cuts(runs)) == Set.of(expected)
+  expected =
+    List.filled_by(16, reversed => best_indexes_by(runs, reversed)).flat_map(indexes => indexes)
+  expect Set.of(possible_indexes(runs)) == Set.of(expected)
 }
 
 test "a choice that two runs share can't go both ways" {
   first = Shape { earlier: 0, unsure: 3, later: 1, step: 0, is_low_usually: true }
-  expect Set.of(possible_cuts(runs_of([first, Shape { ..first, step: 1 }]))) == Set.of([0, 3, 7])
-  expect Set.of(possible_cuts(runs_of([first, first]))) == Set.of([0, 7])
+  expect Set.of(possible_indexes(runs_of([first, Shape { ..first, step: 1 }]))) == Set.of([0, 3, 7])
+  expect Set.of(possible_indexes(runs_of([first, first]))) == Set.of([0, 7])
 }

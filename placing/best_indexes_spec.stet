@@ -1,7 +1,8 @@
-// What it means to cut a list of runs, in the terms that the claims use. None of it runs.
+// Which indexes are the best for a list of runs, and why best_indexes.stet finds them. None of it
+// runs.
 
 import ../chain { Way }
-import ./placement_spec { is_cleanest, misplaced_by }
+import ./placement_spec { is_best_index, misplaced_by }
 import ./runs { Choice, Run }
 
 // The runs lie end to end, from the start of the list.
@@ -25,9 +26,9 @@ pub spec fn sides_of(runs: [Run], reversals: Reversals) -> [Bool] {
     + range_list(last.start, last.end).map(at => at >= index_in(last, reversals))
 }
 
-// For some way to make the choices, no cut leaves fewer rows on the wrong side.
-pub spec fn can_cut(runs: [Run], cut: Int) -> Bool {
-  any reversals: Reversals { is_cleanest(sides_of(runs, reversals), cut) }
+// For some way to make the choices, no index leaves fewer rows on the wrong side.
+pub spec fn is_possible(runs: [Run], index: Int) -> Bool {
+  any reversals: Reversals { is_best_index(sides_of(runs, reversals), index) }
 }
 
 pub spec fn share_no_choice(runs: [Run]) -> Bool {
@@ -38,8 +39,8 @@ pub spec fn share_no_choice(runs: [Run]) -> Bool {
   }
 }
 
-pub spec fn is_split_at(sides: [Bool], run: Run, index: Int) -> Bool {
-  run.end <= sides.size and every at in run.start..run.end { sides[at] == (at >= index) }
+pub spec fn is_split_at(sides: [Bool], run: Run, split: Int) -> Bool {
+  run.end <= sides.size and every at in run.start..run.end { sides[at] == (at >= split) }
 }
 
 pub proof fn sides_of_run(runs: [Run], reversals: Reversals, at: Int) {
@@ -64,90 +65,97 @@ pub spec fn run_with(runs: [Run], row: Int) -> Int {
   }
 }
 
-// Returns a cut that's possible, so there always is one.
-pub spec fn usual_cut(runs: [Run]) -> Int {
+// Returns an index that's possible, so there always is one.
+pub spec fn usual_index(runs: [Run]) -> Int {
   require are_tiles(runs)
-  claim can_cut(runs, result) and 0 <= result <= runs[runs.size - 1].end
+  claim is_possible(runs, result) and 0 <= result <= runs[runs.size - 1].end
 
   usual = Reversals { choices: [] }
   proof sides_of_run(runs, usual, 0)
   sides = sides_of(runs, usual)
-  cut = placement_spec.best_cut_up_to(sides, sides.size)
-  prove is_cleanest(sides, cut)
-  cut
+  index = placement_spec.best_index_up_to(sides, sides.size)
+  prove is_best_index(sides, index)
+  index
 }
 
-// The most that moving the cut to the left could gain.
-spec fn left_gain(sides: [Bool], cut: Int) -> Int {
-  require 0 <= cut <= sides.size
+// The most that moving the index to the left could gain.
+spec fn left_gain(sides: [Bool], index: Int) -> Int {
+  require 0 <= index <= sides.size
   claim result >= 0
-  claim every other in 0..=cut {
-    misplaced_by(sides, cut) - misplaced_by(sides, other) <= result
+  claim every other in 0..=index {
+    misplaced_by(sides, index) - misplaced_by(sides, other) <= result
   }
 
-  claim any other in 0..=cut {
-    misplaced_by(sides, cut) - misplaced_by(sides, other) == result
+  claim any other in 0..=index {
+    misplaced_by(sides, index) - misplaced_by(sides, other) == result
   }
 
-  if cut == 0 { return 0 }
-  max(left_gain(sides, cut - 1) + if sides[cut - 1] { 1 } else { -1 }, 0)
+  if index == 0 { return 0 }
+  max(left_gain(sides, index - 1) + if sides[index - 1] { 1 } else { -1 }, 0)
 }
 
-spec fn right_gain(sides: [Bool], cut: Int) -> Int {
-  require 0 <= cut <= sides.size
+spec fn right_gain(sides: [Bool], index: Int) -> Int {
+  require 0 <= index <= sides.size
   claim result >= 0
-  claim every other in cut..=sides.size {
-    misplaced_by(sides, cut) - misplaced_by(sides, other) <= result
+  claim every other in index..=sides.size {
+    misplaced_by(sides, index) - misplaced_by(sides, other) <= result
   }
 
-  claim any other in cut..=sides.size {
-    misplaced_by(sides, cut) - misplaced_by(sides, other) == result
+  claim any other in index..=sides.size {
+    misplaced_by(sides, index) - misplaced_by(sides, other) == result
   }
 
-  decreases sides.size - cut
+  decreases sides.size - index
 
-  if cut == sides.size { return 0 }
-  max(right_gain(sides, cut + 1) + if sides[cut] { -1 } else { 1 }, 0)
+  if index == sides.size { return 0 }
+  max(right_gain(sides, index + 1) + if sides[index] { -1 } else { 1 }, 0)
 }
 
-proof fn left_gain_in_run(sides: [Bool], run: Run, index: Int, cut: Int) {
-  require is_split_at(sides, run, index), run.start <= index <= run.end, run.start <= cut <= run.end
-  claim left_gain(sides, cut)
-    == max(left_gain(sides, run.start) - (min(cut, index) - run.start), 0) + max(cut - index, 0)
+proof fn left_gain_in_run(sides: [Bool], run: Run, split: Int, index: Int) {
+  require is_split_at(sides, run, split),
+    run.start <= split <= run.end,
+    run.start <= index <= run.end
+  claim left_gain(sides, index)
+    == max(left_gain(sides, run.start) - (min(index, split) - run.start), 0) + max(index - split, 0)
 
-  if cut > run.start { left_gain_in_run(sides, run, index, cut - 1) }
+  if index > run.start { left_gain_in_run(sides, run, split, index - 1) }
 }
 
-proof fn right_gain_in_run(sides: [Bool], run: Run, index: Int, cut: Int) {
-  require is_split_at(sides, run, index), run.start <= index <= run.end, run.start <= cut <= run.end
-  claim right_gain(sides, cut)
-    == max(right_gain(sides, run.end) - (run.end - max(cut, index)), 0) + max(index - cut, 0)
-  decreases run.end - cut
+proof fn right_gain_in_run(sides: [Bool], run: Run, split: Int, index: Int) {
+  require is_split_at(sides, run, split),
+    run.start <= split <= run.end,
+    run.start <= index <= run.end
+  claim right_gain(sides, index)
+    == max(right_gain(sides, run.end) - (run.end - max(index, split)), 0) + max(split - index, 0)
+  decreases run.end - index
 
-  if cut < run.end { right_gain_in_run(sides, run, index, cut + 1) }
+  if index < run.end { right_gain_in_run(sides, run, split, index + 1) }
 }
 
 // The left gain at the end of the first `count` runs, if each has as few later rows as it can.
-pub spec fn left_debt(runs: [Run], count: Int) -> Int {
+pub spec fn least_left_gain(runs: [Run], count: Int) -> Int {
   if not 0 < count <= runs.size { return 0 }
   run = runs[count - 1]
-  max(left_debt(runs, count - 1) - (run.high() - run.start), 0) + (run.end - run.high())
+  max(least_left_gain(runs, count - 1) - (run.high() - run.start), 0) + (run.end - run.high())
 }
 
 // The right gain at the start of run `at`, if it and the rest have as few earlier rows as they can.
-pub spec fn right_debt(runs: [Run], at: Int) -> Int {
+pub spec fn least_right_gain(runs: [Run], at: Int) -> Int {
   decreases runs.size - at
 
   if not 0 <= at < runs.size { return 0 }
   run = runs[at]
-  max(right_debt(runs, at + 1) - (run.end - run.low()), 0) + (run.low() - run.start)
+  max(least_right_gain(runs, at + 1) - (run.end - run.low()), 0) + (run.low() - run.start)
 }
 
-// The cut is one that run `at` allows, and it's deep enough inside that run to cover both debts.
-pub spec fn is_hopeful(runs: [Run], at: Int, cut: Int) -> Bool {
+// The index is one that run `at` allows, and it's deep enough inside that run that leaving it
+// either way loses at least the least gain there.
+pub spec fn is_contender(runs: [Run], at: Int, index: Int) -> Bool {
   0 <= at < runs.size
-    and (cut == runs[at].usual or cut == runs[at].opposite)
-    and runs[at].start + left_debt(runs, at) <= cut <= runs[at].end - right_debt(runs, at + 1)
+    and (index == runs[at].usual or index == runs[at].opposite)
+    and runs[at].start + least_left_gain(runs, at)
+      <= index
+      <= runs[at].end - least_right_gain(runs, at + 1)
 }
 
 spec fn are_split(sides: [Bool], runs: [Run], reversals: Reversals) -> Bool {
@@ -161,71 +169,71 @@ proof fn sides_are_split(runs: [Run], reversals: Reversals) {
   claim are_split(sides_of(runs, reversals), runs, reversals)
 }
 
-proof fn left_debt_is_least(sides: [Bool], runs: [Run], reversals: Reversals, at: Int) {
+proof fn left_gain_is_no_less(sides: [Bool], runs: [Run], reversals: Reversals, at: Int) {
   require are_split(sides, runs, reversals), 0 <= at < runs.size
-  claim left_debt(runs, at) <= left_gain(sides, runs[at].start)
+  claim least_left_gain(runs, at) <= left_gain(sides, runs[at].start)
   claim if every earlier in 0..at { index_in(runs[earlier], reversals) == runs[earlier].high() } {
-    left_debt(runs, at) == left_gain(sides, runs[at].start)
+    least_left_gain(runs, at) == left_gain(sides, runs[at].start)
   }
 
   if at > 0 {
     run = runs[at - 1]
-    left_debt_is_least(sides, runs, reversals, at - 1)
+    left_gain_is_no_less(sides, runs, reversals, at - 1)
     left_gain_in_run(sides, run, index_in(run, reversals), run.end)
   }
 }
 
-proof fn right_debt_is_least(sides: [Bool], runs: [Run], reversals: Reversals, at: Int) {
+proof fn right_gain_is_no_less(sides: [Bool], runs: [Run], reversals: Reversals, at: Int) {
   require are_split(sides, runs, reversals), 0 <= at < runs.size
-  claim right_debt(runs, at + 1) <= right_gain(sides, runs[at].end)
+  claim least_right_gain(runs, at + 1) <= right_gain(sides, runs[at].end)
   claim if every later in at + 1..runs.size {
     index_in(runs[later], reversals) == runs[later].low()
   } {
-    right_debt(runs, at + 1) == right_gain(sides, runs[at].end)
+    least_right_gain(runs, at + 1) == right_gain(sides, runs[at].end)
   }
 
   decreases runs.size - at
 
   if at < runs.size - 1 {
     run = runs[at + 1]
-    right_debt_is_least(sides, runs, reversals, at + 1)
+    right_gain_is_no_less(sides, runs, reversals, at + 1)
     right_gain_in_run(sides, run, index_in(run, reversals), run.start)
   }
 }
 
-proof fn cleanest_index_covers_gains(sides: [Bool], run: Run, index: Int) {
+proof fn best_index_covers_gains(sides: [Bool], run: Run, index: Int) {
   require is_split_at(sides, run, index), run.start <= index <= run.end
-  claim is_cleanest(sides, index)
+  claim is_best_index(sides, index)
     == (run.start + left_gain(sides, run.start) <= index <= run.end - right_gain(sides, run.end))
 
   left_gain_in_run(sides, run, index, index)
   right_gain_in_run(sides, run, index, index)
 }
 
-proof fn cleanest_cut_is_hopeful(sides: [Bool], runs: [Run], reversals: Reversals, cut: Int) {
-  require are_split(sides, runs, reversals), is_cleanest(sides, cut)
-  claim any at in 0..runs.size { is_hopeful(runs, at, cut) }
+proof fn best_index_is_a_contender(sides: [Bool], runs: [Run], reversals: Reversals, index: Int) {
+  require are_split(sides, runs, reversals), is_best_index(sides, index)
+  claim any at in 0..runs.size { is_contender(runs, at, index) }
 
-  at = if cut < sides.size { run_with(runs, cut) } else { runs.size - 1 }
-  placement_spec.cleanest_cut_is_a_turn(sides, cut)
-  cleanest_index_covers_gains(sides, runs[at], cut)
-  left_debt_is_least(sides, runs, reversals, at)
-  right_debt_is_least(sides, runs, reversals, at)
+  at = if index < sides.size { run_with(runs, index) } else { runs.size - 1 }
+  placement_spec.best_index_is_a_turn(sides, index)
+  best_index_covers_gains(sides, runs[at], index)
+  left_gain_is_no_less(sides, runs, reversals, at)
+  right_gain_is_no_less(sides, runs, reversals, at)
 }
 
-pub proof fn possible_cut_is_hopeful(runs: [Run], cut: Int) {
+pub proof fn possible_index_is_a_contender(runs: [Run], index: Int) {
   require are_tiles(runs)
-  claim if can_cut(runs, cut) {
-    any at in 0..runs.size { is_hopeful(runs, at, cut) }
+  claim if is_possible(runs, index) {
+    any at in 0..runs.size { is_contender(runs, at, index) }
   }
 
   prove every reversals: Reversals {
-    if is_cleanest(sides_of(runs, reversals), cut) {
-      any at in 0..runs.size { is_hopeful(runs, at, cut) }
+    if is_best_index(sides_of(runs, reversals), index) {
+      any at in 0..runs.size { is_contender(runs, at, index) }
     }
   } by {
     sides_are_split(runs, reversals)
-    cleanest_cut_is_hopeful(sides_of(runs, reversals), runs, reversals, cut)
+    best_index_is_a_contender(sides_of(runs, reversals), runs, reversals, index)
   }
 }
 
@@ -236,22 +244,22 @@ proof fn runs_are_in_order(runs: [Run], at: Int, later: Int) {
   if at < later - 1 { runs_are_in_order(runs, at, later - 1) }
 }
 
-// Of a run's two indexes, the one that's nearer to a cut that isn't between them.
-spec fn nearest(run: Run, cut: Int) -> Int {
-  if run.high() <= cut { run.high() } else { run.low() }
+// Of a run's two indexes, the one that's nearer to an index that isn't between them.
+spec fn nearest(run: Run, index: Int) -> Int {
+  if run.high() <= index { run.high() } else { run.low() }
 }
 
-// If no two runs share a choice, each can be made in the cut's favor.
-proof fn choices_can_favor_a_cut(runs: [Run], at: Int, cut: Int) {
-  require are_tiles(runs), share_no_choice(runs), is_hopeful(runs, at, cut)
-  claim can_cut(runs, cut)
+// If no two runs share a choice, each can be made in the index's favor.
+proof fn choices_can_favor_an_index(runs: [Run], at: Int, index: Int) {
+  require are_tiles(runs), share_no_choice(runs), is_contender(runs, at, index)
+  claim is_possible(runs, index)
 
   reversals = Reversals {
-    choices: runs.map(run => if nearest(run, cut) == run.usual { none } else { run.choice }),
+    choices: runs.map(run => if nearest(run, index) == run.usual { none } else { run.choice }),
   }
 
   prove every other in 0..runs.size {
-    index_in(runs[other], reversals) == nearest(runs[other], cut)
+    index_in(runs[other], reversals) == nearest(runs[other], index)
   }
 
   prove every earlier in 0..at { index_in(runs[earlier], reversals) == runs[earlier].high() } by {
@@ -260,19 +268,19 @@ proof fn choices_can_favor_a_cut(runs: [Run], at: Int, cut: Int) {
 
   sides = sides_of(runs, reversals)
   sides_are_split(runs, reversals)
-  cleanest_index_covers_gains(sides, runs[at], cut)
-  left_debt_is_least(sides, runs, reversals, at)
-  right_debt_is_least(sides, runs, reversals, at)
+  best_index_covers_gains(sides, runs[at], index)
+  left_gain_is_no_less(sides, runs, reversals, at)
+  right_gain_is_no_less(sides, runs, reversals, at)
 }
 
-pub proof fn hopeful_cut_is_possible(runs: [Run], cut: Int) {
+pub proof fn contender_is_possible(runs: [Run], index: Int) {
   require are_tiles(runs), share_no_choice(runs)
-  claim if any at in 0..runs.size { is_hopeful(runs, at, cut) } { can_cut(runs, cut) }
+  claim if any at in 0..runs.size { is_contender(runs, at, index) } { is_possible(runs, index) }
 
   prove every at in 0..runs.size {
-    if is_hopeful(runs, at, cut) { can_cut(runs, cut) }
+    if is_contender(runs, at, index) { is_possible(runs, index) }
   } by {
-    choices_can_favor_a_cut(runs, at, cut)
+    choices_can_favor_an_index(runs, at, index)
   }
 }
 
@@ -296,16 +304,17 @@ spec fn is_settling(settled: [Run], runs: [Run], choice: Choice, way: Way) -> Bo
     and every at in 0..runs.size { settled[at] == runs[at].settled(choice, way) }
 }
 
-proof fn settling_adds_no_cut(
+proof fn settling_adds_no_index(
   runs: [Run],
   settled: [Run],
   choice: Choice,
   way: Way,
   reversals: Reversals,
-  cut: Int,
+  index: Int,
 ) {
-  require is_settling(settled, runs, choice, way), is_cleanest(sides_of(settled, reversals), cut)
-  claim can_cut(runs, cut)
+  require is_settling(settled, runs, choice, way),
+    is_best_index(sides_of(settled, reversals), index)
+  claim is_possible(runs, index)
 
   others = reversals.choices.filter(other => other != choice)
   made = Reversals { choices: if way == :opposite { others + [some(choice)] } else { others } }
@@ -317,13 +326,15 @@ pub proof fn both_ways_cover_a_choice(
   usual: [Run],
   opposite: [Run],
   choice: Choice,
-  cut: Int,
+  index: Int,
 ) {
   require is_settling(usual, runs, choice, :usual), is_settling(opposite, runs, choice, :opposite)
-  claim can_cut(runs, cut) == (can_cut(usual, cut) or can_cut(opposite, cut))
+  claim is_possible(runs, index) == (is_possible(usual, index) or is_possible(opposite, index))
 
   prove every reversals: Reversals {
-    if is_cleanest(sides_of(runs, reversals), cut) { can_cut(usual, cut) or can_cut(opposite, cut) }
+    if is_best_index(sides_of(runs, reversals), index) {
+      is_possible(usual, index) or is_possible(opposite, index)
+    }
   } by {
     if reversals.choices.has(choice) {
       same_indexes_give_same_sides(runs, reversals, opposite, reversals)
@@ -333,14 +344,14 @@ pub proof fn both_ways_cover_a_choice(
   }
 
   prove every reversals: Reversals {
-    if is_cleanest(sides_of(usual, reversals), cut) { can_cut(runs, cut) }
+    if is_best_index(sides_of(usual, reversals), index) { is_possible(runs, index) }
   } by {
-    settling_adds_no_cut(runs, usual, choice, :usual, reversals, cut)
+    settling_adds_no_index(runs, usual, choice, :usual, reversals, index)
   }
 
   prove every reversals: Reversals {
-    if is_cleanest(sides_of(opposite, reversals), cut) { can_cut(runs, cut) }
+    if is_best_index(sides_of(opposite, reversals), index) { is_possible(runs, index) }
   } by {
-    settling_adds_no_cut(runs, opposite, choice, :opposite, reversals, cut)
+    settling_adds_no_index(runs, opposite, choice, :opposite, reversals, index)
   }
 }

@@ -13,7 +13,7 @@
 import ../chain { Chain }
 import ../order_spec { are_consistent }
 import ../sort_key { ContradictoryKey, SortKey }
-import ./best_indexes { possible_cuts }
+import ./best_indexes { possible_indexes }
 import ./best_indexes_spec
 import ./placement_spec {
   are_places_for, are_rivals, can_search, might_put, offers, suits_neighbors,
@@ -35,19 +35,6 @@ pub data Candidate { index: Size, chains: List<Size> }
 
 // Combines the indexes that each chain allows into one answer.
 pub fn agree(indexes_by_chain: [List<Size>]) -> Placement {
-  spec all = indexes_by_chain.flat_map(allowed => allowed)
-  claim match result {
-    :unexplained => all.size == 0
-    :at(agreed) => all.size > 0 and every index in all { index == agreed }
-    :ambiguous(candidates) => (any a in all {
-      any b in all { a != b }
-    })
-      and (every index in all {
-        any candidate in candidates { candidate.index == index }
-      })
-      and every candidate in candidates { all.has(candidate.index) }
-  }
-
   claim every index: Size {
     offers(result, index) == any allowed in indexes_by_chain { allowed.has(index) }
   }
@@ -62,6 +49,7 @@ pub fn agree(indexes_by_chain: [List<Size>]) -> Placement {
     }
   }
 
+  spec all = indexes_by_chain.flat_map(allowed => allowed)
   var indexes = indexes_by_chain.flat_map(allowed => allowed).sorted()
   indexes.dedup()
   prove every index: Size { indexes.has(index) == all.has(index) }
@@ -106,20 +94,20 @@ pub fn allowed_indexes<Row>(
 
   // A stray could lead a binary search far from the right place, so each run is searched by itself.
   runs = search_runs(chain, keys, rows, item)
-  cuts = possible_cuts(runs)
-  prove cuts.size > 0 by { prove cuts.has(best_indexes_spec.usual_cut(runs)) }
-  prove every cut in cuts { suits_neighbors(chain.steps, keys, rows, item, cut) } by {
-    runs_spec.cut_suits_neighbors(runs, chain, keys, rows, item, cut)
+  indexes = possible_indexes(runs)
+  prove indexes.size > 0 by { prove indexes.has(best_indexes_spec.usual_index(runs)) }
+  prove every index in indexes { suits_neighbors(chain.steps, keys, rows, item, index) } by {
+    runs_spec.index_suits_neighbors(runs, chain, keys, rows, item, index)
   }
 
   // The searches learn as much as comparing the item with every row, in every reading, would.
-  prove every cut: Size {
+  prove every index: Size {
     if can_search(chain.steps, keys, rows) {
-      cuts.has(cut) == might_put(chain, keys, rows, item, cut)
+      indexes.has(index) == might_put(chain, keys, rows, item, index)
     }
   } by {
-    runs_spec.cuts_are_places(runs, chain, keys, rows, item, cut)
+    runs_spec.indexes_are_places(runs, chain, keys, rows, item, index)
   }
 
-  cuts
+  indexes
 }

@@ -47,7 +47,7 @@ pub spec fn might_put<Row>(
 ) -> Bool {
   any reading: Chain {
     is_reading(reading.steps, chain.steps)
-      and is_cleanest(later_rows(reading.steps, keys, rows, item), index)
+      and is_best_index(later_rows(reading.steps, keys, rows, item), index)
   }
 }
 
@@ -72,17 +72,18 @@ pub spec fn later_rows<Row>(steps: [Step], keys: [SortKey<Row>], rows: [Row], it
   rows.map(row => verdict(steps, keys, item, row) == :before)
 }
 
-pub spec fn is_cleanest(belongs_after: [Bool], cut: Int) -> Bool {
-  0 <= cut <= belongs_after.size and every other in 0..=belongs_after.size {
-    misplaced_by(belongs_after, cut) <= misplaced_by(belongs_after, other)
+// No other index leaves fewer rows on the wrong side of the item.
+pub spec fn is_best_index(belongs_after: [Bool], index: Int) -> Bool {
+  0 <= index <= belongs_after.size and every other in 0..=belongs_after.size {
+    misplaced_by(belongs_after, index) <= misplaced_by(belongs_after, other)
   }
 }
 
-pub spec fn misplaced_by(belongs_after: [Bool], cut: Int) -> Int {
-  require 0 <= cut <= belongs_after.size
+pub spec fn misplaced_by(belongs_after: [Bool], index: Int) -> Int {
+  require 0 <= index <= belongs_after.size
 
-  belongs_after[..cut].count(is_after => is_after)
-    + belongs_after[cut..].count(is_after => not is_after)
+  belongs_after[..index].count(is_after => is_after)
+    + belongs_after[index..].count(is_after => not is_after)
 }
 
 // The steps don't put the item before the row on its left, or the row on its right before the item.
@@ -183,28 +184,28 @@ pub proof fn two_readings_are_enough<Row>(steps: [Step], keys: [SortKey<Row>], a
 }
 
 // Returns an index up to `limit` that leaves as few rows on the wrong side as any of those.
-pub spec fn best_cut_up_to(belongs_after: [Bool], limit: Int) -> Int {
+pub spec fn best_index_up_to(belongs_after: [Bool], limit: Int) -> Int {
   require 0 <= limit <= belongs_after.size
   claim 0 <= result <= limit and every other in 0..=limit {
     misplaced_by(belongs_after, result) <= misplaced_by(belongs_after, other)
   }
 
   if limit == 0 { return 0 }
-  best = best_cut_up_to(belongs_after, limit - 1)
+  best = best_index_up_to(belongs_after, limit - 1)
   if misplaced_by(belongs_after, limit) < misplaced_by(belongs_after, best) { limit } else { best }
 }
 
-pub proof fn cleanest_cut_is_a_turn(belongs_after: [Bool], cut: Int) {
-  require is_cleanest(belongs_after, cut)
-  claim (cut == 0 or not belongs_after[cut - 1])
-    and (cut == belongs_after.size or belongs_after[cut])
+pub proof fn best_index_is_a_turn(belongs_after: [Bool], index: Int) {
+  require is_best_index(belongs_after, index)
+  claim (index == 0 or not belongs_after[index - 1])
+    and (index == belongs_after.size or belongs_after[index])
 
-  if cut > 0 {
-    prove misplaced_by(belongs_after, cut) <= misplaced_by(belongs_after, cut - 1)
+  if index > 0 {
+    prove misplaced_by(belongs_after, index) <= misplaced_by(belongs_after, index - 1)
   }
 
-  if cut < belongs_after.size {
-    prove misplaced_by(belongs_after, cut) <= misplaced_by(belongs_after, cut + 1)
+  if index < belongs_after.size {
+    prove misplaced_by(belongs_after, index) <= misplaced_by(belongs_after, index + 1)
   }
 }
 
@@ -215,8 +216,8 @@ pub spec fn is_only_place<Row>(
   item: Row,
   index: Int,
 ) -> Bool {
-  every cut in 0..=rows.size {
-    if might_put(chain, keys, rows, item, cut) { cut == index }
+  every other in 0..=rows.size {
+    if might_put(chain, keys, rows, item, other) { other == index }
   }
 }
 
@@ -237,8 +238,8 @@ proof fn only_place_suits_a_reading<Row>(
 
   reading = Chain { steps }
   belongs_after = later_rows(reading.steps, keys, rows, item)
-  cut = best_cut_up_to(belongs_after, rows.size)
-  cleanest_cut_is_a_turn(belongs_after, cut)
+  best = best_index_up_to(belongs_after, rows.size)
+  best_index_is_a_turn(belongs_after, best)
 }
 
 // If a chain allows just one index, no open choice is needed to order the item with its neighbors.

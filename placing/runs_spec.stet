@@ -6,9 +6,9 @@ import ../order_spec {
   verdict_is_transitive, verdict_reverses,
 }
 import ../sort_key { Relation, SortKey, relation }
-import ./best_indexes_spec { Reversals, are_tiles, can_cut, run_with, sides_of, sides_of_run }
+import ./best_indexes_spec { Reversals, are_tiles, is_possible, run_with, sides_of, sides_of_run }
 import ./placement_spec {
-  can_search, is_cleanest, is_reading, is_stray, later_rows, might_put, suits_neighbors,
+  can_search, is_best_index, is_reading, is_stray, later_rows, might_put, suits_neighbors,
 }
 import ./runs { Choice, Run }
 
@@ -83,32 +83,32 @@ pub spec fn are_runs_of<Row>(
   }
 }
 
-// A cleanest cut is at some run's index, so the rows beside it are ones that were compared.
-pub proof fn cut_suits_neighbors<Row>(
+// A best index is where the item falls in some run, so the rows beside it were compared.
+pub proof fn index_suits_neighbors<Row>(
   runs: [Run],
   chain: Chain,
   keys: [SortKey<Row>],
   rows: [Row],
   item: Row,
-  cut: Int,
+  index: Int,
 ) {
-  require are_runs_of(runs, chain, keys, rows, item), can_cut(runs, cut)
-  claim suits_neighbors(chain.steps, keys, rows, item, cut)
+  require are_runs_of(runs, chain, keys, rows, item), is_possible(runs, index)
+  claim suits_neighbors(chain.steps, keys, rows, item, index)
 
   prove every reversals: Reversals {
-    if is_cleanest(sides_of(runs, reversals), cut) {
-      suits_neighbors(chain.steps, keys, rows, item, cut)
+    if is_best_index(sides_of(runs, reversals), index) {
+      suits_neighbors(chain.steps, keys, rows, item, index)
     }
   } by {
     sides_of_run(runs, reversals, 0)
-    placement_spec.cleanest_cut_is_a_turn(sides_of(runs, reversals), cut)
-    if cut > 0 {
-      left = run_with(runs, cut - 1)
+    placement_spec.best_index_is_a_turn(sides_of(runs, reversals), index)
+    if index > 0 {
+      left = run_with(runs, index - 1)
       sides_of_run(runs, reversals, left)
     }
 
-    if cut < rows.size {
-      right = run_with(runs, cut)
+    if index < rows.size {
+      right = run_with(runs, index)
       sides_of_run(runs, reversals, right)
     }
   }
@@ -305,19 +305,19 @@ spec fn reading_for(chain: Chain, reversals: Reversals) -> Chain {
   }
 }
 
-pub proof fn cuts_are_places<Row>(
+pub proof fn indexes_are_places<Row>(
   runs: [Run],
   chain: Chain,
   keys: [SortKey<Row>],
   rows: [Row],
   item: Row,
-  cut: Int,
+  index: Int,
 ) {
   require can_search(chain.steps, keys, rows), are_runs_of(runs, chain, keys, rows, item)
-  claim can_cut(runs, cut) == might_put(chain, keys, rows, item, cut)
+  claim is_possible(runs, index) == might_put(chain, keys, rows, item, index)
 
   prove every reversals: Reversals {
-    if is_cleanest(sides_of(runs, reversals), cut) { might_put(chain, keys, rows, item, cut) }
+    if is_best_index(sides_of(runs, reversals), index) { might_put(chain, keys, rows, item, index) }
   } by {
     reading = reading_for(chain, reversals)
     runs_give_the_readings_sides(runs, reversals, reading, chain, keys, rows, item)
@@ -325,8 +325,8 @@ pub proof fn cuts_are_places<Row>(
 
   prove every reading: Chain {
     if is_reading(reading.steps, chain.steps)
-        and is_cleanest(later_rows(reading.steps, keys, rows, item), cut) {
-      can_cut(runs, cut)
+        and is_best_index(later_rows(reading.steps, keys, rows, item), index) {
+      is_possible(runs, index)
     }
   } by {
     reversals = Reversals {
