@@ -98,23 +98,23 @@ pub spec fn has_a_say(chain: Chain, chains: [Chain]) -> Bool {
   not any longer in chains { is_exact_start(chain.steps, longer.steps) }
 }
 
-// Returns, for each chain, whether it's the exact start of another.
-pub fn mark_exact_starts(chains: [Chain]) -> List<Bool> {
+// Returns, for each chain that's an exact start, the position of the first one that continues it.
+pub fn find_continuations(chains: [Chain]) -> List<Size?> {
   claim result.size == chains.size
-    and every at in 0..chains.size { result[at] == not has_a_say(chains[at], chains) }
+    and every at in 0..chains.size { (result[at] is none) == has_a_say(chains[at], chains) }
 
-  var starts = Set<List<Step>>()
+  var first_after = Map<List<Step>, Size>()
   for done, chain in chains {
     invariant every steps: List<Step> {
-      starts.has(steps) == any at in 0..done { is_exact_start(steps, chains[at].steps) }
+      first_after.has(steps) == any at in 0..done { is_exact_start(steps, chains[at].steps) }
     }
 
     if chain.steps.find_where(step => not step.strays.is_empty()) is some(count) {
-      starts.add(chain.steps[..count])
+      _ = first_after.get_or_insert(chain.steps[..count], done)
     }
   }
 
-  chains.map(chain => chain.is_exact() and starts.has(chain.steps))
+  chains.map(chain => if chain.is_exact() { first_after.get(chain.steps) } else { none })
 }
 
 // Where one row belongs beside another. It's unsettled if that depends on a direction or an end

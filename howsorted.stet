@@ -7,7 +7,7 @@ import ./batch_spec {
   are_in_order, are_only_places, doubted_positions, is_doubt_for, keeps_every_row, makes_no_stray,
   without,
 }
-import ./chain as chains { has_a_say, is_before, is_exact_start, mark_exact_starts }
+import ./chain as chains { find_continuations, has_a_say, is_before, is_exact_start }
 import ./finding/fit_spec { fit_explains_rows }
 import ./finding/ranking_spec { is_best_first }
 import ./finding/search { Search, has_no_repeats }
@@ -53,12 +53,15 @@ pub type Explanation<Row> {
   keys: [SortKey<Row>],
   // The best is first. There are none if no key explains the order.
   pub readonly chains: List<Chain>,
-  // For each chain, whether it's an exact one that another continues.
-  is_continued: List<Bool>,
+  // For each chain that's an exact start, the position of the first one that continues it. It's
+  // none for the others, which are those that have a say.
+  continued_by: List<Size?>,
   // The position in `keys` of the one that was named as the first.
   first_key_position: Size?,
-} where is_continued.size == chains.size
-  claim every at in 0..@chains.size { @is_continued[at] == not has_a_say(@chains[at], @chains) }
+} where continued_by.size == chains.size
+  claim every at in 0..@chains.size {
+    (@continued_by[at] is none) == has_a_say(@chains[at], @chains)
+  }
   claim every chain in @chains { explains(chain.steps, @keys, @rows) }
   // Any stable sort by an exact chain gives the list back.
   claim every chain in @chains {
@@ -172,9 +175,9 @@ pub fn explain<Row>(
     search.finished_chains_have_a_say(finder, found, chain)
   }
 
-  is_continued = mark_exact_starts(found)
+  continued_by = find_continuations(found)
   first_key_position = keys.find_where(key => first_key == key.name)
-  Explanation { rows, keys, chains: found, is_continued, first_key_position }
+  Explanation { rows, keys, chains: found, continued_by, first_key_position }
 }
 
 spec fn have_distinct_names<Row>(keys: [SortKey<Row>]) -> Bool {
@@ -225,7 +228,7 @@ pub fn Explanation.place(self, item: Row) -> Placement fails ContradictoryKey {
   var indexes_by_chain = List<List<Size>>()
   for done, chain in @chains {
     invariant indexes_by_chain.size == done and every at in 0..done {
-      if @is_continued[at] {
+      if @continued_by[at] is not none {
         indexes_by_chain[at].size == 0
       } else {
         are_places_for(indexes_by_chain[at], @chains[at], @keys, @rows, item)
@@ -235,7 +238,7 @@ pub fn Explanation.place(self, item: Row) -> Placement fails ContradictoryKey {
     // A longer chain puts the item among the rows that its exact start ties it with, so the two
     // don't disagree.
     indexes_by_chain.push(
-      if @is_continued[done] { [] } else { allowed_indexes(chain, @keys, @rows, item) }
+      if @continued_by[done] is none { allowed_indexes(chain, @keys, @rows, item) } else { [] }
     )
   }
 
@@ -245,7 +248,7 @@ pub fn Explanation.place(self, item: Row) -> Placement fails ContradictoryKey {
 
   answer = agree(indexes_by_chain)
   prove every at in 0..@chains.size {
-    if not @is_continued[at] {
+    if @continued_by[at] is none {
       indexes_by_chain[at].size > 0
         and offers(answer, indexes_by_chain[at][0])
         and suits_neighbors(@chains[at].steps, @keys, @rows, item, indexes_by_chain[at][0])
@@ -348,11 +351,8 @@ fn Explanation.chain_to_follow(self, named: Int?) -> Chain fails NoSuchChain {
   if named is none and @chains.is_empty() { return @stand_in() }
 
   position = named else 0
-  chain = @chains.get(position) else fail NoSuchChain { position, chain_count: @chains.size }
-  if not @is_continued[position] { return chain }
-
-  @chains.first_where(longer => longer != chain and longer.steps.starts_with(chain.steps))
-    else panic("an exact start is continued")
+  if not 0 <= position < @chains.size { fail NoSuchChain { position, chain_count: @chains.size } }
+  @chains[@continued_by[position] else position]
 }
 
 // Orders a batch when there are no chains. An empty list is sorted by the named key, though it
@@ -386,9 +386,11 @@ fn Explanation.survey(self, new_rows: [Row]) -> Survey fails ContradictoryKey {
 
   var with_a_say = List<Chain>()
   for at, chain in @chains {
-    invariant every done in 0..at { @is_continued[done] or with_a_say.has(@chains[done]) }
+    invariant every done in 0..at {
+      @continued_by[done] is not none or with_a_say.has(@chains[done])
+    }
 
-    if not @is_continued[at] { with_a_say.push(chain) }
+    if @continued_by[at] is none { with_a_say.push(chain) }
   }
 
   if @chains.is_empty() { with_a_say.push(@stand_in()) }
