@@ -8,8 +8,10 @@ import ./batch_spec {
   is_doubt_for, is_made_by, is_order_of, keeps_every_row, only_adds_disputes, sure_slots,
   sure_slots_follow, woven,
 }
-import ./chain { Chain, Unsettled, is_before }
-import ./order_spec { are_consistent, verdict, verdict_reverses }
+import ./chain { Chain, Way }
+import ./guide { Guide }
+import ./guide_spec
+import ./order_spec { are_consistent }
 import ./placing/placement { Candidate, Placement, allowed_indexes }
 import ./sort_key { ContradictoryKey, SortKey }
 
@@ -51,10 +53,9 @@ pub type Survey {
   claim have_distinct_rows(@slots) and every slot in @slots { slot.row < @doubts.size }
   claim every row in 0..@doubts.size { has_slot(@slots, row) == (@doubts[row] is none) }
 
-// `chains` are those that have a say, and `placements` say where each row would go alone. `order`
-// is the batch's, by the first chain.
+// `placements` say where each row would go alone, and `order` is the batch's, by the first guide.
 internal fn Survey.of<Row>(
-  chains: [Chain],
+  guides: [Guide],
   keys: [SortKey<Row>],
   new_rows: [Row],
   placements: [Placement],
@@ -68,7 +69,7 @@ internal fn Survey.of<Row>(
 
   claim if succeeds { are_placed(result.slots, placements) }
   claim if succeeds and are_consistent(keys) {
-    every chain in chains { are_in_order(chain.steps, keys, new_rows, result.slots) }
+    every guide in guides { are_in_order(guide, keys, new_rows, result.slots) }
   }
 
   var doubts = placements.map(doubt_of), slots = List<Slot>()
@@ -85,12 +86,12 @@ internal fn Survey.of<Row>(
     if placements[row] is :at(_) { has_slot(slots, row) }
   }
 
-  // The first step that doesn't tie two rows decides their order. So if that depends on an open
-  // choice, these two readings disagree, and the others needn't be tried.
-  for done, chain in chains {
+  // The first key that doesn't tie two rows decides their order. So if that depends on an open
+  // choice, the usual and the opposite way disagree, and no mixture of them need be tried.
+  for done, guide in guides {
     invariant if are_consistent(keys) {
       every at in 0..done {
-        sure_slots_follow(chains[at].steps, keys, new_rows, slots, doubts)
+        sure_slots_follow(guides[at], none, keys, new_rows, slots, doubts)
       }
     }
 
@@ -98,10 +99,10 @@ internal fn Survey.of<Row>(
     invariant doubts.size == placements.size
       and every row in 0..placements.size { is_doubt_for(doubts[row], placements[row]) }
 
-    mark_disputes(chain.reading(:usual), keys, new_rows, slots, edit doubts)
-    mark_disputes(chain.reading(:opposite), keys, new_rows, slots, edit doubts)
+    mark_disputes(guide, :usual, keys, new_rows, slots, edit doubts)
+    mark_disputes(guide, :opposite, keys, new_rows, slots, edit doubts)
     proof if are_consistent(keys) {
-      batch_spec.two_readings_settle_slots(chain.steps, keys, new_rows, slots, doubts)
+      batch_spec.two_ways_settle_slots(guide, keys, new_rows, slots, doubts)
     }
   }
 
@@ -118,10 +119,10 @@ fn doubt_of(placed: Placement) -> Doubt? {
 }
 
 // Returns a slot for every new row, in the order that they go in. A row that has a doubt goes where
-// the chain's usual reading puts it.
+// the guide puts it, read the usual way.
 internal fn Survey.guess<Row>(
   self,
-  chain: Chain,
+  guide: Guide,
   keys: [SortKey<Row>],
   rows: [Row],
   new_rows: [Row],
@@ -133,8 +134,8 @@ internal fn Survey.guess<Row>(
       and sure_slots(result, @doubts) == @slots
   }
 
-  reading = chain.reading(:usual)
-  order = order_by(chain, keys, new_rows)
+  reading: Chain? = if guide is :chain(chain) { chain.reading(:usual) } else { none }
+  order = guide.order_of(keys, new_rows)
   var guesses = List<Slot>()
   for done, row in order {
     invariant have_distinct_rows(guesses)
@@ -143,20 +144,26 @@ internal fn Survey.guess<Row>(
     }
 
     if @doubts[row] is none { continue }
-    indexes = allowed_indexes(reading, keys, rows, new_rows[row])
-    guesses.push(Slot { row, index: indexes.max() else panic("a chain allows some index") })
+    guesses.push(Slot { row, index: guess_index(reading, keys, rows, new_rows[row]) })
   }
 
   guesses.sort_by_int(slot => slot.index)
   prove every row in 0..new_rows.size { @doubts[row] is none or has_slot(guesses, row) }
-  slots = merge(reading, keys, new_rows, @slots, guesses)
+  slots = merge(guide, keys, new_rows, @slots, guesses)
   proof filter_same(slots, slot => @slots.has(slot), slot => @doubts.get(slot.row) is some(none))
   slots
 }
 
+// Returns the last index that the reading allows. With no chain to read, that's the list's end.
+fn guess_index<Row>(reading: Chain?, keys: [SortKey<Row>], rows: [Row], item: Row) -> Size
+    fails ContradictoryKey {
+  chain = reading else return rows.size
+  allowed_indexes(chain, keys, rows, item).max() else panic("a chain allows some index")
+}
+
 // Puts the guesses among the sure slots, which keep their order whatever the comparators do.
 fn merge<Row>(
-  reading: Chain,
+  guide: Guide,
   keys: [SortKey<Row>],
   new_rows: [Row],
   sure: [Slot],
@@ -172,7 +179,7 @@ fn merge<Row>(
     invariant taken <= sure.size and is_permutation(slots, sure[..taken] + guesses[..done])
     invariant slots.filter(slot => sure.has(slot)) == sure[..taken]
 
-    while taken < sure.size and goes_first(reading, keys, new_rows, sure[taken], guess) {
+    while taken < sure.size and goes_first(guide, :usual, keys, new_rows, sure[taken], guess) {
       invariant taken <= sure.size and is_permutation(slots, sure[..taken] + guesses[..done])
 
       slots.push(sure[taken])
@@ -186,55 +193,50 @@ fn merge<Row>(
   slots
 }
 
-// Returns each position in the batch, stably sorted by the chain's usual reading. Placing the rows
-// in this order is faster, since each is compared with much the same old rows as the one before.
-pub fn order_by<Row>(chain: Chain, keys: [SortKey<Row>], new_rows: [Row]) -> List<Size>
-    fails ContradictoryKey {
-  // The order is only tested, since the prover can't follow a sort whose comparison can fail.
-  claim if succeeds { is_order_of(result, new_rows.size) }
-
-  reading = chain.reading(:usual)
-  new_rows.sorted_indexes((a, b) => precedes(reading, keys, a, b)).map(row => Size(row))
-}
-
-fn precedes<Row>(reading: Chain, keys: [SortKey<Row>], a: Row, b: Row) -> Bool
-    fails ContradictoryKey {
-  spec said = verdict(reading.steps, keys, a, b)
-  claim if succeeds { said != :unsettled and result == (said == :before) }
-
-  is_before(reading, keys, a, b) catch Unsettled(_) { panic("a reading leaves nothing open") }
-}
-
-// Slots go in the order of their indexes, then in the reading's, and then in the order given.
-fn goes_first<Row>(reading: Chain, keys: [SortKey<Row>], new_rows: [Row], a: Slot, b: Slot) -> Bool
-    fails ContradictoryKey {
+// Slots go in the order of their indexes, then in the guide's, and then in the order given.
+fn goes_first<Row>(
+  guide: Guide,
+  way: Way,
+  keys: [SortKey<Row>],
+  new_rows: [Row],
+  a: Slot,
+  b: Slot,
+) -> Bool fails ContradictoryKey {
   claim if succeeds
       and are_consistent(keys)
       and a.row != b.row
       and max(a.row, b.row) < new_rows.size {
     if result {
-      is_ahead(reading.steps, keys, new_rows, a, b)
+      is_ahead(guide, way, keys, new_rows, a, b)
     } else {
-      is_ahead(reading.steps, keys, new_rows, b, a)
+      is_ahead(guide, way, keys, new_rows, b, a)
     }
   }
 
   if a.index != b.index { return a.index < b.index }
   proof if are_consistent(keys) and max(a.row, b.row) < new_rows.size {
-    verdict_reverses(reading.steps, keys, new_rows[a.row], new_rows[b.row])
+    guide_spec.guide_is_an_order(
+      guide,
+      way,
+      keys,
+      new_rows[a.row],
+      new_rows[b.row],
+      new_rows[b.row],
+    )
   }
 
   if a.row < b.row {
-    return not precedes(reading, keys, new_rows[b.row], new_rows[a.row])
+    return not guide.precedes(way, keys, new_rows[b.row], new_rows[a.row])
   }
 
-  precedes(reading, keys, new_rows[a.row], new_rows[b.row])
+  guide.precedes(way, keys, new_rows[a.row], new_rows[b.row])
 }
 
-// Marks both rows of each pair that the reading would put the other way around. It's enough to
-// compare a slot with the latest of those before it, and the earliest of those after it.
+// Marks both rows of each pair that the guide, read this way, would swap. It's enough to compare a
+// slot with the latest of those before it, and the earliest of those after it.
 fn mark_disputes<Row>(
-  reading: Chain,
+  guide: Guide,
+  way: Way,
   keys: [SortKey<Row>],
   new_rows: [Row],
   slots: [Slot],
@@ -243,7 +245,7 @@ fn mark_disputes<Row>(
   proved require have_distinct_rows(slots) and every slot in slots { slot.row < new_rows.size }
   claim only_adds_disputes(doubts, old doubts, slots)
   claim if succeeds and are_consistent(keys) {
-    sure_slots_follow(reading.steps, keys, new_rows, slots, doubts)
+    sure_slots_follow(guide, way, keys, new_rows, slots, doubts)
   }
 
   if slots.is_empty() { return }
@@ -251,21 +253,18 @@ fn mark_disputes<Row>(
   var latest = slots[0]
   for at in 1..slots.size {
     invariant if are_consistent(keys) {
-      sure_slots_follow(reading.steps, keys, new_rows, slots[..at], doubts)
+      sure_slots_follow(guide, way, keys, new_rows, slots[..at], doubts)
         and every earlier in 0..at {
-          slots[earlier] == latest
-            or is_ahead(reading.steps, keys, new_rows, slots[earlier], latest)
+          slots[earlier] == latest or is_ahead(guide, way, keys, new_rows, slots[earlier], latest)
         }
     }
 
     slot = slots[at]
-    if goes_first(reading, keys, new_rows, latest, slot) {
+    if goes_first(guide, way, keys, new_rows, latest, slot) {
       prove every earlier in 0..at {
-        if are_consistent(keys) {
-          is_ahead(reading.steps, keys, new_rows, slots[earlier], slot)
-        }
+        if are_consistent(keys) { is_ahead(guide, way, keys, new_rows, slots[earlier], slot) }
       } by {
-        batch_spec.ahead_is_transitive(reading.steps, keys, new_rows, slots[earlier], latest, slot)
+        batch_spec.ahead_is_transitive(guide, way, keys, new_rows, slots[earlier], latest, slot)
       }
 
       latest = slot
@@ -277,7 +276,7 @@ fn mark_disputes<Row>(
   var earliest = slots[slots.size - 1]
   for at in reverse 0..slots.size - 1 {
     slot = slots[at]
-    if goes_first(reading, keys, new_rows, slot, earliest) {
+    if goes_first(guide, way, keys, new_rows, slot, earliest) {
       earliest = slot
     } else {
       doubts[slot.row] = :disputed(slot.index)

@@ -1,7 +1,9 @@
 // What it means to add a batch, in the terms that the claims use. None of it runs.
 
 import ./batch { Addition, Doubt, Entry, Slot }
-import ./chain { Chain, Step, reading_steps }
+import ./chain { Chain, Step, Way }
+import ./guide { Guide }
+import ./guide_spec { guide_verdict }
 import ./order_spec {
   are_consistent, explains, has_no_strays, is_in_order, is_run, reproduces, verdict,
 }
@@ -260,9 +262,10 @@ pub proof fn taking_out_doubts<Row>(
   taking_out_rows(guessed, rows, new_rows, slots, positions, sure)
 }
 
-// Slot `a` goes before `b`: by its index, or by the steps, or else in the order given.
+// Slot `a` goes before `b`: by its index, or by the guide, or else in the order given.
 pub spec fn is_ahead<Row>(
-  steps: [Step],
+  guide: Guide,
+  way: Way?,
   keys: [SortKey<Row>],
   new_rows: [Row],
   a: Slot,
@@ -270,13 +273,14 @@ pub spec fn is_ahead<Row>(
 ) -> Bool {
   if a.row >= new_rows.size or b.row >= new_rows.size { return false }
   if a.index != b.index { return a.index < b.index }
-  said = verdict(steps, keys, new_rows[a.row], new_rows[b.row])
+  said = guide_verdict(guide, way, keys, new_rows[a.row], new_rows[b.row])
   said == :before or (said == :tied and a.row < b.row)
 }
 
 // Each slot that has no doubt goes after all of those before it.
 pub spec fn sure_slots_follow<Row>(
-  steps: [Step],
+  guide: Guide,
+  way: Way?,
   keys: [SortKey<Row>],
   new_rows: [Row],
   slots: [Slot],
@@ -285,25 +289,29 @@ pub spec fn sure_slots_follow<Row>(
   every at in 0..slots.size {
     every earlier in 0..at {
       if doubts.get(slots[at].row) is some(none) {
-        is_ahead(steps, keys, new_rows, slots[earlier], slots[at])
+        is_ahead(guide, way, keys, new_rows, slots[earlier], slots[at])
       }
     }
   }
 }
 
+// The slots are in order, whatever the guide leaves open.
 pub spec fn are_in_order<Row>(
-  steps: [Step],
+  guide: Guide,
   keys: [SortKey<Row>],
   new_rows: [Row],
   slots: [Slot],
 ) -> Bool {
   every at in 0..slots.size {
-    every earlier in 0..at { is_ahead(steps, keys, new_rows, slots[earlier], slots[at]) }
+    every earlier in 0..at {
+      is_ahead(guide, none, keys, new_rows, slots[earlier], slots[at])
+    }
   }
 }
 
 pub proof fn ahead_is_transitive<Row>(
-  steps: [Step],
+  guide: Guide,
+  way: Way,
   keys: [SortKey<Row>],
   new_rows: [Row],
   a: Slot,
@@ -311,35 +319,43 @@ pub proof fn ahead_is_transitive<Row>(
   c: Slot,
 ) {
   require are_consistent(keys)
-  claim if is_ahead(steps, keys, new_rows, a, b) and is_ahead(steps, keys, new_rows, b, c) {
-    is_ahead(steps, keys, new_rows, a, c)
+  claim if is_ahead(guide, way, keys, new_rows, a, b)
+      and is_ahead(guide, way, keys, new_rows, b, c) {
+    is_ahead(guide, way, keys, new_rows, a, c)
   }
 
   if a.row < new_rows.size and b.row < new_rows.size and c.row < new_rows.size {
-    order_spec.verdict_is_transitive(steps, keys, new_rows[a.row], new_rows[b.row], new_rows[c.row])
+    guide_spec.guide_is_an_order(
+      guide,
+      way,
+      keys,
+      new_rows[a.row],
+      new_rows[b.row],
+      new_rows[c.row],
+    )
   }
 }
 
-pub proof fn two_readings_settle_slots<Row>(
-  steps: [Step],
+pub proof fn two_ways_settle_slots<Row>(
+  guide: Guide,
   keys: [SortKey<Row>],
   new_rows: [Row],
   slots: [Slot],
   doubts: [Doubt?],
 ) {
-  require sure_slots_follow(reading_steps(steps, :usual), keys, new_rows, slots, doubts)
-  require sure_slots_follow(reading_steps(steps, :opposite), keys, new_rows, slots, doubts)
-  claim sure_slots_follow(steps, keys, new_rows, slots, doubts)
+  require sure_slots_follow(guide, Way.usual, keys, new_rows, slots, doubts)
+  require sure_slots_follow(guide, Way.opposite, keys, new_rows, slots, doubts)
+  claim sure_slots_follow(guide, none, keys, new_rows, slots, doubts)
 
   prove every at in 0..slots.size {
     every earlier in 0..at {
       if doubts.get(slots[at].row) is some(none) {
-        is_ahead(steps, keys, new_rows, slots[earlier], slots[at])
+        is_ahead(guide, none, keys, new_rows, slots[earlier], slots[at])
       }
     }
   } by {
-    placement_spec.two_readings_are_enough(
-      steps,
+    guide_spec.two_ways_are_enough(
+      guide,
       keys,
       new_rows[slots[earlier].row],
       new_rows[slots[at].row],
@@ -450,7 +466,7 @@ pub proof fn sure_slots_make_no_stray<Row>(
 ) {
   require are_consistent(keys), is_made_by(added, rows, new_rows, slots)
   require explains(steps, keys, rows), steps.is_prefix_of(longer.steps)
-  require are_in_order(longer.steps, keys, new_rows, slots),
+  require are_in_order(:chain(longer), keys, new_rows, slots),
     are_only_places(longer, keys, rows, new_rows, slots)
   claim makes_no_stray(added, steps, keys)
 

@@ -2,7 +2,7 @@
 
 pub module
 
-import ./batch { Survey, order_by, weave }
+import ./batch { Survey, weave }
 import ./batch_spec {
   are_in_order, are_only_places, doubted_positions, is_doubt_for, keeps_every_row, makes_no_stray,
   without,
@@ -11,6 +11,7 @@ import ./chain as chains { find_continuations, has_a_say, is_before, is_exact_st
 import ./finding/fit_spec { fit_explains_rows }
 import ./finding/ranking_spec { is_best_first }
 import ./finding/search { Search, has_no_repeats }
+import ./guide { Guide }
 import ./order_spec { are_consistent, explains, has_no_strays, reproduces, run_is_reproduced }
 import ./placing/placement { agree, allowed_indexes }
 import ./placing/placement_spec {
@@ -338,7 +339,7 @@ pub fn Explanation.add_guessing<Row: Copy>(
     never fails NoSuchChain
   }
 
-  followed = @chain_to_follow(chain)
+  followed = @guide_to_follow(chain)
   survey = @survey(new_rows)
   slots = survey.guess(followed, @keys, @rows, new_rows)
   guessed = weave(@rows, new_rows, slots, survey.doubts)
@@ -346,26 +347,34 @@ pub fn Explanation.add_guessing<Row: Copy>(
   guessed
 }
 
-// An exact start has no say, so it stands for the first chain that continues it.
-fn Explanation.chain_to_follow(self, named: Int?) -> Chain fails NoSuchChain {
-  if named is none and @chains.is_empty() { return @stand_in() }
-
-  position = named else 0
-  if not 0 <= position < @chains.size { fail NoSuchChain { position, chain_count: @chains.size } }
-  @chains[@continued_by[position] else position]
-}
-
-// Orders a batch when there are no chains. An empty list is sorted by the named key, though it
-// shows no direction and no end. Otherwise all rows tie, so new ones go at the end, in the order
-// given.
-fn Explanation.stand_in(self) -> Chain {
-  if @rows.is_empty() and @first_key_position is some(key) {
-    name = @keys[key].name
-    step = Step { key, name, direction: none, missing: none, decided: 0, strays: [], ties: 0 }
-    return Chain { steps: [step] }
+// Returns what has a say in the order of a batch, with the best first. There's always something.
+fn Explanation.guides(self) -> List<Guide> {
+  claim every chain in @chains {
+    if has_a_say(chain, @chains) { result.has(:chain(chain)) }
   }
 
-  Chain { steps: [] }
+  if @chains.is_empty() {
+    if @rows.is_empty() and @first_key_position is some(key) { return [:named_key(key)] }
+    return [:order_given]
+  }
+
+  var guides = List<Guide>()
+  for at, chain in @chains {
+    invariant every done in 0..at {
+      @continued_by[done] is not none or guides.has(:chain(@chains[done]))
+    }
+
+    if @continued_by[at] is none { guides.push(:chain(chain)) }
+  }
+
+  guides
+}
+
+// An exact start has no say, so it stands for the first chain that continues it.
+fn Explanation.guide_to_follow(self, named: Int?) -> Guide fails NoSuchChain {
+  position = named else return @guides()[0]
+  if not 0 <= position < @chains.size { fail NoSuchChain { position, chain_count: @chains.size } }
+  :chain(@chains[@continued_by[position] else position])
 }
 
 fn Explanation.survey(self, new_rows: [Row]) -> Survey fails ContradictoryKey {
@@ -378,24 +387,16 @@ fn Explanation.survey(self, new_rows: [Row]) -> Survey fails ContradictoryKey {
   claim if succeeds and are_consistent(@keys) {
     every chain in @chains {
       if has_a_say(chain, @chains) {
-        are_in_order(chain.steps, @keys, new_rows, result.slots)
+        are_in_order(:chain(chain), @keys, new_rows, result.slots)
           and are_only_places(chain, @keys, @rows, new_rows, result.slots)
       }
     }
   }
 
-  var with_a_say = List<Chain>()
-  for at, chain in @chains {
-    invariant every done in 0..at {
-      @continued_by[done] is not none or with_a_say.has(@chains[done])
-    }
-
-    if @continued_by[at] is none { with_a_say.push(chain) }
-  }
-
-  if @chains.is_empty() { with_a_say.push(@stand_in()) }
-
-  order = order_by(@chains.first() else @stand_in(), @keys, new_rows)
+  // Placing the rows in order is faster, since each is compared with much the same old rows as the
+  // one before.
+  guides = @guides()
+  order = guides[0].order_of(@keys, new_rows)
   var placements = List.filled(new_rows.size, Placement.unexplained)
   for done, row in order {
     invariant placements.size == new_rows.size and every at in 0..done {
@@ -413,7 +414,7 @@ fn Explanation.survey(self, new_rows: [Row]) -> Survey fails ContradictoryKey {
     if placements[row] is :at(index) { @agree_on(new_rows[row], index) }
   }
 
-  Survey.of(with_a_say, @keys, new_rows, placements, order)
+  Survey.of(guides, @keys, new_rows, placements, order)
 }
 
 // It's the only index that any chain with a say allows for the item.

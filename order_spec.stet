@@ -106,7 +106,7 @@ pub spec fn is_run<Row>(steps: [Step], keys: [SortKey<Row>], rows: [Row]) -> Boo
   }
 }
 
-spec fn opposite(said: Verdict) -> Verdict {
+pub spec fn opposite(said: Verdict) -> Verdict {
   match said {
     :before => :after
     :after => :before
@@ -115,7 +115,7 @@ spec fn opposite(said: Verdict) -> Verdict {
 }
 
 // If a and b are in order, and b and c are, then so are a and c, which only tie if all three do.
-spec fn is_transitive(a_b: Verdict, b_c: Verdict, a_c: Verdict) -> Bool {
+pub spec fn is_transitive(a_b: Verdict, b_c: Verdict, a_c: Verdict) -> Bool {
   not is_in_order(a_b) or not is_in_order(b_c) or a_c == if a_b == :tied { b_c } else { a_b }
 }
 
