@@ -2,16 +2,20 @@
 
 pub module
 
-import ./batch { Survey, weave }
+part survey, guess
+
+import ./batch { Slot, weave }
 import ./batch_spec {
-  are_in_order, are_only_places, doubted_positions, is_doubt_for, keeps_every_row, makes_no_stray,
-  without,
+  are_in_order, are_only_places, are_placed, doubted_positions, has_slot, have_distinct_rows,
+  is_ahead, is_doubt_for, is_order_of, keeps_every_row, makes_no_stray, only_adds_disputes,
+  sure_slots, sure_slots_follow, without,
 }
-import ./chain as chains { find_continuations, has_a_say, is_before, is_exact_start }
+import ./chain as chains { Way, find_continuations, has_a_say, is_before, is_exact_start }
 import ./finding/fit_spec { fit_explains_rows }
 import ./finding/ranking_spec { is_best_first }
 import ./finding/search { Search, has_no_repeats }
 import ./guide { Guide }
+import ./guide_spec
 import ./order_spec { are_consistent, explains, has_no_strays, reproduces, run_is_reproduced }
 import ./placing/placement { agree, allowed_indexes }
 import ./placing/placement_spec {
@@ -345,85 +349,6 @@ pub fn Explanation.add_guessing<Row: Copy>(
   guessed = weave(@rows, new_rows, slots, survey.doubts)
   proof batch_spec.taking_out_doubts(guessed, @rows, new_rows, slots, survey.doubts)
   guessed
-}
-
-// Returns what has a say in the order of a batch, with the best first. There's always something.
-fn Explanation.guides(self) -> List<Guide> {
-  claim every chain in @chains {
-    if has_a_say(chain, @chains) { result.has(:chain(chain)) }
-  }
-
-  if @chains.is_empty() {
-    if @rows.is_empty() and @first_key_position is some(key) { return [:named_key(key)] }
-    return [:order_given]
-  }
-
-  var guides = List<Guide>()
-  for at, chain in @chains {
-    invariant every done in 0..at {
-      @continued_by[done] is not none or guides.has(:chain(@chains[done]))
-    }
-
-    if @continued_by[at] is none { guides.push(:chain(chain)) }
-  }
-
-  guides
-}
-
-// An exact start has no say, so it stands for the first chain that continues it.
-fn Explanation.guide_to_follow(self, named: Int?) -> Guide fails NoSuchChain {
-  position = named else return @guides()[0]
-  if not 0 <= position < @chains.size { fail NoSuchChain { position, chain_count: @chains.size } }
-  :chain(@chains[@continued_by[position] else position])
-}
-
-fn Explanation.survey(self, new_rows: [Row]) -> Survey fails ContradictoryKey {
-  claim if succeeds {
-    result.doubts.size == new_rows.size and every row in 0..new_rows.size {
-      if @place(new_rows[row]) returns alone { is_doubt_for(result.doubts[row], alone) }
-    }
-  }
-
-  claim if succeeds and are_consistent(@keys) {
-    every chain in @chains {
-      if has_a_say(chain, @chains) {
-        are_in_order(:chain(chain), @keys, new_rows, result.slots)
-          and are_only_places(chain, @keys, @rows, new_rows, result.slots)
-      }
-    }
-  }
-
-  // Placing the rows in order is faster, since each is compared with much the same old rows as the
-  // one before.
-  guides = @guides()
-  order = guides[0].order_of(@keys, new_rows)
-  var placements = List.filled(new_rows.size, Placement.unexplained)
-  for done, row in order {
-    invariant placements.size == new_rows.size and every at in 0..done {
-      @place(new_rows[order[at]]) returns alone and placements[order[at]] == alone
-    }
-
-    placed = @place(new_rows[row])
-
-    // A row only gets one index if no chain with a say allows another.
-    prove if placed is :at(index) { @agree_on(new_rows[row], index) }
-    placements[row] = placed
-  }
-
-  prove every row in 0..new_rows.size {
-    if placements[row] is :at(index) { @agree_on(new_rows[row], index) }
-  }
-
-  Survey.of(guides, @keys, new_rows, placements, order)
-}
-
-// It's the only index that any chain with a say allows for the item.
-spec fn Explanation.agree_on(self, item: Row, index: Int) -> Bool {
-  every chain in @chains {
-    if are_consistent(@keys) and has_a_say(chain, @chains) {
-      is_only_place(chain, @keys, @rows, item, index)
-    }
-  }
 }
 
 // Returns any rows, stably sorted by one of the chains. It doesn't guess at a direction or an end
