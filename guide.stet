@@ -41,8 +41,9 @@ fn reading_precedes<Row>(chain: Chain, way: Way, keys: [SortKey<Row>], a: Row, b
 
     proof later_steps_only_break_ties(reading, at + 1, keys, a, b)
     relation = relate(keys[step.key], a, b)
-    said = judge(relation, step.direction else way.direction, step.missing else way.missing)
-    if said != :tied { return said == :before }
+    if relation == :tie { continue }
+    return judge(relation, step.direction else way.direction, step.missing else way.missing)
+      == :before
   }
 
   false
