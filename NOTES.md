@@ -15,8 +15,12 @@
 ### Keys
 - Two missing values tie.
 - A tuple, a list or a record that holds a NaN is missing as a whole.
-- An empty name for the first key is a name like any other, and doesn't mean that none is named.
-- Naming a first key doesn't excuse another key's comparator. One that contradicts itself on two neighbors still fails with `ContradictoryKey`.
+
+### A named first key
+- Its name has to be spelled exactly. `NoSuchKey` gives the name, comes whatever the rows are, and follows only `DuplicateKey`. An empty name is a name like any other, and doesn't mean that none is named.
+- Its direction and its end still come from the list, and its strays count toward `max_strays`.
+- The chains that begin with other keys aren't searched for. They don't count toward `max_chains`, or in a chain's position.
+- It doesn't excuse another key's comparator. One that contradicts itself on two neighbors still fails with `ContradictoryKey`.
 
 ### Chains
 - A key has one direction and one end for missing values, across all the runs of ties that it looks inside.
@@ -30,7 +34,15 @@
 - Chains with a say disagree even if they differ only among ties. If one puts an item after the rows that it ties with, and another puts it among them, the place is ambiguous.
 - A key that decides no pair has no say in placing. If every row is in one club, a player from another club is placed by the other keys alone.
 - If strays leave several places equally good for one chain, the answer is ambiguous.
+- All of the evidence for a batch is the old list's, and new rows add none.
+- A chain that ties two new rows puts them in the order given, so it disputes them with a chain that would swap them.
 - An ambiguous row of a batch disputes no other row. A disputed row still does, though it's held back.
+
+### Guessing
+- Naming an exact start means the first chain that continues it.
+- Of several equally good indexes, the last is taken.
+- Rows that share an index go in the order that the guess follows, and its ties in the order given.
+- `NoSuchChain` comes even with no new rows. It comes for a negative position too, and for any position if the list is empty or no chain fits.
 
 ### Time
 - Explaining a million rows, or refusing them for too many chains, takes under ten seconds with the default limit, a few dozen keys and up to 15 strays. The exception is the wide table with many chains that README.md warns of.
