@@ -47,7 +47,10 @@ pub proof fn guide_is_an_order<Row>(
   }
 
   if guide is :named_key(key) and key < keys.size {
+    // A consistent key is an order when it ascends.
     relation_is_an_order(keys[key], a, b, c)
+
+    // It is when it descends too.
     relation_is_an_order(keys[key], c, b, a)
   }
 }

@@ -160,8 +160,8 @@ proof fn step_is_an_order<Row>(step: Step, keys: [SortKey<Row>], a: Row, b: Row,
   )
 
   if step.key < keys.size {
-    key = keys[step.key]
-    relation_is_an_order(key, a, b, c)
+    // A step only gives its key's order a direction and an end.
+    relation_is_an_order(keys[step.key], a, b, c)
   }
 }
 

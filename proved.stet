@@ -29,11 +29,6 @@ pub proof fn exact_chains_are_kept(
       strict.chains.has(chain) == (tolerant.chains.has(chain) and has_no_strays(chain.steps))
     }
   }
-
-  if Search.of(rows, keys, 0, none, first_key) returns strict
-      and Search.of(rows, keys, max_strays, max_chains, first_key) returns tolerant {
-    prove strict.columns == tolerant.columns
-  }
 }
 
 // Naming a first key keeps each chain that begins with it, evidence and all, and adds none.

@@ -74,10 +74,6 @@ fn Explanation.guides(self) -> List<Guide> {
 
   var guides = List<Guide>()
   for at, chain in @chains {
-    invariant every done in 0..at {
-      @continued_by[done] is not none or guides.has(:chain(@chains[done]))
-    }
-
     if @continued_by[at] is none { guides.push(:chain(chain)) }
   }
 

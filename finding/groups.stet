@@ -119,7 +119,6 @@ internal fn TiedPairs.strays(
   backward =
     @groups.filter(group => judge(column.relations[group[0]], direction, missing) == :after)
   strays = backward.flat_map(group => copy group).sorted()
-  prove is_permutation(strays, backward_pairs(column, @pairs, direction, missing))
   proof permutation_sorted(
     strays,
     backward_pairs(column, @pairs, direction, missing),

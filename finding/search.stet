@@ -121,11 +121,7 @@ fn Search.advance(self, checkpoint: Checkpoint, steps: [Step]) -> Checkpoint {
   claim @is_checkpoint_of(result, steps) and result.step_count == steps.size
 
   var tied = copy checkpoint.tied
-  for at in checkpoint.step_count..steps.size {
-    invariant every column in @columns { tied.suits(column) }
-
-    tied.keep_ties(@columns[steps[at].key])
-  }
+  for at in checkpoint.step_count..steps.size { tied.keep_ties(@columns[steps[at].key]) }
 
   Checkpoint { step_count: steps.size, tied }
 }

@@ -27,7 +27,6 @@ internal fn possible_indexes(runs: [Run]) -> List<Size> {
     } by {
       best_indexes_spec.possible_index_is_a_contender(runs, index)
       best_indexes_spec.contender_is_possible(runs, index)
-      prove is_contender(runs, 0, index) == (index == run.usual or index == run.opposite)
     }
 
     return if run.choice is none { [run.usual] } else { [run.usual, run.opposite] }

@@ -61,7 +61,6 @@ pub fn agree(indexes_by_chain: [List<Size>]) -> Placement {
   if indexes.is_empty() { return :unexplained }
   if indexes.size == 1 { return :at(indexes[0]) }
 
-  prove all.has(indexes[0]) and all.has(indexes[1])
   candidates =
     indexes.map(index => Candidate { index, chains: chains_allowing(indexes_by_chain, index) })
   prove every index: Size {
