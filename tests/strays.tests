@@ -60,7 +60,7 @@ test "a key with two values still fits when a row is added at the end" {
   expect chains_of("1,1 1,3 1,5 1,7 2,2 2,4 2,6 1,8", 1).has("x ascending, then y ascending")
 }
 
-test "a direction or an end that strays outvote still fits, if that many are allowed" {
+test "a direction or an end with the lesser support still fits, if its strays are allowed" {
   expect chains_of("2 1 1 1 1 2 2 2 2 1", 1) == ["x descending"]
   expect chains_of("2 1 1 1 1 2 2 2 2 1", 2) == ["x descending", "x ascending"]
   expect chains_of("_ 1 2 3 _ _ _ _ 4", 2).has("x ascending (missing last)")
